@@ -1,0 +1,148 @@
+// Who the charity knows of, what it ran, and who came.
+import json { Json }
+import time { Date }
+import unicode
+import ./refusal { Refusal }
+import ./register { Code, Register }
+
+// Whoever adds a program, an activity, a view or a claim chooses its id, which is never shown.
+pub type Id = Text
+
+pub type HeadCount = Int where 0 <= it <= 1_000_000, "Enter a whole number, up to a million."
+
+pub table AgeBand | label: Str {
+  child           | "0–11"
+  youth           | "12–17"
+  adult           | "18–64"
+  older           | "65+"
+}
+
+// In these two, none means that the detail wasn't recorded.
+pub data Household { area: Text? = none }
+pub data Participant { household: Code? = none, age: AgeBand? = none }
+
+pub fn Participant.filled_from(self, other: Participant) -> Participant {
+  Participant { household: @household else other.household, age: @age else other.age }
+}
+
+// One session or event. `head_count` is how many people were there without giving a code, so it
+// doesn't include the `attendees`.
+pub data Activity {
+  program: Id,
+  title: Text,
+  date: Date,
+  attendees: Set<Code> = Set(),
+  head_count: HeadCount = 0,
+}
+
+pub fn Activity.turnout(self) -> Int { @attendees.size + @head_count }
+
+pub type Records {
+  pub readonly households: Register<Household> = Register(),
+  pub readonly participants: Register<Participant> = Register(),
+  pub readonly programs: Map<Id, Text> = Map(),
+  pub readonly activities: Map<Id, Activity> = Map(),
+}
+  // No record refers to one that isn't there.
+  claim every _, participant in @participants.entries {
+    if participant.household is some(code) { @households.has(code) }
+  }
+  claim every _, activity in @activities { @programs.has(activity.program) }
+  claim every _, activity in @activities {
+    every code in activity.attendees { @participants.has(code) }
+  }
+
+pub Records is Json
+
+pub fn Records.new() -> Records { Records {} }
+
+pub fn Records.area_of(self, participant: Participant) -> Text? {
+  @households.entries.get(try participant.household)?.area
+}
+
+pub fn Records.areas(self) -> List<Text> {
+  Set.of(@households.entries.filter_map((_, household) => household.area)).into_list().sorted()
+}
+
+pub fn is_same_name(a: Str, b: Str) -> Bool { unicode.name_key(a) == unicode.name_key(b) }
+
+pub fn Records.put_household(edit self, code: Code, household: Household) {
+  @households.put(code, household)
+}
+
+pub fn Records.remove_household(edit self, code: Code) {
+  if @participants.entries.any((_, participant) => participant.household == code) {
+    fail Refusal.household_has_members
+  }
+
+  @households.remove(code)
+}
+
+// The duplicate's members move to the household that's kept, which takes its area if it had none.
+pub fn Records.merge_households(edit self, duplicate: Code, kept: Code) {
+  @households.merge(duplicate, kept, (it, other) => Household { area: it.area else other.area })
+  @participants.update_all(it => if it.household == duplicate {
+    Participant { ..it, household: kept }
+  } else {
+    it
+  })
+}
+
+pub fn Records.put_participant(edit self, code: Code, participant: Participant) {
+  if participant.household is some(household) and not @households.has(household) {
+    fail Refusal.unknown_code(household)
+  }
+
+  @participants.put(code, participant)
+}
+
+pub fn Records.remove_participant(edit self, code: Code) {
+  @participants.remove(code)
+  for _, edit activity in @activities { activity.attendees.swap_remove(code) }
+}
+
+// The participant who's kept takes the duplicate's attendance, and any detail that they lacked.
+pub fn Records.merge_participants(edit self, duplicate: Code, kept: Code) {
+  // No attendance is lost or made up.
+  claim if succeeds {
+    every id, before in old @activities {
+      @activities.get(id) is some(after) and every code: Code {
+        after.attendees.has(code)
+          == (code != duplicate
+            and (before.attendees.has(code) or code == kept and before.attendees.has(duplicate)))
+      }
+    }
+  }
+
+  @participants.merge(duplicate, kept, (it, other) => it.filled_from(other))
+  for _, edit activity in @activities {
+    if activity.attendees.swap_remove(duplicate) { activity.attendees.add(kept) }
+  }
+}
+
+pub fn Records.put_program(edit self, id: Id, name: Str) {
+  if @programs.any((other, taken) => other != id and is_same_name(taken, name)) {
+    fail Refusal.name_taken(name)
+  }
+
+  @programs[id] = name
+}
+
+pub fn Records.remove_program(edit self, id: Id) {
+  if @activities.any((_, activity) => activity.program == id) {
+    fail Refusal.program_has_activities
+  }
+
+  @programs.swap_remove(id)
+}
+
+pub fn Records.put_activity(edit self, id: Id, activity: Activity) {
+  if not @programs.has(activity.program) { fail Refusal.gone }
+  for code in activity.attendees {
+    if not @participants.has(code) { fail Refusal.unknown_code(code) }
+  }
+
+  @activities[id] = activity
+}
+
+pub fn Records.remove_activity(edit self, id: Id) { @activities.swap_remove(id) }

@@ -1,0 +1,46 @@
+import ./fixtures { activity, small_records }
+
+test "a merged participant's attendance and details go to the one who's kept" {
+  var records = small_records()
+  records.merge_participants("D", "E")
+  expect records.activities["clinic"].attendees == Set.of(["A", "E"])
+  expect records.participants.entries["E"] == Participant { household: "H3", age: :older }
+}
+
+test "someone who signed one sheet under two codes was there once" {
+  var records = small_records()
+  records.merge_participants("C", "A")
+  expect records.activities["pantry-2"].turnout() == 1
+  expect records.participants.entries["A"].household == "H1"
+}
+
+test "a merged household's members move to the one that's kept" {
+  var records = small_records()
+  records.merge_households("H1", "H2")
+  expect records.participants.entries.count((_, it) => it.household == "H2") == 3
+  expect records.areas() == ["South"]
+}
+
+test "removing a participant removes their attendance" {
+  var records = small_records()
+  records.remove_participant("A")
+  expect records.activities["clinic"].attendees == Set.of(["D"])
+}
+
+test "a change that would leave a loose end is refused" {
+  var records = small_records()
+  expect records.remove_household("H1") fails Refusal.household_has_members
+  expect records.remove_program("food") fails Refusal.program_has_activities
+  expect records.put_program("new", " FOOD") fails Refusal.name_taken(_)
+  expect records.put_participant("G", Participant { household: "H9" }) fails Refusal.unknown_code(
+    "H9"
+  )
+  expect records.put_activity("new", activity("food", "Pantry", "2026-01-01", [
+    "Z",
+  ])) fails Refusal.unknown_code("Z")
+  expect records.put_activity(
+    "new",
+    activity("sport", "Match", "2026-01-01", []),
+  ) fails Refusal.gone
+  expect records == small_records()
+}

@@ -1,0 +1,23 @@
+// The reasons that a change to the book can be turned down.
+pub type Refusal =
+  | gone
+  | code_taken(code: Text)
+  | code_merged(code: Text, kept: Text)
+  | unknown_code(code: Text)
+  | merged_with_itself
+  | name_taken(name: Text)
+  | household_has_members
+  | program_has_activities
+
+pub fn Refusal.message(self) -> Text {
+  match self {
+    :gone => "Something that this refers to has been removed from the book."
+    :code_taken(code) => "{code} is already in the register."
+    :code_merged(code, kept) => "{code} was merged into {kept}, so it can't be used again."
+    :unknown_code(code) => "{code} isn't in the register."
+    :merged_with_itself => "A record can't be merged with itself."
+    :name_taken(name) => "The name “{name}” is already in use."
+    :household_has_members => "This household still has members. Move or remove them first."
+    :program_has_activities => "This program still has activities. Move or remove them first."
+  }
+}

@@ -1,0 +1,64 @@
+// A register holds participants or households by their codes, so that the book needs no names.
+import json { Json }
+import unicode
+import ./refusal { Refusal }
+
+// A code has one spelling, so "p-1" and "P-1" can't be counted as two people.
+pub type Code = Text where 1 <= it.size <= 24 and it.bytes.all(is_code_byte)
+
+fn is_code_byte(byte: u8) -> Bool { byte is 'A'..='Z' | '0'..='9' | '-' | '_' | '/' | '.' }
+
+pub const code_rule = "A code is up to 24 letters, digits or dashes, with no spaces."
+
+pub fn read_code(typed: Str) -> Code? { Code.of(unicode.trim(typed).upper_ascii()) }
+
+// `merged` leads from each duplicate's code to the one that was kept. Without it, an old sign-in
+// sheet would bring the duplicate back.
+pub type Register<T: Owned + Copy> {
+  pub readonly entries: Map<Code, T> = Map(),
+  pub readonly merged: Map<Code, Code> = Map(),
+}
+  claim every duplicate, kept in @merged { @entries.has(kept) and not @entries.has(duplicate) }
+
+pub Register<T: Json> is Json
+
+pub fn Register.new<T: Owned + Copy>() -> Register<T> { Register {} }
+
+pub fn Register.has(self, code: Code) -> Bool { @entries.has(code) }
+
+// Returns the code that this one was merged into, or else the code itself.
+pub fn Register.current_code(self, code: Code) -> Code { @merged.get(code) else code }
+
+pub fn Register.put(edit self, code: Code, take entry: T) {
+  if @merged.get(code) is some(kept) { fail Refusal.code_merged(code, kept) }
+  @entries[code] = entry
+}
+
+pub fn Register.remove(edit self, code: Code) {
+  if not @has(code) { fail Refusal.unknown_code(code) }
+  @entries.swap_remove(code)
+  @merged.retain((_, kept) => kept != code)
+}
+
+pub fn Register.update_all(edit self, update: pure fn(T) -> T) {
+  claim every code: Code { @has(code) == old @has(code) }
+  claim every code, entry in @entries { identical(entry, update((old @entries)[code])) }
+
+  for _, edit entry in @entries { entry = update(entry) }
+}
+
+// `combine` is given the entry that's kept and then the duplicate's, and makes one of the two.
+pub fn Register.merge(edit self, duplicate: Code, kept: Code, combine: fn(T, T) -> T) {
+  claim if succeeds { @current_code(duplicate) == kept and not @has(duplicate) }
+  claim every code: Code { code == duplicate or @has(code) == old @has(code) }
+
+  if duplicate == kept { fail Refusal.merged_with_itself }
+  if not @has(kept) { fail Refusal.unknown_code(kept) }
+  entry = @entries.swap_remove(duplicate) else fail Refusal.unknown_code(duplicate)
+  @entries[kept] = combine(@entries[kept], entry)
+  for _, edit target in @merged {
+    if target == duplicate { target = kept }
+  }
+
+  @merged[duplicate] = kept
+}
