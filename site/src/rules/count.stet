@@ -1,0 +1,128 @@
+// Counts the distinct people or households in a scope.
+import ./range { Range }
+import ./records { Activity, Participant, Records }
+import ./register { Code }
+import ./scope { Fit, Scope, Unit }
+
+// One of the things that are being counted. If a participant's household isn't recorded, it may
+// be a new one or one that's already counted.
+pub type Identity = person(Code) | household(Code) | unknown_household(member: Code)
+
+pub fn identify(unit: Unit, code: Code, participant: Participant) -> Identity {
+  if unit == :people { return :person(code) }
+  if participant.household is some(home) { :household(home) } else { :unknown_household(code) }
+}
+
+// A count, with its working.
+pub data Tally {
+  // These are certainly in the scope, and certainly different from each other.
+  confirmed: Set<Identity>,
+  // These came with a code, but a missing detail leaves it open whether they add to the count.
+  unconfirmed: Set<Identity>,
+  // The sum of the head counts. They could all be new people, or nobody new.
+  heads: Int,
+  range: Range,
+}
+
+pub fn activities_in(records: Records, scope: Scope) -> List<Activity> {
+  claim every activity in result { scope.covers(activity) }
+
+  records.activities.values().filter(activity => scope.covers(activity))
+}
+
+pub spec fn came(records: Records, scope: Scope, code: Code) -> Bool {
+  any _, activity in records.activities { scope.covers(activity) and activity.attendees.has(code) }
+}
+
+fn attendees_in(records: Records, scope: Scope) -> Set<Code> {
+  claim every code: Code { result.has(code) == came(records, scope, code) }
+
+  var attendees = Set<Code>()
+  for _, activity in records.activities {
+    if scope.covers(activity) { attendees.add_all(activity.attendees) }
+  }
+
+  attendees
+}
+
+// Returns who or what is counted for the attendees who fit the scope in this way.
+fn identities(records: Records, scope: Scope, attendees: Set<Code>, fit: Fit) -> Set<Identity> {
+  claim every identity: Identity {
+    result.has(identity) == any code, participant in records.participants.entries {
+      attendees.has(code)
+        and scope.fit(records, participant) == fit
+        and identify(scope.unit, code, participant) == identity
+    }
+  }
+
+  var found = Set<Identity>()
+  for code, participant in records.participants.entries {
+    if attendees.has(code) and scope.fit(records, participant) == fit {
+      found.add(identify(scope.unit, code, participant))
+    }
+  }
+
+  found
+}
+
+pub fn tally(records: Records, scope: Scope) -> Tally {
+  // A person or a household is in this set once, however many activities brought them there.
+  claim every identity: Identity {
+    result.confirmed.has(identity)
+      == (identity is not :unknown_household(_)
+        and any code, participant in records.participants.entries {
+          came(records, scope, code)
+            and scope.fit(records, participant) == :yes
+            and identify(scope.unit, code, participant) == identity
+        })
+  }
+
+  claim result.range.low >= result.confirmed.size
+  claim if result.heads == 0 and result.unconfirmed.is_empty() {
+    result.range == Range { low: result.confirmed.size, high: result.confirmed.size }
+  }
+
+  activities = activities_in(records, scope)
+  attendees = attendees_in(records, scope)
+  fitting = identities(records, scope, attendees, :yes)
+  confirmed = fitting.filter(identity => identity is not :unknown_household(_))
+  unconfirmed = identities(records, scope, attendees, :maybe).union(fitting).difference(confirmed)
+
+  heads = activities.sum(activity => Int(activity.head_count))
+  crowd = largest_crowd(scope, activities)
+  floor = match scope.unit {
+    :people => crowd
+    // However many people there were, they could all share one home.
+    :households => min(1, crowd + fitting.size)
+  }
+
+  low = max(confirmed.size, floor)
+  high = confirmed.size + unconfirmed.size + heads
+  Tally { confirmed, unconfirmed, heads, range: Range { low, high } }
+}
+
+// The people at one activity are all different people, even if they gave no codes. But nothing
+// says that they're of the right age, or from the right area.
+fn largest_crowd(scope: Scope, activities: [Activity]) -> Int {
+  claim result == 0 or any activity in activities { activity.turnout() == result }
+
+  if scope.needs_details() { return 0 }
+  activities.map(activity => activity.turnout()).max() else 0
+}
+
+// The harm to rule out is a report that boasts of more people than really came. `everyone` is the
+// truth, which the records only partly show: it has all who signed in, and it's enough to fill the
+// fullest room.
+pub proof fn low_end_never_overstates(records: Records, scope: Scope, everyone: Set<Identity>) {
+  require scope.unit == :people
+  require every code: Code {
+    if came(records, scope, code) { everyone.has(:person(code)) }
+  }
+
+  require every activity in activities_in(records, scope) { activity.turnout() <= everyone.size }
+  claim if tally(records, scope) returns counted { counted.range.low <= everyone.size }
+
+  if tally(records, scope) returns counted {
+    pigeonhole(counted.confirmed.keys(), it => it, everyone.keys())
+  }
+}

@@ -1,0 +1,53 @@
+// A scope is the question that a saved view asks: what to count, and in which records.
+import json { Json }
+import time { Date }
+import ./records { Activity, AgeBand, Id, Participant, Records }
+
+pub table Unit | one: Str    | many: Str {
+  people       | "person"    | "people"
+  households   | "household" | "households"
+}
+
+// An empty list or a missing date sets no limit. Both dates are included.
+pub data Scope {
+  unit: Unit = :people,
+  programs: List<Id> = [],
+  from: Date? = none,
+  to: Date? = none,
+  areas: List<Text> = [],
+  ages: List<AgeBand> = [],
+}
+
+pub Scope is Json
+
+pub fn Scope.covers(self, activity: Activity) -> Bool {
+  claim result
+    == ((@programs.is_empty() or @programs.has(activity.program))
+      and (@from else activity.date) <= activity.date <= (@to else activity.date))
+
+  if @from is some(first) and activity.date < first { return false }
+  if @to is some(last) and last < activity.date { return false }
+  @programs.is_empty() or @programs.has(activity.program)
+}
+
+// Whether it asks about details that a head count can't give.
+pub fn Scope.needs_details(self) -> Bool { not @areas.is_empty() or not @ages.is_empty() }
+
+// A participant `maybe` fits if a detail that the scope asks about wasn't recorded.
+pub type Fit = yes | maybe | no
+
+pub fn Scope.fit(self, records: Records, participant: Participant) -> Fit {
+  both(fit_among(@ages, participant.age), fit_among(@areas, records.area_of(participant)))
+}
+
+fn fit_among<T: Equal>(wanted: [T], recorded: T?) -> Fit {
+  if wanted.is_empty() { return :yes }
+  if wanted.has(recorded else return :maybe) { :yes } else { :no }
+}
+
+table both(age: Fit, area: Fit) -> Fit {
+  :no  | _    => :no
+  _    | :no  => :no
+  :yes | :yes => :yes
+  _    | _    => :maybe
+}
