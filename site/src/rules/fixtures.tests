@@ -1,7 +1,10 @@
 // A register that's small enough to count by hand.
 import time { Date }
+import ./contents { Contents, SavedView, Statement }
 import ./records { Activity, HeadCount, Household, Id, Participant, Records }
 import ./register { Code }
+import ./scope { Scope }
+import ./verdict { Assertion, Figure, Wording }
 
 pub fn day(text: Str) -> Date { Date.parse(text) else panic("a test's date is valid") }
 
@@ -36,4 +39,25 @@ pub fn small_records() -> Records {
   records.put_activity("fair", activity("events", "Fair", "2026-07-04", [], head_count: 10))
   records.put_activity("supper", activity("events", "Supper", "2026-12-31", ["E"], head_count: 6))
   records
+}
+
+pub fn statement(sentence: Str, view_id: Id, wording: Wording, figure: Figure) -> Statement {
+  Statement { sentence, view_id, assertion: Assertion { wording, figure } }
+}
+
+// "Families helped" counts 3 households, and "Everyone" counts 10 to 21 people.
+pub fn small_contents() -> Contents {
+  var contents = Contents(small_records())
+  helped = Scope { unit: :households, programs: ["food", "advice"] }
+  contents.put_view("helped", SavedView { name: "Families helped", scope: helped })
+  contents.put_view("everyone", SavedView { name: "Everyone", scope: Scope {} })
+  contents.put_statement(
+    "families",
+    statement("We helped over two families.", "helped", :more_than, 2),
+  )
+  contents.put_statement(
+    "crowd",
+    statement("We met at least 15 people.", "everyone", :at_least, 15),
+  )
+  contents
 }

@@ -8,6 +8,8 @@ pub type Refusal =
   | name_taken(name: Text)
   | household_has_members
   | program_has_activities
+  | program_has_views
+  | view_has_claims
 
 pub fn Refusal.message(self) -> Text {
   match self {
@@ -19,5 +21,7 @@ pub fn Refusal.message(self) -> Text {
     :name_taken(name) => "The name “{name}” is already in use."
     :household_has_members => "This household still has members. Move or remove them first."
     :program_has_activities => "This program still has activities. Move or remove them first."
+    :program_has_views => "A saved view counts this program. Change that view first."
+    :view_has_claims => "A claim rests on this view. Tie it to another view first."
   }
 }

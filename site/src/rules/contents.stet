@@ -1,0 +1,81 @@
+// The records, the saved views of them, and the published claims that rest on those views.
+import json { Json }
+import ./count { tally }
+import ./range { Range }
+import ./records { Id, Records, is_same_name }
+import ./refusal { Refusal }
+import ./scope { Scope, Unit }
+import ./verdict { Assertion, Verdict, judge }
+
+pub data SavedView { name: Text, scope: Scope }
+
+// The page calls this a claim, but that word is Stet's own. `source` says where it's published.
+pub data Statement { sentence: Text, source: Text = "", view_id: Id, assertion: Assertion }
+
+// How a claim stands against the records at one time.
+pub data Standing {
+  sentence: Text,
+  assertion: Assertion,
+  unit: Unit,
+  range: Range,
+  verdict: Verdict,
+}
+
+pub type Contents {
+  pub readonly records: Records = Records(),
+  pub readonly views: Map<Id, SavedView> = Map(),
+  pub readonly statements: Map<Id, Statement> = Map(),
+}
+  // Every claim has evidence to open.
+  claim every _, statement in @statements { @views.has(statement.view_id) }
+
+pub Contents is Json
+
+pub fn Contents.new(records: Records = Records()) -> Contents { Contents { records } }
+
+// A verdict is always worked out afresh, so it can't fall behind the records.
+pub fn Contents.standing(self, id: Id) -> Standing? {
+  claim (result is none) == not @statements.has(id)
+  claim if result is some(standing) {
+    standing.range == tally(@records, @views[@statements[id].view_id].scope).range
+      and standing.verdict == judge(@statements[id].assertion, standing.range)
+  }
+
+  Statement { sentence, view_id, assertion, .. } = try @statements.get(id)
+  scope = @views[view_id].scope
+  range = tally(@records, scope).range
+  Standing { sentence, assertion, unit: scope.unit, range, verdict: judge(assertion, range) }
+}
+
+pub fn Contents.change_records(edit self, change: fn(edit Records) fails Refusal) {
+  change(edit @records)
+}
+
+pub fn Contents.remove_program(edit self, id: Id) {
+  if @views.any((_, saved) => saved.scope.programs.has(id)) { fail Refusal.program_has_views }
+  @records.remove_program(id)
+}
+
+pub fn Contents.put_view(edit self, id: Id, saved: SavedView) {
+  if not saved.scope.programs.all(program => @records.programs.has(program)) { fail Refusal.gone }
+  if @views.any((other, it) => other != id and is_same_name(it.name, saved.name)) {
+    fail Refusal.name_taken(saved.name)
+  }
+
+  @views[id] = saved
+}
+
+pub fn Contents.remove_view(edit self, id: Id) {
+  if @statements.any((_, statement) => statement.view_id == id) { fail Refusal.view_has_claims }
+  @views.retain((other, _) => other != id)
+}
+
+pub fn Contents.put_statement(edit self, id: Id, statement: Statement) {
+  if not @views.has(statement.view_id) { fail Refusal.gone }
+  @statements[id] = statement
+}
+
+// This doesn't use swap_remove, since the claims are shown in the order that they were added.
+pub fn Contents.remove_statement(edit self, id: Id) {
+  @statements.retain((other, _) => other != id)
+}
