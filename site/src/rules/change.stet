@@ -1,0 +1,60 @@
+// Everything that someone can do to the book's contents. A change is a value, so the page can try
+// it on a copy and show what it would do to the claims before it's saved.
+import ./contents { Contents, SavedView, Statement }
+import ./intake
+import ./records { Activity, Household, Id, Participant }
+import ./refusal { Refusal }
+import ./register { Code }
+
+pub type Change =
+  | add_household(Code, Household)
+  | correct_household(Code, Household)
+  | merge_households(duplicate: Code, kept: Code)
+  | remove_household(Code)
+  | add_participant(Code, Participant)
+  | correct_participant(Code, Participant)
+  | merge_participants(duplicate: Code, kept: Code)
+  | remove_participant(Code)
+  | save_program(id: Id, name: Text)
+  | remove_program(Id)
+  | save_activity(Id, Activity)
+  | remove_activity(Id)
+  | save_view(Id, SavedView)
+  | remove_view(Id)
+  | save_statement(Id, Statement)
+  | remove_statement(Id)
+  | undo(earlier: Contents, summary: Text)
+
+pub fn Change.applied_to(self, take contents: Contents) -> Contents {
+  match self {
+    :add_household(code, _) if contents.records.households.has(code) =>
+      fail Refusal.code_taken(code)
+    :add_household(code, household) | :correct_household(code, household) =>
+      contents.change_records(it => intake.enter_household(edit it, code, household))
+    :merge_households(duplicate, kept) =>
+      contents.change_records(it => it.merge_households(duplicate, kept))
+    :remove_household(code) => contents.change_records(it => it.remove_household(code))
+
+    :add_participant(code, _) if contents.records.participants.has(code) =>
+      fail Refusal.code_taken(code)
+    :add_participant(code, participant) | :correct_participant(code, participant) =>
+      contents.change_records(it => intake.enter_participant(edit it, code, participant))
+    :merge_participants(duplicate, kept) =>
+      contents.change_records(it => it.merge_participants(duplicate, kept))
+    :remove_participant(code) => contents.change_records(it => it.remove_participant(code))
+
+    :save_program(id, name) => contents.change_records(it => it.put_program(id, name))
+    :remove_program(id) => contents.remove_program(id)
+    :save_activity(id, activity) =>
+      contents.change_records(it => intake.enter_activity(edit it, id, activity))
+    :remove_activity(id) => contents.change_records(it => it.remove_activity(id))
+
+    :save_view(id, saved) => contents.put_view(id, saved)
+    :remove_view(id) => contents.remove_view(id)
+    :save_statement(id, statement) => contents.put_statement(id, statement)
+    :remove_statement(id) => contents.remove_statement(id)
+    :undo(earlier, _) => return earlier
+  }
+
+  contents
+}

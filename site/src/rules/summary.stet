@@ -1,0 +1,82 @@
+// Puts a change into words for the log, with what each corrected value was before.
+import ./change { Change }
+import ./contents { Contents }
+import ./records { Activity, Participant, Records }
+import ./register { Code }
+
+pub fn summarize(change: Change, before: Contents) -> Text {
+  records = before.records
+  match change {
+    :add_household(code, _) => "Added household {code}"
+    :correct_household(code, now) => {
+      was = records.households.entries.get(code) else return "Added household {code}"
+      corrected("household {code}", [difference("area", was.area, now.area)])
+    }
+    :merge_households(duplicate, kept) => "Merged household {duplicate} into {kept}"
+    :remove_household(code) => "Removed household {code}"
+
+    :add_participant(code, _) => "Added participant {code}"
+    :correct_participant(code, now) => {
+      was = records.participants.entries.get(code) else return "Added participant {code}"
+      corrected("participant {code}", participant_differences(was, now))
+    }
+    :merge_participants(duplicate, kept) => "Merged participant {duplicate} into {kept}"
+    :remove_participant(code) => "Removed participant {code}"
+
+    :save_program(id, name) => {
+      was = records.programs.get(id) else return "Added the program “{name}”"
+      "Renamed the program “{was}” to “{name}”"
+    }
+    :remove_program(id) => "Removed the program “{records.programs.get(id) else ""}”"
+    :save_activity(id, now) => {
+      was = records.activities.get(id) else return "Added {dated(now)}"
+      corrected(dated(was), activity_differences(records, was, now))
+    }
+    :remove_activity(id) => "Removed {records.activities.get(id).map(dated) else ""}"
+
+    :save_view(id, saved) => "{verb(before.views.has(id))} the view “{saved.name}”"
+    :remove_view(id) => "Removed the view “{before.views.get(id)?.name else ""}”"
+    :save_statement(id, now) => "{verb(before.statements.has(id))} the claim “{now.sentence}”"
+    :remove_statement(id) => "Removed the claim “{before.statements.get(id)?.sentence else ""}”"
+    :undo(_, summary) => "Undid: {summary}"
+  }
+}
+
+fn verb(did_exist: Bool) -> Str {
+  if did_exist { "Changed" } else { "Added" }
+}
+
+fn dated(activity: Activity) -> Text { "“{activity.title}” of {activity.date}" }
+
+fn corrected(what: Str, differences: [Text?]) -> Text {
+  "Corrected {what}: {differences.filter_map(it => it).join("; ")}"
+}
+
+fn difference(detail: Str, was: Str?, now: Str?) -> Text? {
+  if was == now { return none }
+  "{detail} {was else "not recorded"} → {now else "not recorded"}"
+}
+
+fn participant_differences(was: Participant, now: Participant) -> List<Text?> {
+  [
+    difference("household", was.household, now.household),
+    difference("age", was.age?.label, now.age?.label),
+  ]
+}
+
+fn activity_differences(records: Records, was: Activity, now: Activity) -> List<Text?> {
+  [
+    difference("title", was.title, now.title),
+    difference("date", "{was.date}", "{now.date}"),
+    difference("program", records.programs.get(was.program), records.programs.get(now.program)),
+    difference("head count", "{was.head_count}", "{now.head_count}"),
+    listed("added", now.attendees.difference(was.attendees)),
+    listed("removed", was.attendees.difference(now.attendees)),
+  ]
+}
+
+fn listed(what_happened: Str, codes: Set<Code>) -> Text? {
+  if codes.is_empty() { return none }
+  if codes.size > 5 { return "{what_happened} {codes.size} codes" }
+  "{what_happened} {codes.keys().join(", ")}"
+}
