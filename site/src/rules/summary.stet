@@ -32,7 +32,7 @@ pub fn summarize(change: Change, before: Contents) -> Text {
       was = records.activities.get(id) else return "Added {dated(now)}"
       corrected(dated(was), activity_differences(records, was, now))
     }
-    :remove_activity(id) => "Removed {records.activities.get(id).map(dated) else ""}"
+    :remove_activity(id) => "Removed {dated(records.activities.get(id) else return "")}"
 
     :save_view(id, saved) => "{verb(before.views.has(id))} the view “{saved.name}”"
     :remove_view(id) => "Removed the view “{before.views.get(id)?.name else ""}”"

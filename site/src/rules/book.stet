@@ -1,0 +1,60 @@
+// The book is all that's saved: its contents, the log of their changes, and who stands behind what.
+import json { Json }
+import ./change { Change }
+import ./contents { Contents }
+import ./log { Entry, reports_every_shift, shifts_between }
+import ./records { Id }
+import ./refusal { Refusal }
+import ./summary { summarize }
+
+pub data SignOff { name: Text, at: Moment }
+
+pub type Book {
+  pub readonly contents: Contents = Contents(),
+  pub readonly log: List<Entry> = [],
+  pub readonly sign_offs: Map<Id, SignOff> = Map(),
+}
+
+pub Book is Json
+
+pub fn Book.new(contents: Contents = Contents()) -> Book { Book { contents } }
+
+fn is_supported(contents: Contents, id: Id) -> Bool { contents.standing(id)?.verdict == :supported }
+
+// This is the only way to change a book's contents. A change that makes no difference isn't logged.
+pub fn Book.apply(edit self, change: Change, reason: Str, at: Moment) {
+  claim if fails { identical(self, old self) }
+  claim @log.size >= old @log.size and every i, entry in old @log { identical(@log[i], entry) }
+
+  // No claim's figure or verdict changes without an entry that says so.
+  claim identical(self, old self)
+    or @log.size == old @log.size + 1
+      and reports_every_shift(@log[@log.size - 1].shifts, old @contents, @contents)
+
+  // Nobody's name is left on a claim that the records no longer support.
+  claim identical(self, old self) or every id, _ in @sign_offs { is_supported(@contents, id) }
+
+  contents = change.applied_to(@contents)
+  if contents == @contents { return }
+  shifts = shifts_between(@contents, contents)
+  @log.push(Entry { at, summary: summarize(change, @contents), reason, shifts })
+  @sign_offs = @sign_offs.filter((id, _) => still_stands(@contents, contents, id))
+  @contents = contents
+}
+
+// A sign-off was given to one sentence and one view, so it lapses if either is changed.
+fn still_stands(was: Contents, now: Contents, id: Id) -> Bool {
+  statement = now.statements.get(id) else return false
+  is_supported(now, id)
+    and was.statements.get(id) == statement
+    and was.views.get(statement.view_id)?.scope == now.views.get(statement.view_id)?.scope
+}
+
+pub fn Book.sign_off(edit self, id: Id, name: Str, at: Moment) {
+  claim succeeds == is_supported(@contents, id)
+
+  if not is_supported(@contents, id) { fail Refusal.not_supported }
+  @sign_offs[id] = SignOff { name, at }
+}
+
+pub fn Book.withdraw_sign_off(edit self, id: Id) { @sign_offs.swap_remove(id) }

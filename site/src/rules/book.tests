@@ -1,0 +1,73 @@
+import ./contents { SavedView }
+import ./fixtures { activity, small_contents, statement }
+import ./log { history_of, setback_of }
+import ./records { Participant }
+import ./scope { Scope }
+
+fn Book.make(edit self, change: Change) { @apply(change, "A test", Moment.epoch()) }
+
+fn signed_book() -> Book {
+  var book = Book(small_contents())
+  book.sign_off("families", "Ruth", Moment.epoch())
+  book
+}
+
+test "a correction is logged with what it did to each claim" {
+  var book = Book(small_contents())
+  book.make(:merge_households("H3", "H2"))
+  expect book.log.map(it => it.summary) == ["Merged household H3 into H2"]
+  [shift] = book.log[0].shifts else panic("only one claim counts households")
+  expect shift.before?.range.low == 3 and shift.after.range.low == 2
+  expect shift.before?.verdict == :supported and shift.after.verdict == :contradicted
+}
+
+test "a setback is blamed on the change that turned the verdict, until it's mended" {
+  var book = Book(small_contents())
+  book.make(:merge_households("H3", "H2"))
+  book.make(:merge_households("H2", "H1"))
+  expect setback_of(book.log, "families")?.summary == "Merged household H3 into H2"
+  expect setback_of(book.log, "crowd") is none
+
+  book.make(:undo(small_contents(), "both merges"))
+  expect setback_of(book.log, "families") is none
+  expect history_of(book.log, "families").size == 3
+}
+
+test "a change that's refused, or changes nothing, leaves no trace" {
+  var book = signed_book()
+  expect book.make(:remove_household("H1")) fails Refusal.household_has_members
+  book.make(:correct_participant("E", Participant {}))
+  expect book == signed_book()
+}
+
+test "only a supported claim can be signed off" {
+  var book = Book(small_contents())
+  expect book.sign_off("crowd", "Ruth", Moment.epoch()) fails Refusal.not_supported
+}
+
+fn is_still_signed_after(change: Change) -> Bool {
+  var book = signed_book()
+  book.make(change)
+  book.sign_offs.has("families")
+}
+
+test "a sign-off lapses when the claim loses support, is reworded, or has its view changed" {
+  expect is_still_signed_after(:save_activity("new", activity("food", "Pantry", "2026-05-01", [
+    "E",
+  ])))
+  expect not is_still_signed_after(:merge_households("H3", "H2"))
+  expect not is_still_signed_after(
+    :save_statement("families", statement("Three families.", "helped", :exactly, 3))
+  )
+  wider = SavedView { name: "Families helped", scope: Scope { unit: :households } }
+  expect not is_still_signed_after(:save_view("helped", wider))
+}
+
+test "a book reads back as it was saved, but not if it's been made to break a rule" {
+  var book = signed_book()
+  book.make(:merge_participants("B", "A"))
+  text = json.encode(book)
+  expect json.try_decode<Book>(text) == book
+  expect json.try_decode<Book>(text.replace(`"view_id":"helped"`, `"view_id":"lost"`)) is none
+  expect json.try_decode<Book>(text.replace(`["A","D"]`, `["A","Z"]`)) is none
+}

@@ -1,0 +1,55 @@
+// The log says what was changed, why, and what that did to each claim.
+import ./contents { Contents, Standing }
+import ./records { Id }
+
+// `before` is none for a claim that has just been added.
+pub data Shift { key statement_id: Id, before: Standing?, after: Standing }
+
+pub fn Shift.changes_verdict(self) -> Bool {
+  @before is some(was) and was.verdict != @after.verdict
+}
+
+pub fn Shift.is_setback(self) -> Bool {
+  @before is some(was) and Int(was.verdict) < Int(@after.verdict)
+}
+
+pub data Entry { at: Moment, summary: Text, reason: Text, shifts: List<Shift> }
+
+pub spec fn reports_every_shift(shifts: [Shift], was: Contents, now: Contents) -> Bool {
+  every id, _ in now.statements {
+    was.standing(id) == now.standing(id) or any shift in shifts {
+      shift.statement_id == id
+        and shift.before == was.standing(id)
+        and shift.after == now.standing(id)
+    }
+  }
+}
+
+pub fn shifts_between(was: Contents, now: Contents) -> List<Shift> {
+  claim reports_every_shift(result, was, now)
+
+  var shifts = List<Shift>()
+  for id, _ in now.statements {
+    before = was.standing(id)
+    if now.standing(id) is some(after) and before != after {
+      shifts.push(Shift { statement_id: id, before, after })
+    }
+  }
+
+  shifts
+}
+
+// Returns the entries that moved one claim, newest first, each with only that claim's shift.
+pub fn history_of(log: [Entry], id: Id) -> List<Entry> {
+  log.reversed().filter_map(entry => {
+    shift = try entry.shifts.first_where(it => it.statement_id == id)
+    Entry { ..entry, shifts: [shift] }
+  })
+}
+
+// Returns the entry that gave a claim its present verdict, if that was a turn for the worse.
+pub fn setback_of(log: [Entry], id: Id) -> Entry? {
+  history = history_of(log, id)
+  turn = try history.first_where(entry => entry.shifts.any(it => it.changes_verdict()))
+  if turn.shifts.any(it => it.is_setback()) { turn } else { none }
+}
