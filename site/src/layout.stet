@@ -1,0 +1,18 @@
+import icons { Icon }
+import router
+
+pub view Layout(children: view()) {
+  <div class="shell side">
+    <header>
+      <a class="brand" href="/"><Icon name={icons.book_open_check}/>"Evidence Book"</a>
+      <nav>
+        <a href="/" aria-current={current("claims")}><Icon name={icons.quote}/>"Claims"</a>
+      </nav>
+    </header>
+    <main class="flow">children()</main>
+  </div>
+}
+
+fn current(section: Str) -> Literal? {
+  if (router.segments().first() else "claims") == section { "page" } else { none }
+}

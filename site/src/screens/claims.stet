@@ -1,0 +1,56 @@
+// The first screen has each published sentence, marked as a proofreader would mark it.
+import ../layout { Layout }
+import ../parts/gauge { Gauge }
+import ../parts/verdict_badge { VerdictBadge }
+import ../rules/contents { Standing }
+import ../rules/records { Id }
+import ../rules/verdict { Verdict }
+import ../state
+
+data Row { key id: Id, source: Text, standing: Standing }
+
+view Claims(edit only: Verdict? = none) at "/" in Layout {
+  live rows = state.contents.statements.filter_map((id, statement) => Row {
+    id,
+    source: statement.source,
+    standing: try state.contents.standing(id),
+  })
+
+  live shown = @rows.filter(row => @only is none or @only == row.standing.verdict)
+
+  <title>"Claims · Evidence Book"</title>
+  <header>
+    <hgroup><h1>"What we've published"</h1><p>{state.saved.title}</p></hgroup>
+  </header>
+  <div class="tallies" role="group" aria-label="Show only">
+    for verdict in Verdict.all {
+      <button
+        class="plain tally is-{verdict.name}"
+        aria-pressed={@only == verdict}
+        on.click={@only = if @only == verdict { none } else { verdict }}
+      >
+        <b>"{@rows.count(row => row.standing.verdict == verdict)}"</b> " {verdict.name}"
+      </button>
+    }
+  </div>
+  if @shown.is_empty() {
+    <p class="empty">"No claim is {@only?.name else "here yet"}."</p>
+  } else {
+    <div class="paper">
+      for row in @shown { <ClaimRow row={row}/> }
+    </div>
+  }
+}
+
+view ClaimRow(row: Row) {
+  <article class="claim is-{row.standing.verdict.name}">
+    <div>
+      <a class="sentence" href="/claims/{row.id}"><mark>{row.standing.sentence}</mark></a>
+      <p class="source muted">{row.source}</p>
+    </div>
+    <div class="margin">
+      <VerdictBadge verdict={row.standing.verdict}/>
+      <Gauge standing={row.standing}/>
+    </div>
+  </article>
+}
