@@ -65,3 +65,5 @@ h2 { font-size: 1.3rem; overflow-wrap: anywhere }
 
 .is-uncertain .sentence mark { text-decoration: underline wavy var(--verdict-mark) 1px; text-underline-offset: 0.25em }
 .is-contradicted .sentence mark { text-decoration: line-through var(--verdict-mark) 1px }
+
+.back { display: inline-flex; align-items: center; gap: 0.4em; margin-right: auto; text-decoration: none }

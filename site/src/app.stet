@@ -1,6 +1,7 @@
 import calls { CallError }
 import ./layout { Layout }
 import ./screens/claims
+import ./screens/evidence
 
 view NotFound(error: CallError) at else in Layout {
   <title>"Not found"</title>

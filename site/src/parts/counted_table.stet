@@ -1,0 +1,47 @@
+// Lists each person or household that's in a count, once.
+import fields { Fields }
+import extra/data_table { DataTable, column }
+import ../rules/count { Identity, Tally }
+import ../rules/scope { Scope }
+import ../rules/working { trails }
+import ../state
+
+data Row { code: Text, is_household: Bool, programs: Text, sign_ins: Int, status: Text }
+pub Row is Fields
+
+pub view CountedTable(scope: Scope, tally: Tally) {
+  live rows = trails(state.records, scope, tally.confirmed.union(tally.unconfirmed))
+    .map((identity, trail) => Row {
+      code: match identity {
+        :person(code) | :household(code) | :unknown_household(code) => code
+      },
+      is_household: identity is :household(_),
+      programs: trail.programs.map(id => state.records.programs[id]).sorted().join(", "),
+      sign_ins: trail.sign_ins,
+      status: status(identity, tally),
+    })
+
+  live columns = [
+    column("code", "Code"),
+    column("programs", "Programs", cell_class: "wrap"),
+    column("status", "Counted", filter: true),
+    column("sign_ins", "Sign-ins"),
+  ]
+  live table =
+    data_table.table(@rows, row => "{row.is_household} {row.code}", @columns, default_sort: "code")
+
+  <DataTable
+    table={@table}
+    label="Who is counted"
+    empty="Nobody in this view signed in with a code."
+  />
+}
+
+fn status(identity: Identity, tally: Tally) -> Text {
+  if tally.confirmed.has(identity) { return "Once" }
+  if identity is :unknown_household(_) {
+    "Perhaps: no household"
+  } else {
+    "Perhaps: no age or area"
+  }
+}

@@ -1,0 +1,64 @@
+// How a count was reached, as a sum that a trustee could check, beside a picture of it.
+import ../rules/count { Tally }
+import ../rules/scope { Scope, Unit }
+import ../rules/working { working }
+import ../state
+import ./dots { Dots }
+
+pub view Ledger(scope: Scope, tally: Tally) {
+  live steps = working(state.records, scope, tally)
+
+  <section class="paper">
+    <h2>"How it's counted"</h2>
+    <div class="working">
+      <dl class="ledger">
+        <Line label="Sign-ins by code" count={@steps.sign_ins}/>
+        <Line label="Repeats within a program" sign="−" count={@steps.return_visits}/>
+        <Line label="Already counted in another program" sign="−" count={@steps.overlap}/>
+        <Line label="Distinct {scope.unit.many}" count={tally.confirmed.size} is_total={true}/>
+        if tally.range.high > tally.confirmed.size {
+          <Line
+            label="Low end"
+            note={low_note(tally, scope.unit)}
+            count={tally.range.low}
+            is_total={true}
+          />
+          <Line label="High end" note={high_note(tally)} count={tally.range.high} is_total={true}/>
+        }
+      </dl>
+      <Dots tally={tally} in_several_programs={@steps.in_several_programs} unit={scope.unit}/>
+    </div>
+  </section>
+}
+
+view Line(label: Str, count: Int, sign: Str = "", note: Str = "", is_total: Bool = false) {
+  <div class.total={is_total}>
+    <dt>
+      {label} if not note.is_empty() { <small>{note}</small> }
+    </dt>
+    <dd>
+      if count > 0 { {sign} } {count.with_commas()}
+    </dd>
+  </div>
+}
+
+fn low_note(tally: Tally, unit: Unit) -> Str {
+  if tally.range.low == tally.confirmed.size { return "If none of those below adds to the count." }
+  match unit {
+    :people => "This many were at one activity together."
+    :households => "Everyone who came could share one home."
+  }
+}
+
+fn high_note(tally: Tally) -> Text {
+  var doubts = List<Text>()
+  if tally.heads > 0 {
+    doubts.push("the {tally.heads.with_commas()} in head counts")
+  }
+
+  if not tally.unconfirmed.is_empty() {
+    doubts.push("the {tally.unconfirmed.size.with_commas()} with missing details")
+  }
+
+  "If each of {doubts.join(" and ")} adds one."
+}

@@ -1,0 +1,80 @@
+// One claim, and all that it rests on.
+import icons { Icon }
+import widgets/tabs
+import ../layout { Layout }
+import ../parts/activity_table { ActivityTable }
+import ../parts/counted_table { CountedTable }
+import ../parts/gauge { Gauge }
+import ../parts/ledger { Ledger }
+import ../parts/verdict_badge { VerdictBadge }
+import ../rules/contents { Standing, Statement }
+import ../rules/count { tally }
+import ../rules/records { Id }
+import ../rules/scope { Scope }
+import ../rules/words { describe, explain }
+import ../state
+
+table Exhibit | label: Str {
+  counted     | "Who is counted"
+  activities  | "Activities"
+}
+
+view Evidence(id: Id) at "/claims/{id}" in Layout {
+  <title>"Evidence · Evidence Book"</title>
+  <header>
+    <a class="back" href="/"><Icon name={icons.arrow_left}/>"All claims"</a>
+  </header>
+  if state.contents.statements.get(id) is some(statement)
+      and state.contents.standing(id) is some(standing) {
+    <Finding statement={statement} standing={standing}/>
+    <Exhibits scope={state.contents.views[statement.view_id].scope}/>
+  } else {
+    <p class="empty">"This claim isn't in the book."</p>
+  }
+}
+
+view Finding(statement: Statement, standing: Standing) {
+  saved = state.contents.views.get(statement.view_id) else return
+
+  <article class="paper finding is-{standing.verdict.name}">
+    <hgroup>
+      <h1 class="sentence"><mark>{statement.sentence}</mark></h1>
+      <p>{statement.source}</p>
+    </hgroup>
+    <div class="columns">
+      <div>
+        <VerdictBadge verdict={standing.verdict}/>
+        <p class="explanation">{explain(standing)}</p>
+      </div>
+      <Gauge standing={standing}/>
+    </div>
+    <p class="basis muted">
+      "Rests on the view " <a href="/views/{statement.view_id}">{saved.name}</a>
+      ": {describe(saved.scope, state.records)}"
+    </p>
+  </article>
+}
+
+view Exhibits(scope: Scope) {
+  var exhibit = Exhibit.counted
+  live counted = tally(state.records, scope)
+
+  <Ledger scope={scope} tally={@counted}/>
+  <section class="paper">
+    <tabs.Tabs
+      id="exhibits"
+      aria-label="Evidence"
+      items={Exhibit.all}
+      selected={@exhibit}
+      on.select={@exhibit = value}
+    >
+      view label(item) { {item.label} }
+    </tabs.Tabs>
+    <tabs.Panel id="exhibits">
+      match @exhibit {
+        :counted => <CountedTable scope={scope} tally={@counted}/>
+        :activities => <ActivityTable scope={scope}/>
+      }
+    </tabs.Panel>
+  </section>
+}
