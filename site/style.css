@@ -67,3 +67,7 @@ h2 { font-size: 1.3rem; overflow-wrap: anywhere }
 .is-contradicted .sentence mark { text-decoration: line-through var(--verdict-mark) 1px }
 
 .back { display: inline-flex; align-items: center; gap: 0.4em; margin-right: auto; text-decoration: none }
+
+/* This is laid out as a label is, for a widget that can't go inside one. */
+.field { display: grid; gap: 0.375rem; align-content: start }
+.field small { color: var(--muted-foreground) }

@@ -2,6 +2,7 @@ import calls { CallError }
 import ./layout { Layout }
 import ./screens/claims
 import ./screens/evidence
+import ./screens/record_lists
 
 view NotFound(error: CallError) at else in Layout {
   <title>"Not found"</title>

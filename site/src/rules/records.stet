@@ -64,6 +64,12 @@ pub fn Records.areas(self) -> List<Text> {
   Set.of(@households.entries.filter_map((_, household) => household.area)).into_list().sorted()
 }
 
+// Returns what was typed, trimmed, or none if it was left blank.
+pub fn filled(typed: Str) -> Text? {
+  trimmed = unicode.trim(typed)
+  if trimmed.is_empty() { none } else { trimmed }
+}
+
 pub fn is_same_name(a: Str, b: Str) -> Bool { unicode.name_key(a) == unicode.name_key(b) }
 
 pub fn Records.put_household(edit self, code: Code, household: Household) {

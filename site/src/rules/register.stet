@@ -26,6 +26,16 @@ pub fn Register.new<T: Owned + Copy>() -> Register<T> { Register {} }
 
 pub fn Register.has(self, code: Code) -> Bool { @entries.has(code) }
 
+pub fn Register.find(self, code: Code?) -> read T? { @entries.get(try code) }
+
+// Suggests a code such as "P-042", which comes after all those in use that have this prefix.
+pub fn Register.next_code(self, prefix: Str) -> Text {
+  numbers = (@entries.keys() + @merged.keys()).filter_map(
+    code => u32.of(try code.strip_prefix("{prefix}-")?.to_int())
+  )
+  "{prefix}-{(Int(numbers.max() else 0) + 1).zero_pad(3)}"
+}
+
 // Returns the code that this one was merged into, or else the code itself.
 pub fn Register.current_code(self, code: Code) -> Code { @merged.get(code) else code }
 

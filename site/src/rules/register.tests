@@ -34,3 +34,10 @@ test "removing an entry frees the codes that were merged into it" {
   register.remove("B")
   expect register.current_code("A") == "A"
 }
+
+test "a suggested code comes after those that were merged away too" {
+  var register = three_entries()
+  register.put("P-007", 0)
+  register.merge("P-007", "A", add)
+  expect register.next_code("P") == "P-008"
+}

@@ -1,0 +1,63 @@
+// The dialog that every editor shares. It tries the change on a copy of the book as it's typed, so
+// nobody makes a sentence untrue without being told first.
+import widgets/dialog
+import ../parts/shifts { Shifts }
+import ../rules/change { Change }
+import ../rules/contents { Contents }
+import ../rules/log { Shift, shifts_between }
+import ../state
+import ./editing
+
+type Forecast = incomplete | unchanged | refused(why: Text) | allowed(List<Shift>)
+
+fn forecast_of(change: Change?, contents: Contents) -> Forecast {
+  proposed = change else return :incomplete
+  changed = proposed.applied_to(contents) catch refusal { return :refused(refusal.message()) }
+  if changed == contents { :unchanged } else { :allowed(shifts_between(contents, changed)) }
+}
+
+// `change` is none until the fields are complete. `actions` draws any other buttons.
+pub view Frame(title: Str, change: Change?, verb: Str = "Save", children: view(), actions: view()) {
+  var reason = ""
+  live forecast = forecast_of(change, state.contents)
+
+  fn save() {
+    if state.make(change else return, @reason.trim()) { editing.close() }
+  }
+
+  <dialog.AlertDialog class="editor" role="dialog" aria-label={title} on.close={editing.close()}>
+    <form autocomplete="off" on.submit={save()}>
+      <h2>{title}</h2>
+      children()
+      <label>
+        "Note for the log"
+        <input placeholder="Optional: why, or who asked" value={edit @reason}/>
+      </label>
+      <div class="forecast" aria-live="polite"><Outcome forecast={@forecast}/></div>
+      <footer>
+        <div class="row actions">actions()</div>
+        <button type="button" on.click={editing.close()}>"Cancel"</button>
+        <button class="primary" disabled={@forecast is not :allowed(_)}>{verb}</button>
+      </footer>
+    </form>
+  </dialog.AlertDialog>
+}
+
+view Outcome(forecast: Forecast) {
+  match forecast {
+    :incomplete => <p class="muted">"Fill this in to see what it would do to your claims."</p>
+    :unchanged => <p class="muted">"Nothing has changed yet."</p>
+    :refused(why) => <p class="danger">{why}</p>
+    :allowed(shifts) if shifts.is_empty() => <p class="muted">"No claim would be affected."</p>
+    :allowed(shifts) => {
+      <h3>"What this would do to your claims"</h3>
+      <Shifts shifts={shifts}/>
+    }
+  }
+}
+
+pub view RemoveButton(what: Str, change: Change) {
+  <button type="button" class="ghost" on.click={editing.open(:removal(what, change))}>
+    "Remove…"
+  </button>
+}
