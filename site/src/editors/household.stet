@@ -4,6 +4,7 @@ import ../rules/register { Code, read_code }
 import ../state
 import ./fields { NewCodeField, SuggestingField }
 import ./frame { Frame, RemoveButton }
+import ./merge { MergeButton }
 
 pub view HouseholdEditor(existing: Code?) {
   var code: Text = existing else state.records.households.next_code("H")
@@ -24,6 +25,7 @@ pub view HouseholdEditor(existing: Code?) {
     view actions() {
       known = existing else return
       <RemoveButton what="household {known}" change={:remove_household(known)}/>
+      <MergeButton unit={:households} duplicate={known}/>
     }
   </Frame>
 }

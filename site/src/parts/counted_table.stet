@@ -2,11 +2,13 @@
 import fields { Fields }
 import extra/data_table { DataTable, column }
 import ../rules/count { Identity, Tally }
+import ../rules/register { Code }
 import ../rules/scope { Scope }
 import ../rules/working { trails }
 import ../state
+import ./row_link { RowLink }
 
-data Row { code: Text, is_household: Bool, programs: Text, sign_ins: Int, status: Text }
+data Row { code: Code, is_household: Bool, programs: Text, sign_ins: Int, status: Text }
 pub Row is Fields
 
 pub view CountedTable(scope: Scope, tally: Tally) {
@@ -34,7 +36,15 @@ pub view CountedTable(scope: Scope, tally: Tally) {
     table={@table}
     label="Who is counted"
     empty="Nobody in this view signed in with a code."
-  />
+  >
+    view cell(row, field) {
+      match field {
+        "code" if row.is_household => <RowLink label={row.code} editor={:household(row.code)}/>
+        "code" => <RowLink label={row.code} editor={:participant(row.code)}/>
+        else => "{@table.cell_text(row, field)}"
+      }
+    }
+  </DataTable>
 }
 
 fn status(identity: Identity, tally: Tally) -> Text {

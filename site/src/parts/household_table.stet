@@ -1,8 +1,8 @@
 import fields { Fields }
 import extra/data_table { DataTable, column }
-import ../editors/editing
 import ../rules/register { Code }
 import ../state
+import ./row_link { RowLink }
 
 data Row { code: Code, area: Text, members: Text }
 pub Row is Fields
@@ -25,12 +25,9 @@ pub view HouseholdTable() {
 
   <DataTable table={@table} label="Households" empty="There are no households yet.">
     view cell(row, field) {
-      if field == "code" {
-        <button class="link row-link" on.click={editing.open(:household(row.code))}>
-          {row.code}
-        </button>
-      } else {
-        {@table.cell_text(row, field)}
+      match field {
+        "code" => <RowLink label={row.code} editor={:household(row.code)}/>
+        else => "{@table.cell_text(row, field)}"
       }
     }
   </DataTable>

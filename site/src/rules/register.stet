@@ -26,6 +26,8 @@ pub fn Register.new<T: Owned + Copy>() -> Register<T> { Register {} }
 
 pub fn Register.has(self, code: Code) -> Bool { @entries.has(code) }
 
+pub fn Register.codes(self) -> List<Text> { @entries.map((code, _) => Text(code)) }
+
 pub fn Register.find(self, code: Code?) -> read T? { @entries.get(try code) }
 
 // Suggests a code such as "P-042", which comes after all those in use that have this prefix.

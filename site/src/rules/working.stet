@@ -1,6 +1,7 @@
 // The working behind a count: who is in it, and how many sign-ins came down to that number.
 import ./count { Identity, Tally, activities_in, identify }
 import ./records { Id, Records }
+import ./register { Code }
 import ./scope { Scope }
 
 pub data Trail { sign_ins: Int = 0, programs: Set<Id> = Set() }
@@ -34,4 +35,13 @@ pub fn working(records: Records, scope: Scope, tally: Tally) -> Working {
     overlap: all.sum(trail => trail.programs.size - 1),
     in_several_programs: all.count(trail => trail.programs.size > 1),
   }
+}
+
+pub fn sign_ins_by_code(records: Records) -> Map<Code, Int> {
+  var counts = Map<Code, Int>()
+  for _, activity in records.activities {
+    for code in activity.attendees { counts.increment(code) }
+  }
+
+  counts
 }

@@ -3,9 +3,11 @@ import widgets/tabs
 import ../editors/editing { Editor }
 import ../layout { Layout }
 import ../parts/household_table { HouseholdTable }
+import ../parts/participant_table { ParticipantTable }
 
-table Kind   | label: Str   | adding: Str       | editor: Editor {
-  households | "Households" | "Add a household" | :household(none)
+table Kind     | label: Str     | adding: Str         | editor: Editor {
+  participants | "Participants" | "Add a participant" | :participant(none)
+  households   | "Households"   | "Add a household"   | :household(none)
 }
 
 view RecordLists(edit kind: Kind = :households) at "/records" in Layout {
@@ -31,6 +33,7 @@ view RecordLists(edit kind: Kind = :households) at "/records" in Layout {
     </tabs.Tabs>
     <tabs.Panel id="kinds">
       match @kind {
+        :participants => <ParticipantTable/>
         :households => <HouseholdTable/>
       }
     </tabs.Panel>
