@@ -70,4 +70,6 @@ h2 { font-size: 1.3rem; overflow-wrap: anywhere }
 
 /* This is laid out as a label is, for a widget that can't go inside one. */
 .field { display: grid; gap: 0.375rem; align-content: start }
-.field small { color: var(--muted-foreground) }
+.field small:not(.danger) { color: var(--muted-foreground) }
+
+.pair { display: grid; grid-template-columns: repeat(auto-fit, minmax(9rem, 1fr)); gap: 1rem; align-items: start }

@@ -1,13 +1,17 @@
 // Which editor is open. Any screen can open one, so a record can be corrected from the evidence
 // that it's part of.
+import page
 import ../rules/change { Change }
+import ../rules/records { Id }
 import ../rules/register { Code }
 import ../rules/scope { Unit }
 
-// A code or an id of none stands for a new record.
+// A new record has no code yet, or an id that the book doesn't have.
 pub type Editor =
   | household(Code?)
   | participant(Code?)
+  | program(Id)
+  | activity(Id)
   | merge(unit: Unit, duplicate: Code, suggested: Text)
   | removal(what: Text, change: Change)
 
@@ -16,3 +20,5 @@ pub var editor: Editor? = none
 pub fn open(take chosen: Editor) { @editor = chosen }
 
 pub fn close() { @editor = none }
+
+pub fn new_id() -> Id { page.uuid() }

@@ -1,8 +1,10 @@
+import ./activity { ActivityEditor }
 import ./editing
 import ./frame { Frame }
 import ./household { HouseholdEditor }
 import ./merge { MergeEditor }
 import ./participant { ParticipantEditor }
+import ./program { ProgramEditor }
 
 pub view OpenEditor() {
   editor = editing.editor else return
@@ -10,6 +12,8 @@ pub view OpenEditor() {
   match editor {
     :household(code) => <HouseholdEditor existing={code}/>
     :participant(code) => <ParticipantEditor existing={code}/>
+    :program(id) => <ProgramEditor id={id}/>
+    :activity(id) => <ActivityEditor id={id}/>
     :merge(unit, duplicate, suggested) => <MergeEditor
       unit={unit}
       duplicate={duplicate}

@@ -4,6 +4,7 @@ import extra/data_table { DataTable, column }
 import ../rules/records { Id }
 import ../rules/scope { Scope }
 import ../state
+import ./row_link { RowLink }
 
 data Row { id: Id, title: Text, date: Date, program: Text, signed_in: Int, head_count: Int? }
 pub Row is Fields
@@ -30,5 +31,12 @@ pub view ActivityTable(scope: Scope) {
   ]
   live table = data_table.table(@rows, row => row.id, @columns, default_sort: "-date")
 
-  <DataTable table={@table} label="Activities" empty="There are no activities here yet."/>
+  <DataTable table={@table} label="Activities" empty="There are no activities here yet.">
+    view cell(row, field) {
+      match field {
+        "title" => <RowLink label={row.title} editor={:activity(row.id)}/>
+        else => "{@table.cell_text(row, field)}"
+      }
+    }
+  </DataTable>
 }

@@ -2,22 +2,36 @@ import icons { Icon }
 import widgets/tabs
 import ../editors/editing { Editor }
 import ../layout { Layout }
+import ../parts/activity_table { ActivityTable }
 import ../parts/household_table { HouseholdTable }
 import ../parts/participant_table { ParticipantTable }
+import ../parts/program_table { ProgramTable }
+import ../rules/scope { Scope }
 
-table Kind     | label: Str     | adding: Str         | editor: Editor {
-  participants | "Participants" | "Add a participant" | :participant(none)
-  households   | "Households"   | "Add a household"   | :household(none)
+table Kind     | label: Str     | adding: Str {
+  activities   | "Activities"   | "Add an activity"
+  participants | "Participants" | "Add a participant"
+  households   | "Households"   | "Add a household"
+  programs     | "Programs"     | "Add a program"
 }
 
-view RecordLists(edit kind: Kind = :households) at "/records" in Layout {
+fn editor_for_new(kind: Kind) -> Editor {
+  match kind {
+    :activities => :activity(editing.new_id())
+    :participants => :participant(none)
+    :households => :household(none)
+    :programs => :program(editing.new_id())
+  }
+}
+
+view RecordLists(edit kind: Kind = :activities) at "/records" in Layout {
   <title>"{@kind.label} · Evidence Book"</title>
   <header>
     <hgroup>
       <h1>"Records"</h1>
       <p>"Open a row to correct it. You'll see what that does to your claims before you save."</p>
     </hgroup>
-    <button class="primary" on.click={editing.open(@kind.editor)}>
+    <button class="primary" on.click={editing.open(editor_for_new(@kind))}>
       <Icon name={icons.plus}/>{@kind.adding}
     </button>
   </header>
@@ -33,8 +47,10 @@ view RecordLists(edit kind: Kind = :households) at "/records" in Layout {
     </tabs.Tabs>
     <tabs.Panel id="kinds">
       match @kind {
+        :activities => <ActivityTable scope={Scope {}}/>
         :participants => <ParticipantTable/>
         :households => <HouseholdTable/>
+        :programs => <ProgramTable/>
       }
     </tabs.Panel>
   </div>

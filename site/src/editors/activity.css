@@ -1,0 +1,1 @@
+.sheet :global(.multi-select) { max-height: 10rem; overflow-y: auto }

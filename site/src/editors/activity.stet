@@ -1,0 +1,110 @@
+import locale
+import widgets/combobox { MultiSelect, Option }
+import ../rules/change { Change }
+import ../rules/records { Activity, HeadCount, Id, filled }
+import ../rules/register { Code, code_rule, read_code }
+import ../state
+import ./fields { is_bad_code, suggestions }
+import ./frame { Frame, RemoveButton }
+
+pub view ActivityEditor(id: Id) {
+  live saved = state.records.activities.get(id)
+  var title = @saved?.title else ""
+  var program = @saved?.program else state.records.programs.keys().first() else ""
+  var date = @saved?.date else locale.local_date(Clock.now())
+  var codes = @saved?.attendees.map(code => Text(code)).sorted() else []
+  var head_count = "{@saved?.head_count else 0}"
+
+  fn change() -> Change? {
+    var attendees = Set<Code>()
+    for typed in @codes { attendees.add(try read_code(typed)) }
+    :save_activity(id, Activity {
+      program: try filled(@program),
+      title: try filled(@title),
+      date: try @date,
+      attendees,
+      head_count: try read_head_count(@head_count),
+    })
+  }
+
+  <Frame
+    title={if @saved is none { "Add an activity" } else { "Correct an activity" }}
+    change={change()}
+  >
+    if state.records.programs.is_empty() {
+      <p class="alert warning">"An activity belongs to a program, so add one of those first."</p>
+    }
+    <label>"Title" <input value={edit @title}/></label>
+    <div class="pair">
+      <label>
+        "Part of"
+        <select value={edit @program}>
+          for program_id, name in state.records.programs {
+            <option value={program_id}>{name}</option>
+          }
+        </select>
+      </label>
+      <label>"Held on" <input type="date" value={edit @date}/></label>
+    </div>
+    <SignInSheet codes={edit @codes}/>
+    <div class="field">
+      <label for="heads">"Head count of anyone else"</label>
+      <input id="heads" inputmode="numeric" value={edit @head_count}/>
+      if read_head_count(@head_count) is none {
+        <small class="danger">"Enter a whole number, up to a million."</small>
+      } else {
+        <small>"Count only those who gave no code. They widen a total into a range."</small>
+      }
+    </div>
+    view actions() {
+      if @saved is some(activity) {
+        <RemoveButton what="“{activity.title}”" change={:remove_activity(id)}/>
+      }
+    }
+  </Frame>
+}
+
+// A blank means nobody, but a typing mistake mustn't.
+fn read_head_count(typed: Str) -> HeadCount? {
+  if typed.is_blank() { 0 } else { HeadCount.of(try typed.trim().to_int()) }
+}
+
+fn option(code: Str) -> Option { Option { value: code, label: code } }
+
+view SignInSheet(edit codes: List<Text>) {
+  var search = ""
+  live unused = Set.of(state.records.participants.codes()).difference(Set.of(@codes)).into_list()
+  live new_count = @codes.count(typed => is_new(typed))
+
+  <div class="field sheet">
+    <label for="sheet">"Codes on the sign-in sheet"</label>
+    <MultiSelect
+      id="sheet"
+      allows_custom={true}
+      chosen={@codes.map(it => option(it))}
+      options={suggestions(@unused, @search).map(it => option(it))}
+      on.search={@search = value}
+      on.change={@codes = value.map(it => it.value)}
+    >
+      view chip(chosen) {
+        {chosen.label}
+        if is_bad_code(chosen.value) { <b class="danger">" (not a code)"</b> }
+        if is_new(chosen.value) { <b>" (new)"</b> }
+      }
+    </MultiSelect>
+    if @codes.first_where(typed => is_bad_code(typed)) is some(bad) {
+      <small class="danger">"“{bad}” isn't a code. {code_rule}"</small>
+    } else if @new_count > 0 {
+      <small>
+        "{@new_count.with_noun("new participant", "new participants")} will be registered."
+      </small>
+    } else {
+      <small>"Pick codes, or paste a column of them from a spreadsheet."</small>
+    }
+  </div>
+}
+
+fn is_new(typed: Str) -> Bool {
+  participants = state.records.participants
+  read_code(typed) is some(code) and not participants.has(participants.current_code(code))
+}
