@@ -12,7 +12,8 @@
 
 body, .shell { background: var(--desk) }
 h1 { font-size: 2rem; overflow-wrap: anywhere }
-h2 { font-size: 1.3rem; overflow-wrap: anywhere }
+h2 { font-family: var(--font-heading); font-size: 1.4rem; overflow-wrap: anywhere }
+.spine { --sidebar: #1a2840; --accent: #31456a; --secondary: #263858; background: var(--sidebar) }
 .brand { font-family: var(--font-heading); font-size: 1.2rem }
 
 .paper {
@@ -26,6 +27,9 @@ h2 { font-size: 1.3rem; overflow-wrap: anywhere }
   border-radius: 10px;
   box-shadow: 0 1px 2px #0000000d;
 }
+
+.paper p { margin-bottom: 0 }
+.paper table { --row-background: var(--card) }
 
 /* A verdict's class sets the colors for all that's inside it. */
 .is-supported { --verdict-ink: var(--success); --verdict-mark: var(--success-mark) }

@@ -1,5 +1,6 @@
 import calls { CallError }
 import ./layout { Layout }
+import ./screens/change_log
 import ./screens/claims
 import ./screens/evidence
 import ./screens/record_lists

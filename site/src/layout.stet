@@ -2,15 +2,22 @@ import icons { Icon }
 import router
 import widgets/toasts
 import ./editors/open_editor { OpenEditor }
+import ./state
 
 pub view Layout(children: view()) {
   <div class="shell side">
-    <header>
+    <header class="dark spine">
       <a class="brand" href="/"><Icon name={icons.book_open_check}/>"Evidence Book"</a>
       <nav>
         <a href="/" aria-current={current("claims")}><Icon name={icons.quote}/>"Claims"</a>
         <a href="/records" aria-current={current("records")}><Icon name={icons.users}/>"Records"</a>
+        <a href="/log" aria-current={current("log")}><Icon name={icons.scroll_text}/>"Log"</a>
       </nav>
+      <div class="row">
+        <button class="ghost" disabled={not state.can_undo} on.click={state.undo_last()}>
+          <Icon name={icons.undo_2}/>"Undo"
+        </button>
+      </div>
     </header>
     <main class="flow">children()</main>
   </div>

@@ -1,9 +1,11 @@
 // The page's one saved value, and the only code that changes it.
 import json { Json }
 import storage
+import extra/undo
 import widgets/toasts
 import ./rules/book { Book }
 import ./rules/change { Change }
+import ./rules/contents { Contents }
 import ./rules/log { Entry }
 import ./rules/sample
 
@@ -14,23 +16,47 @@ fn saved_sample() -> Saved {
   Saved { title: sample.title, book: Book(sample.contents()), is_sample: true }
 }
 
-live slot = storage.slot("evidence-book", saved_sample(), area: :unsent)
+data Step { before: Contents, summary: Text }
+
+var history = undo.History<Step>.new(max_steps: 30)
+
+// After another tab's change, an undo here would erase that too.
+live slot =
+  storage.slot("evidence-book", saved_sample(), area: :unsent, on.outside_change: @history.clear())
 
 pub live saved = @slot.value
 pub live book = @slot.value.book
 pub live contents = @slot.value.book.contents
 pub live records = @slot.value.book.contents.records
+pub live can_undo = @history.can_undo()
 
 // Returns false if the change was refused, after saying why.
 pub fn make(change: Change, reason: Str) -> Bool {
+  step = apply(change, reason) else return false
+  @history.record(step)
+  true
+}
+
+// An undo is logged as a change of its own, so the log never loses an entry.
+pub fn undo_last() {
+  @slot.read_again()
+  var step = Step { before: @contents, summary: "" }
+  if @history.undo(edit step) { _ = apply(:undo(step.before, step.summary), "") }
+}
+
+fn apply(change: Change, reason: Str) -> Step? {
+  @slot.read_again()
+  before = copy @contents
   now = Clock.now()
   @slot.change(it => it.book.apply(change, reason, now)) catch refusal {
     toasts.show(refusal.message(), kind: :error)
-    return false
+    return none
   }
 
-  if @book.log.last() is some(entry) { announce(entry) }
-  true
+  if @contents == before { return none }
+  entry = try @book.log.last()
+  announce(entry)
+  Step { before, summary: entry.summary }
 }
 
 fn announce(entry: Entry) {

@@ -1,6 +1,7 @@
 // The first screen has each published sentence, marked as a proofreader would mark it.
 import ../layout { Layout }
 import ../parts/gauge { Gauge }
+import ../parts/setback { Setback }
 import ../parts/verdict_badge { VerdictBadge }
 import ../rules/contents { Standing }
 import ../rules/records { Id }
@@ -47,6 +48,7 @@ view ClaimRow(row: Row) {
     <div>
       <a class="sentence" href="/claims/{row.id}"><mark>{row.standing.sentence}</mark></a>
       <p class="source muted">{row.source}</p>
+      <Setback id={row.id}/>
     </div>
     <div class="margin">
       <VerdictBadge verdict={row.standing.verdict}/>

@@ -6,9 +6,12 @@ import ../parts/activity_table { ActivityTable }
 import ../parts/counted_table { CountedTable }
 import ../parts/gauge { Gauge }
 import ../parts/ledger { Ledger }
+import ../parts/setback { Setback }
+import ../parts/timeline { Timeline }
 import ../parts/verdict_badge { VerdictBadge }
 import ../rules/contents { Standing, Statement }
 import ../rules/count { tally }
+import ../rules/log { history_of }
 import ../rules/records { Id }
 import ../rules/scope { Scope }
 import ../rules/words { describe, explain }
@@ -17,6 +20,7 @@ import ../state
 table Exhibit | label: Str {
   counted     | "Who is counted"
   activities  | "Activities"
+  history     | "History"
 }
 
 view Evidence(id: Id) at "/claims/{id}" in Layout {
@@ -26,14 +30,14 @@ view Evidence(id: Id) at "/claims/{id}" in Layout {
   </header>
   if state.contents.statements.get(id) is some(statement)
       and state.contents.standing(id) is some(standing) {
-    <Finding statement={statement} standing={standing}/>
-    <Exhibits scope={state.contents.views[statement.view_id].scope}/>
+    <Finding id={id} statement={statement} standing={standing}/>
+    <Exhibits id={id} scope={state.contents.views[statement.view_id].scope}/>
   } else {
     <p class="empty">"This claim isn't in the book."</p>
   }
 }
 
-view Finding(statement: Statement, standing: Standing) {
+view Finding(id: Id, statement: Statement, standing: Standing) {
   saved = state.contents.views.get(statement.view_id) else return
 
   <article class="paper finding is-{standing.verdict.name}">
@@ -48,6 +52,7 @@ view Finding(statement: Statement, standing: Standing) {
       </div>
       <Gauge standing={standing}/>
     </div>
+    <Setback id={id}/>
     <p class="basis muted">
       "Rests on the view " <a href="/views/{statement.view_id}">{saved.name}</a>
       ": {describe(saved.scope, state.records)}"
@@ -55,9 +60,10 @@ view Finding(statement: Statement, standing: Standing) {
   </article>
 }
 
-view Exhibits(scope: Scope) {
+view Exhibits(id: Id, scope: Scope) {
   var exhibit = Exhibit.counted
   live counted = tally(state.records, scope)
+  live history = history_of(state.book.log, id)
 
   <Ledger scope={scope} tally={@counted}/>
   <section class="paper">
@@ -74,6 +80,8 @@ view Exhibits(scope: Scope) {
       match @exhibit {
         :counted => <CountedTable scope={scope} tally={@counted}/>
         :activities => <ActivityTable scope={scope}/>
+        :history if @history.is_empty() => <p class="empty">"No change has moved this claim."</p>
+        :history => <Timeline entries={@history}/>
       }
     </tabs.Panel>
   </section>
