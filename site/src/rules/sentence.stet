@@ -1,0 +1,125 @@
+// Reads the figure in an English sentence, such as "over five hundred families". It's only a guess,
+// which fills in a form and warns of a mismatch. No verdict depends on it.
+import ./scope { Unit }
+import ./verdict { Assertion, Figure, Wording }
+
+pub data Reading { assertion: Assertion, unit: Unit? }
+
+const ones = [
+  "zero", "one", "two", "three", "four", "five", "six", "seven", "eight", "nine", "ten", "eleven",
+  "twelve", "thirteen", "fourteen", "fifteen", "sixteen", "seventeen", "eighteen", "nineteen",
+]
+
+const tens = ["twenty", "thirty", "forty", "fifty", "sixty", "seventy", "eighty", "ninety"]
+
+const household_nouns = ["household", "households", "family", "families", "homes"]
+
+const people_nouns = [
+  "person", "people", "children", "adults", "participants", "visitors", "residents", "women", "men",
+]
+
+// A phrase has to come before any that it ends with, as "no more than" does.
+const lead_ins: [(Str, Wording)] = [
+  ("no more than", :at_most), ("at most", :at_most), ("up to", :at_most),
+  ("no fewer than", :at_least), ("no less than", :at_least), ("at least", :at_least),
+  ("more than", :more_than), ("over", :more_than),
+  ("fewer than", :fewer_than), ("less than", :fewer_than), ("under", :fewer_than),
+  ("about", :about), ("around", :about), ("roughly", :about), ("approximately", :about),
+  ("nearly", :about), ("almost", :about), ("some", :about),
+]
+
+// A noun may be this many words after its number, as in "40 local young people".
+const noun_reach = 3
+
+// Returns each figure in the sentence. Those nearest to a noun for people or households come first,
+// so that a year or an age isn't taken for the count.
+pub fn readings(sentence: Str) -> List<Reading> {
+  words = words_of(sentence)
+  var found = List<(Int, Reading)>(), start = 0
+  while start < words.size {
+    (number, length) = number_at(words[start..])
+    rest = words[start + length..]
+    if length > 0 and Figure.of(number) is some(figure) {
+      gap = rest.first_items(noun_reach).find_where(word => unit_of(word) is not none)
+      assertion = Assertion { wording: wording_between(words[..start], rest), figure }
+      unit = if gap is some(at) { unit_of(rest[at]) } else { none }
+      found.push((gap else noun_reach, Reading { assertion, unit }))
+    }
+
+    start += max(1, length)
+  }
+
+  found.sorted_by(it => it.0).map(it => it.1)
+}
+
+// Says how a sentence seems to differ from what's being checked, if it does.
+pub fn mismatch(sentence: Str, checked: Assertion, unit: Unit) -> Text? {
+  all = readings(sentence)
+  likeliest = try all.first()
+  same = all.first_where(it => it.assertion == checked)
+    else return "The sentence seems to say {likeliest.assertion.label()}, but it's checked as {checked.label()}."
+
+  said = try same.unit
+  if said == unit { return none }
+  "The sentence seems to count {said.many}, but its view counts {unit.many}."
+}
+
+fn words_of(sentence: Str) -> List<Text> {
+  var plain = "{sentence.lower_ascii()} ".replace(", ", " , ").replace("+", " or more ")
+  for mark in [". ", "-", "–", "—", "!", ":", ";", "(", ")", "\"", "“", "”", "\u{a0}"] {
+    plain = plain.replace(mark, " ")
+  }
+
+  plain.words().list().map(word => Text(word))
+}
+
+// Returns the number that the words begin with, and how many of them it takes up, which may be
+// none.
+fn number_at(words: [Text]) -> (Int, Int) {
+  var total = 0, part = 0, length = 0
+  for i, word in words {
+    if part > 1_000_000_000 { break }
+    if i == 0 and word.replace(",", "").parse_digits(10) is some(digits) {
+      part = digits
+    } else if small_number(word) is some(small)
+        and (part % 100 == 0 or small < 10 and part % 10 == 0) {
+      part += small
+    } else if word == "hundred" {
+      part = max(part, 1) * 100
+    } else if word is "thousand" | "million" {
+      total += max(part, 1) * (if word == "thousand" { 1000 } else { 1_000_000 })
+      part = 0
+    } else if is_filler(words, i) {
+      continue
+    } else {
+      break
+    }
+
+    length = i + 1
+  }
+
+  (total + part, length)
+}
+
+// These are the "a" of "a hundred", and the "and" of "a hundred and six".
+fn is_filler(words: [Text], at: Int) -> Bool {
+  if at == 0 {
+    return words is ["a", "hundred" | "thousand" | "million", ..]
+  }
+
+  words[at] == "and" and words[at - 1] is "hundred" | "thousand"
+}
+
+fn small_number(word: Str) -> Int? { ones.find(word) else (20 + 10 * try tens.find(word)) }
+
+fn unit_of(word: Str) -> Unit? {
+  if household_nouns.has(word) { return :households }
+  if people_nouns.has(word) { :people } else { none }
+}
+
+fn wording_between(before: [Text], after: [Text]) -> Wording {
+  if after is ["or", "more", ..] { return :at_least }
+  if after is ["or", "fewer", ..] { return :at_most }
+  lead = " {before.join(" ")}"
+  lead_ins.first_where(((phrase, _)) => lead.ends_with(" {phrase}"))?.1 else :exactly
+}
