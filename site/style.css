@@ -77,3 +77,8 @@ h2 { font-family: var(--font-heading); font-size: 1.4rem; overflow-wrap: anywher
 .field small:not(.danger) { color: var(--muted-foreground) }
 
 .pair { display: grid; grid-template-columns: repeat(auto-fit, minmax(9rem, 1fr)); gap: 1rem; align-items: start }
+
+@media print {
+  body, .shell { background: none }
+  .spine, main > header :is(button, .back) { display: none }
+}

@@ -1,5 +1,6 @@
 // The dialog that every editor shares. It tries the change on a copy of the book as it's typed, so
 // nobody makes a sentence untrue without being told first.
+import router
 import widgets/dialog
 import ../parts/shifts { Shifts }
 import ../rules/change { Change }
@@ -22,18 +23,28 @@ pub view Frame(title: Str, change: Change?, verb: Str = "Save", children: view()
   live forecast = forecast_of(change, state.contents)
 
   fn save() {
-    if state.make(change else return, @reason.trim()) { editing.close() }
+    chosen = copy (change else return)
+    if not state.make(chosen, @reason.trim()) { return }
+    editing.close()
+    if chosen is :remove_statement(_) { router.replace("/") }
   }
 
   <dialog.AlertDialog class="editor" role="dialog" aria-label={title} on.close={editing.close()}>
     <form autocomplete="off" on.submit={save()}>
       <h2>{title}</h2>
-      children()
-      <label>
-        "Note for the log"
-        <input placeholder="Optional: why, or who asked" value={edit @reason}/>
-      </label>
-      <div class="forecast" aria-live="polite"><Outcome forecast={@forecast}/></div>
+      <div class="halves">
+        <div class="fields">
+          children()
+          <label>
+            "Note for the log"
+            <input placeholder="Optional: why, or who asked" value={edit @reason}/>
+          </label>
+        </div>
+        <div class="forecast" aria-live="polite">
+          <h3>"What this would do to your claims"</h3>
+          <Outcome forecast={@forecast}/>
+        </div>
+      </div>
       <footer>
         <div class="row actions">actions()</div>
         <button type="button" on.click={editing.close()}>"Cancel"</button>
@@ -45,14 +56,11 @@ pub view Frame(title: Str, change: Change?, verb: Str = "Save", children: view()
 
 view Outcome(forecast: Forecast) {
   match forecast {
-    :incomplete => <p class="muted">"Fill this in to see what it would do to your claims."</p>
+    :incomplete => <p class="muted">"Complete the form to find out."</p>
     :unchanged => <p class="muted">"Nothing has changed yet."</p>
     :refused(why) => <p class="danger">{why}</p>
     :allowed(shifts) if shifts.is_empty() => <p class="muted">"No claim would be affected."</p>
-    :allowed(shifts) => {
-      <h3>"What this would do to your claims"</h3>
-      <Shifts shifts={shifts}/>
-    }
+    :allowed(shifts) => <Shifts shifts={shifts}/>
   }
 }
 

@@ -5,6 +5,7 @@ import ./household { HouseholdEditor }
 import ./merge { MergeEditor }
 import ./participant { ParticipantEditor }
 import ./program { ProgramEditor }
+import ./statement { StatementEditor }
 
 pub view OpenEditor() {
   editor = editing.editor else return
@@ -14,6 +15,7 @@ pub view OpenEditor() {
     :participant(code) => <ParticipantEditor existing={code}/>
     :program(id) => <ProgramEditor id={id}/>
     :activity(id) => <ActivityEditor id={id}/>
+    :statement(id) => <StatementEditor id={id}/>
     :merge(unit, duplicate, suggested) => <MergeEditor
       unit={unit}
       duplicate={duplicate}

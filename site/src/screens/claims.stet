@@ -1,5 +1,8 @@
 // The first screen has each published sentence, marked as a proofreader would mark it.
+import icons { Icon }
+import ../editors/editing
 import ../layout { Layout }
+import ../parts/caveat { Caveat }
 import ../parts/gauge { Gauge }
 import ../parts/setback { Setback }
 import ../parts/verdict_badge { VerdictBadge }
@@ -22,6 +25,9 @@ view Claims(edit only: Verdict? = none) at "/" in Layout {
   <title>"Claims · Evidence Book"</title>
   <header>
     <hgroup><h1>"What we've published"</h1><p>{state.saved.title}</p></hgroup>
+    <button class="primary" on.click={editing.open(:statement(editing.new_id()))}>
+      <Icon name={icons.plus}/>"Add a claim"
+    </button>
   </header>
   <div class="tallies" role="group" aria-label="Show only">
     for verdict in Verdict.all {
@@ -48,6 +54,7 @@ view ClaimRow(row: Row) {
     <div>
       <a class="sentence" href="/claims/{row.id}"><mark>{row.standing.sentence}</mark></a>
       <p class="source muted">{row.source}</p>
+      <Caveat standing={row.standing}/>
       <Setback id={row.id}/>
     </div>
     <div class="margin">

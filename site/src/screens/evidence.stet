@@ -1,7 +1,9 @@
 // One claim, and all that it rests on.
 import icons { Icon }
 import widgets/tabs
+import ../editors/editing
 import ../layout { Layout }
+import ../parts/caveat { Caveat }
 import ../parts/activity_table { ActivityTable }
 import ../parts/counted_table { CountedTable }
 import ../parts/gauge { Gauge }
@@ -27,6 +29,14 @@ view Evidence(id: Id) at "/claims/{id}" in Layout {
   <title>"Evidence · Evidence Book"</title>
   <header>
     <a class="back" href="/"><Icon name={icons.arrow_left}/>"All claims"</a>
+    if state.contents.statements.has(id) {
+      <button class="ghost wide-only" on.click={Window.print()}>
+        <Icon name={icons.printer}/>"Print"
+      </button>
+      <button on.click={editing.open(:statement(id))}>
+        <Icon name={icons.pencil}/>"Edit the claim"
+      </button>
+    }
   </header>
   if state.contents.statements.get(id) is some(statement)
       and state.contents.standing(id) is some(standing) {
@@ -52,6 +62,7 @@ view Finding(id: Id, statement: Statement, standing: Standing) {
       </div>
       <Gauge standing={standing}/>
     </div>
+    <Caveat standing={standing}/>
     <Setback id={id}/>
     <p class="basis muted">
       "Rests on the view " <a href="/views/{statement.view_id}">{saved.name}</a>

@@ -1,0 +1,89 @@
+import ../rules/change { Change }
+import ../rules/contents { Statement }
+import ../rules/records { Id, filled }
+import ../rules/sentence { mismatch, readings }
+import ../rules/verdict { Assertion, Figure, Wording }
+import ../state
+import ./frame { Frame, RemoveButton }
+
+pub view StatementEditor(id: Id) {
+  live saved = state.contents.statements.get(id)
+  var sentence = @saved?.sentence else ""
+  var source = @saved?.source else ""
+  var view_id = @saved?.view_id else ""
+  var wording = @saved?.assertion.wording else Wording.at_least
+  var figure: Figure? = @saved?.assertion.figure
+
+  // The fields follow the sentence only when its figure changes, so that mending a typo doesn't
+  // undo a choice that was made by hand.
+  fn reword(typed: Str) {
+    was = likeliest(@sentence)
+    @sentence = typed
+    if likeliest(typed) is some(now) and was != now {
+      (@wording, @figure) = (now.wording, now.figure)
+    }
+  }
+
+  fn statement() -> Statement? {
+    Statement {
+      sentence: try filled(@sentence),
+      source: @source.trim(),
+      view_id: try filled(@view_id),
+      assertion: Assertion { wording: @wording, figure: try @figure },
+    }
+  }
+
+  fn warning() -> Text? {
+    draft = try statement()
+    mismatch(draft.sentence, draft.assertion, try state.contents.views.get(@view_id)?.scope.unit)
+  }
+
+  <Frame
+    title={if @saved is none { "Add a claim" } else { "Edit a claim" }}
+    change={statement().map(it => Change.save_statement(id, it))}
+  >
+    if state.contents.views.is_empty() {
+      <p class="alert warning">"A claim rests on a saved view, so add one of those first."</p>
+    }
+    <label>
+      "The sentence, as it's published"
+      <textarea
+        placeholder="This year we helped over five hundred families."
+        value={@sentence}
+        on.input={reword(value)}
+      ></textarea>
+    </label>
+    <div class="pair">
+      <label>
+        "Check that the count is"
+        <select value={edit @wording}>
+          for choice in Wording.all { <option value={choice.name}>{choice.label}</option> }
+        </select>
+      </label>
+      <label>"Figure" <input inputmode="numeric" value={edit @figure}/></label>
+    </div>
+    if @wording == :about {
+      <small class="muted">"“About” allows a tenth of the figure either way."</small>
+    }
+    <div class="pair">
+      <label>
+        "Saved view"
+        <select value={edit @view_id}>
+          <option value="">"Choose one"</option>
+          for choice, it in state.contents.views {
+            <option value={choice}>"{it.name} ({it.scope.unit.many})"</option>
+          }
+        </select>
+      </label>
+      <label>"Published in" <input placeholder="Optional" value={edit @source}/></label>
+    </div>
+    if warning() is some(text) { <p class="alert warning">{text}</p> }
+    view actions() {
+      if @saved is not none {
+        <RemoveButton what="this claim" change={:remove_statement(id)}/>
+      }
+    }
+  </Frame>
+}
+
+fn likeliest(sentence: Str) -> Assertion? { readings(sentence).first()?.assertion }
