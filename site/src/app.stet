@@ -4,6 +4,7 @@ import ./screens/change_log
 import ./screens/claims
 import ./screens/evidence
 import ./screens/record_lists
+import ./screens/saved_views
 
 view NotFound(error: CallError) at else in Layout {
   <title>"Not found"</title>

@@ -10,6 +10,7 @@ pub view Layout(children: view()) {
       <a class="brand" href="/"><Icon name={icons.book_open_check}/>"Evidence Book"</a>
       <nav>
         <a href="/" aria-current={current("claims")}><Icon name={icons.quote}/>"Claims"</a>
+        <a href="/views" aria-current={current("views")}><Icon name={icons.chart_bar}/>"Views"</a>
         <a href="/records" aria-current={current("records")}><Icon name={icons.users}/>"Records"</a>
         <a href="/log" aria-current={current("log")}><Icon name={icons.scroll_text}/>"Log"</a>
       </nav>

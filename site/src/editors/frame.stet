@@ -27,6 +27,7 @@ pub view Frame(title: Str, change: Change?, verb: Str = "Save", children: view()
     if not state.make(chosen, @reason.trim()) { return }
     editing.close()
     if chosen is :remove_statement(_) { router.replace("/") }
+    if chosen is :remove_view(_) { router.replace("/views") }
   }
 
   <dialog.AlertDialog class="editor" role="dialog" aria-label={title} on.close={editing.close()}>

@@ -5,6 +5,7 @@ import ./household { HouseholdEditor }
 import ./merge { MergeEditor }
 import ./participant { ParticipantEditor }
 import ./program { ProgramEditor }
+import ./saved_view { SavedViewEditor }
 import ./statement { StatementEditor }
 
 pub view OpenEditor() {
@@ -15,6 +16,7 @@ pub view OpenEditor() {
     :participant(code) => <ParticipantEditor existing={code}/>
     :program(id) => <ProgramEditor id={id}/>
     :activity(id) => <ActivityEditor id={id}/>
+    :saved_view(id) => <SavedViewEditor id={id}/>
     :statement(id) => <StatementEditor id={id}/>
     :merge(unit, duplicate, suggested) => <MergeEditor
       unit={unit}

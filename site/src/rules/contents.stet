@@ -57,6 +57,10 @@ pub fn Contents.remove_program(edit self, id: Id) {
 }
 
 pub fn Contents.put_view(edit self, id: Id, saved: SavedView) {
+  if saved.scope.from is some(first) and saved.scope.to is some(last) and last < first {
+    fail Refusal.dates_reversed
+  }
+
   if not saved.scope.programs.all(program => @records.programs.has(program)) { fail Refusal.gone }
   if @views.any((other, it) => other != id and is_same_name(it.name, saved.name)) {
     fail Refusal.name_taken(saved.name)

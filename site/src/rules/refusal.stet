@@ -10,6 +10,7 @@ pub type Refusal =
   | program_has_activities
   | program_has_views
   | view_has_claims
+  | dates_reversed
   | not_supported
 
 pub fn Refusal.message(self) -> Text {
@@ -24,6 +25,7 @@ pub fn Refusal.message(self) -> Text {
     :program_has_activities => "This program still has activities. Move or remove them first."
     :program_has_views => "A saved view counts this program. Change that view first."
     :view_has_claims => "A claim rests on this view. Tie it to another view first."
+    :dates_reversed => "This view would end before it begins."
     :not_supported => "Only a supported claim can be signed off."
   }
 }

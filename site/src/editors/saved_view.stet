@@ -1,0 +1,78 @@
+import ../rules/change { Change }
+import ../rules/contents { SavedView }
+import ../rules/count { tally }
+import ../rules/records { AgeBand, Id, filled }
+import ../rules/scope { Scope, Unit }
+import ../rules/words { amount }
+import ../state
+import ./frame { Frame, RemoveButton }
+
+pub view SavedViewEditor(id: Id) {
+  live saved = state.contents.views.get(id)
+  var name = @saved?.name else ""
+  var scope = @saved?.scope else Scope {}
+
+  // The view may name an area that no household has any more, and that has to be untickable.
+  live areas = Set.of(state.records.areas() + (@saved?.scope.areas else [])).into_list()
+
+  fn change() -> Change? {
+    :save_view(id, SavedView { name: try filled(@name), scope: @scope })
+  }
+
+  <Frame title={if @saved is none { "Add a view" } else { "Edit a view" }} change={change()}>
+    <div class="pair">
+      <label>"Name" <input value={edit @name}/></label>
+      <label>
+        "Count distinct"
+        <select value={edit @scope.unit}>
+          for unit in Unit.all { <option value={unit.name}>{unit.many}</option> }
+        </select>
+      </label>
+    </div>
+    <div class="pair">
+      <label>"From" <input type="date" value={edit @scope.from}/></label>
+      <label>"To" <input type="date" value={edit @scope.to}/></label>
+    </div>
+    <Choices
+      legend="Programs"
+      options={state.records.programs.map((program, title) => (program, title))}
+      chosen={edit @scope.programs}
+    />
+    <Choices legend="Areas" options={@areas.map(area => (area, area))} chosen={edit @scope.areas}/>
+    <Choices
+      legend="Ages"
+      options={AgeBand.all.map(age => (age, Text(age.label)))}
+      chosen={edit @scope.ages}
+    />
+    <p class="preview">
+      "This view counts " <b>{amount(tally(state.records, @scope).range, @scope.unit)}</b> "."
+    </p>
+    view actions() {
+      if @saved is some(it) {
+        <RemoveButton what="“{it.name}”" change={:remove_view(id)}/>
+      }
+    }
+  </Frame>
+}
+
+view Choices<T: Equal + Owned + Copy>(legend: Str, options: [(T, Text)], edit chosen: List<T>) {
+  fn tick(option: T, is_ticked: Bool) {
+    @chosen =
+      options.map(it => it.0).filter(it => if it == option { is_ticked } else { @chosen.has(it) })
+  }
+
+  if options.is_empty() { return }
+  <fieldset>
+    <legend>
+      {legend} if @chosen.is_empty() { <span class="muted">" · all, unless you tick some"</span> }
+    </legend>
+    <div class="ticks">
+      for i, (option, label) in options key i {
+        <label>
+          <input type="checkbox" checked={@chosen.has(option)} on.change={tick(option, checked)}/>
+          {label}
+        </label>
+      }
+    </div>
+  </fieldset>
+}

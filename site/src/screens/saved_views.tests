@@ -1,0 +1,56 @@
+import test_tabs { css }
+import ../visit { open_small_book }
+
+with test_tabs
+
+test "a new view's count follows each limit that's set" {
+  tab = open_small_book("/views")
+  tab.click("Add a view")
+  tab.type("Name", "Southern homes")
+  expect tab.texts(css(".preview b")) == ["10–21 people"]
+  tab.click("Food")
+  tab.click("Advice")
+  expect tab.texts(css(".preview b")) == ["4 people"]
+  tab.click("0–11")
+  expect tab.texts(css(".preview b")) == ["1 person"]
+  tab.click("0–11")
+  tab.click("South")
+  tab.type("Count distinct", "households")
+  expect tab.texts(css(".preview b")) == ["2 households"]
+  tab.type("From", "2026-04-01")
+  tab.click("Save")
+  expect tab.texts(css(".amount")) == ["3 households", "10–21 people", "1 household"]
+}
+
+test "dates that are the wrong way round are refused" {
+  tab = open_small_book("/views/everyone")
+  tab.click("Edit the view")
+  tab.type("From", "2026-04-01")
+  tab.type("To", "2026-03-01")
+  expect tab.is_disabled("Save") and tab.is_visible("This view would end before it begins.")
+}
+
+test "narrowing a view changes the verdict of the claim that rests on it" {
+  tab = open_small_book("/views/helped")
+  tab.click("Edit the view")
+  tab.click("Advice")
+  tab.click("Save")
+  expect tab.texts(css(".resting .verdict")) == ["Contradicted"]
+}
+
+test "a view can be removed once its claim has been" {
+  tab = open_small_book("/views/helped")
+  tab.click("Edit the view")
+  tab.click("Remove…")
+  expect tab.is_disabled("Remove")
+  for (path, button) in [
+    ("/claims/families", "Edit the claim"), ("/views/helped", "Edit the view"),
+  ] {
+    tab.visit(path)
+    tab.click(button)
+    tab.click("Remove…")
+    tab.click("Remove")
+  }
+
+  expect tab.texts(css(".cards h2")) == ["Everyone"]
+}
