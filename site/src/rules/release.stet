@@ -1,0 +1,87 @@
+// What may leave the charity: a breakdown with its small groups withheld.
+import csv
+import ./breakdown { Group }
+import ./range { Range }
+import ./scope { Unit }
+
+pub type GroupSize = Int where it >= 1, "Enter a whole number, from 1 up."
+
+// A count of none is withheld.
+pub data Row { label: Text, count: Range? }
+
+// The file is written from a Release alone, and a Release can't hold a small count.
+pub type Release {
+  pub readonly min_size: GroupSize,
+  pub readonly rows: List<Row>,
+  pub readonly total: Range?,
+}
+  claim every row in @rows {
+    if row.count is some(range) { range.low >= @min_size }
+  }
+  claim if @total is some(range) { range.low >= @min_size }
+
+// A group goes by its low end, since it may really be that small.
+pub fn Release.new(groups: [Group], total: Range, min_size: GroupSize) -> Release {
+  claim result.min_size == min_size and result.rows.size == groups.size
+  claim result.total == if total.low >= min_size { some(total) } else { none }
+  claim every i, row in result.rows {
+    row.label == groups[i].label and (row.count is none or row.count == groups[i].range)
+  }
+
+  // Of the groups that are large enough, at most one is withheld.
+  claim every i, row in result.rows {
+    every j, other in result.rows {
+      if row.count is none
+          and other.count is none
+          and groups[i].range.low >= min_size
+          and groups[j].range.low >= min_size {
+        i == j
+      }
+    }
+  }
+
+  // A lone blank could be filled in from the total, so a group that may have someone in it is never
+  // the only one that's withheld.
+  claim every i, row in result.rows {
+    if row.count is none and groups[i].range.high > 0 and groups.size > 1 {
+      any j, other in result.rows { j != i and other.count is none }
+    }
+  }
+
+  cover = cover_for(groups, min_size)
+  rows = List.filled_by(groups.size, i => {
+    Group { label, range } = groups[i]
+    Row { label, count: if range.low < min_size or cover == i { none } else { range } }
+  })
+
+  Release { min_size, rows, total: if total.low < min_size { none } else { total } }
+}
+
+// If the small groups are small even together, taking the others from the total would give them
+// away. So this picks the next smallest to withhold with them.
+fn cover_for(groups: [Group], min_size: GroupSize) -> Int? {
+  may_hold_anyone = groups.any(group => group.range.low < min_size and group.range.high > 0)
+  hidden = groups.sum(group => if group.range.low < min_size { group.range.low } else { 0 })
+  if not may_hold_anyone or hidden >= min_size { return none }
+  next = try groups.find_min_by(group => (group.range.low < min_size, group.range.low))
+  if groups[next].range.low < min_size { none } else { next }
+}
+
+pub fn Release.to_csv(self, heading: Str, unit: Unit, about: Str) -> Text {
+  var sheet = csv.Writer.for_people(',')
+  sheet.write_row([heading, "At least ({unit.many})", "At most ({unit.many})"])
+  for row in @rows + [Row { label: "Total, counting each once", count: @total }] {
+    match row.count {
+      some(range) => sheet.write_row([row.label, "{range.low}", "{range.high}"])
+      none => sheet.write_row([row.label, "withheld", "withheld"])
+    }
+  }
+
+  sheet.write_row([about, "", ""])
+  sheet.write_row([
+    "Groups that may be smaller than {@min_size} are withheld. One more may be, to protect them.",
+    "",
+    "",
+  ])
+  "\u{feff}{sheet.take_text()}"  // Without this mark, Excel misreads anything outside ASCII.
+}

@@ -1,0 +1,30 @@
+fn exact(count: Int) -> Range { Range { low: count, high: count } }
+
+fn released(counts: [Int]) -> List<Int?> {
+  groups = counts.map(count => Group { label: "Group", range: exact(count) })
+  Release(groups, exact(counts.sum()), 5).rows.map(row => row.count?.low)
+}
+
+test "a group of the chosen size is shown, and a smaller one isn't" {
+  expect released([5, 9]) == [5, 9]
+  expect released([4, 1, 5, 9]) == [none, none, 5, 9]
+  expect released([1, 2]) == [none, none]
+  expect released([]) == []
+}
+
+test "the next smallest group covers for one that the total would give away" {
+  expect released([30, 4, 9, 9]) == [30, none, none, 9]
+  expect released([30, 2, 2, 9]) == [30, none, none, none]
+  expect released([30, 0, 9]) == [30, none, 9]
+}
+
+test "a range is withheld if its low end is small, and so is a total" {
+  unsure = Range { low: 4, high: 400 }
+  release = Release([Group { label: "Fair", range: unsure }], unsure, 5)
+  expect release.rows[0].count is none and release.total is none
+}
+
+test "a label can't run as a formula" {
+  release = Release([Group { label: "=1+1", range: exact(7) }], exact(7), 5)
+  expect release.to_csv("Area", :people, "About").lines()[1] == `"'=1+1","7","7"`
+}
