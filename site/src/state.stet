@@ -7,9 +7,10 @@ import ./rules/book { Book }
 import ./rules/change { Change }
 import ./rules/contents { Contents }
 import ./rules/log { Entry }
+import ./rules/release { GroupSize }
 import ./rules/sample
 
-pub data Saved { title: Text, book: Book, is_sample: Bool = false }
+pub data Saved { title: Text, book: Book, min_group_size: GroupSize = 5, is_sample: Bool = false }
 pub Saved is Json
 
 fn saved_sample() -> Saved {
@@ -70,3 +71,5 @@ fn announce(entry: Entry) {
     toasts.show(entry.summary, kind: :success)
   }
 }
+
+pub fn set_min_group_size(size: GroupSize) { @slot.change(it => it.min_group_size = size) }

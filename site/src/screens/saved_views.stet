@@ -1,6 +1,7 @@
 import icons { Icon }
 import ../editors/editing
 import ../layout { Layout }
+import ../parts/breakdown_panel { BreakdownPanel }
 import ../parts/ledger { Ledger }
 import ../parts/verdict_badge { VerdictBadge }
 import ../rules/contents { SavedView }
@@ -53,7 +54,9 @@ view OneView(id: Id) at "/views/{id}" in Layout {
         <a href="/claims/{statement_id}">{statement.sentence}</a>
       </p>
     }
-    <Ledger scope={saved.scope} tally={tally(state.records, saved.scope)}/>
+    counted = tally(state.records, saved.scope)
+    <BreakdownPanel saved={saved} total={counted.range}/>
+    <Ledger scope={saved.scope} tally={counted}/>
   } else {
     <p class="empty">"This view isn't in the book."</p>
   }
