@@ -7,6 +7,7 @@ import ./rules/book { Book }
 import ./rules/change { Change }
 import ./rules/contents { Contents }
 import ./rules/log { Entry }
+import ./rules/records { Id }
 import ./rules/release { GroupSize }
 import ./rules/sample
 
@@ -73,3 +74,12 @@ fn announce(entry: Entry) {
 }
 
 pub fn set_min_group_size(size: GroupSize) { @slot.change(it => it.min_group_size = size) }
+
+pub fn sign_off(id: Id, name: Str) {
+  now = Clock.now()
+  @slot.change(it => it.book.sign_off(id, name, now)) catch refusal {
+    toasts.show(refusal.message(), kind: :error)
+  }
+}
+
+pub fn withdraw_sign_off(id: Id) { @slot.change(it => it.book.withdraw_sign_off(id)) }

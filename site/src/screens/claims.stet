@@ -5,6 +5,7 @@ import ../layout { Layout }
 import ../parts/caveat { Caveat }
 import ../parts/gauge { Gauge }
 import ../parts/setback { Setback }
+import ../parts/sign_off { Signature }
 import ../parts/verdict_badge { VerdictBadge }
 import ../rules/contents { Standing }
 import ../rules/records { Id }
@@ -56,6 +57,7 @@ view ClaimRow(row: Row) {
       <p class="source muted">{row.source}</p>
       <Caveat standing={row.standing}/>
       <Setback id={row.id}/>
+      if row.standing.verdict == :supported { <Signature id={row.id}/> }
     </div>
     <div class="margin">
       <VerdictBadge verdict={row.standing.verdict}/>

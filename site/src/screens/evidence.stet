@@ -9,6 +9,7 @@ import ../parts/counted_table { CountedTable }
 import ../parts/gauge { Gauge }
 import ../parts/ledger { Ledger }
 import ../parts/setback { Setback }
+import ../parts/sign_off { SignOffForm }
 import ../parts/timeline { Timeline }
 import ../parts/verdict_badge { VerdictBadge }
 import ../rules/contents { Standing, Statement }
@@ -68,6 +69,7 @@ view Finding(id: Id, statement: Statement, standing: Standing) {
       "Rests on the view " <a href="/views/{statement.view_id}">{saved.name}</a>
       ": {describe(saved.scope, state.records)}"
     </p>
+    if standing.verdict == :supported { <SignOffForm id={id}/> }
   </article>
 }
 
