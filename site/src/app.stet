@@ -3,6 +3,7 @@ import ./layout { Layout }
 import ./screens/change_log
 import ./screens/claims
 import ./screens/evidence
+import ./screens/keeping
 import ./screens/record_lists
 import ./screens/saved_views
 

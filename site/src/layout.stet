@@ -1,5 +1,7 @@
+import browser
 import icons { Icon }
 import router
+import widgets/dialog
 import widgets/toasts
 import ./editors/open_editor { OpenEditor }
 import ./state
@@ -13,6 +15,7 @@ pub view Layout(children: view()) {
         <a href="/views" aria-current={current("views")}><Icon name={icons.chart_bar}/>"Views"</a>
         <a href="/records" aria-current={current("records")}><Icon name={icons.users}/>"Records"</a>
         <a href="/log" aria-current={current("log")}><Icon name={icons.scroll_text}/>"Log"</a>
+        <a href="/book" aria-current={current("book")}><Icon name={icons.archive}/>"Book"</a>
       </nav>
       <div class="row">
         <button class="ghost" disabled={not state.can_undo} on.click={state.undo_last()}>
@@ -20,10 +23,26 @@ pub view Layout(children: view()) {
         </button>
       </div>
     </header>
-    <main class="flow">children()</main>
+    <main class="flow">
+      if state.is_unreadable { <Unreadable/> }
+      children()
+    </main>
   </div>
   <OpenEditor/>
+  <dialog.ConfirmDialog/>
   <toasts.ToastList/>
+}
+
+view Unreadable() {
+  <p class="alert danger" role="alert">
+    "The book that's saved in this browser can't be read, so you're seeing the sample. "
+    <button
+      class="link"
+      on.click={Files.download(File([state.stored_text()], "unreadable-book.json"))}
+    >
+      "Download what was saved"
+    </button>
+  </p>
 }
 
 fn current(section: Str) -> Literal? {

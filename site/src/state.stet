@@ -11,10 +11,12 @@ import ./rules/records { Id }
 import ./rules/release { GroupSize }
 import ./rules/sample
 
+const storage_key = "evidence-book"
+
 pub data Saved { title: Text, book: Book, min_group_size: GroupSize = 5, is_sample: Bool = false }
 pub Saved is Json
 
-fn saved_sample() -> Saved {
+pub fn saved_sample() -> Saved {
   Saved { title: sample.title, book: Book(sample.contents()), is_sample: true }
 }
 
@@ -24,13 +26,17 @@ var history = undo.History<Step>.new(max_steps: 30)
 
 // After another tab's change, an undo here would erase that too.
 live slot =
-  storage.slot("evidence-book", saved_sample(), area: :unsent, on.outside_change: @history.clear())
+  storage.slot(storage_key, saved_sample(), area: :unsent, on.outside_change: @history.clear())
 
 pub live saved = @slot.value
 pub live book = @slot.value.book
 pub live contents = @slot.value.book.contents
 pub live records = @slot.value.book.contents.records
 pub live can_undo = @history.can_undo()
+pub live is_unreadable = @slot.is_unreadable
+
+// Whether anything would be lost if the book were replaced.
+pub live has_work = @is_unreadable or not @saved.is_sample or not @book.log.is_empty()
 
 // Returns false if the change was refused, after saying why.
 pub fn make(change: Change, reason: Str) -> Bool {
@@ -83,3 +89,12 @@ pub fn sign_off(id: Id, name: Str) {
 }
 
 pub fn withdraw_sign_off(id: Id) { @slot.change(it => it.book.withdraw_sign_off(id)) }
+
+pub fn set_title(title: Str) { @slot.change(it => it.title = title) }
+
+pub fn replace_with(next: Saved) {
+  @slot.set(next)
+  @history.clear()
+}
+
+pub fn stored_text() -> Text { Storage.get(:unsent, storage_key) else "" }

@@ -7,6 +7,7 @@ import ../parts/gauge { Gauge }
 import ../parts/setback { Setback }
 import ../parts/sign_off { Signature }
 import ../parts/verdict_badge { VerdictBadge }
+import ../parts/welcome { FirstSteps, SampleTour }
 import ../rules/contents { Standing }
 import ../rules/records { Id }
 import ../rules/verdict { Verdict }
@@ -30,6 +31,11 @@ view Claims(edit only: Verdict? = none) at "/" in Layout {
       <Icon name={icons.plus}/>"Add a claim"
     </button>
   </header>
+  if state.saved.is_sample { <SampleTour/> }
+  if @rows.is_empty() {
+    <FirstSteps/>
+    return
+  }
   <div class="tallies" role="group" aria-label="Show only">
     for verdict in Verdict.all {
       <button
@@ -41,8 +47,8 @@ view Claims(edit only: Verdict? = none) at "/" in Layout {
       </button>
     }
   </div>
-  if @shown.is_empty() {
-    <p class="empty">"No claim is {@only?.name else "here yet"}."</p>
+  if @only is some(only) and @shown.is_empty() {
+    <p class="empty">"No claim is {only.name}."</p>
   } else {
     <div class="paper">
       for row in @shown { <ClaimRow row={row}/> }

@@ -1,0 +1,71 @@
+import test_tabs { css, open_tab }
+import ../visit { open_small_book }
+
+with test_tabs
+
+test "the sample's correction makes its headline untrue" {
+  tab = open_tab("/")
+  tab.click("Try the correction")
+  expect tab.texts(css(".movement")) == ["Supported → Contradicted 501 households → 500 households"]
+  tab.double_click("Merge")
+  tab.visit("/")
+  expect tab.texts(css(".tally")) == ["2 supported", "1 uncertain", "2 contradicted"]
+  expect not tab.is_visible("Try the correction")
+}
+
+test "the first steps lead from an empty book to a supported claim" {
+  tab = open_tab("/")
+  tab.click("Start your own book")
+  tab.click("Add your programs")
+  tab.click("Add a program")
+  tab.type("Name", "Fairs")
+  tab.click("Save")
+  tab.click("Activities")
+  tab.click("Add an activity")
+  tab.type("Title", "Summer fair")
+  tab.type("Head count of anyone else", "40")
+  tab.click("Save")
+  tab.click("Views")
+  tab.click("Add a view")
+  tab.type("Name", "All")
+  tab.click("Save")
+  tab.click("Claims")
+  expect tab.count(css(".done")) == 3
+  tab.click("Add a claim")
+  tab.type("The sentence, as it's published", "At least forty people came.")
+  tab.type("Saved view", "All (people)")
+  tab.click("Save")
+  expect tab.texts(css(".claim .verdict")) == ["Supported"]
+}
+
+test "a backup restores the book in another browser" {
+  tab = open_small_book("/book")
+  tab.type("Title", "Our year")
+  tab.click("Download a backup")
+  other = open_tab("/book", browser: "phone")
+  other.add_file("backup.json", "application/json", tab.downloads()[0].text().bytes)
+  other.type(css("input[type=file]"), "backup.json")
+  expect other.is_visible("Our year")
+  expect other.texts(css(".found b")) == ["3 households", "10–21 people"]
+}
+
+test "a book isn't replaced by a bad file, or without asking" {
+  tab = open_small_book("/book")
+  tab.add_file("other.json", "application/json", `{"title":"Other"}`.bytes)
+  tab.type(css("input[type=file]"), "other.json")
+  expect tab.has_text(css(".toast"), "isn't a backup")
+  tab.click("Start an empty book")
+  tab.click("Cancel")
+  expect tab.value("Title") == "Test"
+  tab.click("Start an empty book")
+  tab.click("Replace")
+  expect tab.is_visible("There are no claims yet")
+}
+
+test "a saved book that can't be read is reported, and can be rescued" {
+  tab = open_tab("/")
+  tab.store(:unsent, "evidence-book", "damaged")
+  tab.reload()
+  tab.click("Download what was saved")
+  expect tab.downloads()[0].text() == "damaged"
+}
