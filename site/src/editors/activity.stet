@@ -1,7 +1,7 @@
 import locale
 import widgets/combobox { MultiSelect, Option }
 import ../rules/change { Change }
-import ../rules/records { Activity, HeadCount, Id, filled }
+import ../rules/records { Activity, Id, filled, read_head_count }
 import ../rules/register { Code, code_rule, read_code }
 import ../state
 import ./fields { is_bad_code, suggestions }
@@ -62,11 +62,6 @@ pub view ActivityEditor(id: Id) {
       }
     }
   </Frame>
-}
-
-// A blank means nobody, but a typing mistake mustn't.
-fn read_head_count(typed: Str) -> HeadCount? {
-  if typed.is_blank() { 0 } else { HeadCount.of(try typed.trim().to_int()) }
 }
 
 fn option(code: Str) -> Option { Option { value: code, label: code } }

@@ -10,6 +10,11 @@ pub type Id = Text
 
 pub type HeadCount = Int where 0 <= it <= 1_000_000, "Enter a whole number, up to a million."
 
+// A blank means nobody, but a typing mistake mustn't.
+pub fn read_head_count(typed: Str) -> HeadCount? {
+  if typed.is_blank() { 0 } else { HeadCount.of(try typed.trim().to_int()) }
+}
+
 pub table AgeBand | label: Str {
   child           | "0–11"
   youth           | "12–17"

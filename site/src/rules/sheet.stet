@@ -1,0 +1,101 @@
+// Reads attendance from a spreadsheet, which has a row for each sign-in or head count.
+import csv
+import time { Date }
+import unicode { name_key }
+import ./records { AgeBand, HeadCount, Participant, filled, read_head_count }
+import ./register { Code, code_rule, read_code }
+
+pub const template = """
+  date,program,activity,participant,household,area,age,head count
+  2026-03-04,Food Pantry,Pantry day,P-001,H-001,Old Town,34,
+  2026-07-11,Community Events,Summer fair,,,,,340
+  """
+
+pub data SheetRow {
+  date: Date,
+  program: Text,
+  title: Text,
+  code: Code?,
+  participant: Participant,
+  area: Text?,
+  head_count: HeadCount,
+}
+
+pub data BadSheet { message: Text }
+
+// One bad row fails the whole sheet, since skipping it would leave a total quietly short.
+pub fn read_sheet(text: Str) -> List<SheetRow> fails BadSheet {
+  read_rows(text) catch csv.ParseError(error) {
+    fail BadSheet { message: "This isn't a CSV file that can be read: {error}" }
+  }
+}
+
+fn read_rows(text: Str) -> List<SheetRow> {
+  var reader = csv.named_reader(text, csv.guess_separator(text))
+  reader.rename_columns(name => name.trim().lower_ascii())
+  var rows = List<SheetRow>(), head_counts = Map<(Text, Date, Text), HeadCount>()
+  while reader.next() {
+    if reader.row.all(it => it.is_blank()) { continue }
+    row = read_row(reader)
+    activity = (name_key(row.program), row.date, name_key(row.title))
+    if row.head_count > 0
+        and head_counts.get_or_insert(activity, row.head_count) != row.head_count {
+      fail problem(reader, "This activity has a different head count on an earlier line.")
+    }
+
+    rows.push(row)
+  }
+
+  if rows.is_empty() { fail BadSheet { message: "This file has no rows." } }
+  rows
+}
+
+fn read_row(reader: csv.Reader) -> SheetRow {
+  date =
+    Date.parse(required(reader, "date")) else fail problem(reader, "Write the date as 2026-03-04.")
+  code = code_in(reader, "participant")
+  heads = cell(reader, "head count")
+  if code is none and heads is none {
+    fail problem(reader, "It needs a participant or a head count.")
+  }
+
+  SheetRow {
+    date,
+    program: required(reader, "program"),
+    title: required(reader, "activity"),
+    code,
+    participant: Participant { household: code_in(reader, "household"), age: age_in(reader) },
+    area: cell(reader, "area"),
+    head_count: read_head_count(heads else "")
+      else fail problem(reader, "A head count is a whole number, up to a million."),
+  }
+}
+
+fn problem(reader: csv.Reader, why: Str) -> BadSheet {
+  BadSheet { message: "Line {reader.line}: {why}" }
+}
+
+fn cell(reader: csv.Reader, column: Str) -> Text? { filled(try reader.get(column)) }
+
+fn required(reader: csv.Reader, column: Str) -> Text {
+  cell(reader, column) else fail problem(reader, "There's nothing under “{column}”.")
+}
+
+fn code_in(reader: csv.Reader, column: Str) -> Code? {
+  typed = try cell(reader, column)
+  read_code(typed) else fail problem(reader, "“{typed}” isn't a code. {code_rule}")
+}
+
+fn age_in(reader: csv.Reader) -> AgeBand? {
+  typed = try cell(reader, "age")
+  if typed.parse_digits(10) is some(years) { return band_for(years) }
+  AgeBand.all.first_where(band => band.label == typed.replace("-", "–"))
+    else fail problem(reader, "Write an age in years, or as 0-11, 12-17, 18-64 or 65+.")
+}
+
+table band_for(years: Int) -> AgeBand {
+  0..=11  => :child
+  12..=17 => :youth
+  18..=64 => :adult
+  else    => :older
+}

@@ -1,0 +1,53 @@
+import ./fixtures { small_records }
+import ./intake { enter_sheet }
+
+const header = "Date,Program,Activity,Participant,Household,Area,Age,Head count\n"
+
+fn complaint(rows: Str) -> Text {
+  _ = read_sheet(header + rows) catch bad { return bad.message }
+  "none"
+}
+
+expect read_sheet(template).map(row => (row.participant.age, row.head_count))
+  == [(:adult, 0), (none, 340)]
+
+expect read_sheet("date;program;activity;participant\n2026-01-01;Food;Pantry;a")[0].code == "A"
+
+test "a bad row is named by its line" {
+  expect complaint("") == "This file has no rows."
+  expect complaint("3/4/26,Food,Pantry,A,,,,") == "Line 2: Write the date as 2026-03-04."
+  expect complaint(",,,,,,,\n2026-03-04,,Pantry,A,,,,")
+    == "Line 3: There's nothing under “program”."
+  expect complaint("2026-03-04,Food,Pantry,,,,,").contains("a participant or a head count")
+  expect complaint("2026-03-04,Food,Pantry,Ann Lee,,,,").contains("isn't a code")
+  expect complaint("2026-03-04,Food,Pantry,A,,,old,").contains("Write an age")
+  expect complaint("2026-03-04,Food,Pantry,,,,,-3").contains("whole number")
+  expect complaint("2026-03-04,Food,Pantry,,,,,3\n2026-03-04,Food,Pantry,,,,,4")
+    .contains("different head count")
+}
+
+test "a sheet adds to the records, overwrites nothing, and can be entered twice" {
+  rows = read_sheet(
+    header + """
+      2026-01-10,FOOD,winter pantry,D,H9,East,5,
+      2026-01-10,Food,Winter pantry,E,H4,south,12-17,
+      2026-07-04,Events,Fair,,,,,99
+      2026-08-01,Sport,Match,B,,,,7
+      2026-08-01,Sport,Match,A,,,,7
+      """
+  )
+  var records = small_records()
+  records.merge_participants("B", "A")
+  enter_sheet(edit records, rows, "first")
+
+  expect records.activities["pantry-1"].attendees == Set.of(["A", "C", "D", "E"])
+  expect records.participants.entries["D"] == Participant { household: "H3", age: :older }
+  expect records.participants.entries["E"] == Participant { household: "H4", age: :youth }
+  expect records.areas() == ["North", "South"] and not records.households.has("H9")
+  expect records.activities["fair"].head_count == 10
+  expect records.activities.value_at(5).turnout() == 8
+
+  var again = copy records
+  enter_sheet(edit again, rows, "second")
+  expect again == records
+}
