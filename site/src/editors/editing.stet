@@ -12,6 +12,7 @@ pub type Editor =
   | participant(Code?)
   | program(Id)
   | activity(Id)
+  | sheet_import
   | saved_view(Id)
   | statement(Id)
   | merge(unit: Unit, duplicate: Code, suggested: Text)

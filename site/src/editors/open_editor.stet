@@ -6,6 +6,7 @@ import ./merge { MergeEditor }
 import ./participant { ParticipantEditor }
 import ./program { ProgramEditor }
 import ./saved_view { SavedViewEditor }
+import ./sheet_import { SheetImport }
 import ./statement { StatementEditor }
 
 pub view OpenEditor() {
@@ -16,6 +17,7 @@ pub view OpenEditor() {
     :participant(code) => <ParticipantEditor existing={code}/>
     :program(id) => <ProgramEditor id={id}/>
     :activity(id) => <ActivityEditor id={id}/>
+    :sheet_import => <SheetImport/>
     :saved_view(id) => <SavedViewEditor id={id}/>
     :statement(id) => <StatementEditor id={id}/>
     :merge(unit, duplicate, suggested) => <MergeEditor

@@ -5,6 +5,7 @@ import ./intake
 import ./records { Activity, Household, Id, Participant }
 import ./refusal { Refusal }
 import ./register { Code }
+import ./sheet { SheetRow }
 
 pub type Change =
   | add_household(Code, Household)
@@ -19,6 +20,7 @@ pub type Change =
   | remove_program(Id)
   | save_activity(Id, Activity)
   | remove_activity(Id)
+  | import_sheet(name: Text, rows: List<SheetRow>, batch: Id)
   | save_view(Id, SavedView)
   | remove_view(Id)
   | save_statement(Id, Statement)
@@ -48,6 +50,8 @@ pub fn Change.applied_to(self, take contents: Contents) -> Contents {
     :save_activity(id, activity) =>
       contents.change_records(it => intake.enter_activity(edit it, id, activity))
     :remove_activity(id) => contents.change_records(it => it.remove_activity(id))
+    :import_sheet(_, rows, batch) =>
+      contents.change_records(it => intake.enter_sheet(edit it, rows, batch))
 
     :save_view(id, saved) => contents.put_view(id, saved)
     :remove_view(id) => contents.remove_view(id)

@@ -1,8 +1,10 @@
 // Puts a change into words for the log, with what each corrected value was before.
 import ./change { Change }
 import ./contents { Contents }
+import ./intake { enter_sheet }
 import ./records { Activity, Participant, Records }
 import ./register { Code }
+import ./sheet { SheetRow }
 
 pub fn summarize(change: Change, before: Contents) -> Text {
   records = before.records
@@ -33,6 +35,7 @@ pub fn summarize(change: Change, before: Contents) -> Text {
       corrected(dated(was), activity_differences(records, was, now))
     }
     :remove_activity(id) => "Removed {dated(records.activities.get(id) else return "")}"
+    :import_sheet(name, rows, batch) => "Imported {name}: {additions(records, rows, batch)}"
 
     :save_view(id, saved) => "{verb(before.views.has(id))} the view “{saved.name}”"
     :remove_view(id) => "Removed the view “{before.views.get(id)?.name else ""}”"
@@ -40,6 +43,19 @@ pub fn summarize(change: Change, before: Contents) -> Text {
     :remove_statement(id) => "Removed the claim “{before.statements.get(id)?.sentence else ""}”"
     :undo(_, summary) => "Undid: {summary}"
   }
+}
+
+pub fn additions(was: Records, rows: [SheetRow], batch: Str) -> Text {
+  var now = copy was
+  enter_sheet(edit now, rows, batch) catch _ { return "rows that can't be entered" }
+  programs = (now.programs.size - was.programs.size).with_noun("new program", "new programs")
+  activities =
+    (now.activities.size - was.activities.size).with_noun("new activity", "new activities")
+  people = (now.participants.entries.size - was.participants.entries.size).with_noun(
+    "new participant",
+    "new participants",
+  )
+  "{rows.size.with_noun("row", "rows")}, with {programs}, {activities} and {people}"
 }
 
 fn verb(did_exist: Bool) -> Str {

@@ -31,6 +31,9 @@ view RecordLists(edit kind: Kind = :activities) at "/records" in Layout {
       <h1>"Records"</h1>
       <p>"Open a row to correct it. You'll see what that does to your claims before you save."</p>
     </hgroup>
+    <button class="ghost" on.click={editing.open(:sheet_import)}>
+      <Icon name={icons.upload}/>"Import a sheet"
+    </button>
     <button class="primary" on.click={editing.open(editor_for_new(@kind))}>
       <Icon name={icons.plus}/>{@kind.adding}
     </button>

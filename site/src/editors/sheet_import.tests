@@ -1,0 +1,34 @@
+import test_tabs { BrowserTab, css, role }
+import ../visit { open_small_book }
+
+with test_tabs
+
+fn choose(tab: BrowserTab, name: Str, text: Str) {
+  tab.add_file(name, "text/csv", text.bytes)
+  tab.drop_files(css(".drop-zone"), [name])
+}
+
+test "the template can be imported, and a second time adds nothing" {
+  tab = open_small_book("/records")
+  tab.click("Import a sheet")
+  tab.click("Download a template")
+  choose(tab, "may.csv", tab.downloads()[0].text())
+  expect tab.is_visible(
+    "may.csv has 2 rows, with 2 new programs, 2 new activities and 1 new participant."
+  )
+  expect tab.texts(css(".movement")) == ["Uncertain → Supported 10–21 people → 340–362 people"]
+  tab.click("Import")
+  expect tab.count(css("tbody tr")) == 7
+
+  tab.click("Import a sheet")
+  choose(tab, "again.csv", template)
+  expect tab.is_visible("Nothing has changed yet.") and tab.is_disabled("Import")
+}
+
+test "a bad file takes the place of a good one that was chosen before it" {
+  tab = open_small_book("/records")
+  tab.click("Import a sheet")
+  choose(tab, "good.csv", template)
+  choose(tab, "bad.csv", template.replace("2026-07-11", "July"))
+  expect tab.is_visible("Line 3: Write the date as 2026-03-04.") and tab.is_disabled("Import")
+}
