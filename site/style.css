@@ -13,7 +13,7 @@
 body, .shell { background: var(--desk) }
 h1 { font-size: 2rem; overflow-wrap: anywhere }
 h2 { font-family: var(--font-heading); font-size: 1.4rem; overflow-wrap: anywhere }
-.spine { --sidebar: #1a2840; --accent: #31456a; --secondary: #263858; background: var(--sidebar) }
+.spine { --sidebar: #1a2840; --accent: #31456a; --background: #1a2840; --secondary: #263858; background: var(--sidebar) }
 .brand { font-family: var(--font-heading); font-size: 1.2rem }
 
 .paper {
@@ -28,7 +28,7 @@ h2 { font-family: var(--font-heading); font-size: 1.4rem; overflow-wrap: anywher
   box-shadow: 0 1px 2px #0000000d;
 }
 
-.paper p { margin-bottom: 0 }
+:where(.paper) :is(p, h2, hgroup) { margin-bottom: 0 }
 .paper table { --row-background: var(--card) }
 
 /* A verdict's class sets the colors for all that's inside it. */

@@ -40,6 +40,7 @@ pub view SheetImport() {
         "Download a template"
       </button>
     </p>
+    <p class="muted">"Its columns are {template.cut('\n').0.replace(",", ", ")}."</p>
     <DropZone class="empty" on.files={read_file(value.first() else return)}>
       <FileButton
         accept=".csv,.tsv"

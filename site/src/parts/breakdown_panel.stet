@@ -52,7 +52,8 @@ pub view BreakdownPanel(saved: SavedView, total: Range) {
       </p>
       <p class="muted">
         "Groups may add up to more than that, since the total counts each {saved.scope.unit.one} once. "
-        "In the file, a withheld group has no figure and no reason."
+        "A range is withheld if its low end is too small. If the total could give a small group "
+        "away, the next smallest is withheld too, and the file doesn't say which is which."
       </p>
     } else {
       <p class="empty">"Enter a group size, from 1 up."</p>

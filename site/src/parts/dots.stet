@@ -8,7 +8,7 @@ const max_dots = 1500
 table Kind | label: Str {
   several  | "in several programs"
   single   | "in one program"
-  implied  | "more, at the very least"
+  implied  | "certain, but with no code"
   possible | "possible, but not certain"
 }
 

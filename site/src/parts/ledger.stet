@@ -15,7 +15,11 @@ pub view Ledger(scope: Scope, tally: Tally) {
         <Line label="Sign-ins by code" count={@steps.sign_ins}/>
         <Line label="Repeats within a program" sign="−" count={@steps.return_visits}/>
         <Line label="Already counted in another program" sign="−" count={@steps.overlap}/>
-        <Line label="Distinct {scope.unit.many}" count={tally.confirmed.size} is_total={true}/>
+        <Line
+          label="Distinct {scope.unit.many}, by code"
+          count={tally.confirmed.size}
+          is_total={true}
+        />
         if tally.range.high > tally.confirmed.size {
           <Line
             label="Low end"
@@ -43,7 +47,7 @@ view Line(label: Str, count: Int, sign: Str = "", note: Str = "", is_total: Bool
 }
 
 fn low_note(tally: Tally, unit: Unit) -> Str {
-  if tally.range.low == tally.confirmed.size { return "If none of those below adds to the count." }
+  if tally.range.low == tally.confirmed.size { return "Only those who are certain." }
   match unit {
     :people => "This many were at one activity together."
     :households => "Everyone who came could share one home."

@@ -9,7 +9,7 @@
   border-radius: 10px;
 }
 
-.tour p { flex: 1 1 24rem; margin: 0 }
+.tour p { flex: 1 1 24rem; max-width: none; margin: 0 }
 .tour button:not(.link) { background: var(--card); border: 1px solid var(--primary-text); color: var(--primary-text) }
 
 ol { display: grid; gap: 0.6rem; margin: 0 }

@@ -1,4 +1,5 @@
 // Counts, scopes and verdicts, in words.
+import time { Date }
 import ./contents { Standing }
 import ./range { Range }
 import ./records { Records }
@@ -47,9 +48,14 @@ pub fn describe(scope: Scope, records: Records) -> Text {
 
 fn describe_dates(scope: Scope) -> Text {
   match (scope.from, scope.to) {
+    (some(first), some(last)) if is_whole_year(first, last) => "all of {first.year}"
     (some(first), some(last)) => "{first} to {last}"
     (some(first), none) => "from {first}"
     (none, some(last)) => "up to {last}"
     (none, none) => "all dates"
   }
+}
+
+fn is_whole_year(first: Date, last: Date) -> Bool {
+  first.day_of_year() == 1 and last == Date { year: first.year, month: 12, day: 31 }
 }

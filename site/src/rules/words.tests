@@ -14,3 +14,9 @@ test "a scope's description has each of its limits" {
   expect describe(scope, small_records())
     == "Distinct people · Food · up to 2026-06-30 · aged 0–11 or 65+ · living in North"
 }
+
+test "only a whole calendar year goes by its number" {
+  year = Scope { from: day("2026-01-01"), to: day("2026-12-31") }
+  expect describe_dates(year) == "all of 2026"
+  expect describe_dates(Scope { ..year, to: day("2027-12-31") }) == "2026-01-01 to 2027-12-31"
+}
