@@ -25,6 +25,13 @@ pub view Layout(children: view()) {
     </header>
     <main class="flow">
       if state.is_unreadable { <Unreadable/> }
+      if state.is_unsaved {
+        <p class="alert danger">
+          "This browser couldn't save your latest changes. "
+          <a href="/book">"Back them up"</a>
+          " before you close the page."
+        </p>
+      }
       children()
     </main>
   </div>

@@ -34,9 +34,10 @@ pub live contents = @slot.value.book.contents
 pub live records = @slot.value.book.contents.records
 pub live can_undo = @history.can_undo()
 pub live is_unreadable = @slot.is_unreadable
+pub live is_unsaved = @slot.has_failed
 
 // Whether anything would be lost if the book were replaced.
-pub live has_work = @is_unreadable or not @saved.is_sample or not @book.log.is_empty()
+pub live has_work = @is_unreadable or @saved != saved_sample()
 
 // Returns false if the change was refused, after saying why.
 pub fn make(change: Change, reason: Str) -> Bool {
@@ -63,7 +64,7 @@ fn apply(change: Change, reason: Str) -> Step? {
 
   if @contents == before { return none }
   entry = try @book.log.last()
-  announce(entry)
+  if not @is_unsaved { announce(entry) }
   Step { before, summary: entry.summary }
 }
 

@@ -20,6 +20,7 @@ fn forecast_of(change: Change?, contents: Contents) -> Forecast {
 // `change` is none until the fields are complete. `actions` draws any other buttons.
 pub view Frame(title: Str, change: Change?, verb: Str = "Save", children: view(), actions: view()) {
   var reason = ""
+  var log_size_when_opened = state.book.log.size
   live forecast = forecast_of(change, state.contents)
 
   fn save() {
@@ -33,6 +34,11 @@ pub view Frame(title: Str, change: Change?, verb: Str = "Save", children: view()
   <dialog.AlertDialog class="editor" role="dialog" aria-label={title} on.close={editing.close()}>
     <form autocomplete="off" on.submit={save()}>
       <h2>{title}</h2>
+      if state.book.log.size != @log_size_when_opened {
+        <p class="alert warning">
+          "Another tab has changed the book since this form was opened, so it may be out of date."
+        </p>
+      }
       <div class="halves">
         <div class="fields">
           children()

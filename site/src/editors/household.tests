@@ -51,6 +51,7 @@ test "two tabs that add at once can't take one code, and neither loses its work"
   second.click("Add a household")
   first.click("Save")
   expect second.is_visible("H-001 is already in the register.")
+  expect second.has_text(css("dialog .alert"), "Another tab has changed the book")
   second.type("Code", "H-002")
   second.click("Save")
   expect first.count(css("tbody tr")) == 5

@@ -69,3 +69,14 @@ test "a saved book that can't be read is reported, and can be rescued" {
   tab.click("Download what was saved")
   expect tab.downloads()[0].text() == "damaged"
 }
+
+test "a change that couldn't be saved isn't announced as done, and can still be backed up" {
+  tab = open_small_book("/records?kind=households")
+  tab.set_storage_full(true)
+  tab.click("Add a household")
+  tab.click("Save")
+  expect tab.count(css(".toast")) == 0
+  tab.click("Back them up")
+  tab.click("Download a backup")
+  expect tab.downloads()[0].text().contains("H-001")
+}
