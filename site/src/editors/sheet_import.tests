@@ -32,3 +32,19 @@ test "a bad file takes the place of a good one that was chosen before it" {
   choose(tab, "bad.csv", template.replace("2026-07-11", "July"))
   expect tab.is_visible("Line 3: Write the date as 2026-03-04.") and tab.is_disabled("Import")
 }
+
+test "20,000 sign-ins by 6,000 people, two to a home, are each counted once" {
+  set_time_limit(120s)
+  var text = "date,program,activity,participant,household\n"
+  for i in 0..20_000 {
+    person = i % 6000
+    text.add("2026-03-{(i % 23 + 1).zero_pad(2)},Food,Session {i % 7},Q{person},G{person / 2}\n")
+  }
+
+  tab = open_small_book("/records")
+  tab.click("Import a sheet")
+  choose(tab, "year.csv", text)
+  tab.click("Import")
+  tab.visit("/")
+  expect tab.texts(css(".found b")) == ["3,003 households", "6,005–6,021 people"]
+}

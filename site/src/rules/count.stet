@@ -78,6 +78,12 @@ pub fn tally(records: Records, scope: Scope) -> Tally {
   }
 
   claim result.range.low >= result.confirmed.size
+  claim result.heads == activities_in(records, scope).sum(activity => Int(activity.head_count))
+  claim result.range.high == result.confirmed.size + result.unconfirmed.size + result.heads
+  claim if scope.unit == :people and not scope.needs_details() {
+    every identity: Identity { not result.unconfirmed.has(identity) }
+  }
+
   claim if result.heads == 0 and result.unconfirmed.is_empty() {
     result.range == Range { low: result.confirmed.size, high: result.confirmed.size }
   }
