@@ -12,6 +12,7 @@ expect read_sheet(template).map(row => (row.participant.age, row.head_count))
   == [(:adult, 0), (none, 340)]
 
 expect read_sheet("date;program;activity;participant\n2026-01-01;Food;Pantry;a")[0].code == "A"
+expect [11, 12, 17, 18, 64, 65].map(band_for) == [:child, :youth, :youth, :adult, :adult, :older]
 
 test "a bad row is named by its line" {
   expect complaint("") == "This file has no rows."
