@@ -65,3 +65,13 @@ test "a very large count is drawn to a scale that's stated" {
   expect tab.is_visible("Each dot is about 10 people.")
   expect tab.count(css(".dots .dot-implied")) == 1499
 }
+
+test "someone in three programs is taken off twice, and drawn once" {
+  var contents = small_contents()
+  contents.change_records(it => it.put_activity("walk", activity("events", "Walk", "2026-05-01", [
+    "A",
+  ])))
+  tab = open_book(contents, "/claims/crowd")
+  expect tab.texts(css(".ledger dd"))[..4] == ["9", "−2", "−2", "5"]
+  expect tab.count(css(".dots .dot-several")) == 1
+}
