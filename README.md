@@ -12,6 +12,9 @@ It runs in the browser, with no server. It's written in Stet, whose pages are ex
     stet prove          # proves the rules
     stet release        # writes the site to site/dist
 
+Each screen has its own address, so a static host should serve index.html for any path that isn't a
+file.
+
 ## Using it
 
 A first visit opens on a made-up charity. Press **Try the correction** to see its headline fail.
