@@ -13,7 +13,7 @@ pub view ActivityEditor(id: Id) {
   var program = @saved?.program else state.records.programs.keys().first() else ""
   var date = @saved?.date else locale.local_date(Clock.now())
   var codes = @saved?.attendees.map(code => Text(code)).sorted() else []
-  var head_count = "{@saved?.head_count else 0}"
+  var head_count = @saved?.recorded_head_count().map(it => "{it}") else ""
 
   fn change() -> Change? {
     var attendees = Set<Code>()
@@ -24,6 +24,8 @@ pub view ActivityEditor(id: Id) {
       date: try @date,
       attendees,
       head_count: try read_head_count(@head_count),
+      // Emptying the field corrects a head count to 0, or the next import would fill it in again.
+      is_head_count_blank: @head_count.is_blank() and (@saved?.is_head_count_blank else true),
     })
   }
 

@@ -25,6 +25,42 @@ test "the template can be imported, and a second time adds nothing" {
   expect tab.is_visible("Nothing has changed yet.") and tab.is_disabled("Import")
 }
 
+fn import_fete(tab: BrowserTab, cells: Str) {
+  tab.visit("/records")
+  tab.click("Import a sheet")
+  choose(
+    tab,
+    "fete.csv",
+    "date,program,activity,participant,head count\n2026-08-01,Events,Fete,{cells}",
+  )
+}
+
+test "a head count that was corrected to nobody isn't brought back by the same sheet" {
+  tab = open_small_book("/records")
+  import_fete(tab, ",100")
+  tab.click("Import")
+  tab.click("Fete")
+  tab.type("Head count of anyone else", each("0", ""))
+  tab.click("Save")
+
+  import_fete(tab, ",100")
+  expect tab.texts(css(".movement")) == []
+  expect tab.is_visible("Nothing has changed yet.") and tab.is_disabled("Import")
+}
+
+test "a head count that was never recorded is filled in, even after another correction" {
+  tab = open_small_book("/records")
+  import_fete(tab, "A,")
+  tab.click("Import")
+  tab.click("Fete")
+  expect tab.is_visible("Nothing has changed yet.")
+  tab.paste("Codes on the sign-in sheet", "B\n")
+  tab.click("Save")
+
+  import_fete(tab, ",100")
+  expect tab.texts(css(".movement")) == ["Uncertain → Supported 10–21 people → 102–121 people"]
+}
+
 test "a bad file takes the place of a good one that was chosen before it" {
   tab = open_small_book("/records")
   tab.click("Import a sheet")

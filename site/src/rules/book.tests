@@ -71,3 +71,9 @@ test "a book reads back as it was saved, but not if it's been made to break a ru
   expect json.try_decode<Book>(text.replace(`"view_id":"helped"`, `"view_id":"lost"`)) is none
   expect json.try_decode<Book>(text.replace(`["A","D"]`, `["A","Z"]`)) is none
 }
+
+test "a 0 in an older book may have been a correction, so it isn't read as a blank" {
+  older = json.encode(Book(small_contents())).replace(`,"is_head_count_blank":false`, "")
+  expect not older.contains("is_head_count_blank")
+  expect json.decode<Book>(older).contents.records.activities["clinic"].recorded_head_count() == 0
+}

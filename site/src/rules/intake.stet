@@ -50,10 +50,13 @@ pub fn enter_sheet(edit records: Records, rows: [SheetRow], batch: Id) {
     SheetRow { date, title, .. } = group[0]
     program = program_named(edit records, group[0].program, "{batch}-program-{i}")
     id = known.get((program, date, name_key(title))) else "{batch}-activity-{i}"
-    var activity = records.activities.get(id) else Activity { program, title, date }
+    var activity = records.activities.get(id)
+      else Activity { program, title, date, is_head_count_blank: true }
     for row in group {
       if row.code is some(code) { activity.attendees.add(code) }
-      if activity.head_count == 0 { activity.head_count = row.head_count }
+      if activity.is_head_count_blank and row.head_count > 0 {
+        activity = Activity { ..activity, head_count: row.head_count, is_head_count_blank: false }
+      }
     }
 
     enter_activity(edit records, id, activity)

@@ -38,6 +38,13 @@ pub data Activity {
   date: Date,
   attendees: Set<Code> = Set(),
   head_count: HeadCount = 0,
+  // No head count has been recorded, so an import may fill one in. Any other 0 is a count of
+  // nobody.
+  is_head_count_blank: Bool = false,
+} where not is_head_count_blank or head_count == 0
+
+pub fn Activity.recorded_head_count(self) -> HeadCount? {
+  if @is_head_count_blank { none } else { @head_count }
 }
 
 pub fn Activity.turnout(self) -> Int { @attendees.size + @head_count }

@@ -66,6 +66,7 @@ fn add_sessions(edit records: Records, edit rng: random.Rng, program: Program) {
     program: program.name,
     title: program.session,
     date: date(month + 1, 4 + 6 * Int(program)),
+    is_head_count_blank: true,
   })
 
   for code, participant in records.participants.entries {

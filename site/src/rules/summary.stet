@@ -85,7 +85,11 @@ fn activity_differences(records: Records, was: Activity, now: Activity) -> List<
     difference("title", was.title, now.title),
     difference("date", "{was.date}", "{now.date}"),
     difference("program", records.programs.get(was.program), records.programs.get(now.program)),
-    difference("head count", "{was.head_count}", "{now.head_count}"),
+    difference(
+      "head count",
+      was.recorded_head_count()?.with_commas(),
+      now.recorded_head_count()?.with_commas(),
+    ),
     listed("added", now.attendees.difference(was.attendees)),
     listed("removed", was.attendees.difference(now.attendees)),
   ]
