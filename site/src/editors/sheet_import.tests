@@ -45,6 +45,7 @@ test "a head count that was corrected to nobody isn't brought back by the same s
 
   import_fete(tab, ",100")
   expect tab.texts(css(".movement")) == []
+  expect tab.has_text(css("dialog .alert"), "The book keeps its own figure for 1 head count.")
   expect tab.is_visible("Nothing has changed yet.") and tab.is_disabled("Import")
 }
 

@@ -63,6 +63,17 @@ pub fn enter_sheet(edit records: Records, rows: [SheetRow], batch: Id) {
   }
 }
 
+// How many of a sheet's head counts differ from those in the records, once it has been entered.
+pub fn unused_head_counts(records: Records, rows: [SheetRow]) -> Int {
+  recorded = records.activities.map(
+    (_, it) => (name_key(records.programs[it.program]), it.date, name_key(it.title), it.head_count)
+  )
+  offered = rows
+    .filter(row => row.head_count > 0)
+    .map(row => (name_key(row.program), row.date, name_key(row.title), row.head_count))
+  Set.of(offered).difference(Set.of(recorded)).size
+}
+
 fn enter_details(edit records: Records, rows: [SheetRow]) {
   var spellings = Map.of(records.areas(), area => (name_key(area), area))
   for row in rows {

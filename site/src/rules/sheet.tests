@@ -1,5 +1,5 @@
 import ./fixtures { small_records }
-import ./intake { enter_sheet }
+import ./intake { enter_sheet, unused_head_counts }
 
 const header = "Date,Program,Activity,Participant,Household,Area,Age,Head count\n"
 
@@ -51,4 +51,19 @@ test "a sheet adds to the records, overwrites nothing, and can be entered twice"
   var again = copy records
   enter_sheet(edit again, rows, "second")
   expect again == records
+}
+
+test "a head count that isn't used is reported once, however many rows repeat it" {
+  rows = read_sheet(
+    header + """
+      2026-07-04,EVENTS,fair,A,,,,99
+      2026-07-04,Events,Fair,B,,,,99
+      2026-12-31,Events,Supper,,,,,6
+      2026-03-31,Advice,Debt clinic,,,,,2
+      2026-08-01,Sport,Match,,,,,7
+      """
+  )
+  var records = small_records()
+  enter_sheet(edit records, rows, "batch")
+  expect unused_head_counts(records, rows) == 2
 }

@@ -1,7 +1,7 @@
 // Puts a change into words for the log, with what each corrected value was before.
 import ./change { Change }
 import ./contents { Contents }
-import ./intake { enter_sheet }
+import ./intake { enter_sheet, unused_head_counts }
 import ./records { Activity, Participant, Records }
 import ./register { Code }
 import ./sheet { SheetRow }
@@ -55,7 +55,10 @@ pub fn additions(was: Records, rows: [SheetRow], batch: Str) -> Text {
     "new participant",
     "new participants",
   )
-  "{rows.size.with_noun("row", "rows")}, with {programs}, {activities} and {people}"
+  added = "{rows.size.with_noun("row", "rows")}, with {programs}, {activities} and {people}"
+  unused = unused_head_counts(now, rows)
+  if unused == 0 { return added }
+  "{added}. The book keeps its own figure for {unused.with_noun("head count", "head counts")}"
 }
 
 fn verb(did_exist: Bool) -> Str {
