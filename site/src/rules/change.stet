@@ -28,6 +28,12 @@ pub type Change =
   | undo(earlier: Contents, summary: Text)
 
 pub fn Change.applied_to(self, take contents: Contents) -> Contents {
+  claim if succeeds and self is :import_sheet(_, _, _) {
+    intake.overwrites_nothing(old contents.records, result.records)
+      and identical(result.views, old contents.views)
+      and identical(result.statements, old contents.statements)
+  }
+
   match self {
     :add_household(code, _) if contents.records.households.has(code) =>
       fail Refusal.code_taken(code)

@@ -2,7 +2,8 @@
 // kept, and a code that's new is added to the register.
 import unicode { name_key }
 import ./records { Activity, Household, Id, Participant, Records, is_same_name }
-import ./register { Code }
+import ./refusal { Refusal }
+import ./register { Code, Register }
 import ./sheet { SheetRow }
 
 // An area takes the spelling that other households use, so that it isn't split into two groups.
@@ -29,6 +30,25 @@ pub fn enter_participant(edit records: Records, code: Code, take participant: Pa
 }
 
 pub fn enter_activity(edit records: Records, id: Id, take activity: Activity) {
+  claim keeps_participants(old records.participants, records.participants)
+  claim identical(records.households, old records.households)
+    and identical(records.programs, old records.programs)
+  claim every other: Id {
+    succeeds and other == id
+      or identical(records.activities.get(other), (old records).activities.get(other))
+  }
+
+  // Those who signed in are entered under their current codes, and nobody else is.
+  claim if succeeds {
+    records.activities.get(id) is some(entered)
+      and identical(entered, Activity { ..old activity, attendees: entered.attendees })
+      and every code: Code {
+        entered.attendees.has(code) == any signed in old activity.attendees {
+          (old records).participants.current_code(signed) == code
+        }
+      }
+  }
+
   activity.attendees = Set.of(activity.attendees.map(it => records.participants.current_code(it)))
   for code in activity.attendees {
     if not records.participants.has(code) { records.put_participant(code, Participant {}) }
@@ -37,9 +57,51 @@ pub fn enter_activity(edit records: Records, id: Id, take activity: Activity) {
   records.put_activity(id, activity)
 }
 
+// Every record is still there, with each detail that it had, and every merge still stands.
+pub spec fn overwrites_nothing(was: Records, now: Records) -> Bool {
+  keeps_households(was.households, now.households)
+    and keeps_participants(was.participants, now.participants)
+    and keeps_activities(was.activities, now.activities)
+    and every id, name in was.programs { now.programs.get(id) == name }
+}
+
+pub spec fn keeps_households(was: Register<Household>, now: Register<Household>) -> Bool {
+  identical(now.merged, was.merged) and every code, before in was.entries {
+    now.entries.get(code) is some(after) and (before.area is none or after.area == before.area)
+  }
+}
+
+pub spec fn keeps_participants(was: Register<Participant>, now: Register<Participant>) -> Bool {
+  identical(now.merged, was.merged) and every code, before in was.entries {
+    now.entries.get(code) is some(after)
+      and (before.household is none or after.household == before.household)
+      and (before.age is none or after.age == before.age)
+  }
+}
+
+pub spec fn keeps_activities(was: Map<Id, Activity>, now: Map<Id, Activity>) -> Bool {
+  every id, before in was { now.get(id) is some(after) and keeps_activity(before, after) }
+}
+
+pub spec fn keeps_activity(before: Activity, after: Activity) -> Bool {
+  (after.program, after.title, after.date) == (before.program, before.title, before.date)
+    and (before.is_head_count_blank
+      or not after.is_head_count_blank and after.head_count == before.head_count)
+    and every code in before.attendees { after.attendees.has(code) }
+}
+
+// The activity has the row's sign-in, and it has a head count if the row does.
+pub spec fn has_row(records: Records, activity: Activity, row: SheetRow) -> Bool {
+  (if row.code is some(code) {
+    activity.attendees.has(records.participants.current_code(code))
+  }) and (row.head_count == 0 or not activity.is_head_count_blank)
+}
+
 // A sheet only adds records and fills in blanks, so an old one can't overwrite a corrected detail.
 // The ids of its new programs and activities begin with `batch`.
 pub fn enter_sheet(edit records: Records, rows: [SheetRow], batch: Id) {
+  claim overwrites_nothing(old records, records)
+
   enter_details(edit records, rows)
   known = Map.of_pairs(
     records.activities.map((id, it) => ((it.program, it.date, name_key(it.title)), id))
@@ -47,20 +109,49 @@ pub fn enter_sheet(edit records: Records, rows: [SheetRow], batch: Id) {
   for i, group in rows
       .group_by(row => (name_key(row.program), row.date, name_key(row.title)))
       .values() {
+    invariant overwrites_nothing(old records, records)
+
     SheetRow { date, title, .. } = group[0]
     program = program_named(edit records, group[0].program, "{batch}-program-{i}")
     id = known.get((program, date, name_key(title))) else "{batch}-activity-{i}"
-    var activity = records.activities.get(id)
-      else Activity { program, title, date, is_head_count_blank: true }
-    for row in group {
-      if row.code is some(code) { activity.attendees.add(code) }
-      if activity.is_head_count_blank and row.head_count > 0 {
-        activity = Activity { ..activity, head_count: row.head_count, is_head_count_blank: false }
-      }
-    }
-
-    enter_activity(edit records, id, activity)
+    blank = Activity { program, title, date, is_head_count_blank: true }
+    enter_attendance(edit records, id, blank, group)
   }
+}
+
+// Adds the rows to the activity that has this id, or else to `blank`.
+fn enter_attendance(edit records: Records, id: Id, blank: Activity, rows: [SheetRow]) {
+  claim overwrites_nothing(old records, records)
+  claim if succeeds {
+    records.activities.get(id) is some(entered)
+      and every row in rows { has_row(records, entered, row) }
+  }
+
+  enter_activity(edit records, id, with_rows(records.activities.get(id) else blank, rows))
+}
+
+fn with_rows(take activity: Activity, rows: [SheetRow]) -> Activity {
+  claim keeps_activity(old activity, result)
+
+  // No sign-in or head count is lost or made up.
+  claim every code: Code {
+    result.attendees.has(code)
+      == ((old activity).attendees.has(code) or any row in rows { row.code == code })
+  }
+
+  claim result.is_head_count_blank
+    == (old activity.is_head_count_blank and every row in rows { row.head_count == 0 })
+  claim result.head_count == old activity.head_count
+    or any row in rows { row.head_count == result.head_count }
+
+  for row in rows {
+    if row.code is some(code) { activity.attendees.add(code) }
+    if activity.is_head_count_blank and row.head_count > 0 {
+      activity = Activity { ..activity, head_count: row.head_count, is_head_count_blank: false }
+    }
+  }
+
+  activity
 }
 
 // How many of a sheet's head counts differ from those in the records, once it has been entered.
@@ -75,6 +166,8 @@ pub fn unused_head_counts(records: Records, rows: [SheetRow]) -> Int {
 }
 
 fn enter_details(edit records: Records, rows: [SheetRow]) {
+  claim overwrites_nothing(old records, records)
+
   var spellings = Map.of(records.areas(), area => (name_key(area), area))
   for row in rows {
     code = records.participants.current_code(row.code else continue)
@@ -89,10 +182,13 @@ fn enter_details(edit records: Records, rows: [SheetRow]) {
 }
 
 fn program_named(edit records: Records, name: Str, new_id: Id) -> Id {
+  claim overwrites_nothing(old records, records)
+
   for id, other in records.programs {
     if is_same_name(other, name) { return id }
   }
 
+  if records.programs.has(new_id) { fail Refusal.already_imported }
   records.put_program(new_id, name)
   new_id
 }

@@ -12,6 +12,7 @@ pub type Refusal =
   | view_has_claims
   | dates_reversed
   | not_supported
+  | already_imported
 
 pub fn Refusal.message(self) -> Text {
   match self {
@@ -27,5 +28,6 @@ pub fn Refusal.message(self) -> Text {
     :view_has_claims => "A claim rests on this view. Tie it to another view first."
     :dates_reversed => "This view would end before it begins."
     :not_supported => "Only a supported claim can be signed off."
+    :already_imported => "This import has been made already. Choose the file again."
   }
 }
