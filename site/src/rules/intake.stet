@@ -168,12 +168,16 @@ pub fn unused_head_counts(records: Records, rows: [SheetRow]) -> Int {
 fn enter_details(edit records: Records, rows: [SheetRow]) {
   claim overwrites_nothing(old records, records)
 
-  var spellings = Map.of(records.areas(), area => (name_key(area), area))
   for row in rows {
     code = records.participants.current_code(row.code else continue)
     known = records.participants.entries.get(code) else Participant {}
     enter_participant(edit records, code, known.filled_from(row.participant))
+  }
 
+  // Areas come second, since a row may give one for a household that a later row adds.
+  var spellings = Map.of(records.areas(), area => (name_key(area), area))
+  for row in rows {
+    if row.code is none { continue }
     home = records.households.current_code(row.participant.household else continue)
     if row.area is some(area) and records.households.find(home) == Household {} {
       records.put_household(home, Household { area: spellings.get_or_insert(name_key(area), area) })

@@ -67,3 +67,15 @@ test "a head count that isn't used is reported once, however many rows repeat it
   enter_sheet(edit records, rows, "batch")
   expect unused_head_counts(records, rows) == 2
 }
+
+test "a household gets its area from a row that comes before its first member's" {
+  rows = read_sheet(
+    header + """
+      2026-01-10,Food,Winter pantry,A,H4,East,,
+      2026-01-10,Food,Winter pantry,E,H4,,,
+      """
+  )
+  var records = small_records()
+  enter_sheet(edit records, rows, "batch")
+  expect records.households.find("H4")?.area == "East"
+}

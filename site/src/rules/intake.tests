@@ -1,0 +1,105 @@
+import ./fixtures { day, small_records }
+import ./records { AgeBand }
+
+// There are few choices for each cell, so that rows often meet each other and the small records.
+type Pick = Int where 0 <= it < 4
+type Cells { session: Pick, code: Pick, home: Pick?, area: Pick?, age: AgeBand?, has_heads: Bool }
+
+const sessions: List<(Text, Text, Text)> = [
+  ("FOOD", "winter pantry", "2026-01-10"),
+  ("Food", "Winter pantry", "2026-01-11"),
+  ("Sport", "Winter pantry", "2026-01-11"),
+  ("Events", "Fair", "2026-07-04"),
+]
+
+const codes: List<Code> = ["A", "B", "E", "NEW"]
+const homes: List<Code> = ["H1", "H3", "H4", "H5"]
+const areas: List<Text> = ["north", "South", "East", "EAST"]
+
+fn row_of(cells: Cells) -> SheetRow {
+  (program, title, date) = sessions[cells.session]
+  SheetRow {
+    date: day(date),
+    program,
+    title,
+    code: codes[cells.code],
+    participant: Participant { household: cells.home.map(it => homes[it]), age: cells.age },
+    area: cells.area.map(it => areas[it]),
+    head_count: if cells.has_heads { 20 + cells.session } else { 0 },
+  }
+}
+
+fn merged_records() -> Records {
+  var records = small_records()
+  records.merge_participants("B", "A")
+  records.merge_households("H3", "H2")
+  records
+}
+
+// A line for each sign-in, and for each head count that isn't blank.
+fn attendance(records: Records) -> List<Text> {
+  var lines = List<Text>()
+  for _, activity in records.activities {
+    name = "{records.programs[activity.program]} {activity.title} {activity.date}".lower_ascii()
+    for code in activity.attendees { lines.push("{name}: {code}") }
+    if not activity.is_head_count_blank { lines.push("{name}: {activity.head_count} heads") }
+  }
+
+  lines.sorted()
+}
+
+test "each row goes to its own activity, and nothing else is entered" (sheet: List<Cells>) {
+  var records = merged_records(), expected = Set.of(attendance(records))
+  for cells in sheet {
+    (program, title, date) = sessions[cells.session]
+    name = "{program} {title} {date}".lower_ascii()
+    code = codes[cells.code]
+    expected.add("{name}: {if code == "B" { "A" } else { code }}")
+
+    // The first and last sessions are in the records already, with head counts.
+    if cells.has_heads and cells.session is 1 | 2 {
+      expected.add("{name}: {20 + cells.session} heads")
+    }
+  }
+
+  enter_sheet(edit records, sheet.map(row_of), "batch")
+  expect attendance(records) == expected.into_list().sorted()
+}
+
+test "a blank detail is filled from the first row that has it" (sheet: List<Cells>) {
+  rows = sheet.map(row_of)
+  var records = merged_records()
+  enter_sheet(edit records, rows, "batch")
+
+  theirs = rows.filter(row => row.code == "E").map(row => row.participant)
+  home = theirs.filter_map(it => it.household).first()
+  expect records.participants.entries["E"] == Participant {
+    household: if home == "H3" { "H2" } else { home },
+    age: theirs.filter_map(it => it.age).first(),
+  }
+
+  area = rows.filter(row => row.participant.household == "H4").filter_map(row => row.area).first()
+  if records.households.find("H4") is some(added) {
+    expect added.area?.lower_ascii() == area?.lower_ascii()
+  }
+}
+
+test "entering a sheet again changes nothing" (sheet: List<Cells>) {
+  var records = merged_records()
+  enter_sheet(edit records, sheet.map(row_of), "first")
+  var again = copy records
+  enter_sheet(edit again, sheet.map(row_of), "second")
+  expect again == records
+}
+
+test "a batch that's used twice can't rename the program that it added" {
+  match_day =
+    row_of(Cells { session: 2, code: 0, home: none, area: none, age: none, has_heads: false })
+  var records = small_records()
+  enter_sheet(edit records, [match_day], "batch")
+  expect enter_sheet(
+    edit records,
+    [SheetRow { ..match_day, program: "Chess" }],
+    "batch",
+  ) fails Refusal.already_imported
+}
