@@ -98,6 +98,42 @@ pub fn Records.remove_household(edit self, code: Code) {
 
 // The duplicate's members move to the household that's kept, which takes its area if it had none.
 pub fn Records.merge_households(edit self, duplicate: Code, kept: Code) {
+  claim succeeds
+    == (duplicate != kept and old @households.has(duplicate) and old @households.has(kept))
+  claim if fails { identical(self, old self) }
+  claim identical(@activities, old @activities) and identical(@programs, old @programs)
+
+  // Nobody is lost or added, and nobody else moves.
+  claim identical(@participants.merged, old @participants.merged)
+  claim every code: Code { @participants.has(code) == old @participants.has(code) }
+  claim if succeeds {
+    every code, before in old @participants.entries {
+      @participants.entries[code].age == before.age
+        and @participants.entries[code].household
+          == if before.household == duplicate { some(kept) } else { before.household }
+    }
+  }
+
+  // Only the duplicate goes, and no area that was recorded for another household changes.
+  claim if succeeds {
+    every code: Code {
+      @households.has(code) == (code != duplicate and old @households.has(code))
+    }
+  }
+
+  claim if succeeds { @households.current_code(duplicate) == kept }
+  claim if succeeds {
+    every code, after in @households.entries {
+      before = (old @households.entries)[code]
+      after
+        == if code == kept and before.area is none {
+          (old @households.entries)[duplicate]
+        } else {
+          before
+        }
+    }
+  }
+
   @households.merge(duplicate, kept, (it, other) => Household { area: it.area else other.area })
   @participants.update_all(it => if it.household == duplicate {
     Participant { ..it, household: kept }
@@ -121,21 +157,53 @@ pub fn Records.remove_participant(edit self, code: Code) {
 
 // The participant who's kept takes the duplicate's attendance, and any detail that they lacked.
 pub fn Records.merge_participants(edit self, duplicate: Code, kept: Code) {
+  claim succeeds
+    == (duplicate != kept and old @participants.has(duplicate) and old @participants.has(kept))
+  claim if fails { identical(self, old self) }
+  claim identical(@households, old @households) and identical(@programs, old @programs)
+
   // No attendance is lost or made up.
+  claim every id: Id { @activities.has(id) == old @activities.has(id) }
   claim if succeeds {
     every id, before in old @activities {
-      @activities.get(id) is some(after) and every code: Code {
-        after.attendees.has(code)
-          == (code != duplicate
-            and (before.attendees.has(code) or code == kept and before.attendees.has(duplicate)))
-      }
+      @activities.get(id) is some(after) and is_merged(before, after, duplicate, kept)
+    }
+  }
+
+  // Only the duplicate goes, and no detail that was recorded for anyone else changes.
+  claim if succeeds {
+    every code: Code {
+      @participants.has(code) == (code != duplicate and old @participants.has(code))
+    }
+  }
+
+  claim if succeeds { @participants.current_code(duplicate) == kept }
+  claim if succeeds {
+    every code, after in @participants.entries {
+      before = (old @participants.entries)[code]
+      spare = if code == kept { (old @participants.entries)[duplicate] } else { before }
+      after.household == (before.household else spare.household)
+        and after.age == (before.age else spare.age)
     }
   }
 
   @participants.merge(duplicate, kept, (it, other) => it.filled_from(other))
-  for _, edit activity in @activities {
-    if activity.attendees.swap_remove(duplicate) { activity.attendees.add(kept) }
+  for _, edit activity in @activities { activity.move_sign_in(duplicate, kept) }
+}
+
+pub spec fn is_merged(before: Activity, after: Activity, duplicate: Code, kept: Code) -> Bool {
+  identical(after, Activity { ..before, attendees: after.attendees }) and every code: Code {
+    after.attendees.has(code)
+      == (code != duplicate
+        and (before.attendees.has(code) or code == kept and before.attendees.has(duplicate)))
   }
+}
+
+fn Activity.move_sign_in(edit self, duplicate: Code, kept: Code) {
+  proved require duplicate != kept
+  claim is_merged(old self, self, duplicate, kept)
+
+  if @attendees.swap_remove(duplicate) { @attendees.add(kept) }
 }
 
 pub fn Records.put_program(edit self, id: Id, name: Str) {

@@ -21,6 +21,13 @@ test "a merged household's members move to the one that's kept" {
   expect records.areas() == ["South"]
 }
 
+test "a household with no area takes its duplicate's" {
+  var records = small_records()
+  records.put_household("H4", Household {})
+  records.merge_households("H1", "H4")
+  expect records.area_of(records.participants.entries["A"]) == "North"
+}
+
 test "removing a participant removes their attendance" {
   var records = small_records()
   records.remove_participant("A")

@@ -60,8 +60,24 @@ pub fn Register.update_all(edit self, update: pure fn(T) -> T) {
 }
 
 // `combine` is given the entry that's kept and then the duplicate's, and makes one of the two.
-pub fn Register.merge(edit self, duplicate: Code, kept: Code, combine: fn(T, T) -> T) {
+pub fn Register.merge(edit self, duplicate: Code, kept: Code, combine: pure fn(T, T) -> T) {
+  claim succeeds == (duplicate != kept and old @has(duplicate) and old @has(kept))
+  claim if fails { identical(self, old self) }
   claim if succeeds { @current_code(duplicate) == kept and not @has(duplicate) }
+  claim if succeeds {
+    identical(@entries[kept], combine((old @entries)[kept], (old @entries)[duplicate]))
+  }
+
+  claim every code, entry in @entries { code == kept or identical(entry, (old @entries)[code]) }
+
+  // Every code that stood for the duplicate now stands for the one that's kept.
+  claim if succeeds {
+    every code: Code {
+      @current_code(code)
+        == if old @current_code(code) == duplicate { kept } else { old @current_code(code) }
+    }
+  }
+
   claim every code: Code { code == duplicate or @has(code) == old @has(code) }
 
   if duplicate == kept { fail Refusal.merged_with_itself }
