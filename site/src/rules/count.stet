@@ -9,6 +9,14 @@ import ./scope { Fit, Scope, Unit }
 pub type Identity = person(Code) | household(Code) | unknown_household(member: Code)
 
 pub fn identify(unit: Unit, code: Code, participant: Participant) -> Identity {
+  claim (result == :person(code)) == (unit == :people)
+  claim every home: Code {
+    (result == :household(home)) == (unit == :households and participant.household == home)
+  }
+
+  claim (result == :unknown_household(code))
+    == (unit == :households and participant.household is none)
+
   if unit == :people { return :person(code) }
   if participant.household is some(home) { :household(home) } else { :unknown_household(code) }
 }
@@ -32,6 +40,15 @@ pub fn activities_in(records: Records, scope: Scope) -> List<Activity> {
 
 pub spec fn came(records: Records, scope: Scope, code: Code) -> Bool {
   any _, activity in records.activities { scope.covers(activity) and activity.attendees.has(code) }
+}
+
+// Whether it's certain that anybody in the scope came.
+pub spec fn shows_someone(records: Records, scope: Scope) -> Bool {
+  (any code, participant in records.participants.entries {
+    came(records, scope, code) and scope.fit(records, participant) == :yes
+  })
+    or not scope.needs_details()
+      and any activity in activities_in(records, scope) { activity.turnout() > 0 }
 }
 
 fn attendees_in(records: Records, scope: Scope) -> Set<Code> {
@@ -77,7 +94,30 @@ pub fn tally(records: Records, scope: Scope) -> Tally {
         })
   }
 
+  // Anyone else who came and can't be ruled out is unconfirmed, and nobody is in both sets.
+  claim every identity: Identity {
+    result.unconfirmed.has(identity)
+      == (not result.confirmed.has(identity)
+        and any code, participant in records.participants.entries {
+          came(records, scope, code)
+            and scope.fit(records, participant) != :no
+            and identify(scope.unit, code, participant) == identity
+        })
+  }
+
+  // The low end is the larger of those who are certain, and the fewest who could have come.
   claim result.range.low >= result.confirmed.size
+  claim if scope.unit == :people and not scope.needs_details() {
+    every activity in activities_in(records, scope) { result.range.low >= activity.turnout() }
+  }
+
+  claim if scope.unit == :households and shows_someone(records, scope) { result.range.low >= 1 }
+  claim result.range.low == result.confirmed.size or match scope.unit {
+    :people => not scope.needs_details()
+      and any activity in activities_in(records, scope) { result.range.low == activity.turnout() }
+    :households => result.range.low == 1 and shows_someone(records, scope)
+  }
+
   claim result.heads == activities_in(records, scope).sum(activity => Int(activity.head_count))
   claim result.range.high == result.confirmed.size + result.unconfirmed.size + result.heads
   claim if scope.unit == :people and not scope.needs_details() {
@@ -111,6 +151,11 @@ pub fn tally(records: Records, scope: Scope) -> Tally {
 // says that they're of the right age, or from the right area.
 fn largest_crowd(scope: Scope, activities: [Activity]) -> Int {
   claim result == 0 or any activity in activities { activity.turnout() == result }
+  claim if scope.needs_details() {
+    result == 0
+  } else {
+    every activity in activities { activity.turnout() <= result }
+  }
 
   if scope.needs_details() { return 0 }
   activities.map(activity => activity.turnout()).max() else 0

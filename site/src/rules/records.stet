@@ -69,6 +69,11 @@ pub Records is Json
 pub fn Records.new() -> Records { Records {} }
 
 pub fn Records.area_of(self, participant: Participant) -> Text? {
+  claim match participant.household {
+    some(home) if @households.has(home) => result == @households.entries[home].area
+    else => result is none
+  }
+
   @households.entries.get(try participant.household)?.area
 }
 

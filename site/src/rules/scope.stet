@@ -37,6 +37,18 @@ pub fn Scope.needs_details(self) -> Bool { not @areas.is_empty() or not @ages.is
 pub type Fit = yes | maybe | no
 
 pub fn Scope.fit(self, records: Records, participant: Participant) -> Fit {
+  spec area = records.area_of(participant)
+
+  // They're in only if each detail that's asked about was recorded, and is one that's wanted.
+  claim (result == :yes)
+    == ((@ages.is_empty() or participant.age is some(band) and @ages.has(band))
+      and (@areas.is_empty() or area is some(name) and @areas.has(name)))
+
+  // They're out only if a detail that was recorded rules them out.
+  claim (result == :no)
+    == (not @ages.is_empty() and participant.age is some(band) and not @ages.has(band)
+      or not @areas.is_empty() and area is some(name) and not @areas.has(name))
+
   both(fit_among(@ages, participant.age), fit_among(@areas, records.area_of(participant)))
 }
 
