@@ -20,12 +20,34 @@ pub type Release {
   }
   claim if @total is some(range) { range.low >= @min_size }
 
+// The sum of the low ends that the rows don't show.
+pub spec fn withheld(groups: [Group], rows: [Row]) -> Int {
+  range_list(0, min(groups.size, rows.size))
+    .sum(i => if rows[i].count is none { groups[i].range.low } else { 0 })
+}
+
+// The small groups may have someone in them, and they're small even together.
+pub spec fn needs_cover(groups: [Group], min_size: Int) -> Bool {
+  small = groups.filter(group => group.range.low < min_size)
+  (any group in small { group.range.high > 0 }) and small.sum(group => group.range.low) < min_size
+}
+
 // A group goes by its low end, since it may really be that small.
 pub fn Release.new(groups: [Group], total: Range, min_size: GroupSize) -> Release {
   claim result.min_size == min_size and result.rows.size == groups.size
   claim result.total == if total.low >= min_size { some(total) } else { none }
   claim every i, row in result.rows {
     row.label == groups[i].label and (row.count is none or row.count == groups[i].range)
+  }
+
+  // A group that's large enough is withheld only to cover for small ones, and it's the smallest
+  // that could.
+  claim every i, row in result.rows {
+    if row.count is none and groups[i].range.low >= min_size {
+      needs_cover(groups, min_size) and every other in groups {
+        other.range.low < min_size or other.range.low >= groups[i].range.low
+      }
+    }
   }
 
   // Of the groups that are large enough, at most one is withheld.
@@ -48,6 +70,13 @@ pub fn Release.new(groups: [Group], total: Range, min_size: GroupSize) -> Releas
     }
   }
 
+  // Anyone can take the figures that are shown from the total. So if any are shown, those that are
+  // withheld add up to the chosen size, unless their groups are certainly empty.
+  claim if (any row in result.rows { row.count is not none })
+      and any i, row in result.rows { row.count is none and groups[i].range.high > 0 } {
+    withheld(groups, result.rows) >= min_size
+  }
+
   cover = cover_for(groups, min_size)
   rows = List.filled_by(groups.size, i => {
     Group { label, range } = groups[i]
@@ -60,6 +89,14 @@ pub fn Release.new(groups: [Group], total: Range, min_size: GroupSize) -> Releas
 // If the small groups are small even together, taking the others from the total would give them
 // away. So this picks the next smallest to withhold with them.
 fn cover_for(groups: [Group], min_size: GroupSize) -> Int? {
+  claim (result is not none)
+    == (needs_cover(groups, min_size) and any group in groups { group.range.low >= min_size })
+  claim if result is some(next) {
+    0 <= next < groups.size and groups[next].range.low >= min_size and every other in groups {
+      other.range.low < min_size or other.range.low >= groups[next].range.low
+    }
+  }
+
   may_hold_anyone = groups.any(group => group.range.low < min_size and group.range.high > 0)
   hidden = groups.sum(group => if group.range.low < min_size { group.range.low } else { 0 })
   if not may_hold_anyone or hidden >= min_size { return none }

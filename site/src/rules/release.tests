@@ -28,3 +28,41 @@ test "a label can't run as a formula" {
   release = Release([Group { label: "=1+1", range: exact(7) }], exact(7), 5)
   expect release.to_csv("Area", :people, "About").lines()[1] == `"'=1+1","7","7"`
 }
+
+test "small groups need no cover once they add up to the chosen size" {
+  expect released([30, 2, 3, 9]) == [30, none, none, 9]
+}
+
+test "a group that only may have someone in it is covered too" {
+  groups = [
+    Group { label: "Docks", range: Range { low: 0, high: 2 } },
+    Group { label: "Town", range: exact(8) },
+    Group { label: "Farms", range: exact(6) },
+  ]
+  release = Release(groups, Range { low: 14, high: 16 }, 5)
+  expect release.rows.map(row => row.count?.low) == [none, 8, none]
+}
+
+type Few = Int where 0 <= it < 12
+
+test "the file has each figure that's released, and no other" (
+  ends: List<(Few, Few)>,
+  below_size: Few,
+) {
+  groups =
+    ends.map(((low, more)) => Group { label: "A, \"B\"", range: Range { low, high: low + more } })
+  total = Range { low: groups.sum(it => it.range.low), high: groups.sum(it => it.range.high) }
+  release = Release(groups, total, below_size + 1)
+  lines = csv.rows(release.to_csv("Area", :people, "About"), ',')
+
+  expect lines.size == groups.size + 4
+  counts = release.rows.map(row => row.count) + [release.total]
+  for i, count in counts {
+    cells = lines[i + 1].join("|")
+    label = groups.get(i)?.label else "Total, counting each once"
+    match count {
+      some(range) => expect cells == "{label}|{range.low}|{range.high}"
+      none => expect cells == "{label}|withheld|withheld"
+    }
+  }
+}
