@@ -2,7 +2,7 @@
 import json { Json }
 import ./change { Change }
 import ./contents { Contents }
-import ./log { Entry, reports_every_shift, shifts_between }
+import ./log { Entry, invents_no_shift, reports_every_shift, shifts_between }
 import ./records { Id }
 import ./refusal { Refusal }
 import ./summary { summarize }
@@ -30,6 +30,17 @@ pub fn Book.apply(edit self, change: Change, reason: Str, at: Moment) {
   claim identical(self, old self)
     or @log.size == old @log.size + 1
       and reports_every_shift(@log[@log.size - 1].shifts, old @contents, @contents)
+
+  // Nor does an entry tell of anything that didn't happen.
+  claim identical(self, old self)
+    or @log.last() is some(entry)
+      and invents_no_shift(entry.shifts, old @contents, @contents)
+      and entry.at == at
+      and entry.reason == reason
+      and @contents != old @contents
+
+  // A change that's allowed is made.
+  claim if change.applied_to(old @contents) returns changed { succeeds and @contents == changed }
 
   // Nobody's name is left on a claim that the records no longer support.
   claim identical(self, old self) or every id, _ in @sign_offs { is_supported(@contents, id) }

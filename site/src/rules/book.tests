@@ -77,3 +77,9 @@ test "a 0 in an older book may have been a correction, so it isn't read as a bla
   expect not older.contains("is_head_count_blank")
   expect json.decode<Book>(older).contents.records.activities["clinic"].recorded_head_count() == 0
 }
+
+test "a change that moves no claim is logged without any" {
+  var book = Book(small_contents())
+  book.make(:add_participant("G", Participant {}))
+  expect book.log.map(entry => (entry.reason, entry.shifts.size)) == [("A test", 0)]
+}

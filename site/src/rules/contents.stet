@@ -39,6 +39,9 @@ pub fn Contents.standing(self, id: Id) -> Standing? {
   claim if result is some(standing) {
     standing.range == tally(@records, @views[@statements[id].view_id].scope).range
       and standing.verdict == judge(@statements[id].assertion, standing.range)
+      and standing.sentence == @statements[id].sentence
+      and standing.assertion == @statements[id].assertion
+      and standing.unit == @views[@statements[id].view_id].scope.unit
   }
 
   Statement { sentence, view_id, assertion, .. } = try @statements.get(id)

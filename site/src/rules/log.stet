@@ -25,11 +25,23 @@ pub spec fn reports_every_shift(shifts: [Shift], was: Contents, now: Contents) -
   }
 }
 
+// Each shift really happened, and no claim has two.
+pub spec fn invents_no_shift(shifts: [Shift], was: Contents, now: Contents) -> Bool {
+  shifts.all_distinct(shift => shift.statement_id) and every shift in shifts {
+    shift.before == was.standing(shift.statement_id)
+      and shift.after == now.standing(shift.statement_id)
+      and shift.before != shift.after
+  }
+}
+
 pub fn shifts_between(was: Contents, now: Contents) -> List<Shift> {
   claim reports_every_shift(result, was, now)
+  claim invents_no_shift(result, was, now)
 
   var shifts = List<Shift>()
   for id, _ in now.statements {
+    invariant shifts.all_distinct(shift => shift.statement_id)
+    invariant every shift in shifts { not _rest.has(shift.statement_id) }
     before = was.standing(id)
     if now.standing(id) is some(after) and before != after {
       shifts.push(Shift { statement_id: id, before, after })
