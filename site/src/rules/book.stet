@@ -19,7 +19,18 @@ pub Book is Json
 
 pub fn Book.new(contents: Contents = Contents()) -> Book { Book { contents } }
 
-fn is_supported(contents: Contents, id: Id) -> Bool { contents.standing(id)?.verdict == :supported }
+fn is_supported(contents: Contents, id: Id) -> Bool {
+  claim result == (contents.standing(id) is some(standing) and standing.verdict == :supported)
+
+  contents.standing(id)?.verdict == :supported
+}
+
+pub spec fn is_unaltered(was: Contents, now: Contents, id: Id) -> Bool {
+  was.statements.get(id) is some(before)
+    and now.statements.get(id) is some(after)
+    and before == after
+    and was.views[before.view_id].scope == now.views[after.view_id].scope
+}
 
 // This is the only way to change a book's contents. A change that makes no difference isn't logged.
 pub fn Book.apply(edit self, change: Change, reason: Str, at: Moment) {
@@ -45,6 +56,16 @@ pub fn Book.apply(edit self, change: Change, reason: Str, at: Moment) {
   // Nobody's name is left on a claim that the records no longer support.
   claim identical(self, old self) or every id, _ in @sign_offs { is_supported(@contents, id) }
 
+  // A name stays just while its claim is supported, and has the same words and the same scope.
+  claim identical(self, old self) or every id: Id {
+    @sign_offs.get(id)
+      == if is_supported(@contents, id) and is_unaltered(old @contents, @contents, id) {
+        (old @sign_offs).get(id)
+      } else {
+        none
+      }
+  }
+
   contents = change.applied_to(@contents)
   if contents == @contents { return }
   shifts = shifts_between(@contents, contents)
@@ -63,9 +84,22 @@ fn still_stands(was: Contents, now: Contents, id: Id) -> Bool {
 
 pub fn Book.sign_off(edit self, id: Id, name: Str, at: Moment) {
   claim succeeds == is_supported(@contents, id)
+  claim if fails { identical(self, old self) } else { @sign_offs.get(id) == SignOff { name, at } }
+  claim only_signs(old self, self, id)
 
   if not is_supported(@contents, id) { fail Refusal.not_supported }
   @sign_offs[id] = SignOff { name, at }
 }
 
-pub fn Book.withdraw_sign_off(edit self, id: Id) { @sign_offs.swap_remove(id) }
+pub fn Book.withdraw_sign_off(edit self, id: Id) {
+  claim not @sign_offs.has(id) and only_signs(old self, self, id)
+
+  @sign_offs.swap_remove(id)
+}
+
+// Nothing differs but the name on this one claim.
+pub spec fn only_signs(was: Book, now: Book, id: Id) -> Bool {
+  identical(now, Book { ..was, sign_offs: now.sign_offs }) and every other: Id {
+    other == id or now.sign_offs.get(other) == was.sign_offs.get(other)
+  }
+}
