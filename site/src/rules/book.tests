@@ -3,6 +3,7 @@ import ./fixtures { activity, small_contents, statement }
 import ./log { history_of, setback_of }
 import ./records { Participant }
 import ./scope { Scope }
+import ./verdict { Verdict }
 
 fn Book.make(edit self, change: Change) { @apply(change, "A test", Moment.epoch()) }
 
@@ -82,4 +83,47 @@ test "a change that moves no claim is logged without any" {
   var book = Book(small_contents())
   book.make(:add_participant("G", Participant {}))
   expect book.log.map(entry => (entry.reason, entry.shifts.size)) == [("A test", 0)]
+}
+
+type Heads = Int where 0 <= it < 18
+type Step = count_fair(Heads) | publish(figure: Heads) | withdraw | reword
+
+// "crowd" is contradicted, uncertain or supported, by the fair's head count and its own figure.
+fn change_for(step: Step, contents: Contents) -> Change {
+  figure = contents.statements.get("crowd")?.assertion.figure else 15
+  match step {
+    :count_fair(heads) =>
+      :save_activity("fair", activity("events", "Fair", "2026-07-04", [], head_count: heads))
+    :publish(other) =>
+      :save_statement("crowd", statement("Many came.", "everyone", :at_least, other))
+    :reword => :save_statement("crowd", statement("Lots came.", "everyone", :at_least, figure))
+    :withdraw => :remove_statement("crowd")
+  }
+}
+
+test "the change that's blamed is the one that brought a claim down to its verdict" (
+  steps: List<Step>,
+) {
+  var book = Book(small_contents()), verdict = Verdict.uncertain, blamed: Text? = none
+  for i, step in steps {
+    was_published = book.contents.statements.has("crowd")
+    book.apply(change_for(step, book.contents), "Step {i}", Moment.epoch())
+    now = book.contents.standing("crowd")?.verdict else continue
+    if now != verdict {
+      is_worse = verdict == :supported or now == :contradicted
+      blamed = if was_published and is_worse { "Step {i}" } else { none }
+      verdict = now
+    }
+
+    expect setback_of(book.log, "crowd")?.reason == blamed
+  }
+}
+
+// That happens if one tab saves a claim's form after another has removed the claim.
+test "a claim that comes back supported isn't shown with its old setback" {
+  var book = Book(small_contents())
+  book.make(:merge_households("H3", "H2"))
+  book.make(:remove_statement("families"))
+  book.make(:save_statement("families", statement("Two families.", "helped", :exactly, 2)))
+  expect setback_of(book.log, "families") is none
 }

@@ -42,6 +42,7 @@ pub fn shifts_between(was: Contents, now: Contents) -> List<Shift> {
   for id, _ in now.statements {
     invariant shifts.all_distinct(shift => shift.statement_id)
     invariant every shift in shifts { not _rest.has(shift.statement_id) }
+
     before = was.standing(id)
     if now.standing(id) is some(after) and before != after {
       shifts.push(Shift { statement_id: id, before, after })
@@ -62,6 +63,15 @@ pub fn history_of(log: [Entry], id: Id) -> List<Entry> {
 // Returns the entry that gave a claim its present verdict, if that was a turn for the worse.
 pub fn setback_of(log: [Entry], id: Id) -> Entry? {
   history = history_of(log, id)
-  turn = try history.first_where(entry => entry.shifts.any(it => it.changes_verdict()))
-  if turn.shifts.any(it => it.is_setback()) { turn } else { none }
+  verdict = try history.first()?.shifts[0].after.verdict
+  for entry in history {
+    shift = entry.shifts[0]
+
+    // The claim was removed after this, and came back with another verdict.
+    if shift.after.verdict != verdict { return none }
+    if shift.is_setback() { return entry }
+    if shift.changes_verdict() { return none }
+  }
+
+  none
 }
