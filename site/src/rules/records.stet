@@ -156,6 +156,20 @@ pub fn Records.put_participant(edit self, code: Code, participant: Participant) 
 }
 
 pub fn Records.remove_participant(edit self, code: Code) {
+  // Their sign-ins go, and nobody else's do.
+  claim succeeds == old @participants.has(code)
+  claim every other: Code {
+    @participants.has(other) == (other != code and old @participants.has(other))
+  }
+
+  claim every id, before in old @activities {
+    @activities.get(id) is some(after)
+      and identical(after, Activity { ..before, attendees: after.attendees })
+      and every other: Code {
+        after.attendees.has(other) == (other != code and before.attendees.has(other))
+      }
+  }
+
   @participants.remove(code)
   for _, edit activity in @activities { activity.attendees.swap_remove(code) }
 }

@@ -1,5 +1,5 @@
 // What really happened, which the records only partly show. The page never runs any of this. It's
-// here to say what a range promises, in words that share nothing with the code that counts.
+// here to say what a range promises, without leaning on how it's counted.
 import ./count { Identity, came, identify, shows_someone, tally }
 import ./records { Activity, AgeBand, Id, Records }
 import ./register { Code }
