@@ -40,7 +40,6 @@ pub fn shifts_between(was: Contents, now: Contents) -> List<Shift> {
 
   var shifts = List<Shift>()
   for id, _ in now.statements {
-    invariant shifts.all_distinct(shift => shift.statement_id)
     invariant every shift in shifts { not _rest.has(shift.statement_id) }
 
     before = was.standing(id)

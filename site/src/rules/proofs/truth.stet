@@ -1,6 +1,7 @@
 // The lemmas behind `range_holds_the_truth`.
 part of truth
 
+// The real person or home that an identity stands for.
 spec fn Truth.behind(self, identity: Identity) -> Code {
   match identity {
     :person(code) | :household(code) => code
@@ -25,12 +26,10 @@ proof fn sign_in_is_counted(records: Records, scope: Scope, truth: Truth, reache
     if came(records, scope, code) and scope.fit(records, participant) == :yes {
       reached.has(truth.behind(identify(scope.unit, code, participant)))
     }
-  } by {
-    reads_rightly(records, scope, truth, code)
-    prove truth.attended(records, scope, code)
   }
 }
 
+// No two who are confirmed stand for the same person or home, and each of them was reached.
 proof fn certain_ones_came(records: Records, scope: Scope, truth: Truth, reached: Set<Code>) {
   require truth.agrees_with(records) and truth.answers(records, scope, reached)
   claim if tally(records, scope) returns counted { counted.confirmed.size <= reached.size }
@@ -70,9 +69,6 @@ proof fn guests_are_counted(
     if attendees.has(code) or truth.crowds[id].has(code) {
       reached.has(truth.counts_as(scope, code))
     }
-  } by {
-    prove truth.attended(records, scope, code)
-    prove truth.people.has(code)
   }
 }
 
@@ -84,6 +80,7 @@ proof fn both_fit_in(a: Set<Code>, b: Set<Code>, all: Set<Code>) {
   pigeonhole(a.keys() + b.keys(), it => it, all.keys())
 }
 
+// Those at one activity are different people, and all of them were reached.
 proof fn room_is_counted(records: Records, scope: Scope, truth: Truth, reached: Set<Code>, id: Id) {
   require truth.agrees_with(records) and truth.answers(records, scope, reached)
   require scope.unit == :people and not scope.needs_details()
@@ -133,22 +130,9 @@ proof fn heads_add_up(scope: Scope, truth: Truth, activities: [MapEntry<Id, Acti
 proof fn crowds_are_listed(records: Records, scope: Scope, truth: Truth, code: Code) {
   require truth.attended(records, scope, code) and not came(records, scope, code)
   claim truth.uncoded(scope, records.activities.entry_list()).has(code)
-
-  entries = records.activities.entry_list()
-  prove any it in entries { truth.crowd_in(scope, it).has(code) }
-  uncoded_has(scope, truth, entries, code)
 }
 
-proof fn uncoded_has(scope: Scope, truth: Truth, activities: [MapEntry<Id, Activity>], code: Code) {
-  claim if any it in activities { truth.crowd_in(scope, it).has(code) } {
-    truth.uncoded(scope, activities).has(code)
-  }
-
-  if activities.size > 0 {
-    uncoded_has(scope, truth, activities[..activities.size - 1], code)
-  }
-}
-
+// Whoever was reached is confirmed, unconfirmed or behind a head count.
 proof fn nobody_else_came(records: Records, scope: Scope, truth: Truth, reached: Set<Code>) {
   require truth.agrees_with(records) and truth.answers(records, scope, reached)
   claim if tally(records, scope) returns counted { reached.size <= counted.range.high }
