@@ -127,3 +127,12 @@ test "a claim that comes back supported isn't shown with its old setback" {
   book.make(:save_statement("families", statement("Two families.", "helped", :exactly, 2)))
   expect setback_of(book.log, "families") is none
 }
+
+test "a claim that has partly recovered isn't blamed on an earlier setback" {
+  var book = Book(small_contents())
+  steps: List<Step> = [:count_fair(15), :count_fair(10), :count_fair(0), :count_fair(10)]
+  for step in steps { book.make(change_for(step, book.contents)) }
+  expect history_of(book.log, "crowd").map(entry => entry.shifts[0].after.verdict)
+    == [:uncertain, :contradicted, :uncertain, :supported]
+  expect setback_of(book.log, "crowd") is none
+}

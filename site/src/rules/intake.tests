@@ -3,12 +3,22 @@ import ./records { AgeBand }
 
 // There are few choices for each cell, so that rows often meet each other and the small records.
 type Pick = Int where 0 <= it < 4
-type Cells { session: Pick, code: Pick, home: Pick?, area: Pick?, age: AgeBand?, has_heads: Bool }
+type Session = Int where 0 <= it < 5
+
+type Cells {
+  session: Session,
+  code: Pick,
+  home: Pick?,
+  area: Pick?,
+  age: AgeBand?,
+  has_heads: Bool,
+}
 
 const sessions: List<(Text, Text, Text)> = [
   ("FOOD", "winter pantry", "2026-01-10"),
   ("Food", "Winter pantry", "2026-01-11"),
   ("Sport", "Winter pantry", "2026-01-11"),
+  ("Sport", "Match", "2026-01-11"),
   ("Events", "Fair", "2026-07-04"),
 ]
 
@@ -57,7 +67,7 @@ test "each row goes to its own activity, and nothing else is entered" (sheet: Li
     expected.add("{name}: {if code == "B" { "A" } else { code }}")
 
     // The first and last sessions are in the records already, with head counts.
-    if cells.has_heads and cells.session is 1 | 2 {
+    if cells.has_heads and cells.session is 1..=3 {
       expected.add("{name}: {20 + cells.session} heads")
     }
   }
