@@ -108,7 +108,9 @@ pub fn tally(records: Records, scope: Scope) -> Tally {
   // The low end is the larger of those who are certain, and the fewest who could have come.
   claim result.range.low >= result.confirmed.size
   claim if scope.unit == :people and not scope.needs_details() {
-    every activity in activities_in(records, scope) { result.range.low >= activity.turnout() }
+    every activity in activities_in(records, scope) {
+      result.range.low >= activity.attendees.size + activity.head_count
+    }
   }
 
   claim if scope.unit == :households and shows_someone(records, scope) { result.range.low >= 1 }

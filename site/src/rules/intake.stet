@@ -127,6 +127,17 @@ fn enter_attendance(edit records: Records, id: Id, blank: Activity, rows: [Sheet
       and every row in rows { has_row(records, entered, row) }
   }
 
+  // Nobody is signed in who wasn't already, or isn't on one of the rows.
+  spec start = (old records).activities.get(id) else blank
+  claim if succeeds {
+    every code in records.activities[id].attendees {
+      any signed: Code {
+        (start.attendees.has(signed) or any row in rows { row.code == signed })
+          and (old records).participants.current_code(signed) == code
+      }
+    }
+  }
+
   enter_activity(edit records, id, with_rows(records.activities.get(id) else blank, rows))
 }
 

@@ -31,7 +31,11 @@ pub fn Scope.covers(self, activity: Activity) -> Bool {
 }
 
 // Whether it asks about details that a head count can't give.
-pub fn Scope.needs_details(self) -> Bool { not @areas.is_empty() or not @ages.is_empty() }
+pub fn Scope.needs_details(self) -> Bool {
+  claim result == (@areas.size + @ages.size > 0)
+
+  not @areas.is_empty() or not @ages.is_empty()
+}
 
 // A participant `maybe` fits if a detail that the scope asks about wasn't recorded.
 pub type Fit = yes | maybe | no
