@@ -36,40 +36,70 @@ The proofs are about site/src/rules, and cover calls that return. All that the p
 tested, by reading it back and comparing it with answers that were worked out by hand.
 
 **Everyone counts once.** It's proved that the people or households that are counted by code are
-exactly those who fit the view and signed in at one of its activities, each once. It's also proved
-that merging two participants loses no attendance and makes none up. Whether someone fits a view's
-ages and areas, and finding their household, are only tested.
+exactly those who fit the view and signed in at one of its activities, each once. Someone fits only
+if each detail that the view asks about was recorded and is wanted, and is ruled out only by a
+recorded detail. The sum and the list of sign-ins that explain a count are only tested.
+
+**A merge loses nothing but the duplicate.** It's proved that merging participants moves the
+duplicate's sign-ins and no others, and that merging households moves its members and no others. The
+one that's kept takes only the details that it lacked. Removing a participant is proved to take just
+their own sign-ins. That a form asks for the right merge is only tested.
 
 **A head count gives a range.** The high end supposes that everyone who gave no code was new, and
-came once. The low end is those who are certain, or the turnout of the fullest activity if that's
-more. A crowd shows only one household, and nobody of a particular age or area. A missing household,
-age or area widens a range in the same way.
+came once, and it adds each who signed in but has a missing household, age or area that leaves them
+in doubt. The low end is those who are certain, or the turnout of the fullest activity if that's
+more. A crowd shows only one household, and nobody of a particular age or area. It's proved that
+the ends are just these.
 
-- For a view of people with no limit on age or area, it's proved that the low end is never more than
-  the number who really came.
-- That the true count is within both ends, for every kind of view, is only tested. The test makes up
-  a population, and records just part of it.
+It's also proved that the true count lies within both ends, for people and for households, with any
+limits on program, date, age and area. That supposes that what the records do say is right: no
+duplicate is still unmerged, everyone who came either signed in or is in the head count, and the
+recorded ages, households and areas are true. rules/truth.stet spells that out. Tests make up
+populations, take them through imports and merges, and check that they meet those conditions.
+
+**An import overwrites nothing.** It's proved that after an import every record, sign-in and merge is
+still there, with each detail that it had, and that views and claims are untouched. That includes a
+head count of 0. It's also proved that an activity gets just the sign-ins of the rows that are given
+to it. Reading the file, matching rows to activities by name and date, choosing what fills a blank,
+and the form's marking a corrected head count as recorded are only tested. So is the rule that
+importing a sheet twice in a row changes nothing the second time.
+
+An import does add whatever the book lacks. So an old sheet brings back a sign-in or an activity
+that was removed, and refills an age, household or area that was cleared. If an activity's title,
+date or program has been changed since, or its program renamed, the sheet adds it again as a new
+one. The form shows what that would do to your claims first.
 
 **"At least" is supported only by the low end.** That's proved. So is the general rule, for all six
 wordings: a claim is supported when every count in its range makes it true, contradicted when none
 does, and otherwise uncertain. The verdict is on the wording and figure in the claim's form. Reading
 those from its English sentence, and warning if the two differ, is a guess that's only tested.
 
-**No verdict changes unnoticed.** It's proved that a change adds a log entry with every claim whose
-count or verdict it moved, leaves the earlier entries alone, and changes nothing if it's refused.
-It's proved that only a supported claim can be signed off, and that a change leaves no name on one
-that isn't supported. It's only tested that a name comes off a reworded claim, and that the page
-blames the right correction.
+**No verdict changes unnoticed.** It's proved that a change that's allowed is made, and that its log
+entry has every claim whose count, verdict or wording it moved, each once, with its true before and
+after, and no other claim. It leaves the earlier entries alone, and changes nothing if it's refused.
+A removed claim is named only in the entry's summary. The summary's words, and blaming the right
+correction for a setback, are only tested.
 
-**Exports withhold small groups.** It's proved that the figures prepared for an export include no
-group or total whose low end is under the chosen size, and that those given are unaltered. It's also
-proved that, among several groups, one that may have someone in it is never the only one withheld,
-and that at most one large enough group is withheld to cover for it. Splitting a view into groups,
-and writing the file, are only tested.
+**A name stays only on what was signed.** It's proved that only a supported claim can be signed off,
+and that a change takes a name off just when the claim is no longer supported, has been edited, or
+has had its view's question changed. A restored backup's log and names are taken as they are.
 
-This protects one file at a time. Comparing several exports, or knowing how groups overlap, may
-still reveal a small number. The screens, their printouts and backups are for staff, and withhold
-nothing.
+**Exports withhold small groups.** These are proved of the figures prepared for an export:
+
+- They include no group or total whose low end is under the chosen size, and those given are
+  unaltered.
+- If any group is shown, the low ends of the withheld groups add up to the chosen size, unless all
+  of those groups are certainly empty. Among several groups, one that may have someone in it is never
+  the only one withheld.
+- A group that's large enough is withheld only when the small ones need that cover, and then it's
+  just one, and the smallest that would do.
+
+Splitting a view into groups, and writing the file, are only tested, on generated input too.
+
+This protects one file at a time, and goes by the sum of the withheld figures. Someone who is in two
+withheld programs or quarters is in that sum twice, so the total less the shown groups can still be a
+small number. Comparing several exports may reveal one too. The screens, their printouts and backups
+are for staff, and withhold nothing.
 
 **There are no loose ends.** It's proved that every sign-in is a registered participant's, that any
 household which a participant names exists, that every activity has a program, and that every claim
@@ -83,16 +113,19 @@ has a view.
   dates, and their area is their household's.
 - An empty group is withheld like any other small one, so a blank doesn't show that someone is there.
 - A code that has been merged goes on standing for the one that was kept, even in a later import.
-- An import adds records and fills in blanks, and overwrites nothing. One bad row stops all of it.
-  Importing an old sheet again does bring back a sign-in that was removed.
+- An import adds records and fills in blanks. One bad row stops all of it.
+- A head count is blank until one is recorded, and a blank counts as nobody. Emptying a recorded one
+  corrects it to 0. A 0 on a sheet is a blank, but a 0 in a book saved before blanks were kept apart
+  is a count. An import says how many of its head counts it left unused.
 - Undo goes back up to 30 changes. A reload, or a change in another tab, clears it.
 - The log and the sign-offs are a working record, and aren't proof against someone who edits a backup.
 
 ## The code
 
-In site/src, rules/ has the plain functions and their claims, and state.stet has the saved book.
-screens/ has a file for each part of the page, editors/ has the dialogs, and parts/ has what they
-share. The code calls a published claim a `Statement`, since `claim` is one of Stet's own words.
+In site/src, rules/ has the plain functions and their claims, with the longer proofs in
+rules/proofs/, and state.stet has the saved book. screens/ has a file for each part of the page,
+editors/ has the dialogs, and parts/ has what they share. The code calls a published claim a
+`Statement`, since `claim` is one of Stet's own words.
 
 The page uses Stet's look, data_table, undo, uploads, icons, dialog, toasts, tabs and combobox. It
 leaves out diff_view, since a correction is a value or two and not a document, and sortable, since
