@@ -66,3 +66,15 @@ test "the file has each figure that's released, and no other" (
     }
   }
 }
+
+test "the total is withheld if taking the shown groups from it would leave a few people" {
+  food = Group { label: "Food", range: exact(50) }
+
+  // The same three people are in both small programs, and 53 less 50 is those three.
+  refuge = Group { label: "Refuge", range: exact(3) }
+  expect Release([food, refuge, Group { ..refuge, label: "Advice" }], exact(53), 5).total is none
+
+  // The walk took a head count of 3, and nothing else makes the total a range.
+  groups = [food, Group { label: "Advice", range: exact(6) }, Group { ..refuge, label: "Walk" }]
+  expect Release(groups, Range { low: 56, high: 59 }, 5).total is none
+}
