@@ -18,7 +18,18 @@ pub type Release {
   claim every row in @rows {
     if row.count is some(range) { range.low >= @min_size }
   }
-  claim if @total is some(range) { range.low >= @min_size }
+  claim if @total is some(range) {
+    range.low >= @min_size and not gives_away(range, @rows, @min_size)
+  }
+
+// Whether taking the figures that are shown from the total would leave a small number, which has to
+// belong to the withheld rows. A reader can do that with the low ends, the high ends, or the gaps
+// between them, which are the head counts.
+fn gives_away(total: Range, rows: [Row], min_size: GroupSize) -> Bool {
+  low = total.low - rows.sum(row => row.count?.low else 0)
+  high = total.high - rows.sum(row => row.count?.high else 0)
+  rows.any(row => row.count is none) and [low, high, high - low].any(left => 0 < left < min_size)
+}
 
 // The sum of the low ends that the rows don't show.
 pub spec fn withheld(groups: [Group], rows: [Row]) -> Int {

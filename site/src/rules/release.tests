@@ -78,3 +78,26 @@ test "the total is withheld if taking the shown groups from it would leave a few
   groups = [food, Group { label: "Advice", range: exact(6) }, Group { ..refuge, label: "Walk" }]
   expect Release(groups, Range { low: 56, high: 59 }, 5).total is none
 }
+
+// This reads the file as an outsider would. The total is drawn apart from the groups, which
+// overlap.
+test "no subtraction in a file leaves a few people, and the total is given when none would" (
+  ends: List<(Few, Few)>,
+  beyond: (Few, Few),
+) {
+  groups = ends.first_items(4)
+    .map(((low, more)) => Group { label: "A", range: Range { low, high: low + more } })
+  least = (groups.map(it => it.range.low).max() else 0) + beyond.0
+  total = Range { low: least, high: least + beyond.1 }
+  lines = csv.rows(Release(groups, total, 5).to_csv("Program", :people, "About"), ',')
+
+  var low = total.low, high = total.high, has_blank = false
+  for cells in lines[1..=groups.size] {
+    low -= cells[1].to_int() else 0
+    high -= cells[2].to_int() else 0
+    if cells[1] == "withheld" { has_blank = true }
+  }
+
+  is_telling = has_blank and (low is 1..=4 or high is 1..=4 or high - low is 1..=4)
+  expect (lines[groups.size + 1][1] == "withheld") == (is_telling or total.low < 5)
+}
