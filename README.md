@@ -93,13 +93,16 @@ has had its view's question changed. A restored backup's log and names are taken
   the only one withheld.
 - A group that's large enough is withheld only when the small ones need that cover, and then it's
   just one, and the smallest that would do.
+- If a group is withheld and the total is given, taking the shown groups from the total never leaves
+  a number from 1 to just under the chosen size. That goes for the low ends, the high ends and the
+  gaps between them. The total is withheld only for that, or for being small itself.
 
 Splitting a view into groups, and writing the file, are only tested, on generated input too.
 
-This protects one file at a time, and goes by the sum of the withheld figures. Someone who is in two
-withheld programs or quarters is in that sum twice, so the total less the shown groups can still be a
-small number. Comparing several exports may reveal one too. The screens, their printouts and backups
-are for staff, and withhold nothing.
+This protects one file at a time. Comparing several exports, or one with a total that's published
+elsewhere, may reveal a small number. So may a sum that only one set of groups could make: if three
+withheld groups come to 12 and each has to be under 5, each is 4. The screens, their printouts and
+backups are for staff, and withhold nothing.
 
 **There are no loose ends.** It's proved that every sign-in is a registered participant's, that any
 household which a participant names exists, that every activity has a program, and that every claim

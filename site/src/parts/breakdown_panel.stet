@@ -53,7 +53,8 @@ pub view BreakdownPanel(saved: SavedView, total: Range) {
       <p class="muted">
         "Groups may add up to more than that, since the total counts each {saved.scope.unit.one} once. "
         "A range is withheld if its low end is too small. If the total could give a small group "
-        "away, the next smallest is withheld too, and the file doesn't say which is which."
+        "away, the next smallest is withheld too, and the file doesn't say which is which. "
+        "If it still could, the total is withheld."
       </p>
     } else {
       <p class="empty">"Enter a group size, from 1 up."</p>

@@ -18,14 +18,15 @@ test "the file withholds what the screen says it will" {
     == ["Food 3 Withheld", "Advice 2 Withheld", "Events 10–17 10–17"]
   expect tab.attribute(css("tr:last-child .sure"), "style") == "width: 58.8%;"
   expect tab.attribute(css("tr:last-child .unsure"), "style") == "width: 41.2%;"
+  expect tab.texts(css(".total"))[0] == "In all, 10–21 people. The export withholds this too."
   expect exported(tab) == [
     "Program|At least (people)|At most (people)",
     "Food|withheld|withheld",
     "Advice|withheld|withheld",
     "Events|10|17",
-    "Total, counting each once|10|21",
+    "Total, counting each once|withheld|withheld",  // 21 less 17 is the four in Food or Advice.
     "Everyone: Distinct people · all programs · all dates||",
-    "Groups that may be smaller than 5 are withheld. One more may be, to protect them.||",
+    "Groups that may be smaller than 5 are withheld. One more, or the total, may be too.||",
   ]
 }
 

@@ -46,7 +46,13 @@ pub spec fn needs_cover(groups: [Group], min_size: Int) -> Bool {
 // A group goes by its low end, since it may really be that small.
 pub fn Release.new(groups: [Group], total: Range, min_size: GroupSize) -> Release {
   claim result.min_size == min_size and result.rows.size == groups.size
-  claim result.total == if total.low >= min_size { some(total) } else { none }
+  claim result.total
+    == if total.low >= min_size and not gives_away(total, result.rows, min_size) {
+      some(total)
+    } else {
+      none
+    }
+
   claim every i, row in result.rows {
     row.label == groups[i].label and (row.count is none or row.count == groups[i].range)
   }
@@ -94,7 +100,8 @@ pub fn Release.new(groups: [Group], total: Range, min_size: GroupSize) -> Releas
     Row { label, count: if range.low < min_size or cover == i { none } else { range } }
   })
 
-  Release { min_size, rows, total: if total.low < min_size { none } else { total } }
+  is_total_telling = total.low < min_size or gives_away(total, rows, min_size)
+  Release { min_size, rows, total: if is_total_telling { none } else { total } }
 }
 
 // If the small groups are small even together, taking the others from the total would give them
@@ -127,7 +134,7 @@ pub fn Release.to_csv(self, heading: Str, unit: Unit, about: Str) -> Text {
 
   sheet.write_row([about, "", ""])
   sheet.write_row([
-    "Groups that may be smaller than {@min_size} are withheld. One more may be, to protect them.",
+    "Groups that may be smaller than {@min_size} are withheld. One more, or the total, may be too.",
     "",
     "",
   ])
