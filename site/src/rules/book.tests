@@ -136,3 +136,10 @@ test "a claim that has partly recovered isn't blamed on an earlier setback" {
     == [:uncertain, :contradicted, :uncertain, :supported]
   expect setback_of(book.log, "crowd") is none
 }
+
+test "the log names the household that someone was moved to, and not a merged code for it" {
+  var book = Book(small_contents())
+  book.make(:merge_households("H3", "H2"))
+  book.make(:correct_participant("A", Participant { household: "H3", age: :adult }))
+  expect book.log[1].summary == "Corrected participant A: household H1 → H2"
+}
