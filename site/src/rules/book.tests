@@ -1,7 +1,8 @@
 import ./contents { SavedView }
 import ./fixtures { activity, small_contents, statement }
 import ./log { history_of, setback_of }
-import ./records { Participant }
+import ./records { Household, Participant }
+import ./register { Code }
 import ./scope { Scope }
 import ./verdict { Verdict }
 
@@ -142,4 +143,37 @@ test "the log names the household that someone was moved to, and not a merged co
   book.make(:merge_households("H3", "H2"))
   book.make(:correct_participant("A", Participant { household: "H3", age: :adult }))
   expect book.log[1].summary == "Corrected participant A: household H1 → H2"
+}
+
+type Pick = Int where 0 <= it < 3
+type Typed = area(Pick) | household(Pick) | sheet(List<Pick>)
+
+// B and H3 have been merged, and two of the areas are spelled otherwise in the book.
+fn as_typed(typed: Typed) -> Change {
+  areas: List<Text> = ["SOUTH", "south", "East"]
+  homes: List<Code> = ["H2", "H3", "H4"]
+  codes: List<Code> = ["A", "B", "NEW"]
+  match typed {
+    :area(pick) => :correct_household("H1", Household { area: areas[pick] })
+    :household(pick) => :correct_participant("A", Participant { household: homes[pick] })
+    :sheet(picks) =>
+      :save_activity("clinic", activity("food", "Clinic", "2026-03-31", picks.map(it => codes[it])))
+  }
+}
+
+test "a correction is logged as it was saved, however it was typed" (typed: Typed) {
+  var book = Book(small_contents())
+  book.make(:merge_participants("B", "A"))
+  book.make(:merge_households("H3", "H2"))
+  var plainly = copy book
+  book.make(as_typed(typed))
+
+  saved = book.contents.records
+  plainly.make(match typed {
+    :area(_) => :correct_household("H1", saved.households.entries["H1"])
+    :household(_) => :correct_participant("A", saved.participants.entries["A"])
+    :sheet(_) => :save_activity("clinic", saved.activities["clinic"])
+  })
+
+  expect book.log[2].summary == plainly.log[2].summary
 }
