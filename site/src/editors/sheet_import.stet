@@ -1,6 +1,7 @@
 import browser
 import uploads { DropZone, FileButton }
 import ../rules/change { Change }
+import ../rules/contents { Contents }
 import ../rules/sheet { read_sheet, template }
 import ../rules/summary { additions }
 import ../state
@@ -10,6 +11,7 @@ import ./frame { Frame }
 pub view SheetImport() {
   var change: Change? = none
   var problem = ""
+  live findings = findings_of(@change, state.contents)
 
   action read_file(file: File) {
     restart if running
@@ -52,8 +54,13 @@ pub view SheetImport() {
       <small>"or drop one here"</small>
     </DropZone>
     if not @problem.is_empty() { <p class="alert danger" role="alert">{@problem}</p> }
-    if @change is some(:import_sheet(name, rows, batch)) {
-      <p class="alert" role="status">"{name} has {additions(state.records, rows, batch)}."</p>
-    }
+    if @findings is some(text) { <p class="alert" role="status">{text}</p> }
   </Frame>
+}
+
+// This is none for an import that's refused, since the frame says why.
+fn findings_of(change: Change?, before: Contents) -> Text? {
+  some(:import_sheet(name, rows, _)) = change else return none
+  after = (try change).applied_to(before) catch _ { return none }
+  "{name} has {additions(before.records, after.records, rows)}."
 }

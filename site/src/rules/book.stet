@@ -69,7 +69,7 @@ pub fn Book.apply(edit self, change: Change, reason: Str, at: Moment) {
   contents = change.applied_to(@contents)
   if contents == @contents { return }
   shifts = shifts_between(@contents, contents)
-  @log.push(Entry { at, summary: summarize(change, @contents), reason, shifts })
+  @log.push(Entry { at, summary: summarize(change, @contents, contents), reason, shifts })
   @sign_offs = @sign_offs.filter((id, _) => still_stands(@contents, contents, id))
   @contents = contents
 }

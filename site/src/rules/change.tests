@@ -37,12 +37,16 @@ test "an area has one spelling, which its only household can correct" {
   expect respelled.areas() == ["NORTH", "South"]
 }
 
+fn summary_of(change: Change) -> Text {
+  summarize(change, small_contents(), change.applied_to(small_contents()))
+}
+
 test "a summary says what each corrected value was" {
   moved = Change.correct_participant("A", Participant { age: :adult })
-  expect summarize(moved, small_contents())
+  expect summary_of(moved)
     == "Corrected participant A: household H1 → not recorded"
 
   supper = activity("events", "Supper", "2026-12-31", ["A"], head_count: 4)
-  expect summarize(:save_activity("supper", supper), small_contents())
+  expect summary_of(:save_activity("supper", supper))
     == "Corrected “Supper” of 2026-12-31: head count 6 → 4; added A; removed E"
 }

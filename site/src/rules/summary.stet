@@ -1,25 +1,29 @@
 // Puts a change into words for the log, with what each corrected value was before.
 import ./change { Change }
 import ./contents { Contents }
-import ./intake { enter_sheet, unused_head_counts }
+import ./intake { unused_head_counts }
 import ./records { Activity, Participant, Records }
 import ./register { Code }
 import ./sheet { SheetRow }
 
-pub fn summarize(change: Change, before: Contents) -> Text {
+// New values are read from `after`, since a change may have them under a merged code or another
+// spelling.
+pub fn summarize(change: Change, before: Contents, after: Contents) -> Text {
   records = before.records
   match change {
     :add_household(code, _) => "Added household {code}"
-    :correct_household(code, now) => {
+    :correct_household(code, _) => {
       was = records.households.entries.get(code) else return "Added household {code}"
+      now = after.records.households.entries[code]
       corrected("household {code}", [difference("area", was.area, now.area)])
     }
     :merge_households(duplicate, kept) => "Merged household {duplicate} into {kept}"
     :remove_household(code) => "Removed household {code}"
 
     :add_participant(code, _) => "Added participant {code}"
-    :correct_participant(code, now) => {
+    :correct_participant(code, _) => {
       was = records.participants.entries.get(code) else return "Added participant {code}"
+      now = after.records.participants.entries[code]
       corrected("participant {code}", participant_differences(was, now))
     }
     :merge_participants(duplicate, kept) => "Merged participant {duplicate} into {kept}"
@@ -30,12 +34,13 @@ pub fn summarize(change: Change, before: Contents) -> Text {
       "Renamed the program “{was}” to “{name}”"
     }
     :remove_program(id) => "Removed the program “{records.programs.get(id) else ""}”"
-    :save_activity(id, now) => {
+    :save_activity(id, _) => {
+      now = after.records.activities[id]
       was = records.activities.get(id) else return "Added {dated(now)}"
       corrected(dated(was), activity_differences(records, was, now))
     }
     :remove_activity(id) => "Removed {dated(records.activities.get(id) else return "")}"
-    :import_sheet(name, rows, batch) => "Imported {name}: {additions(records, rows, batch)}"
+    :import_sheet(name, rows, _) => "Imported {name}: {additions(records, after.records, rows)}"
 
     :save_view(id, saved) => "{verb(before.views.has(id))} the view “{saved.name}”"
     :remove_view(id) => "Removed the view “{before.views.get(id)?.name else ""}”"
@@ -45,9 +50,7 @@ pub fn summarize(change: Change, before: Contents) -> Text {
   }
 }
 
-pub fn additions(was: Records, rows: [SheetRow], batch: Str) -> Text {
-  var now = copy was
-  enter_sheet(edit now, rows, batch) catch _ { return "rows that can't be entered" }
+pub fn additions(was: Records, now: Records, rows: [SheetRow]) -> Text {
   programs = (now.programs.size - was.programs.size).with_noun("new program", "new programs")
   activities =
     (now.activities.size - was.activities.size).with_noun("new activity", "new activities")
