@@ -62,6 +62,19 @@ test "a head count that was never recorded is filled in, even after another corr
   expect tab.texts(css(".movement")) == ["Uncertain → Supported 10–21 people → 102–121 people"]
 }
 
+test "a sheet that's imported again doesn't count an activity twice, once its date is corrected" {
+  tab = open_small_book("/records")
+  import_fete(tab, ",100")
+  tab.click("Import")
+  tab.click("Fete")
+  tab.type("Held on", "2026-08-02")
+  tab.click("Save")
+
+  import_fete(tab, ",100")
+  expect tab.texts(css(".movement")) == []
+  expect tab.is_visible("Nothing has changed yet.") and tab.is_disabled("Import")
+}
+
 test "a bad file takes the place of a good one that was chosen before it" {
   tab = open_small_book("/records")
   tab.click("Import a sheet")
