@@ -1,3 +1,5 @@
+import ./change { Change }
+import ./contents { Contents }
 import ./fixtures { day, small_records }
 import ./records { AgeBand }
 
@@ -112,4 +114,80 @@ test "a batch that's used twice can't rename the program that it added" {
     [SheetRow { ..match_day, program: "Chess" }],
     "batch",
   ) fails Refusal.already_imported
+}
+
+type Correction =
+  | remove_activity
+  | retitle
+  | redate
+  | move_to_advice
+  | rename_program
+  | remove_sign_in
+  | remove_participant
+  | clear_details
+  | clear_area
+  | merge_into_c
+
+// `at` chooses among the records that the correction could be made to.
+fn change_for(correction: Correction, at: u8, records: Records) -> Change? {
+  id = try pick(records.activities.keys(), at)
+  was = records.activities[id]
+  code = try pick(records.participants.entries.keys(), at)
+  match correction {
+    :remove_activity => :remove_activity(id)
+    :retitle => :save_activity(id, Activity { ..was, title: "Title {at}" })
+    :redate => :save_activity(id, Activity { ..was, date: try was.date.plus_days(-100) })
+    :move_to_advice => :save_activity(id, Activity { ..was, program: "advice" })
+    :rename_program => :save_program(was.program, "Program {at}")
+    :remove_sign_in => {
+      struck = try pick(was.attendees.keys(), at)
+      :save_activity(id, Activity { ..was, attendees: was.attendees.filter(it => it != struck) })
+    }
+    :remove_participant => :remove_participant(code)
+    :clear_details => :correct_participant(code, Participant {})
+    :clear_area => :correct_household(try pick(records.households.entries.keys(), at), Household {})
+    :merge_into_c => :merge_participants(code, "C")
+  }
+}
+
+fn pick<T: Copy + Owned>(items: [T], at: u8) -> T? {
+  if items.is_empty() { none } else { items[at % items.size] }
+}
+
+fn corrected(take contents: Contents, corrections: [(Correction, u8)]) -> Contents {
+  for (correction, at) in corrections {
+    change = change_for(correction, at, contents.records) else continue
+    contents = change.applied_to(contents) catch _ { continue }  // Its form would refuse it too.
+  }
+
+  contents
+}
+
+fn imported(contents: Contents, sheet: [Cells], batch: Id) -> Contents {
+  Change.import_sheet("Sheet", sheet.map(row_of), batch).applied_to(contents)
+}
+
+test "no correction is undone by importing a sheet again" (
+  sheet: List<Cells>,
+  corrections: List<(Correction, u8)>,
+) {
+  contents = corrected(imported(Contents(merged_records()), sheet, "first"), corrections)
+  expect imported(contents, sheet, "second") == contents
+}
+
+test "a sheet that has grown gives just what importing it whole would have" (
+  start: List<Cells>,
+  more: List<Cells>,
+) {
+  before = Contents(merged_records())
+  in_two = imported(imported(before, start, "first"), start + more, "second").records
+  in_one = imported(before, start + more, "first").records
+  expect attendance(in_two) == attendance(in_one)
+  expect in_two.participants == in_one.participants
+  expect in_two.households.entries
+      .map((code, it) => "{code} {it.area?.lower_ascii() else ""}")
+      .sorted()
+    == in_one.households.entries
+      .map((code, it) => "{code} {it.area?.lower_ascii() else ""}")
+      .sorted()
 }
