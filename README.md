@@ -61,13 +61,16 @@ populations, take them through imports and merges, and check that they meet thos
 still there, with each detail that it had, and that views and claims are untouched. That includes a
 head count of 0. It's also proved that an activity gets just the sign-ins of the rows that are given
 to it. Reading the file, matching rows to activities by name and date, choosing what fills a blank,
-and the form's marking a corrected head count as recorded are only tested. So is the rule that
-importing a sheet twice in a row changes nothing the second time.
+and the form's marking a corrected head count as recorded are only tested.
 
-An import does add whatever the book lacks. So an old sheet brings back a sign-in or an activity
-that was removed, and refills an age, household or area that was cleared. If an activity's title,
-date or program has been changed since, or its program renamed, the sheet adds it again as a new
-one. The form shows what that would do to your claims first.
+**Importing a sheet again undoes no correction.** The book remembers what sheets have said. It's
+proved that each imported row is remembered through every change but an undo, and that a sheet of
+such rows changes no record, unless you tick the box that enters them again. That a sheet which has
+grown gives all its new rows, and only those, is only tested.
+
+A new or edited row goes by the names that it has, so under an old title, date or program name it
+starts a new activity. A book doesn't know the sheets that it was given before it began to remember
+them. The form shows what an import would do to your claims first.
 
 **"At least" is supported only by the low end.** That's proved. So is the general rule, for all six
 wordings: a claim is supported when every count in its range makes it true, contradicted when none
@@ -117,6 +120,8 @@ has a view.
 - An empty group is withheld like any other small one, so a blank doesn't show that someone is there.
 - A code that has been merged goes on standing for the one that was kept, even in a later import.
 - An import adds records and fills in blanks. One bad row stops all of it.
+- What a sheet said about a participant stays in the book's memory of imports, and so in its backups,
+  after they've been removed.
 - A head count is blank until one is recorded, and a blank counts as nobody. Emptying a recorded one
   corrects it to 0. A 0 on a sheet is a blank, but a 0 in a book saved before blanks were kept apart
   is a count. An import says how many of its head counts it left unused.

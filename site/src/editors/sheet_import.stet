@@ -2,21 +2,27 @@ import browser
 import uploads { DropZone, FileButton }
 import ../rules/change { Change }
 import ../rules/contents { Contents }
-import ../rules/sheet { read_sheet, template }
+import ../rules/records { Id }
+import ../rules/sheet { SheetRow, read_sheet, template }
 import ../rules/summary { additions }
 import ../state
 import ./editing
 import ./frame { Frame }
 
+data Chosen { name: Text, rows: List<SheetRow>, batch: Id }
+
 pub view SheetImport() {
-  var change: Change? = none
+  var chosen: Chosen? = none
+  var repeats = false
   var problem = ""
+  live change = @chosen.map(it => Change.import_sheet(it.name, it.rows, it.batch, @repeats))
+  live old_rows = @chosen?.rows.count(row => state.contents.imported.has(row)) else 0
   live findings = findings_of(@change, state.contents)
 
   action read_file(file: File) {
     restart if running
 
-    (@change, @problem) = (none, "")
+    (@chosen, @repeats, @problem) = (none, false, "")
     text = await Files.read_text(file) else {
       @problem = "That file can't be read. Save it as CSV in UTF-8, and try again."
       return
@@ -27,7 +33,7 @@ pub view SheetImport() {
       return
     }
 
-    @change = :import_sheet(Files.name(file), rows, editing.new_id())
+    @chosen = Chosen { name: Files.name(file), rows, batch: editing.new_id() }
   }
 
   <Frame title="Import attendance" change={@change} verb="Import">
@@ -55,12 +61,22 @@ pub view SheetImport() {
     </DropZone>
     if not @problem.is_empty() { <p class="alert danger" role="alert">{@problem}</p> }
     if @findings is some(text) { <p class="alert" role="status">{text}</p> }
+    if @old_rows > 0 {
+      <p class="old-rows">
+        "{@old_rows.with_noun("row has", "rows have")} been imported before. "
+        "Old rows are passed over, so that your corrections stand."
+      </p>
+      <label>
+        <input type="checkbox" checked={edit @repeats}/>
+        "Enter them again, even if that undoes a correction"
+      </label>
+    }
   </Frame>
 }
 
 // This is none for an import that's refused, since the frame says why.
 fn findings_of(change: Change?, before: Contents) -> Text? {
-  some(:import_sheet(name, rows, _)) = change else return none
+  some(:import_sheet(name, rows, _, _)) = change else return none
   after = (try change).applied_to(before) catch _ { return none }
   "{name} has {additions(before.records, after.records, rows)}."
 }

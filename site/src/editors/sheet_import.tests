@@ -75,6 +75,35 @@ test "a sheet that's imported again doesn't count an activity twice, once its da
   expect tab.is_visible("Nothing has changed yet.") and tab.is_disabled("Import")
 }
 
+test "an activity that was removed comes back from its sheet only if that's asked for" {
+  tab = open_small_book("/records")
+  import_fete(tab, "A,100")
+  expect tab.count(css(".old-rows")) == 0
+  tab.click("Import")
+  tab.click("Fete")
+  tab.click("Remove…")
+  tab.click("Remove")
+
+  import_fete(tab, "A,100")
+  expect tab.has_text(css(".old-rows"), "1 row has been imported before.")
+    and tab.is_disabled("Import")
+  tab.click("Enter them again, even if that undoes a correction")
+  tab.click("Import")
+  expect tab.texts(css("tbody tr"))[1] == "Fete 2026-08-01 Events 1 100"
+  tab.click("Log")
+  expect tab.texts(css(".summary"))[0]
+    .starts_with("Imported fete.csv, entering its old rows again: 1 row,")
+}
+
+test "a sheet whose import was undone is new again" {
+  tab = open_small_book("/records")
+  import_fete(tab, "A,100")
+  tab.click("Import")
+  tab.click("Undo")
+  import_fete(tab, "A,100")
+  expect tab.texts(css(".movement")) == ["Uncertain → Supported 10–21 people → 101–121 people"]
+}
+
 test "a bad file takes the place of a good one that was chosen before it" {
   tab = open_small_book("/records")
   tab.click("Import a sheet")

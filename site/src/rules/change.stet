@@ -20,7 +20,7 @@ pub type Change =
   | remove_program(Id)
   | save_activity(Id, Activity)
   | remove_activity(Id)
-  | import_sheet(name: Text, rows: List<SheetRow>, batch: Id)
+  | import_sheet(name: Text, rows: List<SheetRow>, batch: Id, repeats: Bool)
   | save_view(Id, SavedView)
   | remove_view(Id)
   | save_statement(Id, Statement)
@@ -28,10 +28,27 @@ pub type Change =
   | undo(earlier: Contents, summary: Text)
 
 pub fn Change.applied_to(self, take contents: Contents) -> Contents {
-  claim if succeeds and self is :import_sheet(_, _, _) {
+  claim if succeeds and self is :import_sheet(_, _, _, _) {
     intake.overwrites_nothing(old contents.records, result.records)
       and identical(result.views, old contents.views)
       and identical(result.statements, old contents.statements)
+  }
+
+  // A sheet can't undo a correction, since its rows are remembered through every change but an
+  // undo, and rows that are remembered change no record unless someone asks for that.
+  claim if succeeds and self is :import_sheet(_, rows, _, _) {
+    every row in rows { result.imported.has(row) }
+  }
+
+  claim if succeeds and self is not :undo(_, _) {
+    every row: SheetRow {
+      if (old contents).imported.has(row) { result.imported.has(row) }
+    }
+  }
+
+  claim if self is :import_sheet(_, rows, _, false)
+      and rows.all(row => (old contents).imported.has(row)) {
+    succeeds and identical(result.records, old contents.records)
   }
 
   match self {
@@ -56,8 +73,7 @@ pub fn Change.applied_to(self, take contents: Contents) -> Contents {
     :save_activity(id, activity) =>
       contents.change_records(it => intake.enter_activity(edit it, id, activity))
     :remove_activity(id) => contents.change_records(it => it.remove_activity(id))
-    :import_sheet(_, rows, batch) =>
-      contents.change_records(it => intake.enter_sheet(edit it, rows, batch))
+    :import_sheet(_, rows, batch, repeats) => contents.import_sheet(rows, batch, repeats)
 
     :save_view(id, saved) => contents.put_view(id, saved)
     :remove_view(id) => contents.remove_view(id)

@@ -43,8 +43,7 @@ fn summary_of(change: Change) -> Text {
 
 test "a summary says what each corrected value was" {
   moved = Change.correct_participant("A", Participant { age: :adult })
-  expect summary_of(moved)
-    == "Corrected participant A: household H1 → not recorded"
+  expect summary_of(moved) == "Corrected participant A: household H1 → not recorded"
 
   supper = activity("events", "Supper", "2026-12-31", ["A"], head_count: 4)
   expect summary_of(:save_activity("supper", supper))

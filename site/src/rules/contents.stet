@@ -1,10 +1,13 @@
 // The records, the saved views of them, and the published claims that rest on those views.
 import json { Json }
 import ./count { tally }
+import ./imported { Imported }
+import ./intake { enter_sheet, overwrites_nothing }
 import ./range { Range }
 import ./records { Id, Records, is_same_name }
 import ./refusal { Refusal }
 import ./scope { Scope, Unit }
+import ./sheet { SheetRow }
 import ./verdict { Assertion, Verdict, judge }
 
 pub data SavedView { name: Text, scope: Scope }
@@ -25,6 +28,7 @@ pub type Contents {
   pub readonly records: Records = Records(),
   pub readonly views: Map<Id, SavedView> = Map(),
   pub readonly statements: Map<Id, Statement> = Map(),
+  pub readonly imported: Imported = Imported(),
 }
   // Every claim has evidence to open.
   claim every _, statement in @statements { @views.has(statement.view_id) }
@@ -52,6 +56,22 @@ pub fn Contents.standing(self, id: Id) -> Standing? {
 
 pub fn Contents.change_records(edit self, change: fn(edit Records) fails Refusal) {
   change(edit @records)
+}
+
+// With `repeats`, the rows that have been imported before are entered too.
+pub fn Contents.import_sheet(edit self, rows: [SheetRow], batch: Id, repeats: Bool) {
+  claim overwrites_nothing(old @records, @records)
+  claim identical(@views, old @views) and identical(@statements, old @statements)
+  claim if succeeds {
+    every row in rows { @imported.has(row) }
+  }
+
+  claim every row: SheetRow {
+    if (old @imported).has(row) { @imported.has(row) }
+  }
+
+  enter_sheet(edit @records, rows, batch, earlier: if repeats { Imported() } else { @imported })
+  for row in rows { @imported.add(row) }
 }
 
 pub fn Contents.remove_program(edit self, id: Id) {

@@ -1,6 +1,7 @@
 // Enters records as people write them down. A code that has been merged stands for the one that was
 // kept, and a code that's new is added to the register.
 import unicode { name_key }
+import ./imported { Imported }
 import ./records { Activity, Household, Id, Participant, Records, is_same_name }
 import ./refusal { Refusal }
 import ./register { Code, Register }
@@ -97,18 +98,30 @@ pub spec fn has_row(records: Records, activity: Activity, row: SheetRow) -> Bool
   }) and (row.head_count == 0 or not activity.is_head_count_blank)
 }
 
-// A sheet only adds records and fills in blanks, so an old one can't overwrite a corrected detail.
-// The ids of its new programs and activities begin with `batch`.
-pub fn enter_sheet(edit records: Records, rows: [SheetRow], batch: Id) {
+// A sheet only adds records and fills in blanks, and what `earlier` sheets said is passed over, so
+// an old one can't undo a correction. The ids of its new programs and activities begin with
+// `batch`.
+pub fn enter_sheet(
+  edit records: Records,
+  rows: [SheetRow],
+  batch: Id,
+  earlier: Imported = Imported(),
+) {
   claim overwrites_nothing(old records, records)
+  claim if rows.all(row => earlier.has(row)) { succeeds and identical(records, old records) }
 
-  enter_details(edit records, rows)
+  if rows.all(row => earlier.has(row)) { return }
+  areas = rows.filter_map(row => area_to_enter(records, row, earlier))
+  people = rows.filter_map(row => details_to_enter(records, row, earlier))
+  enter_details(edit records, people)
+
+  // Areas come second, since a row may give one for a household that a later row adds.
+  enter_areas(edit records, areas)
   known = Map.of_pairs(
     records.activities.map((id, it) => ((it.program, it.date, name_key(it.title)), id))
   )
-  for i, group in rows
-      .group_by(row => (name_key(row.program), row.date, name_key(row.title)))
-      .values() {
+  news = rows.filter_map(row => earlier.new_attendance(row))
+  for i, group in news.group_by(row => row.session()).values() {
     invariant overwrites_nothing(old records, records)
 
     SheetRow { date, title, .. } = group[0]
@@ -176,21 +189,35 @@ pub fn unused_head_counts(records: Records, rows: [SheetRow]) -> Int {
   Set.of(offered).difference(Set.of(recorded)).size
 }
 
-fn enter_details(edit records: Records, rows: [SheetRow]) {
+// Someone who has been removed comes back only by a new sign-in, and then needs all their details.
+fn details_to_enter(records: Records, row: SheetRow, earlier: Imported) -> (Code, Participant)? {
+  code = records.participants.current_code(try row.code)
+  if records.participants.has(code) { return (code, earlier.new_details(row)) }
+  if earlier.new_attendance(row)?.code is none { none } else { (code, row.participant) }
+}
+
+// A household that isn't in the book yet has no correction to undo.
+fn area_to_enter(records: Records, row: SheetRow, earlier: Imported) -> (Code, Text)? {
+  (written, area) = try row.home_and_area()
+  home = records.households.current_code(written)
+  if records.households.has(home) and not earlier.is_area_new(row) { none } else { (home, area) }
+}
+
+fn enter_details(edit records: Records, people: [(Code, Participant)]) {
   claim overwrites_nothing(old records, records)
 
-  for row in rows {
-    code = records.participants.current_code(row.code else continue)
+  for (code, details) in people {
     known = records.participants.entries.get(code) else Participant {}
-    enter_participant(edit records, code, known.filled_from(row.participant))
+    enter_participant(edit records, code, known.filled_from(details))
   }
+}
 
-  // Areas come second, since a row may give one for a household that a later row adds.
+fn enter_areas(edit records: Records, areas: [(Code, Text)]) {
+  claim overwrites_nothing(old records, records)
+
   var spellings = Map.of(records.areas(), area => (name_key(area), area))
-  for row in rows {
-    if row.code is none { continue }
-    home = records.households.current_code(row.participant.household else continue)
-    if row.area is some(area) and records.households.find(home) == Household {} {
+  for (home, area) in areas {
+    if records.households.find(home) == Household {} {
       records.put_household(home, Household { area: spellings.get_or_insert(name_key(area), area) })
     }
   }

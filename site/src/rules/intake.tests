@@ -164,7 +164,7 @@ fn corrected(take contents: Contents, corrections: [(Correction, u8)]) -> Conten
 }
 
 fn imported(contents: Contents, sheet: [Cells], batch: Id) -> Contents {
-  Change.import_sheet("Sheet", sheet.map(row_of), batch).applied_to(contents)
+  Change.import_sheet("Sheet", sheet.map(row_of), batch, false).applied_to(contents)
 }
 
 test "no correction is undone by importing a sheet again" (
@@ -173,6 +173,23 @@ test "no correction is undone by importing a sheet again" (
 ) {
   contents = corrected(imported(Contents(merged_records()), sheet, "first"), corrections)
   expect imported(contents, sheet, "second") == contents
+}
+
+test "nor is one undone by a new row in that sheet" (
+  sheet: List<Cells>,
+  corrections: List<(Correction, u8)>,
+) {
+  contents = corrected(imported(Contents(merged_records()), sheet, "first"), corrections)
+  late = SheetRow {
+    ..row_of(Cells { session: 3, code: 0, home: none, area: none, age: none, has_heads: false }),
+    title: "Replay",
+    code: "LATE",
+  }
+
+  whole = Change.import_sheet("Sheet", sheet.map(row_of) + [late], "second", false)
+    .applied_to(contents).records
+  alone = Change.import_sheet("Sheet", [late], "second", false).applied_to(contents).records
+  expect whole == alone
 }
 
 test "a sheet that has grown gives just what importing it whole would have" (

@@ -21,6 +21,17 @@ pub data SheetRow {
   head_count: HeadCount,
 }
 
+// A sheet names an activity by its program, date and title, however those are capitalized.
+pub type Session = (Text, Date, Text)
+
+pub fn SheetRow.session(self) -> Session { (name_key(@program), @date, name_key(@title)) }
+
+// An area is that of the participant's household, so it needs both.
+pub fn SheetRow.home_and_area(self) -> (Code, Text)? {
+  if @code is none { return none }
+  (try @participant.household, try @area)
+}
+
 pub data BadSheet { message: Text }
 
 // One bad row fails the whole sheet, since skipping it would leave a total quietly short.
@@ -33,13 +44,12 @@ pub fn read_sheet(text: Str) -> List<SheetRow> fails BadSheet {
 fn read_rows(text: Str) -> List<SheetRow> {
   var reader = csv.named_reader(text, csv.guess_separator(text))
   reader.rename_columns(name => name.trim().lower_ascii())
-  var rows = List<SheetRow>(), head_counts = Map<(Text, Date, Text), HeadCount>()
+  var rows = List<SheetRow>(), head_counts = Map<Session, HeadCount>()
   while reader.next() {
     if reader.row.all(it => it.is_blank()) { continue }
     row = read_row(reader)
-    activity = (name_key(row.program), row.date, name_key(row.title))
     if row.head_count > 0
-        and head_counts.get_or_insert(activity, row.head_count) != row.head_count {
+        and head_counts.get_or_insert(row.session(), row.head_count) != row.head_count {
       fail problem(reader, "This activity has a different head count on an earlier line.")
     }
 

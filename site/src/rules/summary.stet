@@ -40,7 +40,10 @@ pub fn summarize(change: Change, before: Contents, after: Contents) -> Text {
       corrected(dated(was), activity_differences(records, was, now))
     }
     :remove_activity(id) => "Removed {dated(records.activities.get(id) else return "")}"
-    :import_sheet(name, rows, _) => "Imported {name}: {additions(records, after.records, rows)}"
+    :import_sheet(name, rows, _, repeats) => {
+      how = if repeats { ", entering its old rows again" } else { "" }
+      "Imported {name}{how}: {additions(records, after.records, rows)}"
+    }
 
     :save_view(id, saved) => "{verb(before.views.has(id))} the view “{saved.name}”"
     :remove_view(id) => "Removed the view “{before.views.get(id)?.name else ""}”"
