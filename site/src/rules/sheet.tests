@@ -1,4 +1,4 @@
-import ./fixtures { small_records }
+import ./fixtures { activity, small_records }
 import ./intake { enter_sheet, unused_head_counts }
 
 const header = "Date,Program,Activity,Participant,Household,Area,Age,Head count\n"
@@ -78,4 +78,14 @@ test "a household gets its area from a row that comes before its first member's"
   var records = small_records()
   enter_sheet(edit records, rows, "batch")
   expect records.households.find("H4")?.area == "East"
+}
+
+test "a row isn't put into one of two activities that have its name and date" {
+  var records = small_records()
+  records.put_activity(
+    "evening",
+    activity("food", "Winter pantry", "2026-01-10", [], head_count: 20),
+  )
+  rows = read_sheet(header + "2026-01-10,Food,Winter pantry,A,,,,")
+  expect enter_sheet(edit records, rows, "batch") fails _
 }
