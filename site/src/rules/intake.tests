@@ -208,3 +208,30 @@ test "a sheet that has grown gives just what importing it whole would have" (
       .map((code, it) => "{code} {it.area?.lower_ascii() else ""}")
       .sorted()
 }
+
+test "a sheet is refused just when one of its rows could be for two activities" (
+  sheet: List<Cells>,
+  twins: List<Session>,
+) {
+  var records = merged_records()
+  records.put_program("sport", "Sport")
+  for i, session in twins.first_items(4) {
+    (program, title, date) = sessions[session]
+    records.put_activity("twin-{i}", Activity {
+      program: program.lower_ascii(),
+      title,
+      date: day(date),
+    })
+  }
+
+  // The first and last sessions are in the records already.
+  is_unclear = sheet.any(
+    cells => twins.first_items(4).count(it => it == cells.session)
+      >= if cells.session is 0 | 4 { 1 } else { 2 }
+  )
+  if is_unclear {
+    expect enter_sheet(edit records, sheet.map(row_of), "batch") fails _
+  } else {
+    expect enter_sheet(edit records, sheet.map(row_of), "batch") succeeds
+  }
+}
