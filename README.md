@@ -119,7 +119,8 @@ has a view.
   dates, and their area is their household's.
 - An empty group is withheld like any other small one, so a blank doesn't show that someone is there.
 - A code that has been merged goes on standing for the one that was kept, even in a later import.
-- An import adds records and fills in blanks. One bad row stops all of it.
+- An import adds records and fills in blanks. One bad row stops all of it, and so does one that
+  could be for either of two activities with the same program, title and date.
 - What a sheet said about a participant stays in the book's memory of imports, and so in its backups,
   after they've been removed.
 - A head count is blank until one is recorded, and a blank counts as nobody. Emptying a recorded one

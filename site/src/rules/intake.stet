@@ -1,5 +1,6 @@
 // Enters records as people write them down. A code that has been merged stands for the one that was
 // kept, and a code that's new is added to the register.
+import time { Date }
 import unicode { name_key }
 import ./imported { Imported }
 import ./records { Activity, Household, Id, Participant, Records, is_same_name }
@@ -117,19 +118,25 @@ pub fn enter_sheet(
 
   // Areas come second, since a row may give one for a household that a later row adds.
   enter_areas(edit records, areas)
-  known = Map.of_pairs(
-    records.activities.map((id, it) => ((it.program, it.date, name_key(it.title)), id))
-  )
+  known = ids_by_name(records.activities)
   news = rows.filter_map(row => earlier.new_attendance(row))
   for i, group in news.group_by(row => row.session()).values() {
     invariant overwrites_nothing(old records, records)
 
     SheetRow { date, title, .. } = group[0]
     program = program_named(edit records, group[0].program, "{batch}-program-{i}")
-    id = known.get((program, date, name_key(title))) else "{batch}-activity-{i}"
+    ids = known.get((program, date, name_key(title))) else []
+    if ids.size > 1 { fail Refusal.two_activities(title, date) }
+    id = ids.first() else "{batch}-activity-{i}"
     blank = Activity { program, title, date, is_head_count_blank: true }
     enter_attendance(edit records, id, blank, group)
   }
+}
+
+fn ids_by_name(activities: Map<Id, Activity>) -> Map<(Id, Date, Text), List<Id>> {
+  var ids = Map<(Id, Date, Text), List<Id>>()
+  for id, it in activities { ids.get_or_insert((it.program, it.date, name_key(it.title)), []).push(id) }
+  ids
 }
 
 // Adds the rows to the activity that has this id, or else to `blank`.

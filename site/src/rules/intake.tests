@@ -230,7 +230,7 @@ test "a sheet is refused just when one of its rows could be for two activities" 
       >= if cells.session is 0 | 4 { 1 } else { 2 }
   )
   if is_unclear {
-    expect enter_sheet(edit records, sheet.map(row_of), "batch") fails _
+    expect enter_sheet(edit records, sheet.map(row_of), "batch") fails Refusal.two_activities(_, _)
   } else {
     expect enter_sheet(edit records, sheet.map(row_of), "batch") succeeds
   }

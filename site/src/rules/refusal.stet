@@ -1,4 +1,6 @@
 // The reasons that a change to the book can be turned down.
+import time { Date }
+
 pub type Refusal =
   | gone
   | code_taken(code: Text)
@@ -13,6 +15,7 @@ pub type Refusal =
   | dates_reversed
   | not_supported
   | already_imported
+  | two_activities(title: Text, date: Date)
 
 pub fn Refusal.message(self) -> Text {
   match self {
@@ -29,5 +32,6 @@ pub fn Refusal.message(self) -> Text {
     :dates_reversed => "This view would end before it begins."
     :not_supported => "Only a supported claim can be signed off."
     :already_imported => "This import has been made already. Choose the file again."
+    :two_activities(title, date) => "The book has more than one “{title}” on {date}. Give each its own title, here and on the sheet."
   }
 }

@@ -1,5 +1,6 @@
 import ./fixtures { activity, small_records }
 import ./intake { enter_sheet, unused_head_counts }
+import ./refusal { Refusal }
 
 const header = "Date,Program,Activity,Participant,Household,Area,Age,Head count\n"
 
@@ -87,5 +88,5 @@ test "a row isn't put into one of two activities that have its name and date" {
     activity("food", "Winter pantry", "2026-01-10", [], head_count: 20),
   )
   rows = read_sheet(header + "2026-01-10,Food,Winter pantry,A,,,,")
-  expect enter_sheet(edit records, rows, "batch") fails _
+  expect enter_sheet(edit records, rows, "batch") fails Refusal.two_activities("Winter pantry", _)
 }
