@@ -31,6 +31,12 @@ test "both dates are included" {
   expect counted(Scope { from: day("2026-04-02"), to: day("2026-07-03") }) == "0"
 }
 
+test "a view keeps its area when that's respelled" {
+  var records = small_records()
+  records.put_household("H1", Household { area: "NORTH" })
+  expect tally(records, Scope { programs: ["food"], areas: ["North"] }).range.label() == "2"
+}
+
 // The next test makes up what really happened, writes down only some of it, and expects the range
 // to hold the true count.
 type Home = Int where 0 <= it < 4
