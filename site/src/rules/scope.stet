@@ -1,7 +1,7 @@
 // A scope is the question that a saved view asks: what to count, and in which records.
 import json { Json }
 import time { Date }
-import ./records { Activity, AgeBand, Id, Participant, Records }
+import ./records { Activity, AgeBand, Id, Participant, Records, is_same_name }
 
 pub table Unit | one: Str    | many: Str {
   people       | "person"    | "people"
@@ -37,6 +37,9 @@ pub fn Scope.needs_details(self) -> Bool {
   not @areas.is_empty() or not @ages.is_empty()
 }
 
+// A view keeps the spelling that an area had when it was saved, which may have been corrected since.
+pub fn Scope.has_area(self, area: Str) -> Bool { @areas.any(it => is_same_name(it, area)) }
+
 // A participant `maybe` fits if a detail that the scope asks about wasn't recorded.
 pub type Fit = yes | maybe | no
 
@@ -46,12 +49,12 @@ pub fn Scope.fit(self, records: Records, participant: Participant) -> Fit {
   // They're in only if each detail that's asked about was recorded, and is one that's wanted.
   claim (result == :yes)
     == ((@ages.is_empty() or participant.age is some(band) and @ages.has(band))
-      and (@areas.is_empty() or area is some(name) and @areas.has(name)))
+      and (@areas.is_empty() or area is some(name) and @has_area(name)))
 
   // They're out only if a detail that was recorded rules them out.
   claim (result == :no)
     == (not @ages.is_empty() and participant.age is some(band) and not @ages.has(band)
-      or not @areas.is_empty() and area is some(name) and not @areas.has(name))
+      or not @areas.is_empty() and area is some(name) and not @has_area(name))
 
   both(fit_among(@ages, participant.age), fit_among(@areas, records.area_of(participant)))
 }

@@ -79,6 +79,7 @@ type Question {
   to: Session?,
   ages: List<AgeBand>,
   area: Home?,
+  is_in_capitals: Bool,  // The view spells its area otherwise than the records do.
 }
 
 fn Question.scope(self, records: Records) -> Scope {
@@ -89,7 +90,10 @@ fn Question.scope(self, records: Records) -> Scope {
 
   if @from is some(session) { scope.from = day(dates[session]) }
   if @to is some(session) { scope.to = day(dates[session]) }
-  if @area is some(home) { scope.areas = [areas[home]] }
+  if @area is some(home) {
+    scope.areas = [if @is_in_capitals { areas[home].upper_ascii() } else { areas[home] }]
+  }
+
   scope
 }
 
