@@ -116,7 +116,7 @@ has a view.
 - A head count is of those who gave no code, so an activity can have a sign-in sheet as well.
 - "Over 500" needs 501. "About" allows a tenth of the figure either way.
 - A household is helped if any member came. Each person has one household and one age band, for all
-  dates, and their area is their household's.
+  dates, and their area is their household's. Areas that differ only in capitals are one area.
 - An empty group is withheld like any other small one, so a blank doesn't show that someone is there.
 - A code that has been merged goes on standing for the one that was kept, even in a later import.
 - An import adds records and fills in blanks. One bad row stops all of it, and so does one that

@@ -1,7 +1,7 @@
 import ../rules/change { Change }
 import ../rules/contents { SavedView }
 import ../rules/count { tally }
-import ../rules/records { AgeBand, Id, filled }
+import ../rules/records { AgeBand, Id, filled, is_same_name }
 import ../rules/scope { Scope, Unit }
 import ../rules/words { amount }
 import ../state
@@ -12,8 +12,13 @@ pub view SavedViewEditor(id: Id) {
   var name = @saved?.name else ""
   var scope = @saved?.scope else Scope {}
 
-  // The view may name an area that no household has any more, and that has to be untickable.
-  live areas = Set.of(state.records.areas() + (@saved?.scope.areas else [])).into_list()
+  // The view may name an area that no household has any more, and that has to be untickable. One
+  // that has been respelled is listed once, as the view has it.
+  live named = @saved?.scope.areas else []
+  live areas = Set.of(
+    state.records.areas().map(area => @named.first_where(it => is_same_name(it, area)) else area)
+      + @named
+  ).into_list()
 
   fn change() -> Change? {
     :save_view(id, SavedView { name: try filled(@name), scope: @scope })

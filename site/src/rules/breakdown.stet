@@ -24,8 +24,9 @@ fn narrowed(records: Records, scope: Scope, dimension: Dimension) -> List<(Text,
   match dimension {
     :program => allowed(records.programs.keys(), scope.programs)
       .map(id => (records.programs[id], Scope { ..scope, programs: [id] }))
-    :area =>
-      allowed(records.areas(), scope.areas).map(area => (area, Scope { ..scope, areas: [area] }))
+    :area => records.areas()
+      .filter(area => scope.areas.is_empty() or scope.has_area(area))
+      .map(area => (area, Scope { ..scope, areas: [area] }))
     :age =>
       allowed(AgeBand.all, scope.ages).map(age => (Text(age.label), Scope { ..scope, ages: [age] }))
     :quarter => {

@@ -51,6 +51,13 @@ pub spec fn shows_someone(records: Records, scope: Scope) -> Bool {
       and any activity in activities_in(records, scope) { activity.turnout() > 0 }
 }
 
+// Comparing areas by name takes memory, so a proof has to be told that it came to an answer.
+pub spec fn fits_are_known(records: Records, scope: Scope) -> Bool {
+  every code, participant in records.participants.entries {
+    if came(records, scope, code) { scope.fit(records, participant) returns _ }
+  }
+}
+
 fn attendees_in(records: Records, scope: Scope) -> Set<Code> {
   claim every code: Code { result.has(code) == came(records, scope, code) }
 
@@ -72,6 +79,10 @@ fn identities(records: Records, scope: Scope, attendees: Set<Code>, fit: Fit) ->
     }
   }
 
+  claim every code, participant in records.participants.entries {
+    if attendees.has(code) { scope.fit(records, participant) returns _ }
+  }
+
   var found = Set<Identity>()
   for code, participant in records.participants.entries {
     if attendees.has(code) and scope.fit(records, participant) == fit {
@@ -83,6 +94,8 @@ fn identities(records: Records, scope: Scope, attendees: Set<Code>, fit: Fit) ->
 }
 
 pub fn tally(records: Records, scope: Scope) -> Tally {
+  claim fits_are_known(records, scope)
+
   // A person or a household is in this set once, however many activities brought them there.
   claim every identity: Identity {
     result.confirmed.has(identity)

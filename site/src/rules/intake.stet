@@ -135,7 +135,10 @@ pub fn enter_sheet(
 
 fn ids_by_name(activities: Map<Id, Activity>) -> Map<(Id, Date, Text), List<Id>> {
   var ids = Map<(Id, Date, Text), List<Id>>()
-  for id, it in activities { ids.get_or_insert((it.program, it.date, name_key(it.title)), []).push(id) }
+  for id, it in activities {
+    ids.get_or_insert((it.program, it.date, name_key(it.title)), []).push(id)
+  }
+
   ids
 }
 

@@ -37,7 +37,8 @@ pub fn Scope.needs_details(self) -> Bool {
   not @areas.is_empty() or not @ages.is_empty()
 }
 
-// A view keeps the spelling that an area had when it was saved, which may have been corrected since.
+// A view keeps the spelling that an area had when it was saved, which may have been corrected
+// since.
 pub fn Scope.has_area(self, area: Str) -> Bool { @areas.any(it => is_same_name(it, area)) }
 
 // A participant `maybe` fits if a detail that the scope asks about wasn't recorded.
@@ -56,12 +57,17 @@ pub fn Scope.fit(self, records: Records, participant: Participant) -> Fit {
     == (not @ages.is_empty() and participant.age is some(band) and not @ages.has(band)
       or not @areas.is_empty() and area is some(name) and not @has_area(name))
 
-  both(fit_among(@ages, participant.age), fit_among(@areas, records.area_of(participant)))
+  both(@age_fit(participant.age), @area_fit(records.area_of(participant)))
 }
 
-fn fit_among<T: Equal>(wanted: [T], recorded: T?) -> Fit {
-  if wanted.is_empty() { return :yes }
-  if wanted.has(recorded else return :maybe) { :yes } else { :no }
+fn Scope.age_fit(self, age: AgeBand?) -> Fit {
+  if @ages.is_empty() { return :yes }
+  if @ages.has(age else return :maybe) { :yes } else { :no }
+}
+
+fn Scope.area_fit(self, area: Text?) -> Fit {
+  if @areas.is_empty() { return :yes }
+  if @has_area(area else return :maybe) { :yes } else { :no }
 }
 
 table both(age: Fit, area: Fit) -> Fit {

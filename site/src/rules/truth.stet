@@ -1,6 +1,6 @@
 // What really happened, which the records only partly show. The page never runs any of this. It's
 // here to say what a range promises, without leaning on how it's counted.
-import ./count { Identity, came, identify, shows_someone, tally }
+import ./count { Identity, came, fits_are_known, identify, shows_someone, tally }
 import ./records { Activity, AgeBand, Id, Records, is_same_name }
 import ./register { Code }
 import ./scope { Scope }
@@ -39,6 +39,7 @@ pub spec fn Truth.attended(self, records: Records, scope: Scope, code: Code) -> 
 }
 
 pub spec fn is_wanted(scope: Scope, person: Person) -> Bool {
+  opaque
   (scope.ages.is_empty() or scope.ages.has(person.age))
     and (scope.areas.is_empty() or any area in scope.areas { is_same_name(area, person.area) })
 }

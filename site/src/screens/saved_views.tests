@@ -1,5 +1,8 @@
 import test_tabs { css }
-import ../visit { open_small_book }
+import ../rules/contents { SavedView }
+import ../rules/fixtures { small_contents }
+import ../rules/scope { Scope }
+import ../visit { open_book, open_small_book }
 
 with test_tabs
 
@@ -53,4 +56,13 @@ test "a view can be removed once its claim has been" {
   }
 
   expect tab.texts(css(".cards h2")) == ["Everyone"]
+}
+
+test "a view's form lists a respelled area once, and ticked" {
+  var contents = small_contents()
+  contents.put_view("north", SavedView { name: "North", scope: Scope { areas: ["NORTH"] } })
+  tab = open_book(contents, "/views/north")
+  tab.click("Edit the view")
+  expect tab.texts(css("fieldset:nth-of-type(2) label")) == ["NORTH", "South"]
+  expect tab.is_checked("NORTH") and tab.texts(css(".preview b")) == ["2–19 people"]
 }

@@ -93,7 +93,7 @@ proof fn room_is_counted(records: Records, scope: Scope, truth: Truth, reached: 
 
 proof fn someone_came(records: Records, scope: Scope, truth: Truth, reached: Set<Code>) {
   require truth.agrees_with(records) and truth.answers(records, scope, reached)
-  require shows_someone(records, scope)
+  require fits_are_known(records, scope) and shows_someone(records, scope)
   claim reached.size >= 1
 
   sign_in_is_counted(records, scope, truth, reached)
