@@ -104,6 +104,20 @@ test "a sheet whose import was undone is new again" {
   expect tab.texts(css(".movement")) == ["Uncertain → Supported 10–21 people → 101–121 people"]
 }
 
+test "a column that isn't read is named before the import" {
+  tab = open_small_book("/records")
+  tab.click("Import a sheet")
+  choose(
+    tab,
+    "fete.csv",
+    "date,program,activity,participant,headcount\n2026-08-01,Events,Fete,A,40",
+  )
+  expect tab.texts(css("dialog .warning"))
+    == ["These columns won't be imported: “headcount”. Check their headings."]
+  choose(tab, "good.csv", template)
+  expect tab.count(css("dialog .warning")) == 0
+}
+
 test "a bad file takes the place of a good one that was chosen before it" {
   tab = open_small_book("/records")
   tab.click("Import a sheet")

@@ -90,3 +90,9 @@ test "a row isn't put into one of two activities that have its name and date" {
   rows = read_sheet(header + "2026-01-10,Food,Winter pantry,A,,,,")
   expect enter_sheet(edit records, rows, "batch") fails Refusal.two_activities("Winter pantry", _)
 }
+
+test "a cell that can't mean what it would be taken for stops the sheet" {
+  expect complaint("2026-03-04,Food,Pantry,A,{each("-", "n/a")},,,") != "none"
+  expect complaint("2026-03-04,Food,Pantry,A,,,2019,") != "none"
+  expect complaint("2026-03-04,Food,Pantry,,H1,,,1") != "none"
+}
