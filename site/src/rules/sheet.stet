@@ -109,3 +109,5 @@ table band_for(years: Int) -> AgeBand {
   18..=64 => :adult
   else    => :older
 }
+
+pub fn unread_columns(_text: Str) -> List<Text> { [] }

@@ -96,3 +96,52 @@ test "a cell that can't mean what it would be taken for stops the sheet" {
   expect complaint("2026-03-04,Food,Pantry,A,,,2019,") != "none"
   expect complaint("2026-03-04,Food,Pantry,,H1,,,1") != "none"
 }
+
+type Heading = proper | misnamed
+type Cell { heading: Heading, is_filled: Bool }
+
+const optional_columns: List<(Text, Text, Text)> = [
+  ("Participant", "code", "A"),
+  ("Household", "family", "H1"),
+  ("Area", "town", "North"),
+  ("Age", "age band", "40"),
+  (" Head count", "", "7"),
+]
+
+test "each cell that's filled in is read, or else the user is told" (cells: [Cell; 5]) {
+  var headings = "date,program,activity", line = "2026-03-04,Food,Pantry", unread = List<Text>()
+  for i, (proper, misnamed, value) in optional_columns {
+    headings.add(",{if cells[i].heading == :proper { proper } else { misnamed }}")
+    line.add(",{if cells[i].is_filled { value } else { "" }}")
+    if cells[i].is_filled and cells[i].heading == :misnamed { unread.push(misnamed) }
+  }
+
+  text = "{headings}\n{line}"
+  expect unread_columns(text) == unread
+
+  // Only a participant can be counted in a household.
+  given = cells.map(it => it.is_filled and it.heading == :proper)
+  if not given[0] and (given[1] or not given[4]) {
+    expect read_sheet(text) fails BadSheet { .. }
+    return
+  }
+
+  row = read_sheet(text)[0]
+  expect given == [
+    row.code == "A",
+    row.participant.household == "H1",
+    row.area == "North",
+    row.participant.age == :adult,
+    row.head_count == 7,
+  ]
+}
+
+test "an age is taken just if someone could be that old" (years: u16) {
+  expect (complaint("2026-03-04,Food,Pantry,A,,,{years},") == "none") == (years <= 125)
+}
+
+test "a mark for “not known” is never taken for a code" {
+  mark = each("-", "--", ".", "/", "_", "n/a", "N/A", "None", "unknown")
+  expect complaint("2026-03-04,Food,Pantry,{each("{mark},", "A,{mark}")},,,")
+    .contains("Leave the cell empty")
+}
