@@ -121,6 +121,8 @@ has a view.
 - A code that has been merged goes on standing for the one that was kept, even in a later import.
 - An import adds records and fills in blanks. One bad row stops all of it, and so does one that
   could be for either of two activities with the same program, title and date.
+- A row is bad if it has a mark such as "-" or "n/a" for a code or an area, an age over 125, or a
+  household with no participant. A column that isn't the template's is named, and left out.
 - What a sheet said about a participant stays in the book's memory of imports, and so in its backups,
   after they've been removed.
 - A head count is blank until one is recorded, and a blank counts as nobody. Emptying a recorded one

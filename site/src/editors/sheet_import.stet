@@ -3,13 +3,13 @@ import uploads { DropZone, FileButton }
 import ../rules/change { Change }
 import ../rules/contents { Contents }
 import ../rules/records { Id }
-import ../rules/sheet { SheetRow, read_sheet, template }
+import ../rules/sheet { SheetRow, read_sheet, template, unread_columns }
 import ../rules/summary { additions }
 import ../state
 import ./editing
 import ./frame { Frame }
 
-data Chosen { name: Text, rows: List<SheetRow>, batch: Id }
+data Chosen { name: Text, rows: List<SheetRow>, batch: Id, unread: List<Text> }
 
 pub view SheetImport() {
   var chosen: Chosen? = none
@@ -33,7 +33,12 @@ pub view SheetImport() {
       return
     }
 
-    @chosen = Chosen { name: Files.name(file), rows, batch: editing.new_id() }
+    @chosen = Chosen {
+      name: Files.name(file),
+      rows,
+      batch: editing.new_id(),
+      unread: unread_columns(text),
+    }
   }
 
   <Frame title="Import attendance" change={@change} verb="Import">
@@ -61,6 +66,12 @@ pub view SheetImport() {
     </DropZone>
     if not @problem.is_empty() { <p class="alert danger" role="alert">{@problem}</p> }
     if @findings is some(text) { <p class="alert" role="status">{text}</p> }
+    if @chosen is some(sheet) and not sheet.unread.is_empty() {
+      names = sheet.unread.map(it => if it.is_empty() { "one with no heading" } else { "“{it}”" })
+      <p class="alert warning">
+        "These columns won't be imported: {names.join(", ")}. Check their headings."
+      </p>
+    }
     if @old_rows > 0 {
       <p class="old-rows">
         "{@old_rows.with_noun("row has", "rows have")} been imported before. "

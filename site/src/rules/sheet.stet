@@ -11,6 +11,9 @@ pub const template = """
   2026-07-11,Community Events,Summer fair,,,,,340
   """
 
+// A larger number is likely to be a year of birth.
+const max_age = 125
+
 pub data SheetRow {
   date: Date,
   program: Text,
@@ -41,9 +44,28 @@ pub fn read_sheet(text: Str) -> List<SheetRow> fails BadSheet {
   }
 }
 
-fn read_rows(text: Str) -> List<SheetRow> {
+// Returns the headings that aren't the template's, and have something under them. They may be notes,
+// or they may be misspelled and hold part of a count.
+pub fn unread_columns(text: Str) -> List<Text> {
+  known = template.lines()[0].split(',').list()
+  var reader = reader_for(text), unread = Set<Text>()
+  while reader.next() {
+    for i, name in reader.names {
+      if not known.has(name) and not reader.row[i].is_blank() { unread.add(name) }
+    }
+  }
+
+  unread.into_list()
+}
+
+fn reader_for(text: Str) -> csv.Reader {
   var reader = csv.named_reader(text, csv.guess_separator(text))
   reader.rename_columns(name => name.trim().lower_ascii())
+  reader
+}
+
+fn read_rows(text: Str) -> List<SheetRow> {
+  var reader = reader_for(text)
   var rows = List<SheetRow>(), head_counts = Map<Session, HeadCount>()
   while reader.next() {
     if reader.row.all(it => it.is_blank()) { continue }
@@ -69,13 +91,18 @@ fn read_row(reader: csv.Reader) -> SheetRow {
     fail problem(reader, "It needs a participant or a head count.")
   }
 
+  household = code_in(reader, "household")
+  if code is none and household is not none {
+    fail problem(reader, "A household is counted by its members, so it needs a participant.")
+  }
+
   SheetRow {
     date,
     program: required(reader, "program"),
     title: required(reader, "activity"),
     code,
-    participant: Participant { household: code_in(reader, "household"), age: age_in(reader) },
-    area: cell(reader, "area"),
+    participant: Participant { household, age: age_in(reader) },
+    area: detail_in(reader, "area"),
     head_count: read_head_count(heads else "")
       else fail problem(reader, "A head count is a whole number, up to a million."),
   }
@@ -91,14 +118,24 @@ fn required(reader: csv.Reader, column: Str) -> Text {
   cell(reader, column) else fail problem(reader, "There's nothing under “{column}”.")
 }
 
-fn code_in(reader: csv.Reader, column: Str) -> Code? {
+// If a mark such as "n/a" were taken at its word, all who have it would be one person, or share a home.
+fn detail_in(reader: csv.Reader, column: Str) -> Text? {
   typed = try cell(reader, column)
+  if typed.chars.all(it => it is '-' | '–' | '—' | '_' | '/' | '.' | '?') or typed.lower_ascii() is "n/a" | "none" | "unknown" {
+    fail problem(reader, "There's “{typed}” under “{column}”. Leave the cell empty if it isn't known.")
+  }
+
+  typed
+}
+
+fn code_in(reader: csv.Reader, column: Str) -> Code? {
+  typed = try detail_in(reader, column)
   read_code(typed) else fail problem(reader, "“{typed}” isn't a code. {code_rule}")
 }
 
 fn age_in(reader: csv.Reader) -> AgeBand? {
   typed = try cell(reader, "age")
-  if typed.parse_digits(10) is some(years) { return band_for(years) }
+  if typed.parse_digits(10) is some(years) and years <= max_age { return band_for(years) }
   AgeBand.all.first_where(band => band.label == typed.replace("-", "–"))
     else fail problem(reader, "Write an age in years, or as 0-11, 12-17, 18-64 or 65+.")
 }
@@ -109,5 +146,3 @@ table band_for(years: Int) -> AgeBand {
   18..=64 => :adult
   else    => :older
 }
-
-pub fn unread_columns(_text: Str) -> List<Text> { [] }

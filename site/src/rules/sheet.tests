@@ -140,8 +140,8 @@ test "an age is taken just if someone could be that old" (years: u16) {
   expect (complaint("2026-03-04,Food,Pantry,A,,,{years},") == "none") == (years <= 125)
 }
 
-test "a mark for “not known” is never taken for a code" {
+test "a mark for “not known” is never taken for a code or an area" {
   mark = each("-", "--", ".", "/", "_", "n/a", "N/A", "None", "unknown")
-  expect complaint("2026-03-04,Food,Pantry,{each("{mark},", "A,{mark}")},,,")
+  expect complaint("2026-03-04,Food,Pantry,{each("{mark},,", "A,{mark},", "A,H1,{mark}")},,")
     .contains("Leave the cell empty")
 }
