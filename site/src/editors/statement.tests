@@ -36,3 +36,21 @@ test "removing a claim goes back to the others" {
   tab.click("Remove")
   expect tab.texts(css(".sentence")) == ["We helped over two families."]
 }
+
+test "the form doesn't fill in a part of the sentence's figure, or its opposite" {
+  sentence = each(
+    "We helped over two dozen families.",
+    "We helped over 2k families.",
+    "We helped not more than two families.",
+  )
+  tab = open_small_book("/")
+  tab.click("Add a claim")
+  tab.type("Saved view", "Families helped (households)")
+  tab.type(sentence_field, "We helped over 2")  // It's read at each key.
+  tab.type(sentence_field, sentence)
+
+  // The records show 3, so each of them is untrue.
+  expect not tab.texts(css(".movement")).has("Supported 3 households")
+  tab.type(sentence_field, "We helped at least three families.")
+  expect tab.texts(css(".movement")) == ["Supported 3 households"]
+}
