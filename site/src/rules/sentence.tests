@@ -30,3 +30,42 @@ test "a sentence is compared with what's checked" {
   expect mismatch("Over 500 families", over_500, :people)
     == "The sentence seems to count households, but its view counts people."
 }
+
+// Each of these says whether it has to be understood. Any other may be left for a person to enter.
+const openings: List<(Text, Wording, Bool)> = [
+  ("We met", :exactly, true),
+  ("This year we met over", :more_than, true),
+  ("We met no fewer than", :at_least, true),
+  ("We met no more than", :at_most, true),
+  ("We met not more than", :at_most, false),
+  ("We never met fewer than", :at_least, false),
+  ("We didn't meet over", :at_most, false),
+  ("We haven’t met more than", :at_most, false),
+]
+
+const figures: List<(Text, Figure, Bool)> = [
+  ("1,200", 1200, true),
+  ("twenty-four", 24, true),
+  ("a hundred and six", 106, true),
+  ("2 million", 2_000_000, true),
+  ("two dozen", 24, false),
+  ("a dozen", 12, false),
+  ("1 200", 1200, false),
+  ("2k", 2000, false),
+  ("2 k", 2000, false),
+  ("1.5 million", 1_500_000, false),
+  ("1,5 million", 1_500_000, false),
+  ("half a million", 500_000, false),
+  ("a quarter of a million", 250_000, false),
+  ("two and a half thousand", 2500, false),
+  ("one billion", 1_000_000_000, false),
+  ("three score", 60, false),
+]
+
+test "a sentence is read as what it says, or not at all" {
+  (opening, wording, is_plain_opening) = openings[each(0..openings.size)]
+  (written, figure, is_plain_figure) = figures[each(0..figures.size)]
+  found = readings("{opening} {written} people.").map(it => it.assertion)
+  may_pass = not (is_plain_opening and is_plain_figure)
+  expect found == [Assertion { wording, figure }] or may_pass and found.is_empty()
+}
