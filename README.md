@@ -75,7 +75,9 @@ them. The form shows what an import would do to your claims first.
 **"At least" is supported only by the low end.** That's proved. So is the general rule, for all six
 wordings: a claim is supported when every count in its range makes it true, contradicted when none
 does, and otherwise uncertain. The verdict is on the wording and figure in the claim's form. Reading
-those from its English sentence, and warning if the two differ, is a guess that's only tested.
+those from its English sentence, and warning if the two differ, is a guess that's only tested. A
+figure such as "two dozen" or "1.5 million", or one after "not", is left for you to enter, and gets no
+warning.
 
 **No verdict changes unnoticed.** It's proved that a change that's allowed is made, and that its log
 entry has every claim whose count, verdict or wording it moved, each once, with its true before and

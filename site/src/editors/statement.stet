@@ -15,12 +15,13 @@ pub view StatementEditor(id: Id) {
   var figure: Figure? = @saved?.assertion.figure
 
   // The fields follow the sentence only when its figure changes, so that mending a typo doesn't
-  // undo a choice that was made by hand.
+  // undo a choice that was made by hand. A figure that can no longer be read is left to be entered.
   fn reword(typed: Str) {
     was = likeliest(@sentence)
     @sentence = typed
-    if likeliest(typed) is some(now) and was != now {
-      (@wording, @figure) = (now.wording, now.figure)
+    now = likeliest(typed)
+    if now != was {
+      (@wording, @figure) = (now?.wording else @wording, now?.figure)
     }
   }
 

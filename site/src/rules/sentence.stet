@@ -31,25 +31,46 @@ const lead_ins: [(Str, Wording)] = [
 // A noun may be this many words after its number, as in "40 local young people".
 const noun_reach = 3
 
+// These change the number beside them, in ways that aren't worked out here.
+const other_amounts = ["dozen", "score", "half", "third", "quarter", "billion", "k", "m", "bn"]
+
 // Returns each figure in the sentence. Those nearest to a noun for people or households come first,
-// so that a year or an age isn't taken for the count.
+// so that a year or an age isn't taken for the count. If the likeliest can't be read whole, there
+// are none, since a part of it could make an untrue sentence look supported.
 pub fn readings(sentence: Str) -> List<Reading> {
   words = words_of(sentence)
-  var found = List<(Int, Reading)>(), start = 0
+  var found = List<(Int, Reading?)>(), start = 0
   while start < words.size {
     (number, length) = number_at(words[start..])
-    rest = words[start + length..]
-    if length > 0 and Figure.of(number) is some(figure) {
-      gap = rest.first_items(noun_reach).find_where(word => unit_of(word) is not none)
-      assertion = Assertion { wording: wording_between(words[..start], rest), figure }
-      unit = if gap is some(at) { unit_of(rest[at]) } else { none }
-      found.push((gap else noun_reach, Reading { assertion, unit }))
+    end = start + max(1, length)
+    if length > 0 or is_amount(words[start]) {
+      (before, after) = (words[..start], words[end..])
+      gap = after.first_items(noun_reach).find_where(word => unit_of(word) is not none)
+      unit = if gap is some(at) { unit_of(after[at]) } else { none }
+      figure = if length > 0 and stands_alone(before, after) { Figure.of(number) } else { none }
+      wording = wording_between(before, after)
+      found.push((gap else noun_reach, figure.map(it => Reading { assertion: Assertion { wording, figure: it }, unit })))
     }
 
-    start += max(1, length)
+    start = end
   }
 
-  found.sorted_by(it => it.0).map(it => it.1)
+  ranked = found.sorted_by(it => it.0).map(it => it.1)
+  if ranked is [none, ..] { [] } else { ranked.filter_map(it => it) }
+}
+
+// Whether the number between these words is all of its figure, and isn't negated.
+fn stands_alone(before: [Text], after: [Text]) -> Bool {
+  neighbors = [before.last_where(it => not is_link(it)), after.first_where(it => not is_link(it))]
+  not neighbors.any(it => it is some(word) and is_amount(word)) and not before.any(it => is_negation(it))
+}
+
+fn is_link(word: Str) -> Bool { word is "a" | "and" | "of" }
+
+fn is_negation(word: Str) -> Bool { word is "not" | "never" or word.ends_with("n't") or word.ends_with("n’t") }
+
+fn is_amount(word: Str) -> Bool {
+  word.bytes.first() is some('0'..='9') or other_amounts.has(word) or number_at([word]).1 > 0
 }
 
 // Says how a sentence seems to differ from what's being checked, if it does.
@@ -79,8 +100,10 @@ fn number_at(words: [Text]) -> (Int, Int) {
   var total = 0, part = 0, length = 0
   for i, word in words {
     if part > 1_000_000_000 { break }
-    if i == 0 and word.replace(",", "").parse_digits(10) is some(digits) {
+    if i == 0 and in_digits(word) is some(digits) {
       part = digits
+    } else if i == 1 and words[0].bytes.all(it => it.is_digit() or it == ',') and small_number(word) is not none {
+      break  // "2020 five" is two numbers.
     } else if small_number(word) is some(small)
         and (part % 100 == 0 or small < 10 and part % 10 == 0) {
       part += small
@@ -99,6 +122,12 @@ fn number_at(words: [Text]) -> (Int, Int) {
   }
 
   (total + part, length)
+}
+
+// A comma has to mark thousands, since "1,5" may be one and a half.
+fn in_digits(word: Str) -> Int? {
+  if word.split(',').list()[1..].any(group => group.size != 3) { return none }
+  word.replace(",", "").parse_digits(10)
 }
 
 // These are the "a" of "a hundred", and the "and" of "a hundred and six".

@@ -10,6 +10,7 @@ expect heard("No more than twenty-five households were turned away") == "at most
 expect heard("Nearly a thousand and six visitors!") == "about 1,006 people"
 expect heard("We fed two thousand three hundred and forty people") == "exactly 2,340 people"
 expect heard("In 2020, five families moved") == "exactly 5 households"
+expect heard("In 2020 five families moved") == "nothing"
 expect heard("In 2026 over 90 children under 12 came") == "more than 90 people"
 expect heard("300+ families") == "at least 300 households"
 expect heard("Come and discover 12 gardens") == "exactly 12 ?"
