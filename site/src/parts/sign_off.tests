@@ -1,4 +1,8 @@
+import json
 import test_tabs { BrowserTab, css }
+import ../rules/book { Book }
+import ../rules/fixtures { small_contents, statement }
+import ../state { Saved }
 import ../visit { open_small_book }
 
 with test_tabs
@@ -30,4 +34,20 @@ test "a name comes off a claim that loses its support, and an undo doesn't put i
   expect tab.count(css(".signature")) == 0 and not tab.is_visible("Stand behind this")
   tab.click("Undo")
   expect tab.count(css(".signature")) == 0 and tab.is_visible("Stand behind this")
+}
+
+test "a name isn't put to a sentence that was reworded while this tab was asleep" {
+  tab = open_small_book("/claims/families")
+  var contents = small_contents()
+  contents.put_statement("families", statement("We helped at most nine.", "helped", :at_most, 9))
+  tab.store(
+    :unsent,
+    "evidence-book",
+    json.encode(Saved { title: "Test", book: Book(contents) }),
+    is_heard: false,
+  )
+  tab.type("Your name", "Ruth")
+  tab.click("Stand behind this")
+  expect tab.texts(css(".sentence")) == ["We helped at most nine."]
+  expect tab.count(css(".signature")) == 0
 }

@@ -1,4 +1,7 @@
+import json
 import test_tabs { css, open_tab }
+import ../rules/book { Book }
+import ../state { Saved }
 import ../visit { open_small_book }
 
 with test_tabs
@@ -79,4 +82,28 @@ test "a change that couldn't be saved isn't announced as done, and can still be 
   tab.click("Back them up")
   tab.click("Download a backup")
   expect tab.downloads()[0].text().contains("H-001")
+}
+
+test "a saved book that can't be read isn't replaced by trying out the sample" {
+  tab = open_tab("/")
+  tab.store(:unsent, "evidence-book", "damaged")
+  tab.reload()
+  tab.click("Try the correction")
+  tab.click("Merge")
+  tab.reload()
+  tab.click("Download what was saved")
+  expect tab.downloads()[0].text() == "damaged"
+}
+
+test "a tab that still shows the sample asks before it replaces another tab's book" {
+  tab = open_tab("/")
+  tab.store(
+    :unsent,
+    "evidence-book",
+    json.encode(Saved { title: "Ours", book: Book() }),
+    is_heard: false,
+  )
+  tab.click("Start your own book")
+  tab.click("Cancel")
+  expect tab.is_visible("Ours")
 }
