@@ -49,7 +49,12 @@ pub fn readings(sentence: Str) -> List<Reading> {
       unit = if gap is some(at) { unit_of(after[at]) } else { none }
       figure = if length > 0 and stands_alone(before, after) { Figure.of(number) } else { none }
       wording = wording_between(before, after)
-      found.push((gap else noun_reach, figure.map(it => Reading { assertion: Assertion { wording, figure: it }, unit })))
+      found.push(
+        (
+          gap else noun_reach,
+          figure.map(it => Reading { assertion: Assertion { wording, figure: it }, unit }),
+        )
+      )
     }
 
     start = end
@@ -62,12 +67,15 @@ pub fn readings(sentence: Str) -> List<Reading> {
 // Whether the number between these words is all of its figure, and isn't negated.
 fn stands_alone(before: [Text], after: [Text]) -> Bool {
   neighbors = [before.last_where(it => not is_link(it)), after.first_where(it => not is_link(it))]
-  not neighbors.any(it => it is some(word) and is_amount(word)) and not before.any(it => is_negation(it))
+  not neighbors.any(it => it is some(word) and is_amount(word))
+    and not before.any(it => is_negation(it))
 }
 
 fn is_link(word: Str) -> Bool { word is "a" | "and" | "of" }
 
-fn is_negation(word: Str) -> Bool { word is "not" | "never" or word.ends_with("n't") or word.ends_with("n’t") }
+fn is_negation(word: Str) -> Bool {
+  word is "not" | "never" or word.ends_with("n't") or word.ends_with("n’t")
+}
 
 fn is_amount(word: Str) -> Bool {
   word.bytes.first() is some('0'..='9') or other_amounts.has(word) or number_at([word]).1 > 0
@@ -102,7 +110,9 @@ fn number_at(words: [Text]) -> (Int, Int) {
     if part > 1_000_000_000 { break }
     if i == 0 and in_digits(word) is some(digits) {
       part = digits
-    } else if i == 1 and words[0].bytes.all(it => it.is_digit() or it == ',') and small_number(word) is not none {
+    } else if i == 1
+        and words[0].bytes.all(it => it.is_digit() or it == ',')
+        and small_number(word) is not none {
       break  // "2020 five" is two numbers.
     } else if small_number(word) is some(small)
         and (part % 100 == 0 or small < 10 and part % 10 == 0) {

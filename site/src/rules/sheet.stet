@@ -44,8 +44,8 @@ pub fn read_sheet(text: Str) -> List<SheetRow> fails BadSheet {
   }
 }
 
-// Returns the headings that aren't the template's, and have something under them. They may be notes,
-// or they may be misspelled and hold part of a count.
+// Returns the headings that aren't the template's, and have something under them. They may be
+// notes, or they may be misspelled and hold part of a count.
 pub fn unread_columns(text: Str) -> List<Text> {
   known = template.lines()[0].split(',').list()
   var reader = reader_for(text), unread = Set<Text>()
@@ -118,11 +118,16 @@ fn required(reader: csv.Reader, column: Str) -> Text {
   cell(reader, column) else fail problem(reader, "There's nothing under “{column}”.")
 }
 
-// If a mark such as "n/a" were taken at its word, all who have it would be one person, or share a home.
+// If a mark such as "n/a" were taken at its word, all who have it would be one person, or share a
+// home.
 fn detail_in(reader: csv.Reader, column: Str) -> Text? {
   typed = try cell(reader, column)
-  if typed.chars.all(it => it is '-' | '–' | '—' | '_' | '/' | '.' | '?') or typed.lower_ascii() is "n/a" | "none" | "unknown" {
-    fail problem(reader, "There's “{typed}” under “{column}”. Leave the cell empty if it isn't known.")
+  if typed.chars.all(it => it is '-' | '–' | '—' | '_' | '/' | '.' | '?')
+      or typed.lower_ascii() is "n/a" | "none" | "unknown" {
+    fail problem(
+      reader,
+      "There's “{typed}” under “{column}”. Leave the cell empty if it isn't known.",
+    )
   }
 
   typed
