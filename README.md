@@ -131,6 +131,8 @@ has a view.
   corrects it to 0. A 0 on a sheet is a blank, but a 0 in a book saved before blanks were kept apart
   is a count. An import says how many of its head counts it left unused.
 - Undo goes back up to 30 changes. A reload, or a change in another tab, clears it.
+- A tab that turns out to be behind another catches up, and asks you to try again. While the saved
+  book can't be read, it can be downloaded or replaced, but nothing else is saved.
 - The log and the sign-offs are a working record, and aren't proof against someone who edits a backup.
 
 ## The code

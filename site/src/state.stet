@@ -8,6 +8,7 @@ import ./rules/change { Change }
 import ./rules/contents { Contents }
 import ./rules/log { Entry }
 import ./rules/records { Id }
+import ./rules/refusal { Refusal }
 import ./rules/release { GroupSize }
 import ./rules/sample
 
@@ -24,9 +25,15 @@ data Step { before: Contents, summary: Text }
 
 var history = undo.History<Step>.new(max_steps: 30)
 
-// After another tab's change, an undo here would erase that too.
+var outside_changes = 0
+
 live slot =
-  storage.slot(storage_key, saved_sample(), area: :unsent, on.outside_change: @history.clear())
+  storage.slot(storage_key, saved_sample(), area: :unsent, on.outside_change: hear_of_change())
+
+fn hear_of_change() {
+  @outside_changes += 1
+  @history.clear()  // After another tab's change, an undo here would erase that too.
+}
 
 pub live saved = @slot.value
 pub live book = @slot.value.book
@@ -37,7 +44,34 @@ pub live is_unreadable = @slot.is_unreadable
 pub live is_unsaved = @slot.has_failed
 
 // Whether anything would be lost if the book were replaced.
-pub live has_work = @is_unreadable or @saved != saved_sample()
+pub fn has_work() -> Bool {
+  @slot.read_again()
+  @is_unreadable or @saved != saved_sample()
+}
+
+// Every edit goes through here, so that it's made only to the book that's on the screen. Returns
+// false if it wasn't made, after saying why.
+fn save(make_edit: pure fn(edit Saved) fails Refusal) -> Bool {
+  heard = @outside_changes
+  @slot.read_again()
+  if @is_unreadable {
+    return refuse(
+      "That would save over the book that can't be read. Download it, and then start another."
+    )
+  }
+
+  if @outside_changes != heard {
+    return refuse("Another tab has just changed the book. Look it over, and try again.")
+  }
+
+  @slot.change(make_edit) catch refusal { return refuse(refusal.message()) }
+  true
+}
+
+fn refuse(why: Str) -> Bool {
+  toasts.show(why, kind: :error)
+  false
+}
 
 // Returns false if the change was refused, after saying why.
 pub fn make(change: Change, reason: Str) -> Bool {
@@ -54,14 +88,9 @@ pub fn undo_last() {
 }
 
 fn apply(change: Change, reason: Str) -> Step? {
-  @slot.read_again()
   before = copy @contents
   now = Clock.now()
-  @slot.change(it => it.book.apply(change, reason, now)) catch refusal {
-    toasts.show(refusal.message(), kind: :error)
-    return none
-  }
-
+  if not save(it => it.book.apply(change, reason, now)) { return none }
   if @contents == before { return none }
   entry = try @book.log.last()
   if not @is_unsaved { announce(entry) }
@@ -80,18 +109,16 @@ fn announce(entry: Entry) {
   }
 }
 
-pub fn set_min_group_size(size: GroupSize) { @slot.change(it => it.min_group_size = size) }
+pub fn set_min_group_size(size: GroupSize) { _ = save(it => it.min_group_size = size) }
 
 pub fn sign_off(id: Id, name: Str) {
   now = Clock.now()
-  @slot.change(it => it.book.sign_off(id, name, now)) catch refusal {
-    toasts.show(refusal.message(), kind: :error)
-  }
+  _ = save(it => it.book.sign_off(id, name, now))
 }
 
-pub fn withdraw_sign_off(id: Id) { @slot.change(it => it.book.withdraw_sign_off(id)) }
+pub fn withdraw_sign_off(id: Id) { _ = save(it => it.book.withdraw_sign_off(id)) }
 
-pub fn set_title(title: Str) { @slot.change(it => it.title = title) }
+pub fn set_title(title: Str) { _ = save(it => it.title = title) }
 
 pub fn replace_with(next: Saved) {
   @slot.set(next)

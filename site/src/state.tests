@@ -27,7 +27,7 @@ fn finish(tab: BrowserTab, control: Control) {
     :undo => tab.click("Undo")
     :sign_off => tab.click("Stand behind this")
     :withdrawal => tab.click("Withdraw")
-    :title => tab.type("Title", "Mine")
+    :title => tab.type("Title", "M")  // By a second key, the page has shown the other book.
     :group_size => {
       tab.type("Withhold groups smaller than", "7")
       tab.press("enter")

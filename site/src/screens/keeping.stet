@@ -69,7 +69,7 @@ action replace_book(next: Saved, description: Text) {
 
   question = "Replace this book with {description}?"
   detail = "This can't be undone, so download a backup first if you may want it again."
-  if state.has_work
+  if state.has_work()
       and not await dialog.confirm(
         question,
         detail: detail,

@@ -107,3 +107,15 @@ test "a tab that still shows the sample asks before it replaces another tab's bo
   tab.click("Cancel")
   expect tab.is_visible("Ours")
 }
+
+test "changes that couldn't be saved build on each other, and are saved once there's room" {
+  tab = open_small_book("/records?kind=households")
+  for is_full in [true, true, false] {
+    tab.set_storage_full(is_full)
+    tab.click("Add a household")
+    tab.click("Save")
+  }
+
+  tab.reload()
+  expect tab.count(css("tbody tr")) == 6
+}
