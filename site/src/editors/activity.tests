@@ -1,4 +1,4 @@
-import test_tabs { css }
+import test_tabs { css, open_tab }
 import ../visit { open_small_book }
 
 with test_tabs
@@ -50,4 +50,16 @@ test "an activity can be removed" {
   tab.click("Remove…")
   tab.click("Remove")
   expect tab.texts(css("tbody tr")).first() == "Fair 2026-07-04 Events 0 10"
+}
+
+test "a form that was left open doesn't erase the sign-ins that another tab has saved" {
+  first = open_small_book("/records")
+  second = open_tab("/records")
+  first.click("Fair")
+  second.click("Fair")
+  first.paste(sheet, "A\nB\n")
+  first.click("Save")
+  second.type("Title", "Summer fair")
+  second.press("enter")
+  expect first.texts(css("tbody tr"))[1] == "Fair 2026-07-04 Events 2 10"
 }
