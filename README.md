@@ -133,6 +133,7 @@ has a view.
 - Undo goes back up to 30 changes. A reload, or a change in another tab, clears it.
 - A tab that turns out to be behind another catches up, and asks you to try again. While the saved
   book can't be read, it can be downloaded or replaced, but nothing else is saved.
+- A form can't be saved once another tab has changed the record that it was opened on.
 - The log and the sign-offs are a working record, and aren't proof against someone who edits a backup.
 
 ## The code

@@ -11,8 +11,12 @@ import ./editing
 
 type Forecast = incomplete | unchanged | refused(why: Text) | allowed(List<Shift>)
 
-fn forecast_of(change: Change?, contents: Contents) -> Forecast {
+fn forecast_of(change: Change?, seen: Contents, contents: Contents) -> Forecast {
   proposed = change else return :incomplete
+  if proposed.is_outdated(seen, contents) {
+    return :refused("Saving would erase another tab's change to this. Cancel, and open it again.")
+  }
+
   changed = proposed.applied_to(contents) catch refusal { return :refused(refusal.message()) }
   if changed == contents { :unchanged } else { :allowed(shifts_between(contents, changed)) }
 }
@@ -20,8 +24,8 @@ fn forecast_of(change: Change?, contents: Contents) -> Forecast {
 // `change` is none until the fields are complete. `actions` draws any other buttons.
 pub view Frame(title: Str, change: Change?, verb: Str = "Save", children: view(), actions: view()) {
   var reason = ""
-  var log_size_when_opened = state.book.log.size
-  live forecast = forecast_of(change, state.contents)
+  var contents_when_opened = state.contents
+  live forecast = forecast_of(change, @contents_when_opened, state.contents)
 
   fn save() {
     chosen = copy (change else return)
@@ -34,7 +38,7 @@ pub view Frame(title: Str, change: Change?, verb: Str = "Save", children: view()
   <dialog.AlertDialog class="editor" role="dialog" aria-label={title} on.close={editing.close()}>
     <form autocomplete="off" on.submit={save()}>
       <h2>{title}</h2>
-      if state.book.log.size != @log_size_when_opened {
+      if state.contents != @contents_when_opened {
         <p class="alert warning">
           "Another tab has changed the book since this form was opened, so it may be out of date."
         </p>

@@ -120,7 +120,6 @@ test "the change that's blamed is the one that brought a claim down to its verdi
   }
 }
 
-// That happens if one tab saves a claim's form after another has removed the claim.
 test "a claim that comes back supported isn't shown with its old setback" {
   var book = Book(small_contents())
   book.make(:merge_households("H3", "H2"))

@@ -27,6 +27,21 @@ pub type Change =
   | remove_statement(Id)
   | undo(earlier: Contents, summary: Text)
 
+// A form saves its whole record. So if that has changed since the form was filled in from `seen`,
+// saving would erase the difference.
+pub fn Change.is_outdated(self, seen: Contents, now: Contents) -> Bool {
+  (was, records) = (seen.records, now.records)
+  match self {
+    :correct_household(code, _) => was.households.find(code) != records.households.find(code)
+    :correct_participant(code, _) => was.participants.find(code) != records.participants.find(code)
+    :save_program(id, _) => was.programs.get(id) != records.programs.get(id)
+    :save_activity(id, _) => was.activities.get(id) != records.activities.get(id)
+    :save_view(id, _) => seen.views.get(id) != now.views.get(id)
+    :save_statement(id, _) => seen.statements.get(id) != now.statements.get(id)
+    else => false
+  }
+}
+
 pub fn Change.applied_to(self, take contents: Contents) -> Contents {
   claim if succeeds and self is :import_sheet(_, _, _, _) {
     intake.overwrites_nothing(old contents.records, result.records)
