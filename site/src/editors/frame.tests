@@ -16,7 +16,6 @@ const forms: List<Form> = [
 ]
 
 fn fill(tab: BrowserTab, form: Form, text: Str) {
-  tab.visit(form.path)
   tab.click(form.opener)
   tab.type(form.field, text)
 }
@@ -24,8 +23,8 @@ fn fill(tab: BrowserTab, form: Form, text: Str) {
 test "a form can be saved after another tab's change, just if that was to another record" {
   set_time_limit(120s)
   (mine, theirs) = (forms[each(0..forms.size)], forms[each(0..forms.size)])
-  first = open_small_book("/log")
-  second = open_tab("/log")
+  first = open_small_book(mine.path)
+  second = open_tab(theirs.path)
   fill(first, mine, "Mine")
   fill(second, theirs, "Theirs")
   second.press("enter")
