@@ -4,6 +4,7 @@ import ./log { history_of, setback_of }
 import ./records { Household, Participant }
 import ./register { Code }
 import ./scope { Scope }
+import ./sheet { read_sheet, template }
 import ./verdict { Verdict }
 
 fn Book.make(edit self, change: Change) { @apply(change, "A test", Moment.epoch()) }
@@ -78,6 +79,18 @@ test "a 0 in an older book may have been a correction, so it isn't read as a bla
   older = json.encode(Book(small_contents())).replace(`,"is_head_count_blank":false`, "")
   expect not older.contains("is_head_count_blank")
   expect json.decode<Book>(older).contents.records.activities["clinic"].recorded_head_count() == 0
+}
+
+test "a book reads back with the sheets that it was given, and an older one has none" {
+  var book = Book(small_contents())
+  rows = read_sheet(template)
+  book.make(:import_sheet("Sheet", rows, "batch", false))
+  expect json.decode<Book>(json.encode(book)) == book
+
+  empty = `,"imported":{"sessions":[],"households":[],"ages":[],"areas":[]}`
+  text = json.encode(Book(small_contents()))
+  expect text.contains(empty)
+  expect json.decode<Book>(text.replace(empty, "")) == Book(small_contents())
 }
 
 test "a change that moves no claim is logged without any" {

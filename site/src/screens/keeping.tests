@@ -93,6 +93,13 @@ test "a saved book that can't be read isn't replaced by trying out the sample" {
   tab.reload()
   tab.click("Download what was saved")
   expect tab.downloads()[0].text() == "damaged"
+
+  tab.click("Start your own book")
+  tab.click("Replace")
+  tab.click("Book")
+  tab.type("Title", "Afresh")
+  tab.reload()
+  expect tab.value("Title") == "Afresh"
 }
 
 test "a tab that still shows the sample asks before it replaces another tab's book" {
