@@ -15,6 +15,25 @@ It runs in the browser, with no server. It's written in Stet, whose pages are ex
 Each screen has its own address, so a static host should serve index.html for any path that isn't a
 file.
 
+## Questions for the owner
+
+- **Should an export guard against more than subtraction within one file?** It doesn't now. Two
+  exports of views that differ by a few people give those people away, and so may a total that the
+  annual report prints. So may a sum that only one set of groups could make: if three withheld groups
+  come to 12 and each has to be under 5, each is 4. Rounding every figure would blunt all three, at
+  the cost of exact numbers.
+- **Should removing a participant erase every trace of them?** Their code stays in the log, and what
+  sheets said about them stays in the book's memory of imports, and so in backups. Erasing that would
+  let an old sheet bring them back.
+- **Should a removed code be retired?** It's free to be used again, and may be the next one that's
+  suggested. Codes that had been merged into it count separately again in any new rows.
+- **Should "nearly 500" be true of 540?** "Nearly" and "almost" are checked as "about", so it is. A
+  seventh wording could allow only counts below the figure.
+- **Should a claim with a warning be open to a sign-off?** "Over 500 families" can rest on a view of
+  people, and be marked supported and signed, with a warning beside it. The warning is a guess, so
+  refusing would sometimes be wrong.
+- **Should Escape ask before closing a form?** It drops what was typed, as Cancel does.
+
 ## Using it
 
 A first visit opens on a made-up charity. Press **Try the correction** to see its headline fail.
@@ -28,7 +47,7 @@ A first visit opens on a made-up charity. Press **Try the correction** to see it
   its history. If it's supported, you can put your name to it.
 - **Log** lists each change, with its note and the claims that it moved. An undo is logged too.
 - **Book** has backups. The book is kept only in this browser, which allows it about 5 MB. One with
-  40,000 sign-ins took under 1 MB.
+  40,000 imported sign-ins took 1.4 MB.
 
 ## The rules, and how they're checked
 
@@ -38,7 +57,8 @@ tested, by reading it back and comparing it with answers that were worked out by
 **Everyone counts once.** It's proved that the people or households that are counted by code are
 exactly those who fit the view and signed in at one of its activities, each once. Someone fits only
 if each detail that the view asks about was recorded and is wanted, and is ruled out only by a
-recorded detail. The sum and the list of sign-ins that explain a count are only tested.
+recorded detail. Comparing areas by name is only tested, as are the sum and the list of sign-ins that
+explain a count.
 
 **A merge loses nothing but the duplicate.** It's proved that merging participants moves the
 duplicate's sign-ins and no others, and that merging households moves its members and no others. The
@@ -65,8 +85,9 @@ and the form's marking a corrected head count as recorded are only tested.
 
 **Importing a sheet again undoes no correction.** The book remembers what sheets have said. It's
 proved that each imported row is remembered through every change but an undo, and that a sheet of
-such rows changes no record, unless you tick the box that enters them again. That a sheet which has
-grown gives all its new rows, and only those, is only tested.
+such rows changes no record, unless you tick the box that enters them again. Telling a new row from
+a remembered one is only tested, and so is the rule that a sheet which has grown gives just its new
+rows.
 
 A new or edited row goes by the names that it has, so under an old title, date or program name it
 starts a new activity. A book doesn't know the sheets that it was given before it began to remember
@@ -87,7 +108,8 @@ correction for a setback, are only tested.
 
 **A name stays only on what was signed.** It's proved that only a supported claim can be signed off,
 and that a change takes a name off just when the claim is no longer supported, has been edited, or
-has had its view's question changed. A restored backup's log and names are taken as they are.
+has had its view's question changed. That the sentence signed is the one on the screen is only
+tested. A restored backup's log and names are taken as they are.
 
 **Exports withhold small groups.** These are proved of the figures prepared for an export:
 
@@ -102,12 +124,11 @@ has had its view's question changed. A restored backup's log and names are taken
   a number from 1 to just under the chosen size. That goes for the low ends, the high ends and the
   gaps between them. The total is withheld only for that, or for being small itself.
 
-Splitting a view into groups, and writing the file, are only tested, on generated input too.
+Splitting a view into groups, writing the file, and the subtraction that the last rule's claim shares
+with the code are only tested, on generated input too.
 
-This protects one file at a time. Comparing several exports, or one with a total that's published
-elsewhere, may reveal a small number. So may a sum that only one set of groups could make: if three
-withheld groups come to 12 and each has to be under 5, each is 4. The screens, their printouts and
-backups are for staff, and withhold nothing.
+This protects one file at a time, and only against subtraction (see the questions above). The
+screens, their printouts and backups are for staff, and withhold nothing.
 
 **There are no loose ends.** It's proved that every sign-in is a registered participant's, that any
 household which a participant names exists, that every activity has a program, and that every claim
@@ -120,13 +141,12 @@ has a view.
 - A household is helped if any member came. Each person has one household and one age band, for all
   dates, and their area is their household's. Areas that differ only in capitals are one area.
 - An empty group is withheld like any other small one, so a blank doesn't show that someone is there.
-- A code that has been merged goes on standing for the one that was kept, even in a later import.
+- A code that has been merged goes on standing for the one that was kept, even in a later import,
+  until that one is removed.
 - An import adds records and fills in blanks. One bad row stops all of it, and so does one that
   could be for either of two activities with the same program, title and date.
 - A row is bad if it has a mark such as "-" or "n/a" for a code or an area, an age over 125, or a
   household with no participant. A column that isn't the template's is named, and left out.
-- What a sheet said about a participant stays in the book's memory of imports, and so in its backups,
-  after they've been removed.
 - A head count is blank until one is recorded, and a blank counts as nobody. Emptying a recorded one
   corrects it to 0. A 0 on a sheet is a blank, but a 0 in a book saved before blanks were kept apart
   is a count. An import says how many of its head counts it left unused.
