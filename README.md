@@ -15,25 +15,6 @@ It runs in the browser, with no server. It's written in Stet, whose pages are ex
 Each screen has its own address, so a static host should serve index.html for any path that isn't a
 file.
 
-## Questions for the owner
-
-- **Should an export guard against more than subtraction within one file?** It doesn't now. Two
-  exports of views that differ by a few people give those people away, and so may a total that the
-  annual report prints. So may a sum that only one set of groups could make: if three withheld groups
-  come to 12 and each has to be under 5, each is 4. Rounding every figure would blunt all three, at
-  the cost of exact numbers.
-- **Should removing a participant erase every trace of them?** Their code stays in the log, and what
-  sheets said about them stays in the book's memory of imports, and so in backups. Erasing that would
-  let an old sheet bring them back.
-- **Should a removed code be retired?** It's free to be used again, and may be the next one that's
-  suggested. Codes that had been merged into it count separately again in any new rows.
-- **Should "nearly 500" be true of 540?** "Nearly" and "almost" are checked as "about", so it is. A
-  seventh wording could allow only counts below the figure.
-- **Should a claim with a warning be open to a sign-off?** "Over 500 families" can rest on a view of
-  people, and be marked supported and signed, with a warning beside it. The warning is a guess, so
-  refusing would sometimes be wrong.
-- **Should Escape ask before closing a form?** It drops what was typed, as Cancel does.
-
 ## Using it
 
 A first visit opens on a made-up charity. Press **Try the correction** to see its headline fail.
@@ -93,12 +74,13 @@ A new or edited row goes by the names that it has, so under an old title, date o
 starts a new activity. A book doesn't know the sheets that it was given before it began to remember
 them. The form shows what an import would do to your claims first.
 
-**"At least" is supported only by the low end.** That's proved. So is the general rule, for all six
+**"At least" is supported only by the low end.** That's proved. So is the general rule, for all seven
 wordings: a claim is supported when every count in its range makes it true, contradicted when none
 does, and otherwise uncertain. The verdict is on the wording and figure in the claim's form. Reading
 those from its English sentence, and warning if the two differ, is a guess that's only tested. A
-figure such as "two dozen" or "1.5 million", or one after "not", is left for you to enter, and gets no
-warning.
+figure such as "two dozen" or "1.5 million", or one after "not", is left for you to enter. So is that
+of a sentence with no number, such as "hundreds of families". Each gets a warning that its figure
+couldn't be read, which says what it's checked as.
 
 **No verdict changes unnoticed.** It's proved that a change that's allowed is made, and that its log
 entry has every claim whose count, verdict or wording it moved, each once, with its true before and
@@ -110,6 +92,10 @@ correction for a setback, are only tested.
 and that a change takes a name off just when the claim is no longer supported, has been edited, or
 has had its view's question changed. That the sentence signed is the one on the screen is only
 tested. A restored backup's log and names are taken as they are.
+
+**A warning has to be checked.** A claim with a warning can be signed only after ticking a box to say
+that the warning has been checked, and the signature then says so. Names from before there was a box
+stay, and don't say so.
 
 **Exports withhold small groups.** These are proved of the figures prepared for an export:
 
@@ -127,8 +113,10 @@ tested. A restored backup's log and names are taken as they are.
 Splitting a view into groups, writing the file, and the subtraction that the last rule's claim shares
 with the code are only tested, on generated input too.
 
-This protects one file at a time, and only against subtraction (see the questions above). The
-screens, their printouts and backups are for staff, and withhold nothing.
+Exports are exact, with no rounding, so this protects one file at a time, and only against
+subtraction. Two exports of views that differ by a few people give those people away, and so may a
+total that's printed elsewhere, or a sum that only one set of groups could make, such as 4 + 4 + 4.
+The screens, their printouts and backups are for staff, and withhold nothing.
 
 **There are no loose ends.** It's proved that every sign-in is a registered participant's, that any
 household which a participant names exists, that every activity has a program, and that every claim
@@ -137,7 +125,9 @@ has a view.
 ## Where the brief was silent
 
 - A head count is of those who gave no code, so an activity can have a sign-in sheet as well.
-- "Over 500" needs 501. "About" allows a tenth of the figure either way.
+- "Over 500" needs 501. "About" allows a tenth of the figure either way. "Nearly" and "almost" are
+  true from nine tenths of the figure, rounded down, to one below it. A claim that was saved as "about"
+  stays so, with a warning if its sentence says "nearly".
 - A household is helped if any member came. Each person has one household and one age band, for all
   dates, and their area is their household's. Areas that differ only in capitals are one area.
 - An empty group is withheld like any other small one, so a blank doesn't show that someone is there.
@@ -150,6 +140,9 @@ has a view.
 - A head count is blank until one is recorded, and a blank counts as nobody. Emptying a recorded one
   corrects it to 0. A 0 on a sheet is a blank, but a 0 in a book saved before blanks were kept apart
   is a count. An import says how many of its head counts it left unused.
+- Removing isn't erasing. A removed participant's code, and what sheets said of them, stay in the book
+  and its backups, and the form that removes them says so.
+- Escape closes a form as Cancel does, and drops what was typed.
 - Undo goes back up to 30 changes. A reload, or a change in another tab, clears it.
 - A tab that turns out to be behind another catches up, and asks you to try again. While the saved
   book can't be read, it can be downloaded or replaced, but nothing else is saved.
