@@ -126,3 +126,22 @@ test "changes that couldn't be saved build on each other, and are saved once the
   tab.reload()
   expect tab.count(css("tbody tr")) == 6
 }
+
+// The page wrote this before it knew of old names, removed codes, "nearly" or checked warnings.
+const older_book: [u8] = embed "older_book.json"
+
+test "an older book or backup opens with the same counts, verdicts and names" {
+  tab = open_tab("/book")
+  if each(true, false) {
+    tab.store(:unsent, "evidence-book", older_book.utf8_lossy())
+    tab.visit("/")
+  } else {
+    tab.add_file("backup.json", "application/json", older_book)
+    tab.type(css("input[type=file]"), "backup.json")
+  }
+
+  expect tab.texts(css(".found b")) == ["4 households", "10–21 people", "4 households"]
+  expect tab.texts(css(".needed b")) == ["more than 2", "more than 5", "about 4"]
+  expect tab.texts(css(".claim .verdict")) == ["Supported", "Supported", "Supported"]
+  expect tab.texts(css(".signature b")) == ["Ruth", "Amir"]
+}
