@@ -141,3 +141,35 @@ test "20,000 sign-ins by 6,000 people, two to a home, are each counted once" {
   tab.visit("/")
   expect tab.texts(css(".found b")) == ["3,003 households", "6,005–6,021 people"]
 }
+
+fn offer(tab: BrowserTab, rows: [Str]) {
+  tab.visit("/records")
+  tab.click("Import a sheet")
+  choose(tab, "rows.csv", "date,program,activity,participant,household\n{rows.join("\n")}")
+}
+
+// These are the counts of "Families helped" and "Everyone".
+fn counts(tab: BrowserTab) -> List<Text> {
+  tab.visit("/")
+  tab.texts(css(".found b"))
+}
+
+test "codes that were merged are still one person after a removal" {
+  tab = open_small_book("/records?kind=participants")
+  tab.click("E")
+  tab.click("It's a duplicate…")
+  tab.type("E is the same person as", "D")
+  tab.click("Merge")
+  tab.click("D")
+  tab.click("Remove…")
+  tab.click("Remove")
+  expect counts(tab)[1] == "10–19 people"
+
+  offer(tab, ["2026-05-01,Food,Pantry,D,", "2026-05-02,Food,Pantry,E,"])
+  tab.click("Import")
+  expect counts(tab)[1] == "10–20 people"
+  tab.visit("/records?kind=participants")
+  tab.click("D")
+  tab.click("Signed in at 2 activities")
+  expect tab.texts(css("details li")) == ["2026-05-01 · Pantry", "2026-05-02 · Pantry"]
+}
