@@ -4,7 +4,7 @@ import ./contents { Contents, SavedView, Statement }
 import ./intake
 import ./records { Activity, Household, Id, Participant }
 import ./refusal { Refusal }
-import ./register { Code }
+import ./register { Code, splits_nobody }
 import ./sheet { SheetRow }
 
 pub type Change =
@@ -64,6 +64,12 @@ pub fn Change.applied_to(self, take contents: Contents) -> Contents {
   claim if self is :import_sheet(_, rows, _, false)
       and rows.all(row => (old contents).imported.has(row)) {
     succeeds and identical(result.records, old contents.records)
+  }
+
+  // Only an undo can make two of one person, or of one household.
+  claim if succeeds and self is not :undo(_, _) {
+    splits_nobody(old contents.records.participants, result.records.participants)
+      and splits_nobody(old contents.records.households, result.records.households)
   }
 
   match self {

@@ -1,5 +1,8 @@
+import ./count { tally }
 import ./fixtures { activity, small_contents }
 import ./records { Records }
+import ./scope { Scope, Unit }
+import ./sheet { read_sheet }
 import ./summary { summarize }
 
 fn records_after(changes: [Change]) -> Records {
@@ -48,4 +51,51 @@ test "a summary says what each corrected value was" {
   supper = activity("events", "Supper", "2026-12-31", ["A"], head_count: 4)
   expect summary_of(:save_activity("supper", supper))
     == "Corrected “Supper” of 2026-12-31: head count 6 → 4; added A; removed E"
+}
+
+type Slot = Int where 0 <= it < 3
+type Step = add(Slot) | sign_in(Slot) | merge(duplicate: Slot, kept: Slot) | remove(Slot)
+
+fn code_at(slot: Slot) -> Code { "X-00{slot + 1}" }
+
+// To count a household, each gets a member of its own.
+fn sign_ins(unit: Unit, slots: [Slot], batch: Id) -> Change {
+  rows = slots.map(slot => match unit {
+    :people => "2026-05-01,Food,{batch},{code_at(slot)},"
+    :households => "2026-05-01,Food,{batch},{batch}-{slot},{code_at(slot)}"
+  })
+
+  sheet = read_sheet("date,program,activity,participant,household\n{rows.join("\n")}")
+  :import_sheet("Sheet", sheet, batch, false)
+}
+
+fn change_for(step: Step, unit: Unit, batch: Id) -> Change {
+  match (step, unit) {
+    (:add(slot), :people) => :add_participant(code_at(slot), Participant {})
+    (:add(slot), :households) => :add_household(code_at(slot), Household {})
+    (:sign_in(slot), _) => sign_ins(unit, [slot], batch)
+    (:merge(duplicate, kept), :people) => :merge_participants(code_at(duplicate), code_at(kept))
+    (:merge(duplicate, kept), :households) => :merge_households(code_at(duplicate), code_at(kept))
+    (:remove(slot), :people) => :remove_participant(code_at(slot))
+    (:remove(slot), :households) => :remove_household(code_at(slot))
+  }
+}
+
+test "codes that were merged count once, under the kept code, whatever comes after" (
+  steps: List<Step>,
+  unit: Unit,
+) {
+  var contents = Contents(), kept_as: List<Slot> = [0, 1, 2]
+  for i, step in [Step.add(0), :add(1), :add(2)].list() + steps {
+    change = change_for(step, unit, "S{i}")
+    contents = change.applied_to(contents) catch _ { continue }  // Its form would refuse it too.
+    if step is :merge(duplicate, kept) {
+      kept_as = kept_as.map(it => if it == duplicate { kept } else { it })
+    }
+  }
+
+  records = sign_ins(unit, [0, 1, 2], "LAST").applied_to(contents).records
+  codes = if unit == :people { records.participants.codes() } else { records.households.codes() }
+  expect Set.of(codes) == Set.of(kept_as.map(it => Text(code_at(it))))
+  expect tally(records, Scope { unit }).range.label() == "{Set.of(kept_as).size}"
 }

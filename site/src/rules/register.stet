@@ -41,6 +41,11 @@ pub fn Register.next_code(self, prefix: Str) -> Text {
 // Returns the code that this one was merged into, or else the code itself.
 pub fn Register.current_code(self, code: Code) -> Code { @merged.get(code) else code }
 
+// Codes that stood for one entry still do.
+pub spec fn splits_nobody<T: Owned + Copy>(was: Register<T>, now: Register<T>) -> Bool {
+  every code: Code { now.current_code(code) == now.current_code(was.current_code(code)) }
+}
+
 pub fn Register.put(edit self, code: Code, take entry: T) {
   if @merged.get(code) is some(kept) { fail Refusal.code_merged(code, kept) }
   @entries[code] = entry
