@@ -131,8 +131,8 @@ has a view.
 - A household is helped if any member came. Each person has one household and one age band, for all
   dates, and their area is their household's. Areas that differ only in capitals are one area.
 - An empty group is withheld like any other small one, so a blank doesn't show that someone is there.
-- A code that has been merged goes on standing for the one that was kept, even in a later import,
-  until that one is removed.
+- A code that has been merged goes on standing for the one that was kept, even in a later import, and
+  even after that one is removed. A new sign-in under either code then brings back the kept one.
 - An import adds records and fills in blanks. One bad row stops all of it, and so does one that
   could be for either of two activities with the same program, title and date.
 - A row is bad if it has a mark such as "-" or "n/a" for a code or an area, an age over 125, or a

@@ -71,7 +71,7 @@ fn option(code: Str) -> Option { Option { value: code, label: code } }
 view SignInSheet(edit codes: List<Text>) {
   var search = ""
   live unused = Set.of(state.records.participants.codes()).difference(Set.of(@codes)).into_list()
-  live new_count = @codes.count(typed => is_new(typed))
+  live new_count = Set.of(@codes.filter_map(typed => new_code(typed))).size
 
   <div class="field sheet">
     <label for="sheet">"Codes on the sign-in sheet"</label>
@@ -86,7 +86,7 @@ view SignInSheet(edit codes: List<Text>) {
       view chip(chosen) {
         {chosen.label}
         if is_bad_code(chosen.value) { <b class="danger">" (not a code)"</b> }
-        if is_new(chosen.value) { <b>" (new)"</b> }
+        if new_code(chosen.value) is not none { <b>" (new)"</b> }
       }
     </MultiSelect>
     if @codes.first_where(typed => is_bad_code(typed)) is some(bad) {
@@ -101,7 +101,8 @@ view SignInSheet(edit codes: List<Text>) {
   </div>
 }
 
-fn is_new(typed: Str) -> Bool {
-  participants = state.records.participants
-  read_code(typed) is some(code) and not participants.has(participants.current_code(code))
+// The code that this would add to the register, if any.
+fn new_code(typed: Str) -> Code? {
+  code = state.records.participants.current_code(try read_code(typed))
+  if state.records.participants.has(code) { none } else { code }
 }

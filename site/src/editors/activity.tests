@@ -1,5 +1,6 @@
 import test_tabs { css, open_tab }
-import ../visit { open_small_book }
+import ../rules/fixtures { small_contents }
+import ../visit { open_book, open_small_book }
 
 with test_tabs
 
@@ -17,6 +18,18 @@ test "a pasted sign-in sheet counts each code once, and registers the new ones" 
 
   tab.visit("/")
   expect tab.texts(css(".found b")) == ["3–4 households", "10–23 people"]
+}
+
+test "two codes of someone who was removed register one participant" {
+  var contents = small_contents()
+  contents.change_records(it => it.merge_participants("E", "D"))
+  contents.change_records(it => it.remove_participant("D"))
+  tab = open_book(contents, "/records")
+  tab.click("Fair")
+  tab.paste(sheet, "D\nE\n")
+  expect tab.is_visible("1 new participant will be registered.")
+  tab.click("Save")
+  expect tab.texts(css("tbody tr"))[1] == "Fair 2026-07-04 Events 1 10"
 }
 
 test "a name on the sheet, a bad head count or a missing date stops the save" {

@@ -13,12 +13,13 @@ pub const code_rule = "A code is up to 24 letters, digits or dashes, with no spa
 pub fn read_code(typed: Str) -> Code? { Code.of(unicode.trim(typed).upper_ascii()) }
 
 // `merged` leads from each duplicate's code to the one that was kept. Without it, an old sign-in
-// sheet would bring the duplicate back.
+// sheet would bring the duplicate back. It outlasts the kept code's entry, which a sheet may bring
+// back under either code.
 pub type Register<T: Owned + Copy> {
   pub readonly entries: Map<Code, T> = Map(),
   pub readonly merged: Map<Code, Code> = Map(),
 }
-  claim every duplicate, kept in @merged { @entries.has(kept) and not @entries.has(duplicate) }
+  claim every duplicate, kept in @merged { not @entries.has(duplicate) and not @merged.has(kept) }
 
 pub Register<T: Json> is Json
 
@@ -43,7 +44,9 @@ pub fn Register.current_code(self, code: Code) -> Code { @merged.get(code) else 
 
 // Codes that stood for one entry still do.
 pub spec fn splits_nobody<T: Owned + Copy>(was: Register<T>, now: Register<T>) -> Bool {
-  every code: Code { now.current_code(code) == now.current_code(was.current_code(code)) }
+  every code: Code {
+    now.current_code(code) == now.current_code(was.current_code(code))
+  }
 }
 
 pub fn Register.put(edit self, code: Code, take entry: T) {
@@ -54,7 +57,6 @@ pub fn Register.put(edit self, code: Code, take entry: T) {
 pub fn Register.remove(edit self, code: Code) {
   if not @has(code) { fail Refusal.unknown_code(code) }
   @entries.swap_remove(code)
-  @merged.retain((_, kept) => kept != code)
 }
 
 pub fn Register.update_all(edit self, update: pure fn(T) -> T) {

@@ -28,11 +28,12 @@ test "a merge needs two entries" {
   expect register == three_entries()
 }
 
-test "removing an entry frees the codes that were merged into it" {
+test "a merged code stands for the kept one even after that's removed" {
   var register = three_entries()
   register.merge("A", "B", add)
   register.remove("B")
-  expect register.current_code("A") == "A"
+  expect register.current_code("A") == "B"
+  expect register.put("A", 4) fails Refusal.code_merged("A", "B")
 }
 
 test "a suggested code comes after those that were merged away too" {
