@@ -44,3 +44,21 @@ test "a removal warns of the claim that it would break, and can be called off" {
   tab.press("escape")
   expect tab.count(css("tbody tr")) == 6 and tab.count(css("dialog")) == 0
 }
+
+test "a removed code isn't suggested, but can be typed" {
+  tab = open_small_book(participants)
+  for _ in 0..2 {
+    tab.click("Add a participant")
+    tab.click("Save")
+  }
+
+  tab.click("P-002")
+  tab.click("Remove…")
+  tab.click("Remove")
+  tab.reload()
+  tab.click("Add a participant")
+  expect tab.value("Code") == "P-003"
+  tab.type("Code", "P-002")
+  tab.click("Save")
+  expect tab.texts(css("tbody tr")).last() == "P-002 Not recorded Not recorded Not recorded 0"
+}
