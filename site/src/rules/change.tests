@@ -99,3 +99,13 @@ test "codes that were merged count once, under the kept code, whatever comes aft
   expect Set.of(codes) == Set.of(kept_as.map(it => Text(code_at(it))))
   expect tally(records, Scope { unit }).range.label() == "{Set.of(kept_as).size}"
 }
+
+test "a code that has ever been in the register isn't suggested" (steps: List<Step>, unit: Unit) {
+  var contents = Contents(), used = Set<Text>()
+  for i, step in steps {
+    contents = change_for(step, unit, "S{i}").applied_to(contents) catch _ { continue }
+    (people, homes) = (contents.records.participants, contents.records.households)
+    used.extend(if unit == :people { people.codes() } else { homes.codes() })
+    expect not used.has(if unit == :people { people.next_code("X") } else { homes.next_code("X") })
+  }
+}
