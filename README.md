@@ -133,6 +133,7 @@ has a view.
 - An empty group is withheld like any other small one, so a blank doesn't show that someone is there.
 - A code that has been merged goes on standing for the one that was kept, even in a later import, and
   even after that one is removed. A new sign-in under either code then brings back the kept one.
+- A code that has been removed is never suggested for a newcomer, but can still be typed or imported.
 - An import adds records and fills in blanks. One bad row stops all of it, and so does one that
   could be for either of two activities with the same program, title and date.
 - A row is bad if it has a mark such as "-" or "n/a" for a code or an area, an age over 125, or a

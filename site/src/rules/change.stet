@@ -4,7 +4,7 @@ import ./contents { Contents, SavedView, Statement }
 import ./intake
 import ./records { Activity, Household, Id, Participant }
 import ./refusal { Refusal }
-import ./register { Code, splits_nobody }
+import ./register { Code, forgets_no_code, splits_nobody }
 import ./sheet { SheetRow }
 
 pub type Change =
@@ -70,6 +70,12 @@ pub fn Change.applied_to(self, take contents: Contents) -> Contents {
   claim if succeeds and self is not :undo(_, _) {
     splits_nobody(old contents.records.participants, result.records.participants)
       and splits_nobody(old contents.records.households, result.records.households)
+  }
+
+  // Nor can any other change free a code to be suggested for a newcomer.
+  claim if succeeds and self is not :undo(_, _) {
+    forgets_no_code(old contents.records.participants, result.records.participants)
+      and forgets_no_code(old contents.records.households, result.records.households)
   }
 
   match self {

@@ -18,6 +18,7 @@ pub fn read_code(typed: Str) -> Code? { Code.of(unicode.trim(typed).upper_ascii(
 pub type Register<T: Owned + Copy> {
   pub readonly entries: Map<Code, T> = Map(),
   pub readonly merged: Map<Code, Code> = Map(),
+  pub readonly removed: Set<Code> = Set(),  // These have been removed, though some may be back.
 }
   claim every duplicate, kept in @merged { not @entries.has(duplicate) and not @merged.has(kept) }
 
@@ -31,12 +32,25 @@ pub fn Register.codes(self) -> List<Text> { @entries.map((code, _) => Text(code)
 
 pub fn Register.find(self, code: Code?) -> read T? { @entries.get(try code) }
 
-// Suggests a code such as "P-042", which comes after all those in use that have this prefix.
+pub fn Register.has_had(self, code: Code) -> Bool {
+  @entries.has(code) or @merged.has(code) or @removed.has(code)
+}
+
+// Suggests a code such as "P-042", which comes after all that have been used with this prefix.
 pub fn Register.next_code(self, prefix: Str) -> Text {
-  numbers = (@entries.keys() + @merged.keys()).filter_map(
+  claim if Code.of(result) is some(code) { not @has_had(code) }
+
+  numbers = (@entries.keys() + @merged.keys() + @removed.keys()).filter_map(
     code => u32.of(try code.strip_prefix("{prefix}-")?.to_int())
   )
-  "{prefix}-{(Int(numbers.max() else 0) + 1).zero_pad(3)}"
+
+  // A number too large for a u32 was passed over above, so the next one may still be taken.
+  var number = Int(numbers.max() else 0)
+  loop {
+    number += 1
+    suggested = "{prefix}-{number.zero_pad(3)}"
+    if not (Code.of(suggested) is some(code) and @has_had(code)) { return suggested }
+  }
 }
 
 // Returns the code that this one was merged into, or else the code itself.
@@ -49,6 +63,12 @@ pub spec fn splits_nobody<T: Owned + Copy>(was: Register<T>, now: Register<T>) -
   }
 }
 
+pub spec fn forgets_no_code<T: Owned + Copy>(was: Register<T>, now: Register<T>) -> Bool {
+  every code: Code {
+    if was.has_had(code) { now.has_had(code) }
+  }
+}
+
 pub fn Register.put(edit self, code: Code, take entry: T) {
   if @merged.get(code) is some(kept) { fail Refusal.code_merged(code, kept) }
   @entries[code] = entry
@@ -57,6 +77,7 @@ pub fn Register.put(edit self, code: Code, take entry: T) {
 pub fn Register.remove(edit self, code: Code) {
   if not @has(code) { fail Refusal.unknown_code(code) }
   @entries.swap_remove(code)
+  @removed.add(code)
 }
 
 pub fn Register.update_all(edit self, update: pure fn(T) -> T) {

@@ -42,3 +42,11 @@ test "a suggested code comes after those that were merged away too" {
   register.merge("P-007", "A", add)
   expect register.next_code("P") == "P-008"
 }
+
+test "a removed code isn't suggested, however large its number" {
+  var register = Register<Int>()
+  register.put("P-4294967295", 0)
+  register.put("P-4294967296", 0)
+  register.remove("P-4294967296")
+  expect register.next_code("P") == "P-4294967297"
+}
