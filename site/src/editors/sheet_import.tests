@@ -173,3 +173,57 @@ test "codes that were merged are still one person after a removal" {
   tab.click("Signed in at 2 activities")
   expect tab.texts(css("details li")) == ["2026-05-01 · Pantry", "2026-05-02 · Pantry"]
 }
+
+fn name_program(tab: BrowserTab, opener: Str, name: Str) {
+  tab.visit("/records?kind=programs")
+  tab.click(opener)
+  tab.type("Name", name)
+  tab.click("Save")
+}
+
+const may_row = "2026-05-01,Food,Pantry,P1,H7"
+const june_row = "2026-06-01,Food,Pantry,P2,H8"
+
+test "a program's old name goes on standing for it" {
+  tab = open_small_book("/records")
+  offer(tab, [may_row])
+  tab.click("Import")
+  name_program(tab, "Food", "Food Bank")
+  tab.reload()
+
+  offer(tab, [may_row, june_row])
+  tab.click("Import")
+  expect counts(tab)[0] == "5 households"
+  tab.visit("/records?kind=programs")
+  expect tab.count(css("tbody tr")) == 3
+}
+
+test "a late row under an activity's old date goes to that activity" {
+  tab = open_small_book("/records")
+  import_fete(tab, "A,100")
+  tab.click("Import")
+  tab.click("Fete")
+  tab.type("Held on", "2026-08-02")
+  tab.click("Save")
+
+  import_fete(tab, "A,100\n2026-08-01,Events,Fete,B,100")
+  tab.click("Import")
+  expect tab.texts(css("tbody tr")).filter(it => it.starts_with("Fete"))
+    == ["Fete 2026-08-02 Events 2 100"]
+  expect counts(tab)[1] == "102–121 people"
+}
+
+test "today's name comes first, and an old name that two programs have had is refused" {
+  tab = open_small_book("/records")
+  name_program(tab, "Food", "Food Bank")
+  name_program(tab, "Add a program", "Food")
+  offer(tab, [may_row])
+  tab.click("Import")
+  expect tab.texts(css("tbody tr")).has("Pantry 2026-05-01 Food 1")
+  expect counts(tab)[0] == "3 households"
+
+  name_program(tab, "Food", "Meals")
+  offer(tab, [june_row])
+  expect tab.is_disabled("Import")
+  expect tab.has_text(css(".forecast"), "“Food Bank” and “Meals”")
+}
