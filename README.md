@@ -70,9 +70,17 @@ such rows changes no record, unless you tick the box that enters them again. Tel
 a remembered one is only tested, and so is the rule that a sheet which has grown gives just its new
 rows.
 
-A new or edited row goes by the names that it has, so under an old title, date or program name it
-starts a new activity. A book doesn't know the sheets that it was given before it began to remember
-them. The form shows what an import would do to your claims first.
+A row that has been edited is a new row, even if only its program's name was brought up to date. A
+book doesn't know the sheets, renames or removals from before it began to remember them. The form
+shows what an import would do to your claims first.
+
+**An old name goes on standing for what had it.** In sheets, that goes for a program's name, and for
+an activity's program, date and title. Whatever has the name today comes first. If it's only an old
+name, and two programs or two activities have had it, the sheet is refused, and the message names
+both. An old name of something that has been removed stands for nothing.
+
+A sheet can't show whether an old name is meant for something new. **If it is, add that program or
+activity by hand first.**
 
 **"At least" is supported only by the low end.** That's proved. So is the general rule, for all seven
 wordings: a claim is supported when every count in its range makes it true, contradicted when none
@@ -136,6 +144,9 @@ has a view.
 - A code that has been removed is never suggested for a newcomer, but can still be typed or imported.
 - An import adds records and fills in blanks. One bad row stops all of it, and so does one that
   could be for either of two activities with the same program, title and date.
+- An activity keeps a program, date and title that it has had even if that program has since been
+  removed, or another has taken its name. So a late row still finds it, and other rows under that name
+  go to a new program, or to the one that has the name today.
 - A row is bad if it has a mark such as "-" or "n/a" for a code or an area, an age over 125, or a
   household with no participant. A column that isn't the template's is named, and left out.
 - A head count is blank until one is recorded, and a blank counts as nobody. Emptying a recorded one
@@ -144,7 +155,8 @@ has a view.
 - Removing isn't erasing. A removed participant's code, and what sheets said of them, stay in the book
   and its backups, and the form that removes them says so.
 - Escape closes a form as Cancel does, and drops what was typed.
-- Undo goes back up to 30 changes. A reload, or a change in another tab, clears it.
+- Undo goes back up to 30 changes. A reload, or a change in another tab, clears it. A name or a code
+  that was only given in a change that's been undone is forgotten.
 - A tab that turns out to be behind another catches up, and asks you to try again. While the saved
   book can't be read, it can be downloaded or replaced, but nothing else is saved.
 - A form can't be saved once another tab has changed the record that it was opened on.

@@ -2,7 +2,7 @@
 // it on a copy and show what it would do to the claims before it's saved.
 import ./contents { Contents, SavedView, Statement }
 import ./intake
-import ./records { Activity, Household, Id, Participant }
+import ./records { Activity, Household, Id, Participant, forgets_no_name }
 import ./refusal { Refusal }
 import ./register { Code, forgets_no_code, splits_nobody }
 import ./sheet { SheetRow }
@@ -76,6 +76,11 @@ pub fn Change.applied_to(self, take contents: Contents) -> Contents {
   claim if succeeds and self is not :undo(_, _) {
     forgets_no_code(old contents.records.participants, result.records.participants)
       and forgets_no_code(old contents.records.households, result.records.households)
+  }
+
+  // Or lose a name that a sheet may still be using.
+  claim if succeeds and self is not :undo(_, _) {
+    forgets_no_name(old contents.records, result.records)
   }
 
   match self {

@@ -3,6 +3,7 @@
 import time { Date }
 import unicode { name_key }
 import ./imported { Imported }
+import ./old_names { Directory, programs_called }
 import ./records { Activity, Household, Id, Participant, Records, is_same_name }
 import ./refusal { Refusal }
 import ./register { Code, Register }
@@ -118,28 +119,25 @@ pub fn enter_sheet(
 
   // Areas come second, since a row may give one for a household that a later row adds.
   enter_areas(edit records, areas)
-  known = ids_by_name(records.activities)
+  directory = Directory(records)
   news = rows.filter_map(row => earlier.new_attendance(row))
+
+  // Rows for one new activity may call its program by different names.
+  var added = Map<(Id, Date, Text), Id>()
   for i, group in news.group_by(row => row.session()).values() {
     invariant overwrites_nothing(old records, records)
 
+    if directory.activity_for(records, group[0]) is some(id) {
+      enter_attendance(edit records, id, records.activities[id], group)
+      continue
+    }
+
     SheetRow { date, title, .. } = group[0]
     program = program_named(edit records, group[0].program, "{batch}-program-{i}")
-    ids = known.get((program, date, name_key(title))) else []
-    if ids.size > 1 { fail Refusal.two_activities(title, date) }
-    id = ids.first() else "{batch}-activity-{i}"
+    id = added.get_or_insert((program, date, name_key(title)), "{batch}-activity-{i}")
     blank = Activity { program, title, date, is_head_count_blank: true }
     enter_attendance(edit records, id, blank, group)
   }
-}
-
-fn ids_by_name(activities: Map<Id, Activity>) -> Map<(Id, Date, Text), List<Id>> {
-  var ids = Map<(Id, Date, Text), List<Id>>()
-  for id, it in activities {
-    ids.get_or_insert((it.program, it.date, name_key(it.title)), []).push(id)
-  }
-
-  ids
 }
 
 // Adds the rows to the activity that has this id, or else to `blank`.
@@ -190,13 +188,12 @@ fn with_rows(take activity: Activity, rows: [SheetRow]) -> Activity {
 
 // How many of a sheet's head counts differ from those in the records, once it has been entered.
 pub fn unused_head_counts(records: Records, rows: [SheetRow]) -> Int {
-  recorded = records.activities.map(
-    (_, it) => (name_key(records.programs[it.program]), it.date, name_key(it.title), it.head_count)
-  )
-  offered = rows
-    .filter(row => row.head_count > 0)
-    .map(row => (name_key(row.program), row.date, name_key(row.title), row.head_count))
-  Set.of(offered).difference(Set.of(recorded)).size
+  directory = Directory(records)
+  offered = rows.filter(row => row.head_count > 0).group_by(row => (row.session(), row.head_count))
+  offered.count((_, group) => {
+    (ids, _) = directory.activities_called(records, group[0])
+    not ids.any(id => records.activities[id].head_count == group[0].head_count)
+  })
 }
 
 // Someone who has been removed comes back only by a new sign-in, and then needs all their details.
@@ -235,11 +232,11 @@ fn enter_areas(edit records: Records, areas: [(Code, Text)]) {
 
 fn program_named(edit records: Records, name: Str, new_id: Id) -> Id {
   claim overwrites_nothing(old records, records)
-
-  for id, other in records.programs {
-    if is_same_name(other, name) { return id }
+  claim if any id, _ in old records.programs { (old records).has_had_name(id, name_key(name)) } {
+    succeeds and identical(records, old records)
   }
 
+  if programs_called(records, name).first() is some(id) { return id }
   if records.programs.has(new_id) { fail Refusal.already_imported }
   records.put_program(new_id, name)
   new_id

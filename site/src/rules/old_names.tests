@@ -1,11 +1,12 @@
-// These draw a history of renames, corrections and removals, and then try a late row under every
-// name that there could be.
 import ./change { Change }
 import ./contents { Contents }
-import ./fixtures { activity }
+import ./fixtures { activity, small_records }
+import ./intake { enter_sheet, unused_head_counts }
 import ./records { Activity, Id, Records }
 import ./sheet { read_sheet }
 
+// The first tests draw a history of renames, corrections and removals, and then try a late row
+// under every name that there could be.
 type Pick = Int where 0 <= it < 4
 
 const names: List<Text> = ["Food", "Meals", "Sport", "Chess"]
@@ -76,20 +77,24 @@ fn is_at(records: Records, id: Id, occasion: Pick, fits: fn(Id) -> Bool) -> Bool
 test "nothing is added a second time under a name that it has had" (steps: List<Step>) {
   history = history_of(steps)
   today = history[history.size - 1]
+  var programs = Set<Text>(), activities = Set<(Text, Pick)>()
   for then in history.map(it => it.records) {
-    for id, name in then.programs {
-      if not today.records.programs.has(id) { continue }
-      after = after_late_row(today, name, 3) else continue
-      expect after.programs == today.records.programs
-    }
-
-    for id, was in then.activities {
-      if not today.records.activities.has(id) { continue }
+    programs.extend(then.programs.filter((id, _) => today.records.programs.has(id)).values())
+    for _, was in then.activities.filter((id, _) => today.records.activities.has(id)) {
       occasion = occasions.find(("{was.date}", was.title)) else panic("it's one of the occasions")
-      after = after_late_row(today, then.programs[was.program], occasion) else continue
-      expect after.activities.keys() == today.records.activities.keys()
-      expect after.programs == today.records.programs
+      activities.add((then.programs[was.program], occasion))
     }
+  }
+
+  for name in programs {
+    after = after_late_row(today, name, 3) else continue
+    expect after.programs == today.records.programs
+  }
+
+  for (name, occasion) in activities {
+    after = after_late_row(today, name, occasion) else continue
+    expect after.activities.keys() == today.records.activities.keys()
+    expect after.programs == today.records.programs
   }
 }
 
@@ -152,4 +157,73 @@ test "a row goes to what has its name today, or else to the one thing that has h
       expect outcome(today, name, occasion) == expected(past, name, occasion)
     }
   }
+}
+
+fn sheet(rows: [Str]) -> List<SheetRow> {
+  read_sheet("date,program,activity,participant,head count\n{rows.join("\n")}")
+}
+
+fn complaint(take records: Records, row: Str) -> Text {
+  rows = sheet([row])
+  enter_sheet(edit records, rows, "batch") catch refusal { return refusal.message() }
+  "none"
+}
+
+test "rows under a program's old and new names start one activity" {
+  var records = small_records()
+  records.put_program("food", "Food Bank")
+  rows = sheet(["2026-05-01,Food,Pantry,A,", "2026-05-01,Food Bank,Pantry,B,"])
+  enter_sheet(edit records, rows, "batch")
+  expect records.activities.size == 6 and records.activities.value_at(5).turnout() == 2
+}
+
+test "an activity is found under its old program's names, even once that has been removed" {
+  var records = small_records()
+  records.put_program("advice", "Money Advice")
+  enter_sheet(edit records, sheet(["2026-05-01,Advice,Drop-in,A,"]), "first")
+  records.remove_activity("clinic")
+  records.put_activity("first-activity-0", activity("food", "Drop-in", "2026-05-01", ["A"]))
+  records.remove_program("advice")
+
+  name = each("Advice", "Money Advice")
+  enter_sheet(edit records, sheet(["2026-05-01,{name},Drop-in,B,"]), "second")
+  expect records.programs.size == 2 and records.activities["first-activity-0"].turnout() == 2
+
+  // Otherwise the name stands for nothing.
+  enter_sheet(edit records, sheet(["2026-05-08,{name},Drop-in,B,"]), "third")
+  expect records.programs.values().last() == name and records.programs.size == 3
+}
+
+test "a program that takes an old name gets its new activities, and not a copy of the old ones" {
+  var records = small_records()
+  records.put_program("food", "Food Bank")
+  records.put_activity("later", activity("food", "Pantry", "2026-05-01", []))
+  records.put_program("new", "Food")
+  rows = sheet(["2026-01-10,Food,Winter pantry,D,", "2026-05-01,Food,Pantry,D,"])
+  enter_sheet(edit records, rows, "batch")
+  expect records.activities.values().filter(it => it.attendees.has("D")).map(it => it.program)
+    == ["food", "advice", "new"]
+}
+
+test "an old name that two activities have had is refused, until one of them is removed" {
+  var records = small_records()
+  records.put_activity("fair", activity("events", "Summer fair", "2026-07-04", []))
+  records.put_activity("other", activity("events", "Fair", "2026-07-04", []))
+  records.put_activity("other", activity("food", "Fair", "2026-07-05", []))
+  expect complaint(records, "2026-07-04,Events,Fair,A,").starts_with(
+    "“Fair” of 2026-07-04 in Events is an old name of “Summer fair” of 2026-07-04 in Events and "
+      + "“Fair” of 2026-07-05 in Food."
+  )
+
+  records.remove_activity("other")
+  enter_sheet(edit records, sheet(["2026-07-04,Events,Fair,A,"]), "batch")
+  expect records.activities["fair"].turnout() == 1
+}
+
+test "a head count under an old name is unused only if it differs from the book's" {
+  var records = small_records()
+  records.put_program("events", "Outings")
+  records.put_activity("fair", activity("events", "Fair", "2026-07-05", [], head_count: 10))
+  expect unused_head_counts(records, sheet(["2026-07-04,Events,Fair,,10"])) == 0
+  expect unused_head_counts(records, sheet(["2026-07-04,Events,Fair,,11"])) == 1
 }

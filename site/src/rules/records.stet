@@ -1,7 +1,7 @@
 // Who the charity knows of, what it ran, and who came.
 import json { Json }
 import time { Date }
-import unicode
+import unicode { name_key }
 import ./refusal { Refusal }
 import ./register { Code, Register }
 
@@ -49,11 +49,17 @@ pub fn Activity.recorded_head_count(self) -> HeadCount? {
 
 pub fn Activity.turnout(self) -> Int { @attendees.size + @head_count }
 
+// What an activity was called at one time, and which program it was in. A key is a `name_key`.
+pub data ActivityName { program: Id, program_key: Text, date: Date, title_key: Text }
+
 pub type Records {
   pub readonly households: Register<Household> = Register(),
   pub readonly participants: Register<Participant> = Register(),
   pub readonly programs: Map<Id, Text> = Map(),
   pub readonly activities: Map<Id, Activity> = Map(),
+  // Sheets may go on using these. A removed program's stay, for the activities that were once in it.
+  pub readonly old_program_keys: Map<Id, Set<Text>> = Map(),
+  pub readonly old_activity_names: Map<Id, Set<ActivityName>> = Map(),
 }
   // No record refers to one that isn't there.
   claim every _, participant in @participants.entries {
@@ -63,6 +69,7 @@ pub type Records {
   claim every _, activity in @activities {
     every code in activity.attendees { @participants.has(code) }
   }
+  claim every id, _ in @old_activity_names { @activities.has(id) }
 
 pub Records is Json
 
@@ -87,7 +94,7 @@ pub fn filled(typed: Str) -> Text? {
   if trimmed.is_empty() { none } else { trimmed }
 }
 
-pub fn is_same_name(a: Str, b: Str) -> Bool { unicode.name_key(a) == unicode.name_key(b) }
+pub fn is_same_name(a: Str, b: Str) -> Bool { name_key(a) == name_key(b) }
 
 pub fn Records.put_household(edit self, code: Code, household: Household) {
   @households.put(code, household)
@@ -225,9 +232,45 @@ fn Activity.move_sign_in(edit self, duplicate: Code, kept: Code) {
   if @attendees.swap_remove(duplicate) { @attendees.add(kept) }
 }
 
+// Whether a program has a name with this key, or once had.
+pub fn Records.has_had_name(self, program: Id, key: Str) -> Bool {
+  @programs.get(program) is some(name) and name_key(name) == key
+    or @old_program_keys.get(program) is some(keys) and keys.has(key)
+}
+
+pub fn Records.name_of(self, activity: Activity) -> ActivityName {
+  ActivityName {
+    program: activity.program,
+    program_key: name_key(@programs[activity.program]),
+    date: activity.date,
+    title_key: name_key(activity.title),
+  }
+}
+
+pub spec fn Records.has_been_called(self, id: Id, name: ActivityName) -> Bool {
+  @activities.get(id) is some(activity) and @name_of(activity) == name
+    or @old_activity_names.get(id) is some(names) and names.has(name)
+}
+
+// Only an activity that has been removed loses a name that it had.
+pub spec fn forgets_no_name(was: Records, now: Records) -> Bool {
+  (every id: Id {
+    every key: Text { if was.has_had_name(id, key) { now.has_had_name(id, key) } }
+  }) and every id, _ in now.activities {
+    every name: ActivityName { if was.has_been_called(id, name) { now.has_been_called(id, name) } }
+  }
+}
+
 pub fn Records.put_program(edit self, id: Id, name: Str) {
   if @programs.any((other, taken) => other != id and is_same_name(taken, name)) {
     fail Refusal.name_taken(name)
+  }
+
+  if @programs.get(id) is some(was) and not is_same_name(was, name) {
+    @old_program_keys.get_or_insert(id, Set()).add(name_key(was))
+    for held in @activities.keys() {
+      if @activities[held].program == id { @keep_name(held) }
+    }
   }
 
   @programs[id] = name
@@ -238,7 +281,8 @@ pub fn Records.remove_program(edit self, id: Id) {
     fail Refusal.program_has_activities
   }
 
-  @programs.swap_remove(id)
+  name = @programs.swap_remove(id) else return
+  @old_program_keys.get_or_insert(id, Set()).add(name_key(name))
 }
 
 pub fn Records.put_activity(edit self, id: Id, activity: Activity) {
@@ -247,7 +291,16 @@ pub fn Records.put_activity(edit self, id: Id, activity: Activity) {
     if not @participants.has(code) { fail Refusal.unknown_code(code) }
   }
 
+  if @activities.get(id) is some(was) and @name_of(was) != @name_of(activity) { @keep_name(id) }
   @activities[id] = activity
 }
 
-pub fn Records.remove_activity(edit self, id: Id) { @activities.swap_remove(id) }
+fn Records.keep_name(edit self, id: Id) {
+  name = @name_of(@activities[id])
+  @old_activity_names.get_or_insert(id, Set()).add(name)
+}
+
+pub fn Records.remove_activity(edit self, id: Id) {
+  @activities.swap_remove(id)
+  @old_activity_names.swap_remove(id)
+}

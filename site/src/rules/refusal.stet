@@ -16,6 +16,7 @@ pub type Refusal =
   | not_supported
   | already_imported
   | two_activities(title: Text, date: Date)
+  | shared_old_name(name: Text, holders: List<Text>)
 
 pub fn Refusal.message(self) -> Text {
   match self {
@@ -33,5 +34,6 @@ pub fn Refusal.message(self) -> Text {
     :not_supported => "Only a supported claim can be signed off."
     :already_imported => "This import has been made already. Choose the file again."
     :two_activities(title, date) => "The book has more than one “{title}” on {date}. Give each its own title, here and on the sheet."
+    :shared_old_name(name, holders) => "{name} is an old name of {holders.join(" and ")}. On the sheet, use the name that the right one has today."
   }
 }

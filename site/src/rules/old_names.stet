@@ -1,0 +1,89 @@
+// Finds the program and the activity that a sheet's row is for. Whatever has its name today comes
+// first, and then whatever has had it.
+import time { Date }
+import unicode { name_key }
+import ./records { Activity, ActivityName, Id, Records }
+import ./refusal { Refusal }
+import ./sheet { SheetRow }
+
+pub fn programs_called(records: Records, name: Str) -> List<Id> {
+  claim every id in result {
+    records.programs.has(id) and records.has_had_name(id, name_key(name))
+  }
+
+  claim if result.is_empty() {
+    every id, _ in records.programs { not records.has_had_name(id, name_key(name)) }
+  }
+
+  key = name_key(name)
+  for id, today in records.programs {
+    if name_key(today) == key { return [id] }
+  }
+
+  records.programs.keys().filter(id => records.has_had_name(id, key))
+}
+
+data Holder { id: Id, name: ActivityName, is_current: Bool }
+
+// Each name that an activity has or has had, by its date and title.
+pub type Directory { holders: Map<(Date, Text), List<Holder>> = Map() }
+
+pub fn Directory.new(records: Records) -> Directory {
+  var directory = Directory {}
+  for id, activity in records.activities {
+    directory.add(Holder { id, name: records.name_of(activity), is_current: true })
+  }
+
+  for id, names in records.old_activity_names {
+    for name in names { directory.add(Holder { id, name, is_current: false }) }
+  }
+
+  directory
+}
+
+fn Directory.add(edit self, holder: Holder) {
+  @holders.get_or_insert((holder.name.date, holder.name.title_key), []).push(holder)
+}
+
+// Returns the activities that a row could be for, and whether that's by the date and title that
+// they have today.
+pub fn Directory.activities_called(self, records: Records, row: SheetRow) -> (List<Id>, Bool) {
+  (program_key, date, title_key) = row.session()
+  programs = programs_called(records, row.program)
+  holders = @holders.get((date, title_key)) else []
+  current = holders.filter(it => it.is_current and programs.has(it.name.program))
+  if not current.is_empty() { return (current.map(it => it.id), true) }
+
+  // An activity keeps its old name even if the program in it has gone, or lost its name to another.
+  former = holders.filter(
+    it => programs.has(it.name.program)
+      or it.name.program_key == program_key
+      or not records.programs.has(it.name.program)
+        and records.has_had_name(it.name.program, program_key)
+  )
+  (Set.of(former.map(it => it.id)).into_list(), false)
+}
+
+// Returns none for a new activity, and fails if the row could be for either of two things.
+pub fn Directory.activity_for(self, records: Records, row: SheetRow) -> Id? {
+  programs = programs_called(records, row.program)
+  if programs.size > 1 {
+    fail Refusal.shared_old_name("“{row.program}”", programs.map(id => "“{records.programs[id]}”"))
+  }
+
+  (ids, is_current) = @activities_called(records, row)
+  if ids.size <= 1 { return ids.first() }
+  if is_current { fail Refusal.two_activities(row.title, row.date) }
+  fail Refusal.shared_old_name(
+    as_written(row),
+    ids.map(id => as_recorded(records, records.activities[id])),
+  )
+}
+
+fn as_written(row: SheetRow) -> Text { in_full(row.program, row.date, row.title) }
+
+fn as_recorded(records: Records, activity: Activity) -> Text {
+  in_full(records.programs[activity.program], activity.date, activity.title)
+}
+
+fn in_full(program: Str, date: Date, title: Str) -> Text { "“{title}” of {date} in {program}" }
