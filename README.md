@@ -77,7 +77,8 @@ shows what an import would do to your claims first.
 **An old name goes on standing for what had it.** In sheets, that goes for a program's name, and for
 an activity's program, date and title. Whatever has the name today comes first. If it's only an old
 name, and two programs or two activities have had it, the sheet is refused, and the message names
-both. An old name of something that has been removed stands for nothing.
+both. An old name of something that has been removed stands for nothing. Before you import, the
+form says which old names it will read as what.
 
 A sheet can't show whether an old name is meant for something new. **If it is, add that program or
 activity by hand first.**

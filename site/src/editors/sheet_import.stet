@@ -2,6 +2,7 @@ import browser
 import uploads { DropZone, FileButton }
 import ../rules/change { Change }
 import ../rules/contents { Contents }
+import ../rules/old_names { old_names_in }
 import ../rules/records { Id }
 import ../rules/sheet { SheetRow, read_sheet, template, unread_columns }
 import ../rules/summary { additions }
@@ -18,6 +19,7 @@ pub view SheetImport() {
   live change = @chosen.map(it => Change.import_sheet(it.name, it.rows, it.batch, @repeats))
   live old_rows = @chosen?.rows.count(row => state.contents.imported.has(row)) else 0
   live findings = findings_of(@change, state.contents)
+  live old_names = old_names_of(@change, state.contents)
 
   action read_file(file: File) {
     restart if running
@@ -66,6 +68,16 @@ pub view SheetImport() {
     </DropZone>
     if not @problem.is_empty() { <p class="alert danger" role="alert">{@problem}</p> }
     if @findings is some(text) { <p class="alert" role="status">{text}</p> }
+    if @findings is not none and not @old_names.is_empty() {
+      <div class="old-names">
+        <p>
+          "This sheet has old names. If one is meant for something new, add that by hand first."
+        </p>
+        <ul>
+          for note in @old_names { <li>{note}</li> }
+        </ul>
+      </div>
+    }
     if @chosen is some(sheet) and not sheet.unread.is_empty() {
       names = sheet.unread.map(it => if it.is_empty() { "one with no heading" } else { "“{it}”" })
       <p class="alert warning">
@@ -83,6 +95,13 @@ pub view SheetImport() {
       </label>
     }
   </Frame>
+}
+
+// A row that's passed over isn't read as anything.
+fn old_names_of(change: Change?, contents: Contents) -> List<Text> {
+  some(:import_sheet(_, rows, _, repeats)) = change else return []
+  entered = rows.filter(row => repeats or contents.imported.new_attendance(row) is not none)
+  old_names_in(contents.records, entered)
 }
 
 // This is none for an import that's refused, since the frame says why.

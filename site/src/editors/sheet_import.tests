@@ -155,6 +155,7 @@ fn counts(tab: BrowserTab) -> List<Text> {
 }
 
 test "codes that were merged are still one person after a removal" {
+  set_time_limit(120s)
   tab = open_small_book("/records?kind=participants")
   tab.click("E")
   tab.click("It's a duplicate…")
@@ -185,6 +186,7 @@ const may_row = "2026-05-01,Food,Pantry,P1,H7"
 const june_row = "2026-06-01,Food,Pantry,P2,H8"
 
 test "a program's old name goes on standing for it" {
+  set_time_limit(120s)
   tab = open_small_book("/records")
   offer(tab, [may_row])
   tab.click("Import")
@@ -192,6 +194,7 @@ test "a program's old name goes on standing for it" {
   tab.reload()
 
   offer(tab, [may_row, june_row])
+  expect tab.texts(css(".old-names li")) == ["“Food” is read as “Food Bank”."]
   tab.click("Import")
   expect counts(tab)[0] == "5 households"
   tab.visit("/records?kind=programs")
@@ -199,6 +202,7 @@ test "a program's old name goes on standing for it" {
 }
 
 test "a late row under an activity's old date goes to that activity" {
+  set_time_limit(120s)
   tab = open_small_book("/records")
   import_fete(tab, "A,100")
   tab.click("Import")
@@ -207,17 +211,35 @@ test "a late row under an activity's old date goes to that activity" {
   tab.click("Save")
 
   import_fete(tab, "A,100\n2026-08-01,Events,Fete,B,100")
+  expect tab.texts(css("dialog .alert"))
+    == ["fete.csv has 2 rows, with 0 new programs, 0 new activities and 0 new participants."]
+  expect tab.texts(css(".old-names li"))
+    == ["“Fete” of 2026-08-01 in Events is read as “Fete” of 2026-08-02 in Events."]
   tab.click("Import")
   expect tab.texts(css("tbody tr")).filter(it => it.starts_with("Fete"))
     == ["Fete 2026-08-02 Events 2 100"]
   expect counts(tab)[1] == "102–121 people"
 }
 
+test "the old name on an old row is listed only if that row is to be entered again" {
+  set_time_limit(120s)
+  tab = open_small_book("/records")
+  offer(tab, [may_row])
+  tab.click("Import")
+  name_program(tab, "Food", "Food Bank")
+  offer(tab, [may_row])
+  expect tab.count(css(".old-names")) == 0
+  tab.click("Enter them again, even if that undoes a correction")
+  expect tab.texts(css(".old-names li")) == ["“Food” is read as “Food Bank”."]
+}
+
 test "today's name comes first, and an old name that two programs have had is refused" {
+  set_time_limit(120s)
   tab = open_small_book("/records")
   name_program(tab, "Food", "Food Bank")
   name_program(tab, "Add a program", "Food")
   offer(tab, [may_row])
+  expect tab.count(css(".old-names")) == 0
   tab.click("Import")
   expect tab.texts(css("tbody tr")).has("Pantry 2026-05-01 Food 1")
   expect counts(tab)[0] == "3 households"

@@ -2,7 +2,7 @@
 // first, and then whatever has had it.
 import time { Date }
 import unicode { name_key }
-import ./records { Activity, ActivityName, Id, Records }
+import ./records { Activity, ActivityName, Id, Records, is_same_name }
 import ./refusal { Refusal }
 import ./sheet { SheetRow }
 
@@ -78,6 +78,23 @@ pub fn Directory.activity_for(self, records: Records, row: SheetRow) -> Id? {
     as_written(row),
     ids.map(id => as_recorded(records, records.activities[id])),
   )
+}
+
+// Says what each old name in these rows would be read as.
+pub fn old_names_in(records: Records, rows: [SheetRow]) -> List<Text> {
+  directory = Directory(records)
+  var notes = Set<Text>()
+  for _, group in rows.group_by(row => row.session()) {
+    row = group[0]
+    if directory.activities_called(records, row) is ([id], false) {
+      notes.add("{as_written(row)} is read as {as_recorded(records, records.activities[id])}.")
+    } else if programs_called(records, row.program) is [id]
+        and not is_same_name(records.programs[id], row.program) {
+      notes.add("“{row.program}” is read as “{records.programs[id]}”.")
+    }
+  }
+
+  notes.into_list()
 }
 
 fn as_written(row: SheetRow) -> Text { in_full(row.program, row.date, row.title) }

@@ -227,3 +227,24 @@ test "a head count under an old name is unused only if it differs from the book'
   expect unused_head_counts(records, sheet(["2026-07-04,Events,Fair,,10"])) == 0
   expect unused_head_counts(records, sheet(["2026-07-04,Events,Fair,,11"])) == 1
 }
+
+test "the user is told just when a row would be entered under another name" (steps: List<Step>) {
+  today = history_of(steps).last() else panic("the first steps are allowed")
+  for name in names {
+    for occasion, (date, title) in occasions {
+      after = after_late_row(today, name, occasion) else continue
+      entered = after.activities.values().first_where(it => it.attendees.has("LATE"))
+        else panic("a row is one sign-in")
+      program = after.programs[entered.program]
+      notes = old_names_in(today.records, sheet(["{date},{name},{title},LATE,"]))
+      if is_same_name(program, name) and ("{entered.date}", entered.title) == (date, title) {
+        expect notes == []
+      } else {
+        expect notes == ["“{name}” is read as “{program}”."]
+            and ("{entered.date}", entered.title) == (date, title)
+          or notes is [note]
+            and note.ends_with("is read as “{entered.title}” of {entered.date} in {program}.")
+      }
+    }
+  }
+}
