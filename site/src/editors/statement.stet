@@ -65,6 +65,10 @@ pub view StatementEditor(id: Id) {
     </div>
     if @wording == :about {
       <small class="muted">"“About” allows a tenth of the figure either way."</small>
+    } else if @wording == :nearly {
+      <small class="muted">
+        "“Nearly” allows from nine tenths of the figure, rounded down, to one below it."
+      </small>
     }
     <div class="pair">
       <label>

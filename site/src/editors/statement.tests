@@ -17,6 +17,20 @@ test "a new claim takes its figure from its sentence, and is judged before it's 
   expect tab.texts(css(".claim .verdict")) == ["Supported", "Uncertain", "Supported"]
 }
 
+test "“nearly” and “almost” fill in a wording of their own, which the figure itself doesn't meet" {
+  tab = open_small_book("/")
+  tab.click("Add a claim")
+  tab.type("Saved view", "Families helped (households)")
+  tab.type(sentence_field, "We helped nearly 20 families")
+  expect tab.value("Check that the count is") == "nearly" and tab.value("Figure") == "20"
+  tab.type(sentence_field, "Almost three families")
+  expect tab.texts(css(".movement")) == ["Contradicted 3 households"]
+  tab.type(sentence_field, "Almost four families")
+  tab.click("Save")
+  tab.reload()
+  expect tab.texts(css(".is-supported .needed b")) == ["more than 2", "nearly 4"]
+}
+
 test "a sentence that says more than what's checked is flagged wherever it's shown" {
   tab = open_small_book("/claims/crowd")
   tab.click("Edit the claim")

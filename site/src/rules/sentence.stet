@@ -25,7 +25,7 @@ const lead_ins: [(Str, Wording)] = [
   ("more than", :more_than), ("over", :more_than),
   ("fewer than", :fewer_than), ("less than", :fewer_than), ("under", :fewer_than),
   ("about", :about), ("around", :about), ("roughly", :about), ("approximately", :about),
-  ("nearly", :about), ("almost", :about), ("some", :about),
+  ("some", :about), ("nearly", :nearly), ("almost", :nearly),
 ]
 
 // A noun may be this many words after its number, as in "40 local young people".

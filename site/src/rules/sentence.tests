@@ -7,7 +7,8 @@ fn heard(sentence: Str) -> Text {
 expect heard("This year we helped over five hundred families.") == "more than 500 households"
 expect heard("At least 1,200 young people came.") == "at least 1,200 people"
 expect heard("No more than twenty-five households were turned away") == "at most 25 households"
-expect heard("Nearly a thousand and six visitors!") == "about 1,006 people"
+expect heard("Nearly a thousand and six visitors!") == "nearly 1,006 people"
+expect heard("Almost five families") == "nearly 5 households"
 expect heard("We fed two thousand three hundred and forty people") == "exactly 2,340 people"
 expect heard("In 2020, five families moved") == "exactly 5 households"
 expect heard("In 2020 five families moved") == "nothing"

@@ -8,6 +8,7 @@ pub table Wording | label: Str {
   at_least        | "at least"
   more_than       | "more than"
   about           | "about"
+  nearly          | "nearly"
   exactly         | "exactly"
   at_most         | "at most"
   fewer_than      | "fewer than"
@@ -26,12 +27,14 @@ pub Assertion is Json
 pub fn Assertion.label(self) -> Text { "{@wording.label} {@figure.with_commas()}" }
 
 // What each wording means, if the true count were known. "About" allows a tenth either way.
+// "Nearly" falls short of the figure, but reaches nine tenths of it, rounded down.
 pub spec fn is_true_of(assertion: Assertion, count: Int) -> Bool {
   figure = assertion.figure
   match assertion.wording {
     :at_least => count >= figure
     :more_than => count > figure
     :about => figure * 9 <= count * 10 <= figure * 11
+    :nearly => figure * 9 < (count + 1) * 10 and count < figure
     :exactly => count == figure
     :at_most => count <= figure
     :fewer_than => count < figure
@@ -44,6 +47,7 @@ pub fn Assertion.least(self) -> Int {
     :at_least | :exactly => @figure
     :more_than => @figure + 1
     :about => @figure - @figure / 10
+    :nearly => @figure * 9 / 10
     :at_most | :fewer_than => 0
   }
 }
@@ -54,7 +58,7 @@ pub fn Assertion.most(self) -> Int? {
     :at_least | :more_than => none
     :about => @figure + @figure / 10
     :exactly | :at_most => @figure
-    :fewer_than => @figure - 1
+    :nearly | :fewer_than => @figure - 1
   }
 }
 
@@ -67,6 +71,9 @@ pub fn judge(assertion: Assertion, range: Range) -> Verdict {
   claim if assertion.wording == :at_least {
     (result == :supported) == (range.low >= assertion.figure)
   }
+
+  // Nor is "nearly" supported if the figure may have been reached.
+  claim if assertion.wording == :nearly and result == :supported { range.high < assertion.figure }
 
   // These are the ends of the part of the range in which the assertion is true.
   first = max(range.low, assertion.least())

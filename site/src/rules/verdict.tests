@@ -20,6 +20,23 @@ test "about allows a tenth either way" {
   expect verdicts(:about, [101, 122, 123]) == [:uncertain, :uncertain, :contradicted]
 }
 
+fn nearly(figure: Figure, low: Int, high: Int) -> Verdict {
+  judge(Assertion { wording: :nearly, figure }, Range { low, high })
+}
+
+test nearly {
+  20, 17, 17 => :contradicted
+  20, 18, 18 => :supported
+  20, 19, 19 => :supported
+  20, 20, 20 => :contradicted
+  20, 22, 22 => :contradicted
+  20, 18, 20 => :uncertain
+  5, 3, 3    => :contradicted
+  5, 4, 4    => :supported
+  5, 5, 5    => :contradicted
+  0, 0, 0    => :contradicted
+}
+
 test "only an exact count supports an exact figure" {
   expect verdicts(:exactly, [89, 90, 111]) == [:contradicted, :uncertain, :contradicted]
   expect judge(Assertion { wording: :exactly, figure: 7 }, Range { low: 7, high: 7 }) == :supported
