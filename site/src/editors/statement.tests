@@ -68,3 +68,23 @@ test "the form doesn't fill in a part of the sentence's figure, or its opposite"
   tab.type(sentence_field, "We helped at least three families.")
   expect tab.texts(css(".movement")) == ["Supported 3 households"]
 }
+
+test "a figure that couldn't be read is flagged wherever the claim is shown" {
+  expected = "The sentence's figure couldn't be read. It's checked as more than 2."
+  tab = open_small_book("/claims/families")
+  tab.click("Edit the claim")
+  tab.type(sentence_field, "We helped over two dozen families")
+  tab.type("Figure", "2")
+  expect tab.texts(css("dialog .alert")) == [expected]
+  tab.click("Save")
+  for path in ["/claims/families", "/", "/views/helped", "/log"] {
+    tab.visit(path)
+    expect tab.texts(css(".caveat")) == [expected]
+  }
+
+  // It's in the forecast of a correction that would move the claim, too.
+  tab.visit("/records?kind=participants")
+  tab.click("D")
+  tab.click("Remove…")
+  expect tab.texts(css(".forecast .caveat")) == [expected]
+}

@@ -1,6 +1,7 @@
 // What a change does to some claims, with those that it harms first.
 import ../rules/log { Shift }
 import ../rules/words { amount }
+import ./caveat { Caveat }
 import ./verdict_badge { VerdictBadge }
 
 pub view Shifts(shifts: [Shift]) {
@@ -24,6 +25,7 @@ pub view Shifts(shifts: [Shift]) {
             {amount(now.range, now.unit)}
           </span>
         </div>
+        <Caveat standing={now}/>
       </li>
     }
   </ul>

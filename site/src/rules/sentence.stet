@@ -81,10 +81,12 @@ fn is_amount(word: Str) -> Bool {
   word.bytes.first() is some('0'..='9') or other_amounts.has(word) or number_at([word]).1 > 0
 }
 
-// Says how a sentence seems to differ from what's being checked, if it does.
+// Says how a sentence seems to differ from what's being checked, or that there's no telling.
 pub fn mismatch(sentence: Str, checked: Assertion, unit: Unit) -> Text? {
   all = readings(sentence)
-  likeliest = try all.first()
+  likeliest = all.first()
+    else return "The sentence's figure couldn't be read. It's checked as {checked.label()}."
+
   same = all.first_where(it => it.assertion == checked)
     else return "The sentence seems to say {likeliest.assertion.label()}, but it's checked as {checked.label()}."
 

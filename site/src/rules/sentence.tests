@@ -26,7 +26,8 @@ test "a number too long to count doesn't overflow" {
 test "a sentence is compared with what's checked" {
   over_500 = Assertion { wording: :more_than, figure: 500 }
   expect mismatch("In 2026, over 500 families", over_500, :households) is none
-  expect mismatch("Hundreds of families", over_500, :households) is none
+  expect mismatch(each("Hundreds of families", "Over forty dozen families"), over_500, :households)
+    == "The sentence's figure couldn't be read. It's checked as more than 500."
   expect mismatch("Over 600 families", over_500, :households)
     == "The sentence seems to say more than 600, but it's checked as more than 500."
   expect mismatch("Over 500 families", over_500, :people)
@@ -70,4 +71,16 @@ test "a sentence is read as what it says, or not at all" {
   found = readings("{opening} {written} people.").map(it => it.assertion)
   may_pass = not (is_plain_opening and is_plain_figure)
   expect found == [Assertion { wording, figure }] or may_pass and found.is_empty()
+}
+
+test "a sentence has no warning only if it's checked as what it says" {
+  (opening, wording, _) = openings[each(0..openings.size)]
+  (written, figure, _) = figures[each(0..figures.size)]
+  for other_wording in Wording.all {
+    for other_figure in [figure, 1, 2, 200] {
+      checked = Assertion { wording: other_wording, figure: other_figure }
+      expect mismatch("{opening} {written} people.", checked, :people) is not none
+        or checked == Assertion { wording, figure }
+    }
+  }
 }

@@ -9,3 +9,6 @@ article a { color: inherit; text-decoration: none }
 article a::after { content: ""; position: absolute; inset: 0 }
 
 .amount { font: 1.9rem / 1.2 var(--font-heading); color: var(--primary-text) }
+
+.resting { display: grid; gap: 0.25rem }
+.resting .row { margin: 0 }

@@ -2,6 +2,7 @@ import icons { Icon }
 import ../editors/editing
 import ../layout { Layout }
 import ../parts/breakdown_panel { BreakdownPanel }
+import ../parts/caveat { Caveat }
 import ../parts/ledger { Ledger }
 import ../parts/verdict_badge { VerdictBadge }
 import ../rules/contents { SavedView }
@@ -49,10 +50,13 @@ view OneView(id: Id) at "/views/{id}" in Layout {
     </header>
     for statement_id, statement in state.contents.statements if statement.view_id == id {
       standing = state.contents.standing(statement_id) else continue
-      <p class="row resting">
-        <VerdictBadge verdict={standing.verdict}/>
-        <a href="/claims/{statement_id}">{statement.sentence}</a>
-      </p>
+      <div class="resting">
+        <p class="row">
+          <VerdictBadge verdict={standing.verdict}/>
+          <a href="/claims/{statement_id}">{statement.sentence}</a>
+        </p>
+        <Caveat standing={standing}/>
+      </div>
     }
     counted = tally(state.records, saved.scope)
     <BreakdownPanel saved={saved} total={counted.range}/>

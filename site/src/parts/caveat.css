@@ -1,0 +1,1 @@
+.caveat:last-child { margin-bottom: 0 }
