@@ -25,7 +25,7 @@ A first visit opens on a made-up charity. Press **Try the correction** to see it
 - **Views** are saved counts of people or households, limited by program, date, area or age. Open
   one to break it down and export that as CSV.
 - **Claims** ties each sentence to a view. Open one for its sum, its list of who was counted, and
-  its history. If it's supported, you can put your name to it.
+  its history. If it's supported, you can put your name to it, once you've checked any warning.
 - **Log** lists each change, with its note and the claims that it moved. An undo is logged too.
 - **Book** has backups. The book is kept only in this browser, which allows it about 5 MB. One with
   40,000 imported sign-ins took 1.4 MB.

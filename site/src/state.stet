@@ -111,9 +111,9 @@ fn announce(entry: Entry) {
 
 pub fn set_min_group_size(size: GroupSize) { _ = save(it => it.min_group_size = size) }
 
-pub fn sign_off(id: Id, name: Str) {
+pub fn sign_off(id: Id, name: Str, is_warning_checked: Bool) {
   now = Clock.now()
-  _ = save(it => it.book.sign_off(id, name, now))
+  _ = save(it => it.book.sign_off(id, name, now, is_warning_checked))
 }
 
 pub fn withdraw_sign_off(id: Id) { _ = save(it => it.book.withdraw_sign_off(id)) }

@@ -2,7 +2,8 @@
 .signature b { font: italic 1.15em var(--font-heading); overflow-wrap: anywhere }
 
 form { max-width: none; align-items: center }
-input { flex: 0 1 12rem }
+form > input { flex: 0 1 12rem }
+label { flex-basis: 100% }
 
 @media print {
   form, button { display: none }

@@ -1,5 +1,5 @@
 import json
-import test_tabs { BrowserTab, css }
+import test_tabs { BrowserTab, css, open_tab }
 import ../rules/book { Book }
 import ../rules/fixtures { small_contents, statement }
 import ../state { Saved }
@@ -50,4 +50,51 @@ test "a name isn't put to a sentence that was reworded while this tab was asleep
   tab.click("Stand behind this")
   expect tab.texts(css(".sentence")) == ["We helped at most nine."]
   expect tab.count(css(".signature")) == 0
+}
+
+const box = "I have checked the warning"
+
+fn reword(tab: BrowserTab, sentence: Str) {
+  tab.click("Edit the claim")
+  tab.type("The sentence, as it's published", sentence)
+  tab.click("Save")
+}
+
+fn warned_claim() -> BrowserTab {
+  tab = open_small_book("/claims/crowd")
+  reword(tab, "We helped over five families.")
+  expect tab.texts(css(".finding .verdict")) == ["Supported"] and tab.count(css(".caveat")) == 1
+  tab.type("Your name", "Ruth")
+  tab
+}
+
+test "a claim with a warning is signed only with the box ticked, and the signature says so" {
+  tab = warned_claim()
+  tab.press("enter")
+  expect tab.is_disabled("Stand behind this") and tab.count(css(".signature")) == 0
+  tab.click(box)
+  tab.click("Stand behind this")
+  expect tab.has_text(css(".signature"), "with the warning checked")
+  tab.visit("/")
+  expect tab.has_text(css(".signature"), "with the warning checked")
+}
+
+test "a claim with no warning has no box, and its signature says nothing of one" {
+  expect not open_small_book("/claims/families").is_visible(box)
+  expect not signed_claim().has_text(css(".signature"), "warning")
+}
+
+test "a tick doesn't carry over to another sentence, or to the next person who signs" {
+  tab = warned_claim()
+  tab.click(box)
+  match each("here", "in another tab", "withdrawn") {
+    "here" => reword(tab, "We helped over six families.")
+    "in another tab" => reword(open_tab("/claims/crowd"), "We helped over six families.")
+    else => {
+      tab.click("Stand behind this")
+      tab.click("Withdraw")
+    }
+  }
+
+  expect not tab.is_checked(box) and tab.is_disabled("Stand behind this")
 }

@@ -7,7 +7,7 @@ import ./records { Id }
 import ./refusal { Refusal }
 import ./summary { summarize }
 
-pub data SignOff { name: Text, at: Moment }
+pub data SignOff { name: Text, at: Moment, has_checked_warning: Bool = false }
 
 pub type Book {
   pub readonly contents: Contents = Contents(),
@@ -23,6 +23,12 @@ fn is_supported(contents: Contents, id: Id) -> Bool {
   claim result == (contents.standing(id) is some(standing) and standing.verdict == :supported)
 
   contents.standing(id)?.verdict == :supported
+}
+
+fn has_warning(contents: Contents, id: Id) -> Bool {
+  claim result == (contents.standing(id) is some(standing) and standing.warning() is not none)
+
+  contents.standing(id)?.warning() is not none
 }
 
 pub spec fn is_unaltered(was: Contents, now: Contents, id: Id) -> Bool {
@@ -82,13 +88,21 @@ fn still_stands(was: Contents, now: Contents, id: Id) -> Bool {
     and was.views.get(statement.view_id)?.scope == now.views.get(statement.view_id)?.scope
 }
 
-pub fn Book.sign_off(edit self, id: Id, name: Str, at: Moment) {
-  claim succeeds == is_supported(@contents, id)
-  claim if fails { identical(self, old self) } else { @sign_offs.get(id) == SignOff { name, at } }
+pub fn Book.sign_off(edit self, id: Id, name: Str, at: Moment, is_warning_checked: Bool = false) {
+  claim succeeds
+    == (is_supported(@contents, id) and (is_warning_checked or not has_warning(@contents, id)))
+  claim if fails {
+    identical(self, old self)
+  } else {
+    @sign_offs.get(id) == SignOff { name, at, has_checked_warning: has_warning(@contents, id) }
+  }
+
   claim only_signs(old self, self, id)
 
   if not is_supported(@contents, id) { fail Refusal.not_supported }
-  @sign_offs[id] = SignOff { name, at }
+  is_warned = has_warning(@contents, id)
+  if is_warned and not is_warning_checked { fail Refusal.warning_unchecked }
+  @sign_offs[id] = SignOff { name, at, has_checked_warning: is_warned }
 }
 
 pub fn Book.withdraw_sign_off(edit self, id: Id) {

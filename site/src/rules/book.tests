@@ -48,6 +48,24 @@ test "only a supported claim can be signed off" {
   expect book.sign_off("crowd", "Ruth", Moment.epoch()) fails Refusal.not_supported
 }
 
+test "a claim with a warning is signed only by someone who has checked it" {
+  var book = Book(small_contents())
+  book.make(
+    :save_statement(
+      "crowd",
+      each(
+        statement("We helped over five families.", "everyone", :more_than, 5),
+        statement("We met over fifty people.", "everyone", :more_than, 5),
+        statement("We met over two dozen people.", "everyone", :more_than, 2),
+      ),
+    )
+  )
+  expect book.sign_off("crowd", "Ruth", Moment.epoch()) fails Refusal.warning_unchecked
+  book.sign_off("crowd", "Ruth", Moment.epoch(), is_warning_checked: true)
+  book.sign_off("families", "Ruth", Moment.epoch(), is_warning_checked: true)
+  expect book.sign_offs.values().map(it => it.has_checked_warning) == [true, false]
+}
+
 fn is_still_signed_after(change: Change) -> Bool {
   var book = signed_book()
   book.make(change)

@@ -7,6 +7,7 @@ import ./range { Range }
 import ./records { Id, Records, is_same_name }
 import ./refusal { Refusal }
 import ./scope { Scope, Unit }
+import ./sentence { mismatch }
 import ./sheet { SheetRow }
 import ./verdict { Assertion, Verdict, judge }
 
@@ -23,6 +24,8 @@ pub data Standing {
   range: Range,
   verdict: Verdict,
 }
+
+pub fn Standing.warning(self) -> Text? { mismatch(@sentence, @assertion, @unit) }
 
 pub type Contents {
   pub readonly records: Records = Records(),

@@ -14,6 +14,7 @@ pub type Refusal =
   | view_has_claims
   | dates_reversed
   | not_supported
+  | warning_unchecked
   | already_imported
   | two_activities(title: Text, date: Date)
   | shared_old_name(name: Text, holders: List<Text>)
@@ -32,6 +33,7 @@ pub fn Refusal.message(self) -> Text {
     :view_has_claims => "A claim rests on this view. Tie it to another view first."
     :dates_reversed => "This view would end before it begins."
     :not_supported => "Only a supported claim can be signed off."
+    :warning_unchecked => "This claim has a warning. Check that before you sign it."
     :already_imported => "This import has been made already. Choose the file again."
     :two_activities(title, date) => "The book has more than one “{title}” on {date}. Give each its own title, here and on the sheet."
     :shared_old_name(name, holders) => "{name} is an old name of {holders.join(" and ")}. On the sheet, use the name that the right one has today."

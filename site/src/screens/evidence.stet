@@ -69,7 +69,7 @@ view Finding(id: Id, statement: Statement, standing: Standing) {
       "Rests on the view " <a href="/views/{statement.view_id}">{saved.name}</a>
       ": {describe(saved.scope, state.records)}"
     </p>
-    if standing.verdict == :supported { <SignOffForm id={id}/> }
+    if standing.verdict == :supported { <SignOffForm id={id} standing={standing}/> }
   </article>
 }
 

@@ -144,6 +144,7 @@ test "an older book or backup opens with the same counts, verdicts and names" {
   expect tab.texts(css(".needed b")) == ["more than 2", "more than 5", "about 4"]
   expect tab.texts(css(".claim .verdict")) == ["Supported", "Supported", "Supported"]
   expect tab.texts(css(".signature b")) == ["Ruth", "Amir"]
+  expect not tab.texts(css(".signature")).any(it => it.contains("warning"))
   expect tab.texts(css(".caveat")) == [
     "The sentence seems to count households, but its view counts people.",
     "The sentence seems to say nearly 4, but it's checked as about 4.",
