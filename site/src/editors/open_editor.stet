@@ -25,6 +25,13 @@ pub view OpenEditor() {
       duplicate={duplicate}
       suggested={suggested}
     />
-    :removal(what, change) => <Frame title="Remove {what}?" change={change} verb="Remove"></Frame>
+    :removal(what, change) => <Frame title="Remove {what}?" change={change} verb="Remove">
+      if change is :remove_participant(_) {
+        <p>
+          "Removing isn't erasing. Their code, and what sheets said of them, stay in the book and "
+          "its backups."
+        </p>
+      }
+    </Frame>
   }
 }

@@ -41,6 +41,10 @@ test "a removal warns of the claim that it would break, and can be called off" {
     "Supported → Contradicted 3 households → 2 households",
     "Uncertain 10–21 people → 10–20 people",
   ]
+  expect tab.has_text(
+    css("dialog"),
+    "Their code, and what sheets said of them, stay in the book and its backups.",
+  )
   tab.press("escape")
   expect tab.count(css("tbody tr")) == 6 and tab.count(css("dialog")) == 0
 }
