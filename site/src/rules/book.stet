@@ -54,7 +54,7 @@ pub fn Book.apply(edit self, change: Change, reason: Str, at: Moment) {
       and invents_no_shift(entry.shifts, old @contents, @contents)
       and entry.at == at
       and entry.reason == reason
-      and @contents != old @contents
+      and old @contents != @contents
 
   // A change that's allowed is made.
   claim if change.applied_to(old @contents) returns changed { succeeds and @contents == changed }
@@ -73,7 +73,7 @@ pub fn Book.apply(edit self, change: Change, reason: Str, at: Moment) {
   }
 
   contents = change.applied_to(@contents)
-  if contents == @contents { return }
+  if @contents == contents { return }
   shifts = shifts_between(@contents, contents)
   @log.push(Entry { at, summary: summarize(change, @contents, contents), reason, shifts })
   @sign_offs = @sign_offs.filter((id, _) => still_stands(@contents, contents, id))

@@ -4,7 +4,7 @@ import ./count { tally }
 import ./imported { Imported }
 import ./intake { enter_sheet, overwrites_nothing }
 import ./range { Range }
-import ./records { Id, Records, is_same_name }
+import ./records { Id, Records, forgets_no_name, is_same_name }
 import ./refusal { Refusal }
 import ./scope { Scope, Unit }
 import ./sentence { mismatch }
@@ -64,6 +64,7 @@ pub fn Contents.change_records(edit self, change: fn(edit Records) fails Refusal
 // With `repeats`, the rows that have been imported before are entered too.
 pub fn Contents.import_sheet(edit self, rows: [SheetRow], batch: Id, repeats: Bool) {
   claim overwrites_nothing(old @records, @records)
+  claim forgets_no_name(old @records, @records)
   claim identical(@views, old @views) and identical(@statements, old @statements)
   claim if succeeds {
     every row in rows { @imported.has(row) }

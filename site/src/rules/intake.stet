@@ -4,7 +4,7 @@ import time { Date }
 import unicode { name_key }
 import ./imported { Imported }
 import ./old_names { Directory, programs_called }
-import ./records { Activity, Household, Id, Participant, Records, is_same_name }
+import ./records { Activity, Household, Id, Participant, Records, forgets_no_name, is_same_name }
 import ./refusal { Refusal }
 import ./register { Code, Register }
 import ./sheet { SheetRow }
@@ -34,6 +34,7 @@ pub fn enter_participant(edit records: Records, code: Code, take participant: Pa
 
 pub fn enter_activity(edit records: Records, id: Id, take activity: Activity) {
   claim keeps_participants(old records.participants, records.participants)
+  claim forgets_no_name(old records, records)
   claim identical(records.households, old records.households)
     and identical(records.programs, old records.programs)
   claim every other: Id {
@@ -110,6 +111,7 @@ pub fn enter_sheet(
   earlier: Imported = Imported(),
 ) {
   claim overwrites_nothing(old records, records)
+  claim forgets_no_name(old records, records)
   claim if rows.all(row => earlier.has(row)) { succeeds and identical(records, old records) }
 
   if rows.all(row => earlier.has(row)) { return }
@@ -126,6 +128,7 @@ pub fn enter_sheet(
   var added = Map<(Id, Date, Text), Id>()
   for i, group in news.group_by(row => row.session()).values() {
     invariant overwrites_nothing(old records, records)
+    invariant forgets_no_name(old records, records)
 
     if directory.activity_for(records, group[0]) is some(id) {
       enter_attendance(edit records, id, records.activities[id], group)
@@ -143,6 +146,7 @@ pub fn enter_sheet(
 // Adds the rows to the activity that has this id, or else to `blank`.
 fn enter_attendance(edit records: Records, id: Id, blank: Activity, rows: [SheetRow]) {
   claim overwrites_nothing(old records, records)
+  claim forgets_no_name(old records, records)
   claim if succeeds {
     records.activities.get(id) is some(entered)
       and every row in rows { has_row(records, entered, row) }
@@ -212,6 +216,7 @@ fn area_to_enter(records: Records, row: SheetRow, earlier: Imported) -> (Code, T
 
 fn enter_details(edit records: Records, people: [(Code, Participant)]) {
   claim overwrites_nothing(old records, records)
+  claim forgets_no_name(old records, records)
 
   for (code, details) in people {
     known = records.participants.entries.get(code) else Participant {}
@@ -221,6 +226,7 @@ fn enter_details(edit records: Records, people: [(Code, Participant)]) {
 
 fn enter_areas(edit records: Records, areas: [(Code, Text)]) {
   claim overwrites_nothing(old records, records)
+  claim forgets_no_name(old records, records)
 
   var spellings = Map.of(records.areas(), area => (name_key(area), area))
   for (home, area) in areas {
@@ -232,6 +238,7 @@ fn enter_areas(edit records: Records, areas: [(Code, Text)]) {
 
 fn program_named(edit records: Records, name: Str, new_id: Id) -> Id {
   claim overwrites_nothing(old records, records)
+  claim forgets_no_name(old records, records)
   claim if any id, _ in old records.programs { (old records).has_had_name(id, name_key(name)) } {
     succeeds and identical(records, old records)
   }

@@ -3,7 +3,7 @@ import json { Json }
 import time { Date }
 import unicode { name_key }
 import ./refusal { Refusal }
-import ./register { Code, Register }
+import ./register { Code, Register, forgets_no_code }
 
 // Whoever adds a program, an activity, a view or a claim chooses its id, which is never shown.
 pub type Id = Text
@@ -57,7 +57,8 @@ pub type Records {
   pub readonly participants: Register<Participant> = Register(),
   pub readonly programs: Map<Id, Text> = Map(),
   pub readonly activities: Map<Id, Activity> = Map(),
-  // Sheets may go on using these. A removed program's stay, for the activities that were once in it.
+  // Sheets may go on using these. A removed program's stay, for the activities that were once in
+  // it.
   pub readonly old_program_keys: Map<Id, Set<Text>> = Map(),
   pub readonly old_activity_names: Map<Id, Set<ActivityName>> = Map(),
 }
@@ -177,6 +178,8 @@ pub fn Records.remove_participant(edit self, code: Code) {
       }
   }
 
+  claim forgets_no_code(old @participants, @participants)
+
   @participants.remove(code)
   for _, edit activity in @activities { activity.attendees.swap_remove(code) }
 }
@@ -234,42 +237,78 @@ fn Activity.move_sign_in(edit self, duplicate: Code, kept: Code) {
 
 // Whether a program has a name with this key, or once had.
 pub fn Records.has_had_name(self, program: Id, key: Str) -> Bool {
-  @programs.get(program) is some(name) and name_key(name) == key
-    or @old_program_keys.get(program) is some(keys) and keys.has(key)
+  @old_program_keys.get(program) is some(keys) and keys.has(key)
+    or @programs.get(program) is some(name) and name_key(name) == key
 }
 
 pub fn Records.name_of(self, activity: Activity) -> ActivityName {
+  activity.name_in(@programs[activity.program])
+}
+
+fn Activity.name_in(self, program_name: Str) -> ActivityName {
   ActivityName {
-    program: activity.program,
-    program_key: name_key(@programs[activity.program]),
-    date: activity.date,
-    title_key: name_key(activity.title),
+    program: @program,
+    program_key: name_key(program_name),
+    date: @date,
+    title_key: name_key(@title),
   }
 }
 
 pub spec fn Records.has_been_called(self, id: Id, name: ActivityName) -> Bool {
-  @activities.get(id) is some(activity) and @name_of(activity) == name
-    or @old_activity_names.get(id) is some(names) and names.has(name)
+  opaque
+  @old_activity_names.get(id) is some(names) and names.has(name)
+    or @activities.get(id) is some(activity)
+      and @programs.get(activity.program) is some(program)
+      and (name.program, name.date) == (activity.program, activity.date)
+      and (name.program_key, name.title_key) == (name_key(program), name_key(activity.title))
 }
 
 // Only an activity that has been removed loses a name that it had.
 pub spec fn forgets_no_name(was: Records, now: Records) -> Bool {
   (every id: Id {
-    every key: Text { if was.has_had_name(id, key) { now.has_had_name(id, key) } }
-  }) and every id, _ in now.activities {
-    every name: ActivityName { if was.has_been_called(id, name) { now.has_been_called(id, name) } }
-  }
+    every key: Text {
+      if was.has_had_name(id, key) { now.has_had_name(id, key) }
+    }
+  })
+    and every id, _ in was.activities {
+      every name: ActivityName {
+        if was.has_been_called(id, name) and now.activities.has(id) {
+          now.has_been_called(id, name)
+        }
+      }
+    }
 }
 
 pub fn Records.put_program(edit self, id: Id, name: Str) {
+  claim forgets_no_name(old self, self)
+
   if @programs.any((other, taken) => other != id and is_same_name(taken, name)) {
     fail Refusal.name_taken(name)
   }
 
   if @programs.get(id) is some(was) and not is_same_name(was, name) {
     @old_program_keys.get_or_insert(id, Set()).add(name_key(was))
-    for held in @activities.keys() {
-      if @activities[held].program == id { @keep_name(held) }
+    for held, activity in @activities {
+      invariant every other, _ in @old_activity_names { @activities.has(other) }
+      invariant every other, names in old @old_activity_names {
+        every kept in names {
+          @old_activity_names.get(other) is some(now) and now.has(kept)
+        }
+      }
+
+      invariant every other, done in @activities {
+        every had: ActivityName {
+          if not _rest.has(other)
+              and done.program == id
+              and (old self).has_been_called(other, had) {
+            @old_activity_names.get(other) is some(now) and now.has(had)
+          }
+        }
+      }
+
+      if activity.program == id {
+        @old_activity_names.get_or_insert(held, Set()).add(activity.name_in(was))
+      }
     }
   }
 
@@ -277,6 +316,8 @@ pub fn Records.put_program(edit self, id: Id, name: Str) {
 }
 
 pub fn Records.remove_program(edit self, id: Id) {
+  claim forgets_no_name(old self, self)
+
   if @activities.any((_, activity) => activity.program == id) {
     fail Refusal.program_has_activities
   }
@@ -286,18 +327,19 @@ pub fn Records.remove_program(edit self, id: Id) {
 }
 
 pub fn Records.put_activity(edit self, id: Id, activity: Activity) {
+  claim forgets_no_name(old self, self)
+
   if not @programs.has(activity.program) { fail Refusal.gone }
   for code in activity.attendees {
     if not @participants.has(code) { fail Refusal.unknown_code(code) }
   }
 
-  if @activities.get(id) is some(was) and @name_of(was) != @name_of(activity) { @keep_name(id) }
-  @activities[id] = activity
-}
+  if @activities.get(id) is some(was) {
+    name = @name_of(was)
+    if name != @name_of(activity) { @old_activity_names.get_or_insert(id, Set()).add(name) }
+  }
 
-fn Records.keep_name(edit self, id: Id) {
-  name = @name_of(@activities[id])
-  @old_activity_names.get_or_insert(id, Set()).add(name)
+  @activities[id] = activity
 }
 
 pub fn Records.remove_activity(edit self, id: Id) {
