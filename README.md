@@ -46,6 +46,12 @@ duplicate's sign-ins and no others, and that merging households moves its member
 one that's kept takes only the details that it lacked. Removing a participant is proved to take just
 their own sign-ins. That a form asks for the right merge is only tested.
 
+**Merged codes never count as two, and a used code is never suggested.** It's proved, for people and
+for households, that codes which stand for one go on doing so through every change but an undo, even
+a removal, and that a merged code has no record of its own. It's also proved that no other change
+forgets a code that has been in the register. A suggested code is checked against all of those on
+every call. That the forms show it is only tested.
+
 **A head count gives a range.** The high end supposes that everyone who gave no code was new, and
 came once, and it adds each who signed in but has a missing household, age or area that leaves them
 in doubt. The low end is those who are certain, or the turnout of the fullest activity if that's
@@ -81,7 +87,13 @@ both. An old name of something that has been removed stands for nothing. Before 
 form says which old names it will read as what.
 
 A sheet can't show whether an old name is meant for something new. **If it is, add that program or
-activity by hand first.**
+activity by hand first.** To teach an older book a name that a program once had, rename the program
+to that, and then back.
+
+It's proved that no change but an undo loses a name that a program or an activity in the book has
+had, and that the step of an import which adds programs adds none under a name that one of the book's
+has had. Finding the activity, putting today's name first, refusing, and the form's list are only
+tested, on drawn histories of renames, corrections and removals too.
 
 **"At least" is supported only by the low end.** That's proved. So is the general rule, for all seven
 wordings: a claim is supported when every count in its range makes it true, contradicted when none
@@ -89,7 +101,8 @@ does, and otherwise uncertain. The verdict is on the wording and figure in the c
 those from its English sentence, and warning if the two differ, is a guess that's only tested. A
 figure such as "two dozen" or "1.5 million", or one after "not", is left for you to enter. So is that
 of a sentence with no number, such as "hundreds of families". Each gets a warning that its figure
-couldn't be read, which says what it's checked as.
+couldn't be read, which says what it's checked as. A warning is shown wherever the claim's verdict
+is, in the log too.
 
 **No verdict changes unnoticed.** It's proved that a change that's allowed is made, and that its log
 entry has every claim whose count, verdict or wording it moved, each once, with its true before and
@@ -102,9 +115,11 @@ and that a change takes a name off just when the claim is no longer supported, h
 has had its view's question changed. That the sentence signed is the one on the screen is only
 tested. A restored backup's log and names are taken as they are.
 
-**A warning has to be checked.** A claim with a warning can be signed only after ticking a box to say
-that the warning has been checked, and the signature then says so. Names from before there was a box
-stay, and don't say so.
+**A warning has to be checked.** It's proved that a claim with a warning is signed only by someone who
+says that they've checked it, that a signature records that just when there was a warning, and that
+any other supported claim can be signed. Which claims get a warning is the guess above. The form's
+box is only tested, as is its clearing when the claim changes. Names from before there was a box
+stay, and don't say that a warning was checked.
 
 **Exports withhold small groups.** These are proved of the figures prepared for an export:
 
@@ -142,7 +157,7 @@ has a view.
 - An empty group is withheld like any other small one, so a blank doesn't show that someone is there.
 - A code that has been merged goes on standing for the one that was kept, even in a later import, and
   even after that one is removed. A new sign-in under either code then brings back the kept one.
-- A code that has been removed is never suggested for a newcomer, but can still be typed or imported.
+- A code that has been removed isn't suggested for a newcomer, but can still be typed or imported.
 - An import adds records and fills in blanks. One bad row stops all of it, and so does one that
   could be for either of two activities with the same program, title and date.
 - An activity keeps a program, date and title that it has had even if that program has since been

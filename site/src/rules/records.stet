@@ -57,8 +57,7 @@ pub type Records {
   pub readonly participants: Register<Participant> = Register(),
   pub readonly programs: Map<Id, Text> = Map(),
   pub readonly activities: Map<Id, Activity> = Map(),
-  // Sheets may go on using these. A removed program's stay, for the activities that were once in
-  // it.
+  // Sheets may go on using these. A removed program's are kept for the activities that it once had.
   pub readonly old_program_keys: Map<Id, Set<Text>> = Map(),
   pub readonly old_activity_names: Map<Id, Set<ActivityName>> = Map(),
 }
@@ -286,6 +285,7 @@ pub fn Records.put_program(edit self, id: Id, name: Str) {
     fail Refusal.name_taken(name)
   }
 
+  // A rename changes what each of the program's activities is called, too.
   if @programs.get(id) is some(was) and not is_same_name(was, name) {
     @old_program_keys.get_or_insert(id, Set()).add(name_key(was))
     for held, activity in @activities {
