@@ -22,10 +22,12 @@ A first visit opens on a made-up charity. Press **Try the correction** to see it
 - **Records** has activities, participants, households and programs. Open a row to correct it,
   remove it or merge a duplicate, or import attendance from a CSV file. Each form shows what it
   would do to your claims before you save.
-- **Views** are saved counts of people or households, limited by program, date, area or age. Open
-  one to break it down and export that as CSV.
-- **Claims** ties each sentence to a view. Open one for its sum, its list of who was counted, and
-  its history. If it's supported, you can put your name to it, once you've checked any warning.
+- **Views** are saved counts of people or households, limited by program, date, area or age, to
+  those with at least so many visits, or to those who are new or returning. Open one to break it
+  down and export that as CSV.
+- **Claims** ties each sentence to a view, as a count or as a share. Open one for its sum, its list
+  of who was counted, and its history. If it's supported, you can put your name to it, once you've
+  checked any warning.
 - **Log** lists each change, with its note and the claims that it moved. An undo is logged too.
 - **Book** has backups. The book is kept only in this browser, which allows it about 5 MB. One with
   40,000 imported sign-ins took 1.4 MB.
@@ -63,6 +65,42 @@ limits on program, date, age and area. That supposes that what the records do sa
 duplicate is still unmerged, everyone who came either signed in or is in the head count, and the
 recorded ages, households and areas are true. rules/truth.stet spells that out. Tests make up
 populations, take them through imports and merges, and check that they meet those conditions.
+
+**A view can ask for regulars, newcomers or those who returned.** A visit is one of the view's
+activities that someone came to, and a view can ask for 1 to 1,000. A household makes one visit if
+any members who fit the view came. Someone is returning if they also came to an earlier activity,
+which is one in the view's programs before its From date, and otherwise they're new. Any member's
+earlier visit, at any age, makes a household returning. Such a view needs a From date.
+
+Each head in a head count is a stranger, and when counting households so is each person who signed
+in and has no household. With either limit:
+
+- The low end is those whom the sign-ins show for certain. The fullest activity doesn't raise it.
+- The high end adds those whom only a missing age or area leaves in doubt, and one for each of the
+  view's strangers who may fit it.
+- Each earlier stranger lowers the low end of "new" by one, stopping at 0, and raises the high end
+  of "returning" by one.
+- No high end passes that of the same view without these two limits.
+
+A breakdown splits just those whom the view counts, so visits and newness are judged on the whole
+view. The true count lies within the range, in every group too, and with nothing missing the range is
+one number. Nobody is both new and returning, and with nothing missing the two add up.
+
+If no activity is earlier, everyone looks new, so claims on a new or returning view get a warning.
+When that warning appears, a name on the claim comes off.
+
+**A claim can be a share,** which is a whole percentage from 0 to 100. It's the view's count out of
+everyone who came, meaning the same view with no limit on age, area, visits or newness. It runs from
+the part's low end over the whole's high end, to the part's high end over the whole's low end, and
+stops at 100%. If nobody came, the claim is contradicted.
+
+A share is shown to one decimal place beside both counts, and is judged unrounded. "Exactly" means
+that it rounds to the figure, with halves going up, and "nearly" runs from nine tenths of the figure
+to anything below it. The log and the forecasts tell of a share whenever either count moves.
+
+"60%", "60 percent" and "60 per cent" fill in the form as a share. A percentage that's checked as a
+count gets a warning, and so does the reverse. **"Two in three" isn't understood,** so enter its
+percentage by hand.
 
 **An import overwrites nothing.** It's proved that after an import every record, sign-in and merge is
 still there, with each detail that it had, and that views and claims are untouched. That includes a
