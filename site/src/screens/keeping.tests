@@ -150,3 +150,16 @@ test "an older book or backup opens with the same counts, verdicts and names" {
     "The sentence seems to say nearly 4, but it's checked as about 4.",
   ]
 }
+
+// The page wrote this before it knew of visits, newcomers or shares.
+const book_before_shares: [u8] = embed "book_before_shares.json"
+
+test "an older book's percentage is still checked as a count" {
+  tab = open_tab("/book")
+  tab.store(:unsent, "evidence-book", book_before_shares.utf8_lossy())
+  tab.visit("/")
+  expect tab.texts(css(".found b")) == ["3 households", "10–21 people", "3 households"]
+  expect tab.texts(css(".needed b")) == ["more than 2", "at least 15", "more than 2"]
+  expect tab.texts(css(".claim .verdict")) == ["Supported", "Uncertain", "Supported"]
+  expect tab.texts(css(".signature b")) == ["Ruth"]
+}
