@@ -1,6 +1,6 @@
 import ../rules/change { Change }
 import ../rules/contents { SavedView }
-import ../rules/count { tally }
+import ../rules/limits { tally }
 import ../rules/records { AgeBand, Id, filled, is_same_name }
 import ../rules/scope { Scope, Unit }
 import ../rules/words { amount }

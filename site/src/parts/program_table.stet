@@ -1,6 +1,6 @@
 import fields { Fields }
 import extra/data_table { Table, column }
-import ../rules/count { tally }
+import ../rules/limits { tally }
 import ../rules/records { Id }
 import ../rules/scope { Scope }
 import ../rules/words { amount }

@@ -1,6 +1,6 @@
 // Splits a view into groups. Each group is just a narrower view, and is counted in the same way.
 import time { Date }
-import ./count { activities_in, tally }
+import ./count { activities_in, plain_tally }
 import ./range { Range }
 import ./records { AgeBand, Records }
 import ./scope { Scope }
@@ -17,7 +17,7 @@ pub data Group { label: Text, range: Range }
 // Empty groups are kept. If they were left out, a withheld row would show that someone is in it.
 pub fn break_down(records: Records, scope: Scope, dimension: Dimension) -> List<Group> {
   narrowed(records, scope, dimension)
-    .map(((label, part)) => Group { label, range: tally(records, part).range })
+    .map(((label, part)) => Group { label, range: plain_tally(records, part).range })
 }
 
 fn narrowed(records: Records, scope: Scope, dimension: Dimension) -> List<(Text, Scope)> {

@@ -1,4 +1,4 @@
-import ./count { tally }
+import ./limits { tally }
 import ./fixtures { activity, small_contents }
 import ./records { Records }
 import ./scope { Scope, Unit }

@@ -1,6 +1,6 @@
 // The records, the saved views of them, and the published claims that rest on those views.
 import json { Json }
-import ./count { tally }
+import ./limits { tally }
 import ./imported { Imported }
 import ./intake { enter_sheet, overwrites_nothing }
 import ./range { Range }
@@ -84,10 +84,13 @@ pub fn Contents.remove_program(edit self, id: Id) {
 }
 
 pub fn Contents.put_view(edit self, id: Id, saved: SavedView) {
+  claim if saved.scope.newness != :either and saved.scope.from is none { fails }
+
   if saved.scope.from is some(first) and saved.scope.to is some(last) and last < first {
     fail Refusal.dates_reversed
   }
 
+  if saved.scope.newness != :either and saved.scope.from is none { fail Refusal.newness_needs_date }
   if not saved.scope.programs.all(program => @records.programs.has(program)) { fail Refusal.gone }
   if @views.any((other, it) => other != id and is_same_name(it.name, saved.name)) {
     fail Refusal.name_taken(saved.name)

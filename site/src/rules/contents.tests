@@ -1,4 +1,4 @@
-import ./fixtures { small_contents, statement }
+import ./fixtures { day, small_contents, statement }
 
 test "each claim is judged by its own view" {
   contents = small_contents()
@@ -26,4 +26,12 @@ test "a program stays for as long as a view names it" {
   var contents = small_contents()
   contents.change_records(it => it.remove_activity("clinic"))
   expect contents.remove_program("advice") fails Refusal.program_has_views
+}
+
+test "a view of those who are new or returning needs a From date" {
+  var contents = small_contents()
+  var saved = SavedView { name: "Some", scope: Scope { newness: each(:new, :returning) } }
+  expect contents.put_view("some", saved) fails Refusal.newness_needs_date
+  saved.scope.from = day("2026-01-01")
+  contents.put_view("some", saved)
 }

@@ -8,6 +8,8 @@ import ./scope { Fit, Scope, Unit }
 // be a new one or one that's already counted.
 pub type Identity = person(Code) | household(Code) | unknown_household(member: Code)
 
+pub fn Identity.is_stranger(self) -> Bool { self is :unknown_household(_) }
+
 pub fn identify(unit: Unit, code: Code, participant: Participant) -> Identity {
   claim (result == :person(code)) == (unit == :people)
   claim every home: Code {
@@ -29,8 +31,14 @@ pub data Tally {
   unconfirmed: Set<Identity>,
   // The sum of the head counts. They could all be new people, or nobody new.
   heads: Int,
+  // These may have come before the scope's first day, under no code that's being counted. It's 0
+  // unless the scope asks who is new or returning.
+  earlier_strangers: Int = 0,
   range: Range,
 }
+
+// A stranger could be anyone: a head in a head count, or a person whose household is unknown.
+pub fn Tally.strangers(self) -> Int { @heads + @unconfirmed.count(it => it.is_stranger()) }
 
 pub fn activities_in(records: Records, scope: Scope) -> List<Activity> {
   claim every activity in result { scope.covers(activity) }
@@ -58,7 +66,7 @@ pub spec fn fits_are_known(records: Records, scope: Scope) -> Bool {
   }
 }
 
-fn attendees_in(records: Records, scope: Scope) -> Set<Code> {
+pub fn attendees_in(records: Records, scope: Scope) -> Set<Code> {
   claim every code: Code { result.has(code) == came(records, scope, code) }
 
   var attendees = Set<Code>()
@@ -93,7 +101,8 @@ fn identities(records: Records, scope: Scope, attendees: Set<Code>, fit: Fit) ->
   found
 }
 
-pub fn tally(records: Records, scope: Scope) -> Tally {
+// This passes over any limit on visits or newness, which `tally` in limits.stet goes on to apply.
+pub fn plain_tally(records: Records, scope: Scope) -> Tally {
   claim fits_are_known(records, scope)
 
   // A person or a household is in this set once, however many activities brought them there.
@@ -186,9 +195,9 @@ pub proof fn low_end_never_overstates(records: Records, scope: Scope, everyone: 
   }
 
   require every activity in activities_in(records, scope) { activity.turnout() <= everyone.size }
-  claim if tally(records, scope) returns counted { counted.range.low <= everyone.size }
+  claim if plain_tally(records, scope) returns counted { counted.range.low <= everyone.size }
 
-  if tally(records, scope) returns counted {
+  if plain_tally(records, scope) returns counted {
     pigeonhole(counted.confirmed.keys(), it => it, everyone.keys())
   }
 }

@@ -1,7 +1,7 @@
 import ./fixtures { activity, day, small_records }
 import ./records { AgeBand, Household }
 
-fn counted(scope: Scope) -> Text { tally(small_records(), scope).range.label() }
+fn counted(scope: Scope) -> Text { plain_tally(small_records(), scope).range.label() }
 
 test "someone in several programs counts once" {
   expect counted(Scope { programs: ["food"] }) == "3"
@@ -34,7 +34,7 @@ test "both dates are included" {
 test "a view keeps its area when that's respelled" {
   var records = small_records()
   records.put_household("H1", Household { area: "NORTH" })
-  expect tally(records, Scope { programs: ["food"], areas: ["North"] }).range.label() == "2"
+  expect plain_tally(records, Scope { programs: ["food"], areas: ["North"] }).range.label() == "2"
 }
 
 // The next test makes up what really happened, writes down only some of it, and expects the range
@@ -94,6 +94,6 @@ test "the true count is always in the range" (
     truth.add(if unit == :people { i } else { person.home })
   }
 
-  range = tally(written_down(people), scope).range
+  range = plain_tally(written_down(people), scope).range
   expect range.low <= truth.size <= range.high
 }

@@ -41,6 +41,8 @@ pub fn small_records() -> Records {
   records
 }
 
+pub const support = Scope { programs: ["food", "advice"] }
+
 pub fn statement(sentence: Str, view_id: Id, wording: Wording, figure: Figure) -> Statement {
   Statement { sentence, view_id, assertion: Assertion { wording, figure } }
 }

@@ -8,6 +8,14 @@ pub table Unit | one: Str    | many: Str {
   households   | "household" | "households"
 }
 
+pub type MinVisits = Int where 1 <= it <= 1000, "Enter a whole number, from 1 to 1,000."
+
+pub table Newness | label: Str {
+  either          | "Either"
+  new             | "Only new"
+  returning       | "Only returning"
+}
+
 // An empty list or a missing date sets no limit. Both dates are included.
 pub data Scope {
   unit: Unit = :people,
@@ -16,6 +24,8 @@ pub data Scope {
   to: Date? = none,
   areas: List<Text> = [],
   ages: List<AgeBand> = [],
+  min_visits: MinVisits = 1,
+  newness: Newness = :either,
 }
 
 pub Scope is Json
@@ -29,6 +39,18 @@ pub fn Scope.covers(self, activity: Activity) -> Bool {
   if @to is some(last) and last < activity.date { return false }
   @programs.is_empty() or @programs.has(activity.program)
 }
+
+// Whoever came to an earlier activity is returning.
+pub fn Scope.is_earlier(self, activity: Activity) -> Bool {
+  claim result
+    == ((@programs.is_empty() or @programs.has(activity.program))
+      and activity.date < (@from else activity.date))
+
+  first = @from else return false
+  activity.date < first and (@programs.is_empty() or @programs.has(activity.program))
+}
+
+pub fn Scope.limits_visits_or_newness(self) -> Bool { @min_visits > 1 or @newness != :either }
 
 // Whether it asks about details that a head count can't give.
 pub fn Scope.needs_details(self) -> Bool {

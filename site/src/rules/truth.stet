@@ -1,6 +1,6 @@
 // What really happened, which the records only partly show. The page never runs any of this. It's
 // here to say what a range promises, without leaning on how it's counted.
-import ./count { Identity, came, fits_are_known, identify, shows_someone, tally }
+import ./count { Identity, came, fits_are_known, identify, shows_someone, plain_tally }
 import ./records { Activity, AgeBand, Id, Records, is_same_name }
 import ./register { Code }
 import ./scope { Scope }
@@ -72,11 +72,11 @@ pub proof fn range_holds_the_truth(
   reached: Set<Code>,
 ) {
   require truth.agrees_with(records) and truth.answers(records, scope, reached)
-  claim if tally(records, scope) returns counted {
+  claim if plain_tally(records, scope) returns counted {
     counted.range.low <= reached.size <= counted.range.high
   }
 
-  if tally(records, scope) returns _ {
+  if plain_tally(records, scope) returns _ {
     certain_ones_came(records, scope, truth, reached)
     prove every id, activity in records.activities {
       if scope.unit == :people and not scope.needs_details() and scope.covers(activity) {

@@ -4,6 +4,7 @@ import ./breakdown { Dimension, break_down }
 import ./change { Change }
 import ./contents { Contents }
 import ./fixtures { day }
+import ./limits { tally }
 import ./records { Household, Participant }
 import ./scope { Unit }
 import ./sheet { read_sheet }

@@ -43,6 +43,11 @@ pub fn describe(scope: Scope, records: Records) -> Text {
   }
 
   if not scope.areas.is_empty() { parts.push("living in {scope.areas.join(" or ")}") }
+  if scope.min_visits > 1 {
+    parts.push("with at least {scope.min_visits.with_commas()} visits")
+  }
+
+  if scope.newness != :either { parts.push("{scope.newness.name} only") }
   parts.join(" · ")
 }
 

@@ -13,7 +13,7 @@ import ../parts/sign_off { SignOffForm }
 import ../parts/timeline { Timeline }
 import ../parts/verdict_badge { VerdictBadge }
 import ../rules/contents { Standing, Statement }
-import ../rules/count { tally }
+import ../rules/limits { tally }
 import ../rules/log { history_of }
 import ../rules/records { Id }
 import ../rules/scope { Scope }

@@ -6,7 +6,7 @@ import ../parts/caveat { Caveat }
 import ../parts/ledger { Ledger }
 import ../parts/verdict_badge { VerdictBadge }
 import ../rules/contents { SavedView }
-import ../rules/count { tally }
+import ../rules/limits { tally }
 import ../rules/records { Id }
 import ../rules/words { amount, describe }
 import ../state

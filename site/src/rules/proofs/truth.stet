@@ -32,9 +32,9 @@ proof fn sign_in_is_counted(records: Records, scope: Scope, truth: Truth, reache
 // No two who are confirmed stand for the same person or home, and each of them was reached.
 proof fn certain_ones_came(records: Records, scope: Scope, truth: Truth, reached: Set<Code>) {
   require truth.agrees_with(records) and truth.answers(records, scope, reached)
-  claim if tally(records, scope) returns counted { counted.confirmed.size <= reached.size }
+  claim if plain_tally(records, scope) returns counted { counted.confirmed.size <= reached.size }
 
-  if tally(records, scope) returns counted {
+  if plain_tally(records, scope) returns counted {
     sign_in_is_counted(records, scope, truth, reached)
     prove every it in counted.confirmed { reached.has(truth.behind(it)) }
     prove every it in counted.confirmed {
@@ -135,9 +135,9 @@ proof fn crowds_are_listed(records: Records, scope: Scope, truth: Truth, code: C
 // Whoever was reached is confirmed, unconfirmed or behind a head count.
 proof fn nobody_else_came(records: Records, scope: Scope, truth: Truth, reached: Set<Code>) {
   require truth.agrees_with(records) and truth.answers(records, scope, reached)
-  claim if tally(records, scope) returns counted { reached.size <= counted.range.high }
+  claim if plain_tally(records, scope) returns counted { reached.size <= counted.range.high }
 
-  if tally(records, scope) returns counted {
+  if plain_tally(records, scope) returns counted {
     listed = counted.confirmed.keys() + counted.unconfirmed.keys()
     coded = listed.map(it => truth.behind(it))
     uncoded = truth.uncoded(scope, records.activities.entry_list())
