@@ -1,6 +1,9 @@
 import csv
 import test_tabs { BrowserTab, css }
-import ../visit { open_small_book }
+import ../rules/contents { SavedView }
+import ../rules/fixtures { small_contents, support }
+import ../rules/scope { Scope }
+import ../visit { open_book, open_small_book }
 
 with test_tabs
 
@@ -52,4 +55,17 @@ test "nothing can be exported without a size" {
   tab = open_small_book("/views/helped")
   tab.type(size_field, each("", "0", "-2"))
   expect tab.is_disabled("Export CSV")
+}
+
+test "an export of regulars splits just them, and names the limit" {
+  var contents = small_contents()
+  contents.put_view("often", SavedView { name: "Often", scope: Scope { ..support, min_visits: 2 } })
+  tab = open_book(contents, "/views/often")
+  tab.type(size_field, "2")
+  expect exported(tab)[1..5] == [
+    "Food|withheld|withheld",
+    "Advice|withheld|withheld",
+    "Total, counting each once|2|2",
+    "Often: Distinct people · Food, Advice · all dates · with at least 2 visits||",
+  ]
 }

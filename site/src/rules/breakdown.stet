@@ -1,6 +1,8 @@
-// Splits a view into groups. Each group is just a narrower view, and is counted in the same way.
+// Splits a view into groups. Each group is just a narrower view, and is counted in the same way,
+// except that visits and newness are judged on the whole view.
 import time { Date }
 import ./count { activities_in, plain_tally }
+import ./limits { Sieve }
 import ./range { Range }
 import ./records { AgeBand, Records }
 import ./scope { Scope }
@@ -16,8 +18,16 @@ pub data Group { label: Text, range: Range }
 
 // Empty groups are kept. If they were left out, a withheld row would show that someone is in it.
 pub fn break_down(records: Records, scope: Scope, dimension: Dimension) -> List<Group> {
-  narrowed(records, scope, dimension)
-    .map(((label, part)) => Group { label, range: plain_tally(records, part).range })
+  parts = narrowed(records, scope, dimension)
+  if not scope.limits_visits_or_newness() {
+    return parts.map(((label, part)) => Group { label, range: plain_tally(records, part).range })
+  }
+
+  (sieve, whole_view) = (Sieve(records, scope), plain_tally(records, scope))
+  parts.map(((label, part)) => Group {
+    label,
+    range: sieve.sift(plain_tally(records, part), whole_view).range,
+  })
 }
 
 fn narrowed(records: Records, scope: Scope, dimension: Dimension) -> List<(Text, Scope)> {

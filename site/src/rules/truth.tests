@@ -6,7 +6,7 @@ import ./contents { Contents }
 import ./fixtures { day }
 import ./limits { tally }
 import ./records { Household, Participant }
-import ./scope { Unit }
+import ./scope { Newness, Unit }
 import ./sheet { read_sheet }
 
 type Home = Int where 0 <= it < 4
@@ -186,4 +186,66 @@ test "these populations meet the conditions of the proof" (visitors: Visitors, q
 
   claim truth.agrees_with(records)
   claim truth.answers(records, question.scope(records), question.true_answer(visitors))
+}
+
+type FewVisits = Int where 1 <= it <= 3
+type Limits { min_visits: FewVisits, newness: Newness }
+
+fn Limits.scope(self, question: Question, records: Records) -> Scope {
+  Scope { ..question.scope(records), min_visits: @min_visits, newness: @newness }
+}
+
+// Those of the true answer who really came often enough, and really were new or returning.
+fn Limits.true_answer(self, question: Question, visitors: [Visitor], label: Str = "") -> Set<Code> {
+  var visits = Map<Code, Int>(), returning = Set<Code>()
+  for session in 0..=(question.to else 3) {
+    that_day = Question { ..question, from: session, to: session }
+    if session < (question.from else 0) {
+      returning.add_all(Question { ..that_day, ages: [], area: none }.true_answer(visitors))
+    } else {
+      for code in that_day.true_answer(visitors) { visits.increment(code) }
+    }
+  }
+
+  question.true_answer(visitors, label).filter(
+    code => visits[code] >= @min_visits
+      and (@newness == :either or returning.has(code) == (@newness == :returning))
+  )
+}
+
+test "with limits on visits and newness, the range holds the true count, in every group too" (
+  visitors: Visitors,
+  question: Question,
+  limits: Limits,
+) {
+  records = written_down(visitors)
+  scope = limits.scope(question, records)
+  range = tally(records, scope).range
+  expect range.low <= limits.true_answer(question, visitors).size <= range.high
+  expect range.high <= tally(records, question.scope(records)).range.high
+  for dimension in Dimension.all {
+    for group in break_down(records, scope, dimension) {
+      members = limits.true_answer(question, visitors, group.label)
+      expect group.range.low <= members.size <= group.range.high
+    }
+  }
+}
+
+test "with nothing missing, those counts are exact, and the new and the returning add up" (
+  some_visitors: Visitors,
+  question: Question,
+  limits: Limits,
+) {
+  visitors = some_visitors.map(with_nothing_missing)
+  records = written_down(visitors)
+  scope = limits.scope(question, records)
+  expect tally(records, scope).range.label() == "{limits.true_answer(question, visitors).size}"
+  for dimension in Dimension.all {
+    for group in break_down(records, scope, dimension) {
+      expect group.range.label() == "{limits.true_answer(question, visitors, group.label).size}"
+    }
+  }
+
+  counts = Newness.all.map(newness => tally(records, Scope { ..scope, newness }).range.low)
+  expect counts[0] == counts[1] + counts[2]
 }
