@@ -2,7 +2,7 @@ import ../rules/change { Change }
 import ../rules/contents { SavedView }
 import ../rules/limits { tally }
 import ../rules/records { AgeBand, Id, filled, is_same_name }
-import ../rules/scope { Scope, Unit }
+import ../rules/scope { MinVisits, Newness, Scope, Unit }
 import ../rules/words { amount }
 import ../state
 import ./frame { Frame, RemoveButton }
@@ -11,6 +11,8 @@ pub view SavedViewEditor(id: Id) {
   live saved = state.contents.views.get(id)
   var name = @saved?.name else ""
   var scope = @saved?.scope else Scope {}
+  var min_visits: MinVisits? = @scope.min_visits
+  live asked = @min_visits.map(it => Scope { ..@scope, min_visits: it })
 
   // The view may name an area that no household has any more, and that has to be untickable. One
   // that has been respelled is listed once, as the view has it.
@@ -21,7 +23,7 @@ pub view SavedViewEditor(id: Id) {
   ).into_list()
 
   fn change() -> Change? {
-    :save_view(id, SavedView { name: try filled(@name), scope: @scope })
+    :save_view(id, SavedView { name: try filled(@name), scope: try @asked })
   }
 
   <Frame title={if @saved is none { "Add a view" } else { "Edit a view" }} change={change()}>
@@ -38,6 +40,20 @@ pub view SavedViewEditor(id: Id) {
       <label>"From" <input type="date" value={edit @scope.from}/></label>
       <label>"To" <input type="date" value={edit @scope.to}/></label>
     </div>
+    <div class="pair">
+      <label>"Visits, at least" <input inputmode="numeric" value={edit @min_visits}/></label>
+      <label>
+        "New or returning"
+        <select value={edit @scope.newness}>
+          for choice in Newness.all { <option value={choice.name}>{choice.label}</option> }
+        </select>
+      </label>
+    </div>
+    if @scope.newness != :either {
+      <small class="muted">
+        "Someone is returning if they also came to these programs before the From date."
+      </small>
+    }
     <Choices
       legend="Programs"
       options={state.records.programs.map((program, title) => (program, title))}
@@ -50,7 +66,13 @@ pub view SavedViewEditor(id: Id) {
       chosen={edit @scope.ages}
     />
     <p class="preview">
-      "This view counts " <b>{amount(tally(state.records, @scope).range, @scope.unit)}</b> "."
+      match @asked {
+        none => "Enter a number of visits, from 1 to 1,000."
+        some(scope) if scope.lacks_from_date() => "Enter a From date to see the count."
+        some(scope) => {
+          "This view counts " <b>{amount(tally(state.records, scope).range, scope.unit)}</b> "."
+        }
+      }
     </p>
     view actions() {
       if @saved is some(it) {

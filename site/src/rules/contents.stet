@@ -90,7 +90,7 @@ pub fn Contents.put_view(edit self, id: Id, saved: SavedView) {
     fail Refusal.dates_reversed
   }
 
-  if saved.scope.newness != :either and saved.scope.from is none { fail Refusal.newness_needs_date }
+  if saved.scope.lacks_from_date() { fail Refusal.newness_needs_date }
   if not saved.scope.programs.all(program => @records.programs.has(program)) { fail Refusal.gone }
   if @views.any((other, it) => other != id and is_same_name(it.name, saved.name)) {
     fail Refusal.name_taken(saved.name)

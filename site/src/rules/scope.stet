@@ -52,6 +52,8 @@ pub fn Scope.is_earlier(self, activity: Activity) -> Bool {
 
 pub fn Scope.limits_visits_or_newness(self) -> Bool { @min_visits > 1 or @newness != :either }
 
+pub fn Scope.lacks_from_date(self) -> Bool { @newness != :either and @from is none }
+
 // Whether it asks about details that a head count can't give.
 pub fn Scope.needs_details(self) -> Bool {
   claim result == (@areas.size + @ages.size > 0)

@@ -66,3 +66,34 @@ test "a view's form lists a respelled area once, and ticked" {
   expect tab.texts(css("fieldset:nth-of-type(2) label")) == ["NORTH", "South"]
   expect tab.is_checked("NORTH") and tab.texts(css(".preview b")) == ["2–19 people"]
 }
+
+test "a view can ask for 1 to 1,000 visits, and keeps the number" {
+  tab = open_small_book("/views/helped")
+  tab.click("Edit the view")
+  expect tab.value("Visits, at least") == "1"
+  for typed in ["", "0", "1001", "two"] {
+    tab.type("Visits, at least", typed)
+    expect tab.is_disabled("Save") and tab.count(css(".preview b")) == 0
+  }
+
+  tab.type("Visits, at least", "1000")
+  expect tab.texts(css(".preview b")) == ["0 households"]
+  tab.type("Visits, at least", "2")
+  expect tab.texts(css(".movement")) == ["Supported → Contradicted 3 households → 2 households"]
+  tab.click("Save")
+  tab.reload()
+  tab.click("Edit the view")
+  expect tab.value("Visits, at least") == "2" and tab.is_visible("Nothing has changed yet.")
+}
+
+test "a view of new people can't be saved without a From date" {
+  tab = open_small_book("/views/everyone")
+  tab.click("Edit the view")
+  tab.type("New or returning", "Only new")
+  expect tab.is_disabled("Save") and tab.has_text(css(".forecast"), "Give a From date")
+  expect tab.count(css(".preview b")) == 0
+  tab.type("From", "2026-04-01")
+  expect tab.texts(css(".preview b")) == ["1–17 people"]
+  tab.click("Save")
+  expect tab.is_visible("Distinct people · all programs · from 2026-04-01 · new only")
+}
