@@ -9,16 +9,23 @@ table Kind | label: Str {
   several  | "in several programs"
   single   | "in one program"
   implied  | "certain, but with no code"
+  unnamed  | "certain, but there's no telling which"
   possible | "possible, but not certain"
 }
 
 pub view Dots(tally: Tally, in_several_programs: Int, unit: Unit) {
-  runs = [
-    (Kind.several, in_several_programs),
-    (Kind.single, tally.confirmed.size - in_several_programs),
-    (Kind.implied, tally.range.low - tally.confirmed.size),
-    (Kind.possible, tally.range.high - tally.range.low),
-  ]
+  // Any of those who look new may be the ones who came earlier as strangers.
+  certain: List<(Kind, Int)> = if tally.range.low < tally.confirmed.size {
+    [(Kind.unnamed, tally.range.low)]
+  } else {
+    [
+      (Kind.several, in_several_programs),
+      (Kind.single, tally.confirmed.size - in_several_programs),
+      (Kind.implied, tally.range.low - tally.confirmed.size),
+    ]
+  }
+
+  runs = certain + [(Kind.possible, tally.range.high - tally.range.low)]
   per_dot = max(1, tally.range.high.ceil_div(max_dots))
 
   <figure>

@@ -15,19 +15,34 @@ pub view Ledger(scope: Scope, tally: Tally) {
         <Line label="Sign-ins by code" count={@steps.sign_ins}/>
         <Line label="Repeats within a program" sign="−" count={@steps.return_visits}/>
         <Line label="Already counted in another program" sign="−" count={@steps.overlap}/>
-        <Line
-          label="Distinct {scope.unit.many}, by code"
-          count={tally.confirmed.size}
-          is_total={true}
-        />
-        if tally.range.high > tally.confirmed.size {
+        <Line label="Distinct {scope.unit.many}, by code" count={@steps.distinct} is_total={true}/>
+        if scope.min_visits > 1 {
+          <Line
+            label="Not shown to have made {scope.min_visits.with_commas()} visits"
+            sign="−"
+            count={@steps.too_few_visits}
+          />
+        }
+        if scope.newness != :either and scope.from is some(first) {
+          verb = if scope.newness == :new { "Also signed in" } else { "Didn't sign in" }
+          <Line label="{verb} before {first}" sign="−" count={@steps.other_newness}/>
+        }
+        if scope.limits_visits_or_newness() {
+          <Line label="Left in this view" count={tally.confirmed.size} is_total={true}/>
+        }
+        if not tally.range.is_exact() or tally.range.low != tally.confirmed.size {
           <Line
             label="Low end"
             note={low_note(tally, scope.unit)}
             count={tally.range.low}
             is_total={true}
           />
-          <Line label="High end" note={high_note(tally)} count={tally.range.high} is_total={true}/>
+          <Line
+            label="High end"
+            note={high_note(tally, scope)}
+            count={tally.range.high}
+            is_total={true}
+          />
         }
       </dl>
       <Dots tally={tally} in_several_programs={@steps.in_several_programs} unit={scope.unit}/>
@@ -46,16 +61,20 @@ view Line(label: Str, count: Int, sign: Str = "", note: Str = "", is_total: Bool
   </div>
 }
 
-fn low_note(tally: Tally, unit: Unit) -> Str {
+fn low_note(tally: Tally, unit: Unit) -> Text {
   if tally.range.low == tally.confirmed.size { return "Only those who are certain." }
+  if tally.range.low < tally.confirmed.size {
+    return "If each of {earlier_strangers(tally, unit)} was one of these."
+  }
+
   match unit {
     :people => "This many were at one activity together."
     :households => "Everyone who came could share one home."
   }
 }
 
-fn high_note(tally: Tally) -> Text {
-  var doubts = List<Text>()
+fn high_note(tally: Tally, scope: Scope) -> Text {
+  var doubts = List<Text>(), added = tally.heads + tally.unconfirmed.size
   if tally.heads > 0 {
     doubts.push("the {tally.heads.with_commas()} in head counts")
   }
@@ -64,5 +83,17 @@ fn high_note(tally: Tally) -> Text {
     doubts.push("the {tally.unconfirmed.size.with_commas()} with missing details")
   }
 
+  if scope.newness == :returning and tally.earlier_strangers > 0 {
+    doubts.push(earlier_strangers(tally, scope.unit))
+    added += tally.earlier_strangers
+  }
+
+  if doubts.is_empty() { return "If none of these came earlier." }
+  if tally.range.high < tally.confirmed.size + added { return "No more than this came at all." }
   "If each of {doubts.join(" and ")} adds one."
+}
+
+fn earlier_strangers(tally: Tally, unit: Unit) -> Text {
+  lacking = if unit == :people { "code" } else { "code or household" }
+  "the {tally.earlier_strangers.with_commas()} who came earlier with no {lacking}"
 }

@@ -34,6 +34,10 @@ pub fn Sieve.new(records: Records, scope: Scope) -> Sieve {
   }
 }
 
+pub fn Sieve.visits(self, identity: Identity) -> Range {
+  Range { low: @sure_visits.get(identity) else 0, high: @possible_visits.get(identity) else 0 }
+}
+
 pub fn Sieve.has_enough_visits(self, identity: Identity) -> Bool {
   (@sure_visits.get(identity) else 0) >= @scope.min_visits
 }

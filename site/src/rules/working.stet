@@ -1,5 +1,7 @@
 // The working behind a count: who is in it, and how many sign-ins came down to that number.
-import ./count { Identity, Tally, activities_in, identify }
+import time { Date }
+import ./count { Identity, Tally, activities_in, identify, plain_tally }
+import ./limits { Sieve }
 import ./records { Id, Records }
 import ./register { Code }
 import ./scope { Scope }
@@ -24,16 +26,51 @@ pub fn trails(records: Records, scope: Scope, wanted: Set<Identity>) -> Map<Iden
   found
 }
 
-// Take the return visits and the overlap from the sign-ins, and the confirmed count is left.
-pub data Working { sign_ins: Int, return_visits: Int, overlap: Int, in_several_programs: Int }
+// Returns the day that each first signed in to the scope's programs, which may be before its dates.
+// A household goes by any of its members, as it does for being new.
+pub fn first_dates(records: Records, scope: Scope) -> Map<Identity, Date> {
+  var dates = Map<Identity, Date>()
+  for activity in activities_in(records, Scope { ..scope, from: none }) {
+    for code in activity.attendees {
+      identity = identify(scope.unit, code, records.participants.entries[code])
+      edit first = dates.get_or_insert(identity, activity.date)
+      first = min(first, activity.date)
+    }
+  }
+
+  dates
+}
+
+// Take the return visits and the overlap from the sign-ins, and the distinct ones are left. Take
+// away those whom each limit leaves out, and that's the confirmed count.
+pub data Working {
+  sign_ins: Int,
+  return_visits: Int,
+  overlap: Int,
+  distinct: Int,
+  too_few_visits: Int,
+  other_newness: Int,  // Anyone whom both limits leave out is only in `too_few_visits`.
+  in_several_programs: Int,
+}
 
 pub fn working(records: Records, scope: Scope, tally: Tally) -> Working {
-  all = trails(records, scope, tally.confirmed).values()
+  var distinct = tally.confirmed, too_few_visits = 0
+  if scope.limits_visits_or_newness() {
+    sieve = Sieve(records, scope)
+    distinct = plain_tally(records, scope).confirmed
+    too_few_visits = distinct.count(identity => not sieve.has_enough_visits(identity))
+  }
+
+  found = trails(records, scope, distinct)
+  all = found.values()
   Working {
     sign_ins: all.sum(trail => trail.sign_ins),
     return_visits: all.sum(trail => trail.sign_ins - trail.programs.size),
     overlap: all.sum(trail => trail.programs.size - 1),
-    in_several_programs: all.count(trail => trail.programs.size > 1),
+    distinct: distinct.size,
+    too_few_visits,
+    other_newness: distinct.size - too_few_visits - tally.confirmed.size,
+    in_several_programs: tally.confirmed.count(identity => found[identity].programs.size > 1),
   }
 }
 

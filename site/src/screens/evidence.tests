@@ -1,6 +1,6 @@
 import test_tabs { BrowserTab, css }
 import ../rules/contents { SavedView }
-import ../rules/fixtures { activity, small_contents }
+import ../rules/fixtures { activity, day, small_contents, support }
 import ../visit { open_book, open_small_book }
 
 with test_tabs
@@ -11,8 +11,11 @@ test "a claim opens onto the households behind it, each listed once" {
   expect tab.texts(css(".explanation")) == ["The records show 3 households, which is more than 2."]
   expect tab.texts(css(".ledger dd")) == ["7", "−3", "−1", "3"]
   expect tab.texts(css("figcaption span")) == ["1 in several programs", "2 in one program"]
-  expect tab.texts(css("tbody tr"))
-    == ["H1 Advice, Food Once 4", "H2 Food Once 2", "H3 Advice Once 1"]
+  expect tab.texts(css("tbody tr")) == [
+    "H1 Advice, Food Once 4 3 2026-01-10",
+    "H2 Food Once 2 2 2026-01-10",
+    "H3 Advice Once 1 1 2026-03-31",
+  ]
 
   tab.click("Activities")
   expect tab.texts(css("tbody tr")) == [
@@ -47,13 +50,15 @@ fn open_crowd_claim(scope: Scope) -> BrowserTab {
 
 test "someone with no age is listed as a perhaps, and those of other ages aren't listed" {
   tab = open_crowd_claim(Scope { ages: [:child] })
-  expect tab.texts(css("tbody tr")) == ["B Food Once 1", "E Events Perhaps: no age or area 1"]
+  expect tab.texts(css("tbody tr"))
+    == ["B Food Once 1 1 2026-01-10", "E Events Perhaps: no age or area 1 0–1 2026-12-31"]
   expect tab.is_visible("If each of the 16 in head counts and the 1 with missing details adds one.")
 }
 
 test "a household's sign-ins are only those of its members who are in the view" {
   tab = open_crowd_claim(Scope { unit: :households, ages: [:child] })
-  expect tab.texts(css("tbody tr")) == ["E Events Perhaps: no household 1", "H1 Food Once 1"]
+  expect tab.texts(css("tbody tr"))
+    == ["E Events Perhaps: no household 1 0–1 2026-12-31", "H1 Food Once 1 1 2026-01-10"]
   expect tab.texts(css(".ledger dd")) == ["1", "0", "0", "1", "1", "18"]
 }
 
@@ -74,4 +79,49 @@ test "someone in three programs is taken off twice, and drawn once" {
   tab = open_book(contents, "/claims/crowd")
   expect tab.texts(css(".ledger dd"))[..4] == ["9", "−2", "−2", "5"]
   expect tab.count(css(".dots .dot-several")) == 1
+}
+
+test "the sum shows how many each limit leaves out, and the list has visits and first dates" {
+  scope = Scope { ..support, from: day("2026-03-01"), min_visits: 2, newness: :returning }
+  tab = open_crowd_claim(scope)
+  expect tab.texts(css(".ledger dt"))[3..] == [
+    "Distinct people, by code",
+    "Not shown to have made 2 visits",
+    "Didn't sign in before 2026-03-01",
+    "Left in this view",
+  ]
+  expect tab.texts(css(".ledger dd")) == ["4", "0", "−1", "3", "−2", "0", "1"]
+  expect tab.texts(css("figcaption span")) == ["1 in several programs"]
+  expect tab.texts(css("tbody tr")) == ["A Advice, Food Once 2 2 2026-01-10"]
+}
+
+test "earlier strangers leave no telling which of those who look new really are" {
+  var contents = small_contents()
+  walk = activity("events", "Walk", "2026-01-01", ["A"], head_count: 1)
+  contents.change_records(it => it.put_activity("walk", walk))
+  scope = Scope { from: day("2026-01-10"), to: day("2026-06-30"), newness: :new }
+  contents.put_view("everyone", SavedView { name: "Everyone", scope })
+  tab = open_book(contents, "/claims/crowd")
+  expect tab.texts(css(".ledger dd"))[3..] == ["4", "−1", "3", "2", "3"]
+  expect tab.texts(css(".ledger small")) == [
+    "If each of the 1 who came earlier with no code was one of these.",
+    "If none of these came earlier.",
+  ]
+  expect tab.texts(css("figcaption span"))
+    == ["2 certain, but there's no telling which", "1 possible, but not certain"]
+}
+
+test "the high end of those who returned says what raised it, or what stopped it" {
+  late = Scope { from: day("2026-08-01"), newness: :returning }
+  tab = open_crowd_claim(late)
+  expect tab.texts(css(".ledger dd"))[3..] == ["1", "−1", "0", "0", "7"]
+  expect tab.is_visible("No more than this came at all.")
+
+  var contents = small_contents()
+  pantry = activity("food", "Pantry", "2026-01-10", ["E"])
+  contents.change_records(it => it.put_activity("pantry-1", pantry))
+  scope = Scope { ..support, unit: :households, from: day("2026-03-01"), newness: :returning }
+  contents.put_view("everyone", SavedView { name: "Everyone", scope })
+  expect open_book(contents, "/claims/crowd")
+    .is_visible("If each of the 1 who came earlier with no code or household adds one.")
 }
