@@ -1,7 +1,7 @@
 import ../rules/change { Change }
-import ../rules/contents { Statement }
+import ../rules/contents { Statement, warning_for }
 import ../rules/records { Id, filled }
-import ../rules/sentence { mismatch, readings }
+import ../rules/sentence { readings }
 import ../rules/verdict { Assertion, Figure, Wording }
 import ../state
 import ./frame { Frame, RemoveButton }
@@ -36,7 +36,8 @@ pub view StatementEditor(id: Id) {
 
   fn warning() -> Text? {
     draft = try statement()
-    mismatch(draft.sentence, draft.assertion, try state.contents.views.get(@view_id)?.scope.unit)
+    scope = try state.contents.views.get(@view_id)?.scope
+    warning_for(draft.sentence, draft.assertion, scope.unit, scope.has_nothing_earlier(state.records))
   }
 
   <Frame

@@ -1,9 +1,9 @@
 import json
 import test_tabs { BrowserTab, css, open_tab }
 import ../rules/book { Book }
-import ../rules/fixtures { small_contents, statement }
+import ../rules/fixtures { new_families, small_contents, statement }
 import ../state { Saved }
-import ../visit { open_small_book }
+import ../visit { open_book, open_small_book }
 
 with test_tabs
 
@@ -97,4 +97,23 @@ test "a tick doesn't carry over to another sentence, or to the next person who s
   }
 
   expect not tab.is_checked(box) and tab.is_disabled("Stand behind this")
+}
+
+test "a claim of newcomers with nothing earlier is warned of, and needs the box" {
+  expected = "The book has nothing earlier in this view's programs, so everyone looks new."
+  contents = new_families("2026-01-01", "Three families came for the first time", 3)
+  tab = open_book(contents, "/claims/extra")
+  expect tab.texts(css(".finding .verdict")) == ["Supported"]
+  expect tab.texts(css(".caveat")) == [expected]
+  tab.type("Your name", "Ruth")
+  expect tab.is_disabled("Stand behind this")
+  tab.click(box)
+  tab.click("Stand behind this")
+  expect tab.has_text(css(".signature"), "with the warning checked")
+
+  // Neither warning hides the other.
+  tab.click("Edit the claim")
+  tab.type("Figure", "4")
+  expect tab.texts(css("dialog .alert"))
+    == ["The sentence seems to say exactly 3, but it's checked as exactly 4. {expected}"]
 }

@@ -38,6 +38,14 @@ pub spec fn is_unaltered(was: Contents, now: Contents, id: Id) -> Bool {
     and was.views[before.view_id].scope == now.views[after.view_id].scope
 }
 
+// The warning that everyone looks new wasn't on this claim, and now it is.
+pub spec fn is_newly_warned(was: Contents, now: Contents, id: Id) -> Bool {
+  was.statements.get(id) is some(before)
+    and now.statements.get(id) is some(after)
+    and not was.views[before.view_id].scope.has_nothing_earlier(was.records)
+    and now.views[after.view_id].scope.has_nothing_earlier(now.records)
+}
+
 // This is the only way to change a book's contents. A change that makes no difference isn't logged.
 pub fn Book.apply(edit self, change: Change, reason: Str, at: Moment) {
   claim if fails { identical(self, old self) }
@@ -62,14 +70,17 @@ pub fn Book.apply(edit self, change: Change, reason: Str, at: Moment) {
   // Nobody's name is left on a claim that the records no longer support.
   claim identical(self, old self) or every id, _ in @sign_offs { is_supported(@contents, id) }
 
-  // A name stays just while its claim is supported, and has the same words and the same scope.
+  // A name stays just while its claim is supported, and has the same words and the same scope,
+  // and until it's warned that everyone looks new.
   claim identical(self, old self) or every id: Id {
     @sign_offs.get(id)
-      == if is_supported(@contents, id) and is_unaltered(old @contents, @contents, id) {
-        (old @sign_offs).get(id)
-      } else {
-        none
-      }
+      == if is_supported(@contents, id)
+          and is_unaltered(old @contents, @contents, id)
+          and not is_newly_warned(old @contents, @contents, id) {
+            (old @sign_offs).get(id)
+          } else {
+            none
+          }
   }
 
   contents = change.applied_to(@contents)
@@ -80,12 +91,16 @@ pub fn Book.apply(edit self, change: Change, reason: Str, at: Moment) {
   @contents = contents
 }
 
-// A sign-off was given to one sentence and one view, so it lapses if either is changed.
+// A sign-off was given to one sentence and one view, so it lapses if either is changed. It lapses
+// too if the view's last earlier activity goes, since whoever signed never saw the warning about
+// that.
 fn still_stands(was: Contents, now: Contents, id: Id) -> Bool {
   statement = now.statements.get(id) else return false
+  scope = now.views[statement.view_id].scope
   is_supported(now, id)
     and was.statements.get(id) == statement
-    and was.views.get(statement.view_id)?.scope == now.views.get(statement.view_id)?.scope
+    and was.views.get(statement.view_id)?.scope == scope
+    and (scope.has_nothing_earlier(was.records) or not scope.has_nothing_earlier(now.records))
 }
 
 pub fn Book.sign_off(edit self, id: Id, name: Str, at: Moment, is_warning_checked: Bool = false) {

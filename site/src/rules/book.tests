@@ -1,5 +1,5 @@
 import ./contents { SavedView }
-import ./fixtures { activity, small_contents, statement }
+import ./fixtures { activity, new_families, small_contents, statement }
 import ./log { history_of, setback_of }
 import ./records { Household, Participant }
 import ./register { Code }
@@ -82,6 +82,34 @@ test "a sign-off lapses when the claim loses support, is reworded, or has its vi
   )
   wider = SavedView { name: "Families helped", scope: Scope { unit: :households } }
   expect not is_still_signed_after(:save_view("helped", wider))
+}
+
+test "an import of an earlier visit contradicts a claim of newcomers, and is blamed for it" {
+  var book = Book(new_families("2026-03-01", "One family came for the first time", 1))
+  book.sign_off("extra", "Ruth", Moment.epoch())
+  rows = read_sheet("date,program,activity,participant\n2025-11-01,Food,Pantry,F")
+  book.make(:import_sheet("old.csv", rows, "batch", false))
+  expect book.contents.standing("extra")?.verdict == :contradicted and book.sign_offs.is_empty()
+  expect setback_of(book.log, "extra")?.summary.starts_with("Imported old.csv") == true
+}
+
+test "a name comes off each time that the warning of nothing earlier appears, and only then" {
+  var book = Book(new_families("2026-01-01", "Three families came for the first time", 3))
+  add_earlier = Change.save_activity("old", activity("food", "Pantry", "2025-11-01", []))
+  book.sign_off("extra", "Ruth", Moment.epoch(), is_warning_checked: true)
+  book.make(:add_participant("G", Participant {}))
+  book.make(add_earlier)
+  expect book.sign_offs.has("extra") and book.contents.standing("extra")?.warning() is none
+
+  book.make(
+    each(
+      Change.remove_activity("old"),
+      :save_activity("old", activity("events", "Pantry", "2025-11-01", [])),
+    )
+  )
+  [shift] = book.log[2].shifts else panic("only one claim is about newcomers")
+  expect shift.after.verdict == :supported and shift.after.warning() is not none
+  expect book.sign_offs.is_empty()
 }
 
 test "a book reads back as it was saved, but not if it's been made to break a rule" {

@@ -23,9 +23,22 @@ pub data Standing {
   unit: Unit,
   range: Range,
   verdict: Verdict,
+  has_nothing_earlier: Bool = false,
 }
 
-pub fn Standing.warning(self) -> Text? { mismatch(@sentence, @assertion, @unit) }
+pub fn Standing.warning(self) -> Text? {
+  claim if @has_nothing_earlier { result is not none }
+
+  warning_for(@sentence, @assertion, @unit, @has_nothing_earlier)
+}
+
+// If there are two warnings, this gives both.
+pub fn warning_for(sentence: Str, checked: Assertion, unit: Unit, has_nothing_earlier: Bool) -> Text? {
+  wording = mismatch(sentence, checked, unit)
+  if not has_nothing_earlier { return wording }
+  everyone_new = "The book has nothing earlier in this view's programs, so everyone looks new."
+  if wording is some(text) { "{text} {everyone_new}" } else { everyone_new }
+}
 
 pub type Contents {
   pub readonly records: Records = Records(),
@@ -49,12 +62,14 @@ pub fn Contents.standing(self, id: Id) -> Standing? {
       and standing.sentence == @statements[id].sentence
       and standing.assertion == @statements[id].assertion
       and standing.unit == @views[@statements[id].view_id].scope.unit
+      and standing.has_nothing_earlier
+        == @views[@statements[id].view_id].scope.has_nothing_earlier(@records)
   }
 
   Statement { sentence, view_id, assertion, .. } = try @statements.get(id)
   scope = @views[view_id].scope
   range = tally(@records, scope).range
-  Standing { sentence, assertion, unit: scope.unit, range, verdict: judge(assertion, range) }
+  Standing { sentence, assertion, unit: scope.unit, range, verdict: judge(assertion, range), has_nothing_earlier: scope.has_nothing_earlier(@records) }
 }
 
 pub fn Contents.change_records(edit self, change: fn(edit Records) fails Refusal) {

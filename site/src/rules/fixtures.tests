@@ -63,3 +63,16 @@ pub fn small_contents() -> Contents {
   )
   contents
 }
+
+// Adds a view and a claim on it, both with the id "extra".
+pub fn contents_with(scope: Scope, sentence: Str, assertion: Assertion) -> Contents {
+  var contents = small_contents()
+  contents.put_view("extra", SavedView { name: "Extra", scope })
+  contents.put_statement("extra", Statement { sentence, view_id: "extra", assertion })
+  contents
+}
+
+pub fn new_families(from: Str, sentence: Str, figure: Figure) -> Contents {
+  scope = Scope { ..support, unit: :households, from: day(from), newness: :new }
+  contents_with(scope, sentence, Assertion { wording: :exactly, figure })
+}

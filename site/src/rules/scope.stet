@@ -54,6 +54,14 @@ pub fn Scope.limits_visits_or_newness(self) -> Bool { @min_visits > 1 or @newnes
 
 pub fn Scope.lacks_from_date(self) -> Bool { @newness != :either and @from is none }
 
+// Whether it asks who is new or returning, of records in which everyone looks new.
+pub fn Scope.has_nothing_earlier(self, records: Records) -> Bool {
+  claim result
+    == (@newness != :either and every _, activity in records.activities { not @is_earlier(activity) })
+
+  @newness != :either and not records.activities.any((_, activity) => @is_earlier(activity))
+}
+
 // Whether it asks about details that a head count can't give.
 pub fn Scope.needs_details(self) -> Bool {
   claim result == (@areas.size + @ages.size > 0)
