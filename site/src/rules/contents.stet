@@ -8,6 +8,7 @@ import ./records { Id, Records, forgets_no_name, is_same_name }
 import ./refusal { Refusal }
 import ./scope { Scope, Unit }
 import ./sentence { mismatch }
+import ./share { judge_share, share_of }
 import ./sheet { SheetRow }
 import ./verdict { Assertion, Verdict, judge }
 
@@ -24,6 +25,7 @@ pub data Standing {
   range: Range,
   verdict: Verdict,
   has_nothing_earlier: Bool = false,
+  whole: Range? = none,  // If the claim is a share, `range` is out of this.
 }
 
 pub fn Standing.warning(self) -> Text? {
@@ -33,7 +35,12 @@ pub fn Standing.warning(self) -> Text? {
 }
 
 // If there are two warnings, this gives both.
-pub fn warning_for(sentence: Str, checked: Assertion, unit: Unit, has_nothing_earlier: Bool) -> Text? {
+pub fn warning_for(
+  sentence: Str,
+  checked: Assertion,
+  unit: Unit,
+  has_nothing_earlier: Bool,
+) -> Text? {
   wording = mismatch(sentence, checked, unit)
   if not has_nothing_earlier { return wording }
   everyone_new = "The book has nothing earlier in this view's programs, so everyone looks new."
@@ -58,7 +65,6 @@ pub fn Contents.standing(self, id: Id) -> Standing? {
   claim (result is none) == not @statements.has(id)
   claim if result is some(standing) {
     standing.range == tally(@records, @views[@statements[id].view_id].scope).range
-      and standing.verdict == judge(@statements[id].assertion, standing.range)
       and standing.sentence == @statements[id].sentence
       and standing.assertion == @statements[id].assertion
       and standing.unit == @views[@statements[id].view_id].scope.unit
@@ -66,10 +72,34 @@ pub fn Contents.standing(self, id: Id) -> Standing? {
         == @views[@statements[id].view_id].scope.has_nothing_earlier(@records)
   }
 
+  claim if result is some(standing) and not standing.assertion.is_share {
+    standing.whole is none and standing.verdict == judge(standing.assertion, standing.range)
+  }
+
+  claim if result is some(standing) and standing.assertion.is_share {
+    standing.whole is some(whole)
+      and whole
+        == tally(@records, Scope {
+          ..@views[@statements[id].view_id].scope,
+          ages: [],
+          areas: [],
+          min_visits: 1,
+          newness: :either,
+        }).range
+      and standing.verdict == judge_share(standing.assertion, share_of(standing.range, whole))
+  }
+
   Statement { sentence, view_id, assertion, .. } = try @statements.get(id)
   scope = @views[view_id].scope
   range = tally(@records, scope).range
-  Standing { sentence, assertion, unit: scope.unit, range, verdict: judge(assertion, range), has_nothing_earlier: scope.has_nothing_earlier(@records) }
+  whole = if assertion.is_share { tally(@records, scope.everyone_who_came()).range } else { none }
+  verdict = match whole {
+    some(everyone) => judge_share(assertion, share_of(range, everyone))
+    none => judge(assertion, range)
+  }
+
+  has_nothing_earlier = scope.has_nothing_earlier(@records)
+  Standing { sentence, assertion, unit: scope.unit, range, verdict, has_nothing_earlier, whole }
 }
 
 pub fn Contents.change_records(edit self, change: fn(edit Records) fails Refusal) {

@@ -1,4 +1,4 @@
-import ./fixtures { day, small_contents, statement }
+import ./fixtures { contents_with, day, percent, small_contents, statement, support }
 
 test "each claim is judged by its own view" {
   contents = small_contents()
@@ -34,4 +34,30 @@ test "a view of those who are new or returning needs a From date" {
   expect contents.put_view("some", saved) fails Refusal.newness_needs_date
   saved.scope.from = day("2026-01-01")
   contents.put_view("some", saved)
+}
+
+fn share_standing(scope: Scope, assertion: Assertion) -> Standing? {
+  contents_with(scope, "Some came.", assertion).standing("extra")
+}
+
+test "a share is out of the same programs and dates, with no other limit" {
+  narrow = Scope {
+    ..support,
+    from: day("2026-03-01"),
+    to: day("2026-03-31"),
+    ages: [:adult],
+    areas: ["North"],
+    min_visits: 2,
+    newness: :new,
+  }
+
+  expect share_standing(narrow, percent(:at_most, 0))?.whole == Range { low: 2, high: 2 }
+}
+
+test "a share is judged by both of its counts" {
+  regulars = Scope { min_visits: 2 }
+  expect share_standing(regulars, percent(:at_least, 9))?.verdict == :supported
+  expect share_standing(regulars, percent(:at_least, 10))?.verdict == :uncertain
+  later = Scope { from: day("2030-01-01"), to: day("2030-12-31") }
+  expect share_standing(later, percent(:at_most, 10))?.verdict == :contradicted
 }

@@ -76,3 +76,7 @@ pub fn new_families(from: Str, sentence: Str, figure: Figure) -> Contents {
   scope = Scope { ..support, unit: :households, from: day(from), newness: :new }
   contents_with(scope, sentence, Assertion { wording: :exactly, figure })
 }
+
+pub fn percent(wording: Wording, figure: Figure) -> Assertion {
+  Assertion { wording, figure, is_share: true }
+}

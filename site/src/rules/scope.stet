@@ -62,6 +62,11 @@ pub fn Scope.has_nothing_earlier(self, records: Records) -> Bool {
   @newness != :either and not records.activities.any((_, activity) => @is_earlier(activity))
 }
 
+// A share is out of these.
+pub fn Scope.everyone_who_came(self) -> Scope {
+  Scope { unit: @unit, programs: @programs, from: @from, to: @to }
+}
+
 // Whether it asks about details that a head count can't give.
 pub fn Scope.needs_details(self) -> Bool {
   claim result == (@areas.size + @ages.size > 0)

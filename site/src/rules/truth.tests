@@ -7,6 +7,7 @@ import ./fixtures { day }
 import ./limits { tally }
 import ./records { Household, Participant }
 import ./scope { Newness, Unit }
+import ./share { share_of }
 import ./sheet { read_sheet }
 
 type Home = Int where 0 <= it < 4
@@ -248,4 +249,23 @@ test "with nothing missing, those counts are exact, and the new and the returnin
 
   counts = Newness.all.map(newness => tally(records, Scope { ..scope, newness }).range.low)
   expect counts[0] == counts[1] + counts[2]
+}
+
+test "the true share is in its range, which is one number if nothing is missing" (
+  some_visitors: Visitors,
+  question: Question,
+  limits: Limits,
+  is_complete: Bool,
+) {
+  visitors = if is_complete { some_visitors.map(with_nothing_missing) } else { some_visitors }
+  records = written_down(visitors)
+  scope = limits.scope(question, records)
+  part = limits.true_answer(question, visitors).size
+  whole = Question { ..question, ages: [], area: none }.true_answer(visitors).size
+  found = share_of(tally(records, scope).range, tally(records, scope.everyone_who_came()).range)
+  expect (found is none) == (whole == 0)
+  share = found else return
+  expect share.low.count * whole <= part * share.low.out_of
+  expect part * share.high.out_of <= share.high.count * whole
+  expect share.low == share.high or not is_complete
 }

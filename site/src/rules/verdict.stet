@@ -21,10 +21,14 @@ pub table Verdict | label: Str {
   contradicted    | "Contradicted"
 }
 
-pub data Assertion { wording: Wording, figure: Figure }
+// A share's figure is a percentage, which share.stet judges. The rest of this file is about counts.
+pub data Assertion { wording: Wording, figure: Figure, is_share: Bool = false } where not is_share or figure <= 100
+
 pub Assertion is Json
 
-pub fn Assertion.label(self) -> Text { "{@wording.label} {@figure.with_commas()}" }
+pub fn Assertion.label(self) -> Text {
+  "{@wording.label} {@figure.with_commas()}{if @is_share { "%" } else { "" }}"
+}
 
 // What each wording means, if the true count were known. "About" allows a tenth either way.
 // "Nearly" falls short of the figure, but reaches nine tenths of it, rounded down.
