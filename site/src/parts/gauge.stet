@@ -2,8 +2,9 @@
 // would make the sentence true. A claim is supported when its bar is wholly on the band.
 import ../rules/contents { Standing }
 import ../rules/range { Range }
+import ../rules/share { Fraction, Share, share_of }
 import ../rules/verdict { Assertion }
-import ../rules/words { amount }
+import ../rules/words { measure }
 
 // These are percentages of the line's width.
 data Span { left: F64, width: F64 }
@@ -26,8 +27,36 @@ fn span(first: Int, last: Int, start: Int, end: Int) -> Span {
   Span { left: F64(first - start) * cell, width: F64(last - first + 1) * cell }
 }
 
-pub view Gauge(standing: Standing) {
+// A share's line runs from 0 to 100%.
+fn share_band(assertion: Assertion) -> Span {
+  figure = F64(assertion.figure)
+  match assertion.wording {
+    :at_least | :more_than => between(figure, 100.0)
+    :about => between(figure * 0.9, min(figure * 1.1, 100.0))
+    :nearly => between(figure * 0.9, figure)
+    :exactly => between(max(figure - 0.5, 0.0), min(figure + 0.5, 100.0))
+    :at_most | :fewer_than => between(0.0, figure)
+  }
+}
+
+fn share_bar(share: Share) -> Span { between(percent(share.low), percent(share.high)) }
+
+fn percent(fraction: Fraction) -> F64 { 100.0 * F64(fraction.count) / F64(fraction.out_of) }
+
+fn between(left: F64, right: F64) -> Span { Span { left, width: right - left } }
+
+// There's no bar for a share if nobody came.
+fn spans_for(standing: Standing) -> (Span?, Span) {
+  if standing.whole is some(whole) {
+    return (share_of(standing.range, whole).map(share_bar), share_band(standing.assertion))
+  }
+
   (bar, band) = bar_and_band(standing.assertion, standing.range)
+  (bar, band)
+}
+
+pub view Gauge(standing: Standing) {
+  (found, band) = spans_for(standing)
 
   <div class="gauge is-{standing.verdict.name}">
     <div class="line" aria-hidden="true">
@@ -36,14 +65,16 @@ pub view Gauge(standing: Standing) {
         style.left="{band.left.round_to(1)}%"
         style.width="{band.width.round_to(1)}%"
       ></div>
-      <div
-        class="bar"
-        style.left="{bar.left.round_to(1)}%"
-        style.width="{bar.width.round_to(1)}%"
-      ></div>
+      if found is some(bar) {
+        <div
+          class="bar"
+          style.left="{bar.left.round_to(1)}%"
+          style.width="{bar.width.round_to(1)}%"
+        ></div>
+      }
     </div>
     <div class="legend">
-      <span class="found">"Records: " <b>{amount(standing.range, standing.unit)}</b></span>
+      <span class="found">"Records: " <b>{measure(standing)}</b></span>
       <span class="needed">"Claim: " <b>{standing.assertion.label()}</b></span>
     </div>
   </div>

@@ -5,11 +5,11 @@ import ../rules/working { working }
 import ../state
 import ./dots { Dots }
 
-pub view Ledger(scope: Scope, tally: Tally) {
+pub view Ledger(scope: Scope, tally: Tally, title: Str = "How it's counted") {
   live steps = working(state.records, scope, tally)
 
   <section class="paper">
-    <h2>"How it's counted"</h2>
+    <h2>{title}</h2>
     <div class="working">
       <dl class="ledger">
         <Line label="Sign-ins by code" count={@steps.sign_ins}/>

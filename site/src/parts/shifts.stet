@@ -1,6 +1,6 @@
 // What a change does to some claims, with those that it harms first.
 import ../rules/log { Shift }
-import ../rules/words { amount }
+import ../rules/words { measure }
 import ./caveat { Caveat }
 import ./verdict_badge { VerdictBadge }
 
@@ -19,10 +19,10 @@ pub view Shifts(shifts: [Shift]) {
           </span>
           " "
           <span class="muted">
-            if shift.before is some(was) and (was.range, was.unit) != (now.range, now.unit) {
-              "{amount(was.range, was.unit)} → "
+            if shift.before is some(was) and measure(was) != measure(now) {
+              "{measure(was)} → "
             }
-            {amount(now.range, now.unit)}
+            {measure(now)}
           </span>
         </div>
         <Caveat standing={now}/>

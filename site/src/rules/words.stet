@@ -4,6 +4,7 @@ import ./contents { Standing }
 import ./range { Range }
 import ./records { Records }
 import ./scope { Scope, Unit }
+import ./share { share_of }
 
 pub fn amount(range: Range, unit: Unit) -> Text {
   "{range.label()} {if range.low == 1 and range.is_exact() { unit.one } else { unit.many }}"
@@ -11,24 +12,47 @@ pub fn amount(range: Range, unit: Unit) -> Text {
 
 fn exact_amount(count: Int, unit: Unit) -> Text { amount(Range { low: count, high: count }, unit) }
 
+// Gives "3 households" for a count, and "66.7% (2 of 3 households)" for a share.
+pub fn measure(standing: Standing) -> Text {
+  Standing { range, unit, .. } = standing
+  whole = standing.whole else return amount(range, unit)
+  "{share_of(range, whole)?.label() else "no share"} ({range.label()} of {amount(whole, unit)})"
+}
+
 // Says why a claim has its verdict, and what could be said if it isn't supported.
 pub fn explain(standing: Standing) -> Text {
-  Standing { range, unit, verdict, .. } = standing
+  Standing { range, whole, verdict, .. } = standing
+  if whole?.high == 0 { return "Nobody came, so there's no share to give." }
   asserted = standing.assertion.label()
-  safe = "You could say “at least {exact_amount(range.low, unit)}”."
-  advice = if verdict == :supported or range.low == 0 { "" } else { " {safe}" }
-  if range.is_exact() {
+  advice = if verdict != :supported and safe_figure(standing) is some(figure) {
+    " You could say “at least {figure}”."
+  } else {
+    ""
+  }
+
+  if range.is_exact() and (whole else range).is_exact() {
     verb = if verdict == :supported { "is" } else { "isn't" }
-    return "The records show {amount(range, unit)}, which {verb} {asserted}.{advice}"
+    return "The records show {measure(standing)}, which {verb} {asserted}.{advice}"
   }
 
+  noun = if whole is none { "count" } else { "share" }
   finding = match verdict {
-    :supported => "Every count in that range is {asserted}."
+    :supported => "Every {noun} in that range is {asserted}."
     :uncertain => "Only part of that range is {asserted}, so they can't settle it."
-    :contradicted => "No count in that range is {asserted}."
+    :contradicted => "No {noun} in that range is {asserted}."
   }
 
-  "The records allow {amount(range, unit)}. {finding}{advice}"
+  "The records allow {measure(standing)}. {finding}{advice}"
+}
+
+// The most that "at least" could be said of, unless that's 0.
+fn safe_figure(standing: Standing) -> Text? {
+  Standing { range, unit, .. } = standing
+  if range.low == 0 { return none }
+  whole = standing.whole else return exact_amount(range.low, unit)
+  low = try share_of(range, whole)?.low
+  percent = low.count * 100 / low.out_of
+  if percent == 0 { none } else { "{percent}%" }
 }
 
 pub fn describe(scope: Scope, records: Records) -> Text {

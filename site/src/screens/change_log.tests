@@ -1,8 +1,10 @@
 import json
 import test_tabs { BrowserTab, css, open_tab }
 import ../rules/book { Book }
+import ../rules/fixtures { contents_with, percent }
+import ../rules/scope { Scope }
 import ../state { Saved }
-import ../visit { open_small_book }
+import ../visit { open_book, open_small_book }
 
 with test_tabs
 
@@ -66,4 +68,16 @@ test "nor can it if this tab was asleep while that work was saved" {
   tab.store(:unsent, "evidence-book", other, is_heard: false)
   tab.click("Undo")
   expect tab.is_visible("There are no participants yet.")
+}
+
+test "the log tells of a share when either count moves, even if the percentage doesn't" {
+  scope = Scope { programs: ["advice"], min_visits: 2 }
+  contents = contents_with(scope, "Under 5% came twice.", percent(:fewer_than, 5))
+  tab = open_book(contents, "/records?kind=participants")
+  tab.click("D")
+  tab.click("Remove…")
+  tab.click("Remove")
+  tab.visit("/claims/extra")
+  tab.click("History")
+  expect tab.texts(css(".movement")) == ["Supported 0.0% (0 of 2 people) → 0.0% (0 of 1 person)"]
 }

@@ -42,7 +42,11 @@ view Evidence(id: Id) at "/claims/{id}" in Layout {
   if state.contents.statements.get(id) is some(statement)
       and state.contents.standing(id) is some(standing) {
     <Finding id={id} statement={statement} standing={standing}/>
-    <Exhibits id={id} scope={state.contents.views[statement.view_id].scope}/>
+    <Exhibits
+      id={id}
+      scope={state.contents.views[statement.view_id].scope}
+      is_share={statement.assertion.is_share}
+    />
   } else {
     <p class="empty">"This claim isn't in the book."</p>
   }
@@ -68,17 +72,30 @@ view Finding(id: Id, statement: Statement, standing: Standing) {
     <p class="basis muted">
       "Rests on the view " <a href="/views/{statement.view_id}">{saved.name}</a>
       ": {describe(saved.scope, state.records)}"
+      if statement.assertion.is_share {
+        <br/>
+        "Out of everyone who came: {describe(saved.scope.everyone_who_came(), state.records)}. "
+        "The share is judged before it's rounded."
+      }
     </p>
     if standing.verdict == :supported { <SignOffForm id={id} standing={standing}/> }
   </article>
 }
 
-view Exhibits(id: Id, scope: Scope) {
+view Exhibits(id: Id, scope: Scope, is_share: Bool) {
   var exhibit = Exhibit.counted
   live counted = tally(state.records, scope)
   live history = history_of(state.book.log, id)
 
   <Ledger scope={scope} tally={@counted}/>
+  if is_share {
+    everyone = scope.everyone_who_came()
+    <Ledger
+      title="Out of everyone who came"
+      scope={everyone}
+      tally={tally(state.records, everyone)}
+    />
+  }
   <section class="paper">
     <tabs.Tabs
       id="exhibits"

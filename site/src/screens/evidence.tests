@@ -1,6 +1,7 @@
 import test_tabs { BrowserTab, css }
 import ../rules/contents { SavedView }
-import ../rules/fixtures { activity, day, small_contents, support }
+import ../rules/fixtures { activity, contents_with, day, percent, small_contents, support }
+import ../rules/verdict { Figure }
 import ../visit { open_book, open_small_book }
 
 with test_tabs
@@ -124,4 +125,35 @@ test "the high end of those who returned says what raised it, or what stopped it
   contents.put_view("everyone", SavedView { name: "Everyone", scope })
   expect open_book(contents, "/claims/crowd")
     .is_visible("If each of the 1 who came earlier with no code or household adds one.")
+}
+
+fn open_share(scope: Scope, at_least: Figure) -> BrowserTab {
+  contents = contents_with(scope, "At least {at_least}% came.", percent(:at_least, at_least))
+  open_book(contents, "/claims/extra")
+}
+
+test "a share is shown beside both of its counts, and each has its sum" {
+  tab = open_share(Scope { ..support, unit: :households, min_visits: 2 }, 67)
+  expect tab.texts(css(".explanation")) == [
+    "The records show 66.7% (2 of 3 households), which isn't at least 67%. "
+      + "You could say “at least 66%”.",
+  ]
+  expect tab.texts(css(".ledger dd")) == ["7", "−3", "−1", "3", "−1", "2", "7", "−3", "−1", "3"]
+  expect tab.attribute(css(".bar"), "style") == "left: 66.7%; width: 0%;"
+  expect tab.attribute(css(".band"), "style") == "left: 67%; width: 33%;"
+}
+
+test "a share of counts that are ranges is a range" {
+  tab = open_share(Scope { min_visits: 2 }, 9)
+  expect tab.texts(css(".explanation")) == [
+    "The records allow 9.5–100.0% (2–18 of 10–21 people). Every share in that range is at least 9%.",
+  ]
+  expect tab.attribute(css(".bar"), "style") == "left: 9.5%; width: 90.5%;"
+}
+
+test "there's no share of nobody" {
+  tab = open_share(Scope { from: day("2030-01-01") }, 0)
+  expect tab.texts(css(".finding .verdict")) == ["Contradicted"] and tab.count(css(".bar")) == 0
+  expect tab.texts(css(".explanation")) == ["Nobody came, so there's no share to give."]
+  expect tab.texts(css(".found b")) == ["no share (0 of 0 people)"]
 }
