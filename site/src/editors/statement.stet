@@ -6,6 +6,15 @@ import ../rules/verdict { Assertion, Figure, Wording }
 import ../state
 import ./frame { Frame, RemoveButton }
 
+table Kind | label: Str {
+  count    | "a count"
+  share    | "a share, in per cent"
+}
+
+fn kind_of(assertion: Assertion?) -> Kind? {
+  if (try assertion).is_share { :share } else { :count }
+}
+
 pub view StatementEditor(id: Id) {
   live saved = state.contents.statements.get(id)
   var sentence = @saved?.sentence else ""
@@ -13,6 +22,8 @@ pub view StatementEditor(id: Id) {
   var view_id = @saved?.view_id else ""
   var wording = @saved?.assertion.wording else Wording.at_least
   var figure: Figure? = @saved?.assertion.figure
+  var kind = kind_of(@saved?.assertion) else Kind.count
+  live is_too_large = @kind == :share and (@figure else 0) > 100
 
   // The fields follow the sentence only when its figure changes, so that mending a typo doesn't
   // undo a choice that was made by hand. A figure that can no longer be read is left to be entered.
@@ -21,23 +32,30 @@ pub view StatementEditor(id: Id) {
     @sentence = typed
     now = likeliest(typed)
     if now != was {
-      (@wording, @figure) = (now?.wording else @wording, now?.figure)
+      (@kind, @wording, @figure) =
+        (kind_of(now) else @kind, now?.wording else @wording, now?.figure)
     }
   }
 
   fn statement() -> Statement? {
+    if @is_too_large { return none }
     Statement {
       sentence: try filled(@sentence),
       source: @source.trim(),
       view_id: try filled(@view_id),
-      assertion: Assertion { wording: @wording, figure: try @figure },
+      assertion: Assertion { wording: @wording, figure: try @figure, is_share: @kind == :share },
     }
   }
 
   fn warning() -> Text? {
     draft = try statement()
     scope = try state.contents.views.get(@view_id)?.scope
-    warning_for(draft.sentence, draft.assertion, scope.unit, scope.has_nothing_earlier(state.records))
+    warning_for(
+      draft.sentence,
+      draft.assertion,
+      scope.unit,
+      scope.has_nothing_earlier(state.records),
+    )
   }
 
   <Frame
@@ -57,14 +75,33 @@ pub view StatementEditor(id: Id) {
     </label>
     <div class="pair">
       <label>
-        "Check that the count is"
+        "The figure is"
+        <select value={edit @kind}>
+          for choice in Kind.all { <option value={choice.name}>{choice.label}</option> }
+        </select>
+      </label>
+      <label>
+        "Check that the {@kind.name} is"
         <select value={edit @wording}>
           for choice in Wording.all { <option value={choice.name}>{choice.label}</option> }
         </select>
       </label>
       <label>"Figure" <input inputmode="numeric" value={edit @figure}/></label>
     </div>
-    if @wording == :about {
+    if @is_too_large {
+      <small class="danger">"A share is a whole percentage, from 0 to 100."</small>
+    } else if @kind == :share {
+      <small class="muted">
+        "It's out of everyone who came to the view's programs on its dates, of any age or area."
+      </small>
+    }
+    if @kind == :share and @wording == :exactly {
+      <small class="muted">"“Exactly” allows any share that rounds to the figure."</small>
+    } else if @kind == :share and @wording == :nearly {
+      <small class="muted">
+        "“Nearly” allows from nine tenths of the figure to anything below it."
+      </small>
+    } else if @wording == :about {
       <small class="muted">"“About” allows a tenth of the figure either way."</small>
     } else if @wording == :nearly {
       <small class="muted">

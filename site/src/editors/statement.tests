@@ -1,5 +1,8 @@
-import test_tabs { css }
-import ../visit { open_small_book }
+import test_tabs { BrowserTab, css }
+import ../rules/contents { SavedView }
+import ../rules/fixtures { small_contents, support }
+import ../rules/scope { Scope }
+import ../visit { open_book, open_small_book }
 
 with test_tabs
 
@@ -87,4 +90,61 @@ test "a figure that couldn't be read is flagged wherever the claim is shown" {
   tab.click("D")
   tab.click("Remove…")
   expect tab.texts(css(".forecast .caveat")) == [expected]
+}
+
+fn open_with_regulars() -> BrowserTab {
+  var contents = small_contents()
+  scope = Scope { ..support, unit: :households, min_visits: 2 }
+  contents.put_view("back", SavedView { name: "Came back", scope })
+  open_book(contents, "/")
+}
+
+fn begin_claim(tab: BrowserTab, sentence: Str) {
+  tab.click("Add a claim")
+  tab.type(sentence_field, sentence)
+  tab.type("Saved view", "Came back (households)")
+}
+
+test "percentages fill in the form as shares, and an import's form says what it would do to them" {
+  set_time_limit(120s)
+  tab = open_with_regulars()
+  for opening in ["67%", "Over 60 per cent", "Nearly 70%", "At least 67%"] {
+    begin_claim(tab, "{opening} of families came back")
+    tab.click("Save")
+  }
+
+  expect tab.texts(css(".claim .verdict"))[2..]
+    == ["Supported", "Supported", "Supported", "Contradicted"]
+  expect tab.texts(css(".found b"))[2] == "66.7% (2 of 3 households)"
+  expect tab.count(css(".caveat")) == 0
+
+  tab.visit("/records")
+  tab.click("Import a sheet")
+  sheet = "date,program,activity,participant,household\n2026-05-01,Food,Pantry,P1,H7"
+  tab.add_file("may.csv", "text/csv", sheet.bytes)
+  tab.drop_files(css(".drop-zone"), ["may.csv"])
+  moved = "66.7% (2 of 3 households) → 50.0% (2 of 4 households)"
+  turned = "Supported → Contradicted {moved}"
+  expect tab.texts(css(".movement")).filter(it => it.contains("%"))
+    == [turned, turned, turned, "Contradicted {moved}"]
+}
+
+test "a share can be entered by hand, up to 100, and is still one when its form is opened again" {
+  tab = open_with_regulars()
+  begin_claim(tab, "Two in three families came back")
+  expect tab.value("Figure") == ""
+  tab.type("The figure is", "a share, in per cent")
+  tab.type("Figure", "101")
+  expect tab.is_disabled("Save") and tab.is_visible("A share is a whole percentage, from 0 to 100.")
+  tab.type("Figure", "66")
+  expect tab.texts(css("dialog .alert"))
+    == ["The sentence's figure couldn't be read. It's checked as exactly 66%."]
+  tab.click("Save")
+  tab.reload()
+  tab.click("Two in three families came back")
+  tab.click("Edit the claim")
+  expect tab.value("The figure is") == "share" and tab.is_visible("Nothing has changed yet.")
+
+  tab.type(sentence_field, "Two families came back")
+  expect tab.value("The figure is") == "count"
 }

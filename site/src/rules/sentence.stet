@@ -32,36 +32,72 @@ const lead_ins: [(Str, Wording)] = [
 const noun_reach = 3
 
 // These change the number beside them, in ways that aren't worked out here.
-const other_amounts = ["dozen", "score", "half", "third", "quarter", "billion", "k", "m", "bn"]
+const other_amounts = ["dozen", "score", "half", "third", "quarter", "billion", "k", "m", "bn", "%"]
+
+// Beside one of these, a percentage is a rise or a fall, and not a share.
+const changes = ["by", "up", "down", "rose", "grew", "fell", "more", "fewer", "increase", "rise"]
 
 // Returns each figure in the sentence. Those nearest to a noun for people or households come first,
-// so that a year or an age isn't taken for the count. If the likeliest can't be read whole, there
-// are none, since a part of it could make an untrue sentence look supported.
+// so that a year or an age isn't taken for the count. A share needs no noun, but gives way to a
+// count that comes before it. If the likeliest can't be read whole, there are none, since a part of
+// it could make an untrue sentence look supported.
 pub fn readings(sentence: Str) -> List<Reading> {
   words = words_of(sentence)
   var found = List<(Int, Reading?)>(), start = 0
   while start < words.size {
     (number, length) = number_at(words[start..])
-    end = start + max(1, length)
-    if length > 0 or is_amount(words[start]) {
-      (before, after) = (words[..start], words[end..])
-      gap = after.first_items(noun_reach).find_where(word => unit_of(word) is not none)
-      unit = if gap is some(at) { unit_of(after[at]) } else { none }
-      figure = if length > 0 and stands_alone(before, after) { Figure.of(number) } else { none }
-      wording = wording_between(before, after)
-      found.push(
-        (
-          gap else noun_reach,
-          figure.map(it => Reading { assertion: Assertion { wording, figure: it }, unit }),
-        )
-      )
+    if length == 0 and not is_amount(words[start]) {
+      start += 1
+      continue
     }
 
-    start = end
+    end = start + max(1, length)
+    (form, extra) = form_of(words[..start], number, words[end..])
+    (before, after) = (words[..start], words[end + extra..])
+    gap = after.first_items(noun_reach).find_where(word => unit_of(word) is not none)
+    unit = if gap is some(at) { unit_of(after[at]) } else { none }
+    is_first_share = form is :share | :ratio and found.all(it => it.0 == noun_reach)
+    is_whole = length > 0 and match form {
+      :count => stands_alone(before, after)
+      :share => number <= 100 and stands_alone(before, [])
+      :change | :ratio => false
+    }
+
+    figure = if is_whole { Figure.of(number) } else { none }
+    wording = wording_between(before, after)
+    found.push(
+      (
+        if is_first_share { 0 } else { gap else noun_reach },
+        figure.map(it => Reading {
+          assertion: Assertion { wording, figure: it, is_share: form == :share },
+          unit,
+        }),
+      )
+    )
+    start = end + extra
   }
 
   ranked = found.sorted_by(it => it.0).map(it => it.1)
   if ranked is [none, ..] { [] } else { ranked.filter_map(it => it) }
+}
+
+// As in "60 families", "60% of families", "up by 60%" and "two in three families".
+type Form = count | share | change | ratio
+
+// Also returns how many of the words after the number belong to it.
+fn form_of(before: [Text], number: Int, after: [Text]) -> (Form, Int) {
+  match after {
+    ["%", "of", ..] => (:share, 1)
+    ["%", ..] => {
+      is_change = [before.last(), after.get(1)].any(it => it is some(word) and changes.has(word))
+      (if is_change { Form.change } else { :share }, 1)
+    }
+    ["in", ..] => {
+      (out_of, length) = number_at(after[1..])
+      if number < out_of <= 100 { (Form.ratio, 1 + length) } else { (:count, 0) }
+    }
+    else => (:count, 0)
+  }
 }
 
 // Whether the number between these words is all of its figure, and isn't negated.
@@ -87,8 +123,18 @@ pub fn mismatch(sentence: Str, checked: Assertion, unit: Unit) -> Text? {
   likeliest = all.first()
     else return "The sentence's figure couldn't be read. It's checked as {checked.label()}."
 
-  same = all.first_where(it => it.assertion == checked)
-    else return "The sentence seems to say {likeliest.assertion.label()}, but it's checked as {checked.label()}."
+  same = all.first_where(it => it.assertion == checked) else {
+    meant = likeliest.assertion
+    kind = if meant.is_share == checked.is_share {
+      ""
+    } else if checked.is_share {
+      "a share of "
+    } else {
+      "a count of "
+    }
+
+    return "The sentence seems to say {meant.label()}, but it's checked as {kind}{checked.label()}."
+  }
 
   said = try same.unit
   if said == unit { return none }
@@ -101,7 +147,13 @@ fn words_of(sentence: Str) -> List<Text> {
     plain = plain.replace(mark, " ")
   }
 
-  plain.words().list().map(word => Text(word))
+  spaced = " {plain.replace("%", " % ").words().list().join(" ")} "
+  spaced
+    .replace(" per cent ", " % ")
+    .replace(" percent ", " % ")
+    .words()
+    .list()
+    .map(word => Text(word))
 }
 
 // Returns the number that the words begin with, and how many of them it takes up, which may be

@@ -18,6 +18,27 @@ expect heard("Come and discover 12 gardens") == "exactly 12 ?"
 expect heard("A lot of families, up by 40%") == "nothing"
 expect heard("") == "nothing"
 
+test heard {
+  "67% of families came back"                  => "exactly 67% households"
+  "Over 60 per cent of families came back"     => "more than 60% households"
+  "Nearly seventy Percent of people"           => "nearly 70% people"
+  "Used by 60 % of homes"                      => "exactly 60% households"
+  "In 2026, 60%+ came back"                    => "at least 60% ?"
+  "A hundred per-cent."                        => "exactly 100% ?"
+  "60% of our 500 families"                    => "exactly 60% ?"
+  "60% of 500 families"                        => "exactly 60% households"
+  "We met 500 local families, 60% of them new" => "exactly 500 households"
+  "Up 40% to 500 families"                     => "exactly 500 households"
+  "We fed 60 per centre"                       => "exactly 60 ?"
+  "We helped over 50 in 2026"                  => "more than 50 ?"
+  "66.7% of families"                          => "nothing"
+  "101% of families"                           => "nothing"
+  "50–60% of families"                         => "nothing"
+  "We met 40% more families"                   => "nothing"
+  "Not 60% of families"                        => "nothing"
+  "Two in three families came back"            => "nothing"
+}
+
 test "a number too long to count doesn't overflow" {
   expect heard("9223372036854775807 million people") != ""
   expect heard("hundred ".repeat(40)) == "nothing"
@@ -31,6 +52,19 @@ test "a sentence is compared with what's checked" {
   expect mismatch("Over 600 families", over_500, :households)
     == "The sentence seems to say more than 600, but it's checked as more than 500."
   expect mismatch("Over 500 families", over_500, :people)
+    == "The sentence seems to count households, but its view counts people."
+}
+
+test "a percentage that's checked as a count is warned of, and so is the reverse" {
+  count = Assertion { wording: :more_than, figure: 60 }
+  share = Assertion { ..count, is_share: true }
+  sentence = "Over 60{each("%", " percent", " per cent")} of families came back"
+  expect mismatch(sentence, share, :households) is none
+  expect mismatch(sentence, count, :households)
+    == "The sentence seems to say more than 60%, but it's checked as a count of more than 60."
+  expect mismatch("Over 60 families came back", share, :households)
+    == "The sentence seems to say more than 60, but it's checked as a share of more than 60%."
+  expect mismatch(sentence, share, :people)
     == "The sentence seems to count households, but its view counts people."
 }
 

@@ -154,7 +154,7 @@ test "an older book or backup opens with the same counts, verdicts and names" {
 // The page wrote this before it knew of visits, newcomers or shares.
 const book_before_shares: [u8] = embed "book_before_shares.json"
 
-test "an older book's percentage is still checked as a count" {
+test "an older book's percentage is still checked as a count, and now has a warning" {
   tab = open_tab("/book")
   tab.store(:unsent, "evidence-book", book_before_shares.utf8_lossy())
   tab.visit("/")
@@ -162,4 +162,6 @@ test "an older book's percentage is still checked as a count" {
   expect tab.texts(css(".needed b")) == ["more than 2", "at least 15", "more than 2"]
   expect tab.texts(css(".claim .verdict")) == ["Supported", "Uncertain", "Supported"]
   expect tab.texts(css(".signature b")) == ["Ruth"]
+  expect tab.texts(css(".caveat"))
+    == ["The sentence seems to say more than 2%, but it's checked as a count of more than 2."]
 }
