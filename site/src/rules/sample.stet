@@ -104,13 +104,18 @@ fn add_events(edit records: Records) {
 fn add_views(edit contents: Contents) {
   year = Scope { from: date(1, 1), to: date(12, 31) }
   support: List<Id> = Program.all.map(program => Text(program.name))
+  families = Scope { ..year, unit: :households, programs: support }
+  children = Scope { ..year, programs: support, ages: [:child, :youth] }
   views: List<(Id, Text, Scope)> = [
-    ("families", "Families helped", Scope { ..year, unit: :households, programs: support }),
+    ("families", "Families helped", families),
     ("everyone", "Everyone we met", year),
     ("events", "Event visitors", Scope { ..year, programs: ["events"] }),
     ("homework", "Homework Club members", Scope { ..year, programs: ["homework"] }),
     ("hardship", "Food or money help", Scope { ..year, programs: ["pantry", "advice"] }),
     ("older", "Older neighbors", Scope { ..year, programs: support, ages: [:older] }),
+    ("newcomers", "New families since July", Scope { ..families, from: date(7, 1), newness: :new }),
+    ("regulars", "Children who came often", Scope { ..children, min_visits: 3 }),
+    ("back", "Families who came back", Scope { ..families, min_visits: 2 }),
   ]
   for (id, name, scope) in views { contents.put_view(id, SavedView { name, scope }) }
 }
@@ -122,10 +127,13 @@ fn add_statements(edit contents: Contents) {
     ("hardship", :more_than, 450, "More than 450 people came to us for food or money advice."),
     ("homework", :about, 150, "About 150 children found a quiet desk at Homework Club."),
     ("events", :at_least, 300, "Our community events drew at least 300 people."),
+    ("newcomers", :about, 80, "From July onward, about 80 families came for the first time."),
+    ("regulars", :more_than, 50, "More than 50 children came at least three times."),
+    ("back", :more_than, 80, "Over 80 per cent of families came back."),
   ]
   for i, (id, wording, figure, sentence) in statements {
     source = "Annual report, page {2 + i}"
-    assertion = Assertion { wording, figure }
+    assertion = Assertion { wording, figure, is_share: id == "back" }
     contents.put_statement(id, Statement { sentence, source, view_id: id, assertion })
   }
 }

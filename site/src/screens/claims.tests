@@ -5,7 +5,7 @@ with test_tabs
 
 test "a first visit shows the sample" {
   tab = open_tab("/")
-  expect tab.texts(css(".tally")) == ["3 supported", "1 uncertain", "1 contradicted"]
+  expect tab.texts(css(".tally")) == ["6 supported", "1 uncertain", "1 contradicted"]
 }
 
 test "each claim has its verdict and its figures" {

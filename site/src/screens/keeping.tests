@@ -9,10 +9,14 @@ with test_tabs
 test "the sample's correction makes its headline untrue" {
   tab = open_tab("/")
   tab.click("Try the correction")
-  expect tab.texts(css(".movement")) == ["Supported → Contradicted 501 households → 500 households"]
+  expect tab.texts(css(".movement")) == [
+    "Supported → Contradicted 501 households → 500 households",
+    "Supported 79 households → 78 households",
+    "Supported 83.4% (418 of 501 households) → 83.4% (417 of 500 households)",
+  ]
   tab.double_click("Merge")
   tab.visit("/")
-  expect tab.texts(css(".tally")) == ["2 supported", "1 uncertain", "2 contradicted"]
+  expect tab.texts(css(".tally")) == ["5 supported", "1 uncertain", "2 contradicted"]
   expect not tab.is_visible("Try the correction")
 }
 
