@@ -7,7 +7,10 @@ test "every screen fits a phone" {
   set_time_limit(120s)
   tab = open_tab("/")
   tab.resize(360, 740)
-  for path in ["/", "/claims/everyone", "/claims/back", "/views", "/views/families", "/records", "/log", "/book"] {
+  for path in [
+    "/", "/claims/everyone", "/claims/back", "/views", "/views/families", "/records", "/log",
+    "/book",
+  ] {
     tab.visit(path)
     expect not tab.overflows_horizontally(css("html"))
   }

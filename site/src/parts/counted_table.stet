@@ -11,7 +11,16 @@ import ../rules/working { first_dates, trails }
 import ../state
 import ./row_link { RowLink }
 
-data Row { code: Code, is_household: Bool, programs: Text, sign_ins: Int, visits: Range, first_date: Date, status: Text }
+data Row {
+  code: Code,
+  is_household: Bool,
+  programs: Text,
+  sign_ins: Int,
+  visits: Range,
+  first_date: Date,
+  status: Text,
+}
+
 pub Row is Fields
 
 pub view CountedTable(scope: Scope, tally: Tally) {

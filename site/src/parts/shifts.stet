@@ -19,9 +19,7 @@ pub view Shifts(shifts: [Shift]) {
           </span>
           " "
           <span class="muted">
-            if shift.before is some(was) and measure(was) != measure(now) {
-              "{measure(was)} → "
-            }
+            if shift.before is some(was) and measure(was) != measure(now) { "{measure(was)} → " }
             {measure(now)}
           </span>
         </div>

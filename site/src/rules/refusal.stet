@@ -33,7 +33,8 @@ pub fn Refusal.message(self) -> Text {
     :program_has_views => "A saved view counts this program. Change that view first."
     :view_has_claims => "A claim rests on this view. Tie it to another view first."
     :dates_reversed => "This view would end before it begins."
-    :newness_needs_date => "Give a From date, since those who came before it are the ones who are returning."
+    :newness_needs_date =>
+      "Give a From date, since those who came before it are the ones who are returning."
     :not_supported => "Only a supported claim can be signed off."
     :warning_unchecked => "This claim has a warning. Check that before you sign it."
     :already_imported => "This import has been made already. Choose the file again."

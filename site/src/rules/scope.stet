@@ -57,14 +57,15 @@ pub fn Scope.lacks_from_date(self) -> Bool { @newness != :either and @from is no
 // Whether it asks who is new or returning, of records in which everyone looks new.
 pub fn Scope.has_nothing_earlier(self, records: Records) -> Bool {
   claim result
-    == (@newness != :either and every _, activity in records.activities { not @is_earlier(activity) })
+    == (@newness != :either
+      and every _, activity in records.activities { not @is_earlier(activity) })
 
   @newness != :either and not records.activities.any((_, activity) => @is_earlier(activity))
 }
 
 // A share is out of these.
 pub fn Scope.everyone_who_came(self) -> Scope {
-  Scope { unit: @unit, programs: @programs, from: @from, to: @to }
+  Scope { unit: @unit, programs: @programs, from: @from, to: @to, min_visits: 1, newness: :either }
 }
 
 // Whether it asks about details that a head count can't give.

@@ -22,7 +22,8 @@ pub table Verdict | label: Str {
 }
 
 // A share's figure is a percentage, which share.stet judges. The rest of this file is about counts.
-pub data Assertion { wording: Wording, figure: Figure, is_share: Bool = false } where not is_share or figure <= 100
+pub data Assertion { wording: Wording, figure: Figure, is_share: Bool = false }
+  where not is_share or figure <= 100
 
 pub Assertion is Json
 

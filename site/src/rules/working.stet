@@ -54,7 +54,7 @@ pub data Working {
 }
 
 pub fn working(records: Records, scope: Scope, tally: Tally) -> Working {
-  var distinct = tally.confirmed, too_few_visits = 0
+  var distinct = copy tally.confirmed, too_few_visits = 0
   if scope.limits_visits_or_newness() {
     sieve = Sieve(records, scope)
     distinct = plain_tally(records, scope).confirmed
