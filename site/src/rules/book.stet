@@ -95,6 +95,9 @@ pub fn Book.apply(edit self, change: Change, reason: Str, at: Moment) {
 // too if the view's last earlier activity goes, since whoever signed never saw the warning about
 // that.
 fn still_stands(was: Contents, now: Contents, id: Id) -> Bool {
+  claim result
+    == (is_supported(now, id) and is_unaltered(was, now, id) and not is_newly_warned(was, now, id))
+
   statement = now.statements.get(id) else return false
   scope = now.views[statement.view_id].scope
   is_supported(now, id)
