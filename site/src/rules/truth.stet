@@ -1,11 +1,13 @@
 // What really happened, which the records only partly show. The page never runs any of this. It's
 // here to say what a range promises, without leaning on how it's counted.
-import ./count { Identity, came, fits_are_known, identify, shows_someone, plain_tally }
+import ./count { Identity, Tally, came, fits_are_known, identify, shows_someone, plain_tally }
+import ./limits { Sieve, meets_limits, signed_in_earlier, tally, visited, visits_of }
 import ./records { Activity, AgeBand, Id, Records, is_same_name }
 import ./register { Code }
 import ./scope { Scope }
 
 part proofs/truth
+part proofs/truth_of_limits
 
 // A person with nothing left blank.
 pub data Person { home: Code, age: AgeBand, area: Text }
@@ -48,7 +50,8 @@ pub spec fn Truth.counts_as(self, scope: Scope, code: Code) -> Code {
   if scope.unit == :households and @people.get(code) is some(person) { person.home } else { code }
 }
 
-// `reached` is the right answer to the scope's question: just the people or homes that it asks for.
+// `reached` is the right answer to the scope's question: just the people or homes that it asks for,
+// before any limit on visits or newness.
 pub spec fn Truth.answers(self, records: Records, scope: Scope, reached: Set<Code>) -> Bool {
   (every code, person in @people {
     if @attended(records, scope, code) and is_wanted(scope, person) {
@@ -88,5 +91,117 @@ pub proof fn range_holds_the_truth(
 
     if shows_someone(records, scope) { someone_came(records, scope, truth, reached) }
     nobody_else_came(records, scope, truth, reached)
+  }
+}
+
+pub spec fn Truth.was_at(self, id: Id, activity: Activity, code: Code) -> Bool {
+  activity.attendees.has(code) or @crowds.get(id) is some(crowd) and crowd.has(code)
+}
+
+// A home makes one visit if any of its members who are wanted came.
+pub spec fn Truth.made_visit(
+  self,
+  scope: Scope,
+  id: Id,
+  activity: Activity,
+  counted: Code,
+) -> Bool {
+  scope.covers(activity) and any code, person in @people {
+    @was_at(id, activity, code) and is_wanted(scope, person) and @counts_as(scope, code) == counted
+  }
+}
+
+pub spec fn Truth.visits(self, records: Records, scope: Scope, counted: Code) -> Int {
+  records.activities.entry_list().count(it => @made_visit(scope, it.key, it.value, counted))
+}
+
+// Any member's earlier visit makes a home returning.
+pub spec fn Truth.is_returning(self, records: Records, scope: Scope, counted: Code) -> Bool {
+  any id, activity in records.activities {
+    scope.is_earlier(activity) and any code, _ in @people {
+      @was_at(id, activity, code) and @counts_as(scope, code) == counted
+    }
+  }
+}
+
+// `kept` is just those of `reached` who really meet the scope's limits on visits and newness.
+pub spec fn Truth.keeps(
+  self,
+  records: Records,
+  scope: Scope,
+  reached: Set<Code>,
+  kept: Set<Code>,
+) -> Bool {
+  (every counted in kept { reached.has(counted) }) and every counted in reached {
+    kept.has(counted)
+      == (@visits(records, scope, counted) >= scope.min_visits
+        and (scope.newness == :either
+          or @is_returning(records, scope, counted) == (scope.newness == :returning)))
+  }
+}
+
+// The group counts the same unit as the view, and takes no activity or person that the view
+// doesn't.
+pub spec fn Truth.is_within(self, records: Records, group: Scope, scope: Scope) -> Bool {
+  group.unit == scope.unit
+    and (every _, activity in records.activities {
+      if group.covers(activity) { scope.covers(activity) }
+    })
+    and every _, person in @people {
+      if is_wanted(group, person) { is_wanted(scope, person) }
+    }
+}
+
+// The same harm is ruled out for what a view counts with all of its limits.
+pub proof fn view_holds_the_truth(
+  records: Records,
+  scope: Scope,
+  truth: Truth,
+  reached: Set<Code>,
+  kept: Set<Code>,
+) {
+  require truth.agrees_with(records) and truth.answers(records, scope, reached)
+  require truth.keeps(records, scope, reached, kept)
+  claim if tally(records, scope) returns counted {
+    counted.range.low <= kept.size <= counted.range.high
+  }
+
+  if scope.limits_visits_or_newness() {
+    group_holds_the_truth(records, scope, scope, truth, reached, kept)
+  } else {
+    range_holds_the_truth(records, scope, truth, reached)
+    all_are_kept(records, scope, truth, reached, kept)
+  }
+}
+
+// And for each group of its breakdown, where visits and newness go by the whole view.
+pub proof fn group_holds_the_truth(
+  records: Records,
+  scope: Scope,
+  group: Scope,
+  truth: Truth,
+  reached: Set<Code>,
+  kept: Set<Code>,
+) {
+  require truth.agrees_with(records) and truth.is_within(records, group, scope)
+  require truth.answers(records, group, reached) and truth.keeps(records, scope, reached, kept)
+  claim if Sieve(records, scope) returns sieve
+      and plain_tally(records, scope) returns whole_view
+      and plain_tally(records, group) returns plain
+      and sieve.sift(plain, whole_view) returns counted {
+    counted.range.low <= kept.size <= counted.range.high
+  }
+
+  if Sieve(records, scope) returns sieve
+      and plain_tally(records, scope) returns whole_view
+      and plain_tally(records, group) returns plain
+      and sieve.sift(plain, whole_view) returns counted {
+    range_holds_the_truth(records, group, truth, reached)
+    pigeonhole(kept.keys(), it => it, reached.keys())
+    certain_ones_are_kept(records, scope, group, truth, reached, kept, sieve, counted.confirmed)
+    wide = if scope.min_visits > 1 { scope } else { group }
+    listed =
+      counted.confirmed.keys() + counted.unconfirmed.keys().filter(it => not it.is_stranger())
+    nobody_else_is_kept(records, scope, group, wide, truth, reached, kept, sieve, listed)
   }
 }

@@ -170,7 +170,11 @@ test "with nothing missing, every count is exact and the groups leave nobody out
 }
 
 // If no truth could meet the proof's conditions, it would prove nothing.
-test "these populations meet the conditions of the proof" (visitors: Visitors, question: Question) {
+test "these populations meet the conditions of the proof" (
+  visitors: Visitors,
+  question: Question,
+  limits: Limits,
+) {
   records = written_down(visitors)
   var truth = Truth { people: Map(), crowds: Map() }
   for i, it in visitors {
@@ -187,6 +191,12 @@ test "these populations meet the conditions of the proof" (visitors: Visitors, q
 
   claim truth.agrees_with(records)
   claim truth.answers(records, question.scope(records), question.true_answer(visitors))
+  claim truth.keeps(
+    records,
+    limits.scope(question, records),
+    question.true_answer(visitors),
+    limits.true_answer(question, visitors),
+  )
 }
 
 type FewVisits = Int where 1 <= it <= 3
