@@ -42,6 +42,15 @@ pub fn shifts_between(was: Contents, now: Contents) -> List<Shift> {
   for id, _ in now.statements {
     invariant every shift in shifts { not _rest.has(shift.statement_id) }
 
+    // This spares the prover a long search.
+    invariant every done, _ in now.statements {
+      _rest.has(done) or was.standing(done) == now.standing(done) or any shift in shifts {
+        shift.statement_id == done
+          and shift.before == was.standing(done)
+          and shift.after == now.standing(done)
+      }
+    }
+
     before = was.standing(id)
     if now.standing(id) is some(after) and before != after {
       shifts.push(Shift { statement_id: id, before, after })
