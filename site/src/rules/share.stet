@@ -93,6 +93,9 @@ pub fn judge_share(assertion: Assertion, share: Share?) -> Verdict {
   }
 
   Share { low, high } = share else return :contradicted
+
+  // A share between the ends passes each mark that the low end does, and none that the high end
+  // doesn't. So only the ends need trying.
   prove every truth: Fraction {
     if is_at_most(low, truth) and is_at_most(truth, high) {
       passes_marks(low, truth, assertion.figure) and passes_marks(truth, high, assertion.figure)

@@ -202,6 +202,18 @@ pub proof fn group_holds_the_truth(
     wide = if scope.min_visits > 1 { scope } else { group }
     listed =
       counted.confirmed.keys() + counted.unconfirmed.keys().filter(it => not it.is_stranger())
+
+    // This spares the prover a long search.
+    prove every it: Identity {
+      if (plain.confirmed.has(it) or plain.unconfirmed.has(it))
+          and not it.is_stranger()
+          and meets_limits(records, scope, :maybe, it) {
+        listed.has(it)
+      }
+    } by {
+      prove counted.confirmed.has(it) or counted.unconfirmed.has(it)
+    }
+
     nobody_else_is_kept(records, scope, group, wide, truth, reached, kept, sieve, listed)
   }
 }

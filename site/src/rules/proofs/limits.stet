@@ -44,13 +44,6 @@ proof fn newness_changes_no_visit(
   claim signed_in_earlier(records, asked, identity) == signed_in_earlier(records, scope, identity)
   claim visits_of(records, asked, :yes, identity) == visits_of(records, scope, :yes, identity)
 
-  prove every code: Code { came(records, asked, code) == came(records, scope, code) }
-  prove every code, participant in records.participants.entries {
-    if came(records, scope, code) {
-      asked.fit(records, participant) == scope.fit(records, participant)
-    }
-  }
-
   count_same(
     records.activities.entry_list(),
     it => visited(records, asked, :yes, it.value, identity),
@@ -83,9 +76,6 @@ proof fn newness_only_splits(records: Records, scope: Scope, asked: Scope, ident
       and signed_in_earlier(records, scope, identity) == (asked.newness == :returning))
 
   fits_were_found(records, scope)
-  fits_were_found(records, asked)
   newness_changes_no_visit(records, scope, asked, identity)
   confirmed_one_visited(records, scope, identity)
-  prove plain_tally(records, asked).confirmed.has(identity)
-    == plain_tally(records, scope).confirmed.has(identity)
 }

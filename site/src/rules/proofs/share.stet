@@ -25,6 +25,7 @@ proof fn larger_passes_marks(a: Fraction, b: Fraction, figure: Int) {
   require is_at_most(a, b)
   claim passes_marks(a, b, figure)
 
+  // The same argument does for each mark.
   larger_passes_mark(a, b, figure * 9)
   larger_passes_mark(a, b, figure * 10 - 5)
   larger_passes_mark(a, b, figure * 10)

@@ -26,16 +26,6 @@ proof fn all_are_kept(
   require truth.answers(records, scope, reached) and truth.keeps(records, scope, reached, kept)
   require not scope.limits_visits_or_newness()
   claim kept.size == reached.size
-
-  prove every counted in reached { truth.visits(records, scope, counted) >= 1 } by {
-    count_range(
-      records.activities.entry_list(),
-      it => truth.made_visit(scope, it.key, it.value, counted),
-    )
-  }
-
-  pigeonhole(kept.keys(), it => it, reached.keys())
-  pigeonhole(reached.keys(), it => it, kept.keys())
 }
 
 // The real people or homes behind a scope's strangers.
@@ -116,10 +106,6 @@ proof fn unknown_home_is_listed(
 ) {
   require plain.unconfirmed.has(identity) and identity.is_stranger()
   claim truth.strangers(records, scope, plain).has(truth.behind(identity))
-
-  unknown = plain.unconfirmed.keys().filter(it => it.is_stranger())
-  prove unknown.has(identity)
-  prove unknown.map(it => truth.behind(it)).has(truth.behind(identity))
 }
 
 proof fn head_is_listed(
@@ -136,7 +122,6 @@ proof fn head_is_listed(
 
   uncoded = truth.uncoded(scope, records.activities.entry_list())
   prove uncoded.has(code)
-  prove uncoded.map(it => truth.counts_as(scope, it)).has(truth.counts_as(scope, code))
 }
 
 spec fn Truth.earlier_crowd_in(self, scope: Scope, held: MapEntry<Id, Activity>) -> [Code] {
@@ -219,20 +204,6 @@ proof fn earlier_strangers_are_listed(records: Records, scope: Scope, truth: Tru
 proof fn earlier_sign_in_is_true(records: Records, scope: Scope, truth: Truth, counted: Code) {
   require truth.agrees_with(records) and signed_in_earlier(records, scope, named(scope, counted))
   claim truth.is_returning(records, scope, counted)
-
-  prove every code, participant in records.participants.entries {
-    every id, activity in records.activities {
-      if identify(scope.unit, code, participant) == named(scope, counted)
-          and scope.is_earlier(activity)
-          and activity.attendees.has(code) {
-        truth.is_returning(records, scope, counted)
-      }
-    }
-  } by {
-    prove truth.people.has(code)
-      and truth.was_at(id, activity, code)
-      and truth.counts_as(scope, code) == counted
-  }
 }
 
 proof fn earlier_unknown_home_is_listed(
@@ -244,10 +215,6 @@ proof fn earlier_unknown_home_is_listed(
 ) {
   require sieve.came_earlier.has(identity) and identity.is_stranger()
   claim truth.earlier_strangers(records, scope, sieve).has(truth.behind(identity))
-
-  unknown = sieve.came_earlier.keys().filter(it => it.is_stranger())
-  prove unknown.has(identity)
-  prove unknown.map(it => truth.behind(it)).has(truth.behind(identity))
 }
 
 proof fn earlier_head_is_listed(
@@ -264,7 +231,6 @@ proof fn earlier_head_is_listed(
 
   uncoded = truth.earlier_uncoded(scope, records.activities.entry_list())
   prove uncoded.has(code)
-  prove uncoded.map(it => truth.counts_as(scope, it)).has(truth.counts_as(scope, code))
 }
 
 proof fn sure_visits_were_made(records: Records, scope: Scope, truth: Truth, counted: Code) {
@@ -276,8 +242,6 @@ proof fn sure_visits_were_made(records: Records, scope: Scope, truth: Truth, cou
     if came(records, scope, code) and scope.fit(records, participant) == :yes {
       is_wanted(scope, truth.people[code])
     }
-  } by {
-    reads_rightly(records, scope, truth, code)
   }
 
   counts_no_more(
@@ -360,7 +324,6 @@ proof fn is_listed(records: Records, scope: Scope, group: Scope, truth: Truth, i
   reads_rightly(records, group, truth, code)
   reads_rightly(records, scope, truth, code)
   prove came(records, group, code) and came(records, scope, code)
-  prove visited(records, scope, :maybe, records.activities[id], identity)
   count_range(
     records.activities.entry_list(),
     it => visited(records, scope, :maybe, it.value, identity),
