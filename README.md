@@ -37,11 +37,12 @@ A first visit opens on a made-up charity. Press **Try the correction** to see it
 The proofs are about site/src/rules, and cover calls that return. All that the page draws is only
 tested, by reading it back and comparing it with answers that were worked out by hand.
 
-**Everyone counts once.** It's proved that the people or households that are counted by code are
-exactly those who fit the view and signed in at one of its activities, each once. Someone fits only
-if each detail that the view asks about was recorded and is wanted, and is ruled out only by a
-recorded detail. Comparing areas by name is only tested, as are the sum and the list of sign-ins that
-explain a count.
+**Everyone counts once.** This rule and the one on head counts are about a view before any limit on
+visits or newness, which come below. It's proved that the people or households that are counted by
+code are exactly those who fit the view and signed in at one of its activities, each once. Someone
+fits only if each detail that the view asks about was recorded and is wanted, and is ruled out only
+by a recorded detail. Comparing areas by name is only tested, as are the sum and the list of
+sign-ins that explain a count.
 
 **A merge loses nothing but the duplicate.** It's proved that merging participants moves the
 duplicate's sign-ins and no others, and that merging households moves its members and no others. The
@@ -82,12 +83,19 @@ in and has no household. With either limit:
   of "returning" by one.
 - No high end passes that of the same view without these two limits.
 
-A breakdown splits just those whom the view counts, so visits and newness are judged on the whole
-view. The true count lies within the range, in every group too, and with nothing missing the range is
-one number. Nobody is both new and returning, and with nothing missing the two add up.
+It's proved that a view's ends are just these, that they're one number if there are no strangers and
+nobody is in doubt, and that the true count lies within them, on the same suppositions as above. It's
+also proved that nobody who is counted by code is both new and returning, and that those two add up
+to the ones counted by code without that limit.
 
-If no activity is earlier, everyone looks new, so claims on a new or returning view get a warning.
-When that warning appears, a name on the claim comes off.
+A breakdown splits just those whom the view counts, so visits and newness are judged on the whole
+view. It's proved that the true count lies within the range of any group that's a part of its view.
+Choosing the groups, and their being one number when nothing is missing, are only tested, on made-up
+populations too. So are the sum of whom each limit leaves out, and the list of visits and first
+dates.
+
+If no activity is earlier, everyone looks new. It's proved that a claim on a new or returning view
+then has a warning, and that such a view can't be saved without a From date.
 
 **A claim can be a share,** which is a whole percentage from 0 to 100. It's the view's count out of
 everyone who came, meaning the same view with no limit on age, area, visits or newness. It runs from
@@ -96,11 +104,18 @@ stops at 100%. If nobody came, the claim is contradicted.
 
 A share is shown to one decimal place beside both counts, and is judged unrounded. "Exactly" means
 that it rounds to the figure, with halves going up, and "nearly" runs from nine tenths of the figure
-to anything below it. The log and the forecasts tell of a share whenever either count moves.
+to anything below it. The other wordings are as they are for counts.
+
+It's proved that a share has those two counts and those ends, and that the true share lies within
+them if each true count is in its range. It's proved that a claim is supported just when every share
+in the range makes it true, and contradicted just when none does or nobody came. The log's proof,
+below, covers a move in either count. Rounding a share to show it is only tested.
 
 "60%", "60 percent" and "60 per cent" fill in the form as a share. A percentage that's checked as a
-count gets a warning, and so does the reverse. **"Two in three" isn't understood,** so enter its
-percentage by hand.
+count gets a warning, and so does the reverse. That's a guess, which is only tested. **"Two in three"
+isn't understood,** and nor is "66.7%" or "up by 40%". Each gets the warning that its figure couldn't
+be read, and is left for you to enter. Other fractions, such as "two out of three", may be misread
+as a count, so write them as percentages.
 
 **An import overwrites nothing.** It's proved that after an import every record, sign-in and merge is
 still there, with each detail that it had, and that views and claims are untouched. That includes a
@@ -149,15 +164,16 @@ A removed claim is named only in the entry's summary. The summary's words, and b
 correction for a setback, are only tested.
 
 **A name stays only on what was signed.** It's proved that only a supported claim can be signed off,
-and that a change takes a name off just when the claim is no longer supported, has been edited, or
-has had its view's question changed. That the sentence signed is the one on the screen is only
-tested. A restored backup's log and names are taken as they are.
+and that a change takes a name off just when the claim is no longer supported, has been edited, has
+had its view's question changed, or has just been warned that nothing is earlier. That the sentence
+signed is the one on the screen is only tested. A restored backup's log and names are taken as they
+are.
 
-**A warning has to be checked.** It's proved that a claim with a warning is signed only by someone who
-says that they've checked it, that a signature records that just when there was a warning, and that
-any other supported claim can be signed. Which claims get a warning is the guess above. The form's
-box is only tested, as is its clearing when the claim changes. Names from before there was a box
-stay, and don't say that a warning was checked.
+**A warning has to be checked.** It's proved that a claim with a warning is signed only by someone
+who says that they've checked it, that a signature records that just when there was a warning, and
+that any other supported claim can be signed. Which sentences get a warning is the guess above. The
+form's box is only tested, as is its clearing when the claim changes. Names from before there was a
+box stay, and don't say that a warning was checked.
 
 **Exports withhold small groups.** These are proved of the figures prepared for an export:
 
@@ -188,10 +204,24 @@ has a view.
 
 - A head count is of those who gave no code, so an activity can have a sign-in sheet as well.
 - "Over 500" needs 501. "About" allows a tenth of the figure either way. "Nearly" and "almost" are
-  true from nine tenths of the figure, rounded down, to one below it. A claim that was saved as "about"
-  stays so, with a warning if its sentence says "nearly".
+  true from nine tenths of the figure, rounded down, to one below it. A claim that was saved as
+  "about" stays so, with a warning if its sentence says "nearly".
 - A household is helped if any member came. Each person has one household and one age band, for all
   dates, and their area is their household's. Areas that differ only in capitals are one area.
+- A stranger "may fit" a view unless a recorded age rules them out. A person with no household is one
+  stranger however often they came, and is also one earlier stranger if they came earlier.
+- In a breakdown with a limit on visits, any of the view's strangers may be the visit that someone in
+  a group lacks, so each raises every group's high end, up to its count without the limits. With only
+  a limit on newness, just the group's own strangers and the earlier ones do.
+- An earlier activity that nobody came to is still earlier, so it stops the warning of nothing
+  earlier.
+- In a view's sum, someone whom both limits leave out is taken off for their visits. In its list,
+  "First came" is the first sign-in to the view's programs, even before its dates, and by any member
+  of a household. Visits are a range if a missing age or area leaves some in doubt.
+- A share is out of people of every age and area. So "60% of children came back", on a view of
+  children, is checked as 60% of everyone who came. The form and the evidence say what it's out of.
+- If a sentence has a count of people or households and then a percentage, the form takes the count.
+  It can be changed to the share with no warning.
 - An empty group is withheld like any other small one, so a blank doesn't show that someone is there.
 - A code that has been merged goes on standing for the one that was kept, even in a later import, and
   even after that one is removed. A new sign-in under either code then brings back the kept one.
@@ -199,22 +229,23 @@ has a view.
 - An import adds records and fills in blanks. One bad row stops all of it, and so does one that
   could be for either of two activities with the same program, title and date.
 - An activity keeps a program, date and title that it has had even if that program has since been
-  removed, or another has taken its name. So a late row still finds it, and other rows under that name
-  go to a new program, or to the one that has the name today.
+  removed, or another has taken its name. So a late row still finds it, and other rows under that
+  name go to a new program, or to the one that has the name today.
 - A row is bad if it has a mark such as "-" or "n/a" for a code or an area, an age over 125, or a
   household with no participant. A column that isn't the template's is named, and left out.
 - A head count is blank until one is recorded, and a blank counts as nobody. Emptying a recorded one
   corrects it to 0. A 0 on a sheet is a blank, but a 0 in a book saved before blanks were kept apart
   is a count. An import says how many of its head counts it left unused.
-- Removing isn't erasing. A removed participant's code, and what sheets said of them, stay in the book
-  and its backups, and the form that removes them says so.
+- Removing isn't erasing. A removed participant's code, and what sheets said of them, stay in the
+  book and its backups, and the form that removes them says so.
 - Escape closes a form as Cancel does, and drops what was typed.
 - Undo goes back up to 30 changes. A reload, or a change in another tab, clears it. A name or a code
   that was only given in a change that's been undone is forgotten.
 - A tab that turns out to be behind another catches up, and asks you to try again. While the saved
   book can't be read, it can be downloaded or replaced, but nothing else is saved.
 - A form can't be saved once another tab has changed the record that it was opened on.
-- The log and the sign-offs are a working record, and aren't proof against someone who edits a backup.
+- The log and the sign-offs are a working record, and aren't proof against someone who edits a
+  backup.
 
 ## The code
 
