@@ -12,7 +12,8 @@ test "merging two households in a claim's evidence makes it untrue" {
   tab.type("H3 is the same household as", "h2")
   tab.click("Merge")
   expect tab.texts(css(".finding .verdict")) == ["Contradicted"]
-  expect tab.texts(css("tbody tr")) == ["H1 Advice, Food Once 4", "H2 Advice, Food Once 3"]
+  expect tab.texts(css("tbody tr"))
+    == ["H1 Advice, Food Once 4 3 2026-01-10", "H2 Advice, Food Once 3 3 2026-01-10"]
   expect tab.has_text(css(".toast"), "Now contradicted: “We helped over two families.”")
 }
 
