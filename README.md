@@ -25,9 +25,9 @@ A first visit opens on a made-up charity. Press **Try the correction** to see it
 - **Views** are saved counts of people or households, limited by program, date, area or age, to
   those with at least so many visits, or to those who are new or returning. Open one to break it
   down and export that as CSV.
-- **Claims** ties each sentence to a view, as a count or as a share. Open one for its sum, its list
-  of who was counted, and its history. If it's supported, you can put your name to it, once you've
-  checked any warning.
+- **Claims** ties each sentence to a view, as a count, or as a share of everyone who came or of
+  another view. Open one for its sum, its list of who was counted, and its history. If it's
+  supported, you can put your name to it, once you've checked any warning.
 - **Log** lists each change, with its note and the claims that it moved. An undo is logged too.
 - **Book** has backups. The book is kept only in this browser, which allows it about 5 MB. One with
   40,000 imported sign-ins took 1.4 MB.
@@ -98,9 +98,11 @@ If no activity is earlier, everyone looks new. It's proved that a claim on a new
 then has a warning, and that such a view can't be saved without a From date.
 
 **A claim can be a share,** which is a whole percentage from 0 to 100. It's the view's count out of
-everyone who came, meaning the same view with no limit on age, area, visits or newness. It runs from
-the part's low end over the whole's high end, to the part's high end over the whole's low end, and
-stops at 100%. If nobody came, the claim is contradicted.
+a whole, which you choose under **Out of**. That starts as everyone who came, meaning the same view
+with no limit on age, area, visits or newness. Or it's any saved view that counts the same thing,
+people or households. The share runs from the part's low end over the whole's high end, to the part's
+high end over the whole's low end, and stops at 100%. If the whole counts nobody, the claim is
+contradicted.
 
 A share is shown to one decimal place beside both counts, and is judged unrounded. "Exactly" means
 that it rounds to the figure, with halves going up, and "nearly" runs from nine tenths of the figure
@@ -218,8 +220,18 @@ has a view.
 - In a view's sum, someone whom both limits leave out is taken off for their visits. In its list,
   "First came" is the first sign-in to the view's programs, even before its dates, and by any member
   of a household. Visits are a range if a missing age or area leaves some in doubt.
-- A share is out of people of every age and area. So "60% of children came back", on a view of
-  children, is checked as 60% of everyone who came. The form and the evidence say what it's out of.
+- What a share is out of is never guessed from its sentence. So "60% of children came back" is
+  checked as 60% of everyone who came, until you choose a view of children under Out of.
+- A share can be out of a view that doesn't take in all of its own, such as children out of older
+  neighbors. It's still one count over the other, stopping at 100%, but it has a warning. That goes
+  by the two views' limits, and not by who happens to have come. There's no warning if the claim's
+  view is at least as narrow in programs, dates, areas, ages and visits, and, where the whole is of
+  the new or the returning, asks the same with the same programs and From date.
+- A share rests on the view that it's out of, as it does on its own. That view can't be removed, a
+  change to its question takes a name off, and its having nothing earlier gives a warning.
+- Neither of a share's two views can be switched between people and households. Set the share to
+  "Everyone who came" first. In a claim's form, choosing a view of the other kind does that.
+- If the whole may be nobody, as with 0–3 people, the share's high end is 100%, even for a part of 0.
 - If a sentence has a count of people or households and then a percentage, the form takes the count.
   It can be changed to the share with no warning.
 - An empty group is withheld like any other small one, so a blank doesn't show that someone is there.
