@@ -169,3 +169,19 @@ test "an older book's percentage is still checked as a count, and now has a warn
   expect tab.texts(css(".caveat"))
     == ["The sentence seems to say more than 2%, but it's checked as a count of more than 2."]
 }
+
+// The page wrote this, of the made-up charity, before a share could be out of a view.
+const sample_before_wholes: [u8] = embed "sample_before_wholes.json"
+
+test "an older book's share is still out of everyone who came" {
+  set_time_limit(120s)
+  tab = open_tab("/book")
+  tab.store(:unsent, "evidence-book", sample_before_wholes.utf8_lossy())
+  tab.visit("/")
+  expect tab.texts(css(".tally")) == ["6 supported", "1 uncertain", "1 contradicted"]
+  tab.visit("/claims/back")
+  expect tab.texts(css(".sentence")) == ["Over 80 per cent of families came back."]
+  expect tab.texts(css(".finding .verdict")) == ["Supported"]
+  expect tab.texts(css(".found b")) == ["83.4% (418 of 501 households)"]
+  expect tab.has_text(css(".basis"), "Out of everyone who came")
+}
