@@ -36,6 +36,7 @@ pub spec fn is_unaltered(was: Contents, now: Contents, id: Id) -> Bool {
     and now.statements.get(id) is some(after)
     and before == after
     and was.views[before.view_id].scope == now.views[after.view_id].scope
+    and if before.out_of is some(whole) { was.views[whole].scope == now.views[whole].scope }
 }
 
 // The warning that everyone looks new wasn't on this claim, and now it is.
@@ -70,7 +71,7 @@ pub fn Book.apply(edit self, change: Change, reason: Str, at: Moment) {
   // Nobody's name is left on a claim that the records no longer support.
   claim identical(self, old self) or every id, _ in @sign_offs { is_supported(@contents, id) }
 
-  // A name stays just while its claim is supported, and has the same words and the same scope,
+  // A name stays just while its claim is supported, and has the same words and the same scopes,
   // and until it's warned that everyone looks new.
   claim identical(self, old self) or every id: Id {
     @sign_offs.get(id)
@@ -91,9 +92,9 @@ pub fn Book.apply(edit self, change: Change, reason: Str, at: Moment) {
   @contents = contents
 }
 
-// A sign-off was given to one sentence and one view, so it lapses if either is changed. It lapses
-// too if the view's last earlier activity goes, since whoever signed never saw the warning about
-// that.
+// A sign-off was given to one sentence and the views that it rests on, so it lapses if any of them
+// is changed. It lapses too if a view's last earlier activity goes, since whoever signed never saw
+// the warning about that.
 fn still_stands(was: Contents, now: Contents, id: Id) -> Bool {
   claim result
     == (is_supported(now, id) and is_unaltered(was, now, id) and not is_newly_warned(was, now, id))
@@ -103,6 +104,7 @@ fn still_stands(was: Contents, now: Contents, id: Id) -> Bool {
   is_supported(now, id)
     and was.statements.get(id) == statement
     and was.views.get(statement.view_id)?.scope == scope
+    and was.whole_view(statement)?.scope == now.whole_view(statement)?.scope
     and (scope.has_nothing_earlier(was.records) or not scope.has_nothing_earlier(now.records))
 }
 

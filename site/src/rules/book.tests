@@ -1,5 +1,7 @@
-import ./contents { SavedView }
-import ./fixtures { activity, new_families, small_contents, statement }
+import ./contents { SavedView, Statement }
+import ./fixtures {
+  activity, half_came_back, new_families, small_contents, south_families, statement,
+}
 import ./log { history_of, setback_of }
 import ./records { Household, Participant }
 import ./register { Code }
@@ -84,6 +86,23 @@ test "a sign-off lapses when the claim loses support, is reworded, or has its vi
   expect not is_still_signed_after(:save_view("helped", wider))
 }
 
+test "a share's name comes off if its whole is changed, even to the same count, but not renamed" {
+  var book = Book(half_came_back())
+  book.sign_off("extra", "Ruth", Moment.epoch())
+  book.make(:save_view("whole", SavedView { name: "Renamed", scope: south_families }))
+  expect book.sign_offs.has("extra") and book.log[0].shifts.is_empty()
+
+  wider = Scope { ..south_families, areas: ["South", "East"] }
+  book.make(:save_view("wider", SavedView { name: "Wider", scope: wider }))
+  book.make(
+    each(
+      Change.save_view("whole", SavedView { name: "Renamed", scope: wider }),
+      :save_statement("extra", Statement { ..book.contents.statements["extra"], out_of: "wider" }),
+    )
+  )
+  expect book.contents.standing("extra")?.verdict == :supported and book.sign_offs.is_empty()
+}
+
 test "an import of an earlier visit contradicts a claim of newcomers, and is blamed for it" {
   var book = Book(new_families("2026-03-01", "One family came for the first time", 1))
   book.sign_off("extra", "Ruth", Moment.epoch())
@@ -119,6 +138,17 @@ test "a book reads back as it was saved, but not if it's been made to break a ru
   expect json.try_decode<Book>(text) == book
   expect json.try_decode<Book>(text.replace(`"view_id":"helped"`, `"view_id":"lost"`)) is none
   expect json.try_decode<Book>(text.replace(`["A","D"]`, `["A","Z"]`)) is none
+}
+
+test "so does a share's whole, unless it's missing, of the other unit, or on a count" {
+  book = Book(half_came_back())
+  text = json.encode(book)
+  expect json.try_decode<Book>(text) == book
+  for whole in ["lost", "everyone"] {
+    expect json.try_decode<Book>(text.replace(`"out_of":"whole"`, "\"out_of\":\"{whole}\"")) is none
+  }
+
+  expect json.try_decode<Book>(text.replace(`"is_share":true`, `"is_share":false`)) is none
 }
 
 test "a 0 in an older book may have been a correction, so it isn't read as a blank" {

@@ -15,7 +15,15 @@ import ./verdict { Assertion, Verdict, judge }
 pub data SavedView { name: Text, scope: Scope }
 
 // The page calls this a claim, but that word is Stet's own. `source` says where it's published.
-pub data Statement { sentence: Text, source: Text = "", view_id: Id, assertion: Assertion }
+pub data Statement {
+  sentence: Text,
+  source: Text = "",
+  view_id: Id,
+  assertion: Assertion,
+  out_of: Id? = none,  // A share is out of this view, or else of everyone who came.
+} where out_of is none or assertion.is_share
+
+pub fn Statement.rests_on(self, view_id: Id) -> Bool { @view_id == view_id or @out_of == view_id }
 
 // How a claim stands against the records at one time.
 pub data Standing {
@@ -55,10 +63,21 @@ pub type Contents {
 }
   // Every claim has evidence to open.
   claim every _, statement in @statements { @views.has(statement.view_id) }
+  // So has a share's whole, and people are never taken out of households, or the reverse.
+  claim every _, statement in @statements {
+    if statement.out_of is some(whole) {
+      @views.has(whole) and @views[whole].scope.unit == @views[statement.view_id].scope.unit
+    }
+  }
 
 pub Contents is Json
 
 pub fn Contents.new(records: Records = Records()) -> Contents { Contents { records } }
+
+// The saved view that a claim is a share of, if one was chosen.
+pub fn Contents.whole_view(self, statement: Statement) -> read SavedView? {
+  @views.get(try statement.out_of)
+}
 
 // A verdict is always worked out afresh, so it can't fall behind the records.
 pub fn Contents.standing(self, id: Id) -> Standing? {
@@ -78,23 +97,38 @@ pub fn Contents.standing(self, id: Id) -> Standing? {
 
   claim if result is some(standing) and standing.assertion.is_share {
     standing.whole is some(whole)
-      and whole
-        == tally(@records, Scope {
-          ..@views[@statements[id].view_id].scope,
-          ages: [],
-          areas: [],
-          min_visits: 1,
-          newness: :either,
-        }).range
       and standing.verdict == judge_share(standing.assertion, share_of(standing.range, whole))
   }
 
-  Statement { sentence, view_id, assertion, .. } = try @statements.get(id)
+  claim if result is some(standing)
+      and standing.assertion.is_share
+      and @statements[id].out_of is none {
+    standing.whole
+      == tally(@records, Scope {
+        ..@views[@statements[id].view_id].scope,
+        ages: [],
+        areas: [],
+        min_visits: 1,
+        newness: :either,
+      }).range
+  }
+
+  claim if result is some(standing) and @statements[id].out_of is some(chosen) {
+    standing.whole == tally(@records, @views[chosen].scope).range
+  }
+
+  statement = try @statements.get(id)
+  Statement { sentence, view_id, assertion, .. } = statement
   scope = @views[view_id].scope
   range = tally(@records, scope).range
-  whole = if assertion.is_share { tally(@records, scope.everyone_who_came()).range } else { none }
+  whole = if assertion.is_share {
+    tally(@records, @whole_view(statement)?.scope else scope.everyone_who_came()).range
+  } else {
+    none
+  }
+
   verdict = match whole {
-    some(everyone) => judge_share(assertion, share_of(range, everyone))
+    some(all) => judge_share(assertion, share_of(range, all))
     none => judge(assertion, range)
   }
 
@@ -141,16 +175,37 @@ pub fn Contents.put_view(edit self, id: Id, saved: SavedView) {
     fail Refusal.name_taken(saved.name)
   }
 
+  // A share of its own view has no other to disagree with.
+  if @views.get(id)?.scope.unit != saved.scope.unit
+      and @statements.any(
+        (_, it) => it.rests_on(id) and (it.out_of else it.view_id) != it.view_id
+      ) {
+    fail Refusal.unit_is_shared
+  }
+
   @views[id] = saved
 }
 
 pub fn Contents.remove_view(edit self, id: Id) {
-  if @statements.any((_, statement) => statement.view_id == id) { fail Refusal.view_has_claims }
+  if @statements.any((_, statement) => statement.rests_on(id)) { fail Refusal.view_has_claims }
   @views.retain((other, _) => other != id)
 }
 
 pub fn Contents.put_statement(edit self, id: Id, statement: Statement) {
-  if not @views.has(statement.view_id) { fail Refusal.gone }
+  claim succeeds
+    == (@views.has(statement.view_id)
+      and if statement.out_of is some(whole) {
+        @views.has(whole) and @views[whole].scope.unit == @views[statement.view_id].scope.unit
+      })
+
+  claim if succeeds { @statements.get(id) == statement }
+
+  part = @views.get(statement.view_id) else fail Refusal.gone
+  if statement.out_of is some(chosen) {
+    whole = @views.get(chosen) else fail Refusal.gone
+    if whole.scope.unit != part.scope.unit { fail Refusal.units_differ }
+  }
+
   @statements[id] = statement
 }
 

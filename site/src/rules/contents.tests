@@ -1,4 +1,7 @@
-import ./fixtures { contents_with, day, percent, small_contents, statement, support }
+import ./fixtures {
+  came_back, contents_with, day, half_came_back, percent, small_contents, statement, support,
+}
+import ./words { measure }
 
 test "each claim is judged by its own view" {
   contents = small_contents()
@@ -60,4 +63,55 @@ test "a share is judged by both of its counts" {
   expect share_standing(regulars, percent(:at_least, 10))?.verdict == :uncertain
   later = Scope { from: day("2030-01-01"), to: day("2030-12-31") }
   expect share_standing(later, percent(:at_most, 10))?.verdict == :contradicted
+}
+
+fn outcome(whole: Scope, assertion: Assertion) -> Text? {
+  standing = try came_back(whole, "Some came back.", assertion).standing("extra")
+  "{standing.verdict.name}: {measure(standing)}"
+}
+
+test "a share out of a view that's a range is judged by both of its ends" {
+  adults = Scope { ages: [:adult] }
+  expect outcome(adults, percent(:at_least, 10)) == "supported: 10.5–100.0% (2–18 of 2–19 people)"
+  expect outcome(adults, percent(:at_least, 11)) == "uncertain: 10.5–100.0% (2–18 of 2–19 people)"
+}
+
+test "the view that a share is out of keeps all of its limits" {
+  returning = Scope { ..support, from: day("2026-03-01"), newness: :returning }
+  expect outcome(returning, percent(:exactly, 50)) == "supported: 50.0% (1 of 2 people)"
+}
+
+test "a share of a view that counts nobody is contradicted, and one that may is left open" {
+  expect outcome(Scope { ..support, ages: [:youth] }, percent(:at_most, 10))
+    == "contradicted: no share (0 of 0 people)"
+  expect outcome(Scope { ages: [:youth] }, percent(:at_most, 10))
+    == "uncertain: 0.0–100.0% (0–16 of 0–17 people)"
+}
+
+test "a share is out of a view that's in the book, and counts the same thing" {
+  var contents = half_came_back()
+  share = copy contents.statements["extra"]
+  expect contents.put_statement("new", Statement { ..share, out_of: "lost" }) fails Refusal.gone
+  expect contents.put_statement("new", Statement {
+    ..share,
+    out_of: "everyone",
+  }) fails Refusal.units_differ
+}
+
+test "a share's two views stay, and keep their unit, until it's out of everyone who came" {
+  var contents = half_came_back()
+  id: Id = each("extra", "whole")
+  people = SavedView { name: "People", scope: support }
+  expect contents.remove_view(id) fails Refusal.view_has_claims
+  expect contents.put_view(id, people) fails Refusal.unit_is_shared
+  contents.put_statement("extra", Statement { ..contents.statements["extra"], out_of: none })
+  contents.put_view(id, people)
+  contents.remove_view("whole")
+}
+
+test "a view that's a share of itself can change its unit" {
+  var contents = half_came_back()
+  contents.put_statement("extra", Statement { ..contents.statements["extra"], out_of: "extra" })
+  contents.put_view("extra", SavedView { name: "Extra", scope: support })
+  expect contents.standing("extra").map(measure) == "100.0% (4 of 4 people)"
 }

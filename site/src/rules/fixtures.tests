@@ -80,3 +80,23 @@ pub fn new_families(from: Str, sentence: Str, figure: Figure) -> Contents {
 pub fn percent(wording: Wording, figure: Figure) -> Assertion {
   Assertion { wording, figure, is_share: true }
 }
+
+// Adds the claim "extra", as a share of the view "extra" out of the view "whole".
+pub fn share_between(part: Scope, whole: Scope, sentence: Str, assertion: Assertion) -> Contents {
+  var contents = contents_with(part, sentence, assertion)
+  contents.put_view("whole", SavedView { name: "Whole", scope: whole })
+  contents.put_statement("extra", Statement { ..contents.statements["extra"], out_of: "whole" })
+  contents
+}
+
+// Those of a view who made at least 2 visits, out of that view.
+pub fn came_back(whole: Scope, sentence: Str, assertion: Assertion) -> Contents {
+  share_between(Scope { ..whole, min_visits: 2 }, whole, sentence, assertion)
+}
+
+pub const south_families = Scope { ..support, unit: :households, areas: ["South"] }
+
+// H2 came twice, and H3 once.
+pub fn half_came_back() -> Contents {
+  came_back(south_families, "50% of South families came back", percent(:exactly, 50))
+}

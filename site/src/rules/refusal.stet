@@ -12,6 +12,8 @@ pub type Refusal =
   | program_has_activities
   | program_has_views
   | view_has_claims
+  | units_differ
+  | unit_is_shared
   | dates_reversed
   | newness_needs_date
   | not_supported
@@ -32,6 +34,8 @@ pub fn Refusal.message(self) -> Text {
     :program_has_activities => "This program still has activities. Move or remove them first."
     :program_has_views => "A saved view counts this program. Change that view first."
     :view_has_claims => "A claim rests on this view. Tie it to another view first."
+    :units_differ => "A share has to be out of a view that counts the same thing as its own."
+    :unit_is_shared => "A share compares this view with another, so both have to count the same thing. Set that claim to be out of everyone who came first."
     :dates_reversed => "This view would end before it begins."
     :newness_needs_date =>
       "Give a From date, since those who came before it are the ones who are returning."

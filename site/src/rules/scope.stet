@@ -63,7 +63,7 @@ pub fn Scope.has_nothing_earlier(self, records: Records) -> Bool {
   @newness != :either and not records.activities.any((_, activity) => @is_earlier(activity))
 }
 
-// A share is out of these.
+// A share is out of these, unless it names a view.
 pub fn Scope.everyone_who_came(self) -> Scope {
   Scope { unit: @unit, programs: @programs, from: @from, to: @to, min_visits: 1, newness: :either }
 }

@@ -1,5 +1,4 @@
-// A view's count as a share of everyone who came. It's kept as fractions, so no verdict depends on
-// rounding.
+// A view's count as a share of a whole. It's kept as fractions, so no verdict depends on rounding.
 import ./range { Range }
 import ./verdict { Assertion, Verdict }
 
@@ -25,7 +24,7 @@ pub spec fn Share.allows(self, fraction: Fraction) -> Bool {
   is_at_most(@low, fraction) and is_at_most(fraction, @high)
 }
 
-// There's no share if nobody came.
+// There's no share of nobody.
 pub fn share_of(part: Range, whole: Range) -> Share? {
   claim (result is none) == (whole.high == 0)
 
