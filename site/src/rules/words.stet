@@ -19,10 +19,15 @@ pub fn measure(standing: Standing) -> Text {
   "{share_of(range, whole)?.label() else "no share"} ({range.label()} of {amount(whole, unit)})"
 }
 
-// Says why a claim has its verdict, and what could be said if it isn't supported.
-pub fn explain(standing: Standing) -> Text {
+// Says why a claim has its verdict, and what could be said if it isn't supported. `out_of` is the
+// name of the view that it's a share of.
+pub fn explain(standing: Standing, out_of: Str?) -> Text {
   Standing { range, whole, verdict, .. } = standing
-  if whole?.high == 0 { return "Nobody came, so there's no share to give." }
+  if whole?.high == 0 {
+    why = if out_of is some(name) { "“{name}” counts nobody" } else { "Nobody came" }
+    return "{why}, so there's no share to give."
+  }
+
   asserted = standing.assertion.label()
   advice = if verdict != :supported and safe_figure(standing) is some(figure) {
     " You could say “at least {figure}”."

@@ -33,7 +33,7 @@
 /* The sentence's link covers its whole row. */
 .sentence::after { content: ""; position: absolute; inset: 0; z-index: 1 }
 
-.source { margin-block: 0.4rem; font-size: 0.85rem }
+.out-of, .source { margin-block: 0.4rem; font-size: 0.85rem }
 .margin { display: grid; gap: 0.5rem; align-content: start }
 
 @media (width < 68rem) {

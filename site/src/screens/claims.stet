@@ -13,12 +13,13 @@ import ../rules/records { Id }
 import ../rules/verdict { Verdict }
 import ../state
 
-data Row { key id: Id, source: Text, standing: Standing }
+data Row { key id: Id, source: Text, out_of: Text?, standing: Standing }
 
 view Claims(edit only: Verdict? = none) at "/" in Layout {
   live rows = state.contents.statements.filter_map((id, statement) => Row {
     id,
     source: statement.source,
+    out_of: state.contents.whole_view(statement)?.name,
     standing: try state.contents.standing(id),
   })
 
@@ -60,6 +61,7 @@ view ClaimRow(row: Row) {
   <article class="claim is-{row.standing.verdict.name}">
     <div>
       <a class="sentence" href="/claims/{row.id}"><mark>{row.standing.sentence}</mark></a>
+      if row.out_of is some(name) { <p class="out-of">"Out of {name}"</p> }
       <p class="source muted">{row.source}</p>
       <Caveat standing={row.standing}/>
       <Setback id={row.id}/>

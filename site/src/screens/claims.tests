@@ -1,5 +1,6 @@
 import test_tabs { css, open_tab }
-import ../visit { open_small_book }
+import ../rules/fixtures { half_came_back }
+import ../visit { open_book, open_small_book }
 
 with test_tabs
 
@@ -30,4 +31,9 @@ test "a verdict's button shows only those claims, until it's pressed again" {
   expect tab.is_visible("No claim is contradicted.")
   tab.click("0 contradicted")
   expect tab.count(css(".claim")) == 2
+}
+
+test "a share out of a view names it, under the sentence" {
+  tab = open_book(half_came_back(), "/")
+  expect tab.texts(css(".sentence + .out-of")) == ["Out of Whole"]
 }

@@ -42,11 +42,7 @@ view Evidence(id: Id) at "/claims/{id}" in Layout {
   if state.contents.statements.get(id) is some(statement)
       and state.contents.standing(id) is some(standing) {
     <Finding id={id} statement={statement} standing={standing}/>
-    <Exhibits
-      id={id}
-      scope={state.contents.views[statement.view_id].scope}
-      is_share={statement.assertion.is_share}
-    />
+    <Exhibits id={id} scope={state.contents.views[statement.view_id].scope} statement={statement}/>
   } else {
     <p class="empty">"This claim isn't in the book."</p>
   }
@@ -54,6 +50,7 @@ view Evidence(id: Id) at "/claims/{id}" in Layout {
 
 view Finding(id: Id, statement: Statement, standing: Standing) {
   saved = state.contents.views.get(statement.view_id) else return
+  whole = state.contents.whole_view(statement)
 
   <article class="paper finding is-{standing.verdict.name}">
     <hgroup>
@@ -63,7 +60,7 @@ view Finding(id: Id, statement: Statement, standing: Standing) {
     <div class="columns">
       <div>
         <VerdictBadge verdict={standing.verdict}/>
-        <p class="explanation">{explain(standing)}</p>
+        <p class="explanation">{explain(standing, whole?.name)}</p>
       </div>
       <Gauge standing={standing}/>
     </div>
@@ -74,7 +71,12 @@ view Finding(id: Id, statement: Statement, standing: Standing) {
       ": {describe(saved.scope, state.records)}"
       if statement.assertion.is_share {
         <br/>
-        "Out of everyone who came: {describe(saved.scope.everyone_who_came(), state.records)}. "
+        if statement.out_of is some(whole_id) and whole is some(chosen) {
+          "Out of " <a href="/views/{whole_id}">{chosen.name}</a>
+          ": {describe(chosen.scope, state.records)}. "
+        } else {
+          "Out of everyone who came: {describe(saved.scope.everyone_who_came(), state.records)}. "
+        }
         "The share is judged before it's rounded."
       }
     </p>
@@ -82,19 +84,17 @@ view Finding(id: Id, statement: Statement, standing: Standing) {
   </article>
 }
 
-view Exhibits(id: Id, scope: Scope, is_share: Bool) {
+view Exhibits(id: Id, scope: Scope, statement: Statement) {
   var exhibit = Exhibit.counted
   live counted = tally(state.records, scope)
   live history = history_of(state.book.log, id)
 
   <Ledger scope={scope} tally={@counted}/>
-  if is_share {
-    everyone = scope.everyone_who_came()
-    <Ledger
-      title="Out of everyone who came"
-      scope={everyone}
-      tally={tally(state.records, everyone)}
-    />
+  if statement.assertion.is_share {
+    whole = state.contents.whole_view(statement)
+    name = whole?.name else "everyone who came"
+    all = whole?.scope else scope.everyone_who_came()
+    <Ledger title="Out of {name}" scope={all} tally={tally(state.records, all)}/>
   }
   <section class="paper">
     <tabs.Tabs

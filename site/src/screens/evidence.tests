@@ -1,6 +1,8 @@
 import test_tabs { BrowserTab, css }
 import ../rules/contents { SavedView }
-import ../rules/fixtures { activity, contents_with, day, percent, small_contents, support }
+import ../rules/fixtures {
+  activity, came_back, contents_with, day, half_came_back, percent, small_contents, support,
+}
 import ../rules/verdict { Figure }
 import ../visit { open_book, open_small_book }
 
@@ -156,4 +158,31 @@ test "there's no share of nobody" {
   expect tab.texts(css(".finding .verdict")) == ["Contradicted"] and tab.count(css(".bar")) == 0
   expect tab.texts(css(".explanation")) == ["Nobody came, so there's no share to give."]
   expect tab.texts(css(".found b")) == ["no share (0 of 0 people)"]
+}
+
+test "a share out of a view links to that view, and has its description and its sum" {
+  tab = open_book(half_came_back(), "/claims/extra")
+  expect tab.texts(css(".explanation"))
+    == ["The records show 50.0% (1 of 2 households), which is exactly 50%."]
+  expect tab.has_text(
+    css(".basis"),
+    "Out of Whole: Distinct households · Food, Advice · all dates · living in South. The share",
+  )
+  expect tab.texts(css("section h2")) == ["How it's counted", "Out of Whole"]
+  expect tab.texts(css(".ledger dd")) == ["3", "−1", "0", "2", "−1", "1", "3", "−1", "0", "2"]
+  expect not tab.screen().contains("everyone who came")
+
+  tab.click("Whole")
+  expect tab.address() == "/views/whole"
+  expect tab.texts(css(".resting a")) == ["50% of South families came back"]
+  tab.click("Views")
+  expect tab.texts(css(".cards .badge")) == ["1 claim", "1 claim", "1 claim", "1 claim"]
+}
+
+test "a share of a view that counts nobody doesn't say that nobody came" {
+  teenagers = Scope { ..support, ages: [:youth] }
+  contents = came_back(teenagers, "At most 10% came back.", percent(:at_most, 10))
+  tab = open_book(contents, "/claims/extra")
+  expect tab.texts(css(".finding .verdict")) == ["Contradicted"] and tab.count(css(".bar")) == 0
+  expect tab.texts(css(".explanation")) == ["“Whole” counts nobody, so there's no share to give."]
 }

@@ -29,7 +29,7 @@ view SavedViews() at "/views" in Layout {
 }
 
 view Card(id: Id, saved: SavedView) {
-  claim_count = state.contents.statements.count((_, it) => it.view_id == id)
+  claim_count = state.contents.statements.count((_, it) => it.rests_on(id))
 
   <article class="paper">
     <h2><a href="/views/{id}">{saved.name}</a></h2>
@@ -48,7 +48,7 @@ view OneView(id: Id) at "/views/{id}" in Layout {
         <Icon name={icons.pencil}/>"Edit the view"
       </button>
     </header>
-    for statement_id, statement in state.contents.statements if statement.view_id == id {
+    for statement_id, statement in state.contents.statements if statement.rests_on(id) {
       standing = state.contents.standing(statement_id) else continue
       <div class="resting">
         <p class="row">
