@@ -24,6 +24,12 @@ pub view StatementEditor(id: Id) {
   var figure: Figure? = @saved?.assertion.figure
   var kind = kind_of(@saved?.assertion) else Kind.count
   live is_too_large = @kind == :share and (@figure else 0) > 100
+  live unit = state.contents.views.get(@view_id)?.scope.unit
+  live wholes = state.contents.views.filter((_, it) => @kind == :share and it.scope.unit == @unit)
+
+  // A choice counts only while it's on offer, but isn't lost by trying another kind or view.
+  var chosen_whole = @saved?.out_of else ""
+  live out_of: Id? = if @wholes.has(@chosen_whole) { @chosen_whole } else { none }
 
   // The fields follow the sentence only when its figure changes, so that mending a typo doesn't
   // undo a choice that was made by hand. A figure that can no longer be read is left to be entered.
@@ -44,6 +50,7 @@ pub view StatementEditor(id: Id) {
       source: @source.trim(),
       view_id: try filled(@view_id),
       assertion: Assertion { wording: @wording, figure: try @figure, is_share: @kind == :share },
+      out_of: @out_of,
     }
   }
 
@@ -90,10 +97,6 @@ pub view StatementEditor(id: Id) {
     </div>
     if @is_too_large {
       <small class="danger">"A share is a whole percentage, from 0 to 100."</small>
-    } else if @kind == :share {
-      <small class="muted">
-        "It's out of everyone who came to the view's programs on its dates, of any age or area."
-      </small>
     }
     if @kind == :share and @wording == :exactly {
       <small class="muted">"“Exactly” allows any share that rounds to the figure."</small>
@@ -120,6 +123,20 @@ pub view StatementEditor(id: Id) {
       </label>
       <label>"Published in" <input placeholder="Optional" value={edit @source}/></label>
     </div>
+    if @kind == :share {
+      <label>
+        "Out of"
+        <select class="whole" value={@out_of else ""} on.change={@chosen_whole = value}>
+          <option value="">"Everyone who came"</option>
+          for choice, it in @wholes { <option value={choice}>{it.name}</option> }
+        </select>
+      </label>
+      if @out_of is none {
+        <small class="muted">
+          "It's out of everyone who came to the view's programs on its dates, of any age or area."
+        </small>
+      }
+    }
     if warning() is some(text) { <p class="alert warning">{text}</p> }
     view actions() {
       if @saved is not none {

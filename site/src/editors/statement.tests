@@ -1,6 +1,6 @@
-import test_tabs { BrowserTab, css }
+import test_tabs { BrowserTab, css, open_tab }
 import ../rules/contents { SavedView }
-import ../rules/fixtures { small_contents, support }
+import ../rules/fixtures { half_came_back, small_contents, south_families, support }
 import ../rules/scope { Scope }
 import ../visit { open_book, open_small_book }
 
@@ -147,4 +147,90 @@ test "a share can be entered by hand, up to 100, and is still one when its form 
 
   tab.type(sentence_field, "Two families came back")
   expect tab.value("The figure is") == "count"
+}
+
+const south_sentence = "50% of South families came back"
+
+fn begin_south_claim() -> BrowserTab {
+  var contents = small_contents()
+  scope = Scope { ..south_families, min_visits: 2 }
+  contents.put_view("south", SavedView { name: "South families", scope: south_families })
+  contents.put_view("back", SavedView { name: "Came back", scope })
+  tab = open_book(contents, "/")
+  begin_claim(tab, south_sentence)
+  tab
+}
+
+fn offered_wholes(tab: BrowserTab) -> List<Text> { tab.texts(css(".whole option")) }
+
+test "a share starts out of everyone who came, and can be out of a view of the same unit" {
+  tab = begin_south_claim()
+  expect offered_wholes(tab)
+    == ["Everyone who came", "Families helped", "South families", "Came back"]
+  expect tab.texts(css(".movement")) == ["Contradicted 33.3% (1 of 3 households)"]
+  tab.type("Out of", "South families")
+  expect tab.texts(css(".movement")) == ["Supported 50.0% (1 of 2 households)"]
+  expect tab.count(css("dialog .alert")) == 0 and not tab.screen().contains("of any age or area")
+  tab.click("Save")
+
+  tab.reload()
+  expect tab.texts(css(".claim .verdict"))[2] == "Supported" and tab.count(css(".caveat")) == 0
+  expect tab.texts(css(".found b"))[2] == "50.0% (1 of 2 households)"
+  tab.click(south_sentence)
+  tab.click("Edit the claim")
+  expect tab.value("Out of") == "south" and tab.is_visible("Nothing has changed yet.")
+  tab.click("Cancel")
+  tab.click("South families")
+  expect tab.texts(css(".resting a")) == [south_sentence]
+}
+
+test "a count has no whole, and a view of another unit goes back to everyone who came" {
+  tab = begin_south_claim()
+  tab.type("Out of", "South families")
+  tab.type("The figure is", "a count")
+  expect offered_wholes(tab) == [] and tab.texts(css(".movement")) == ["Contradicted 1 household"]
+  tab.type("The figure is", "a share, in per cent")
+  expect tab.value("Out of") == "south"
+
+  tab.type("Saved view", "Everyone (people)")
+  expect offered_wholes(tab) == ["Everyone who came", "Everyone"] and tab.value("Out of") == ""
+  expect tab.texts(css(".movement")) == ["Uncertain 47.6–100.0% (10–21 of 10–21 people)"]
+  tab.type("Saved view", "Came back (households)")
+  expect tab.value("Out of") == "south"
+}
+
+test "a form can't save a share out of a view that another tab has removed" {
+  tab = begin_south_claim()
+  tab.type("Out of", "South families")
+  other = open_tab("/views/south")
+  other.click("Edit the view")
+  other.click("Remove…")
+  other.click("Remove")
+  expect tab.value("Out of") == "" and tab.has_text(css("dialog .alert"), "Another tab")
+  expect tab.texts(css(".movement")) == ["Contradicted 33.3% (1 of 3 households)"]
+}
+
+fn offer_pantry_row(tab: BrowserTab, file: Str, row: Str) {
+  tab.click("Import a sheet")
+  sheet = "date,program,activity,participant,household,area\n2026-05-01,Food,Pantry,{row}"
+  tab.add_file(file, "text/csv", sheet.bytes)
+  tab.drop_files(css(".drop-zone"), [file])
+}
+
+test "an import moves a share only if it moves one of its two views, and is then blamed" {
+  set_time_limit(120s)
+  tab = open_book(half_came_back(), "/records")
+  offer_pantry_row(tab, "north.csv", "P1,H7,North")
+  expect tab.texts(css(".shifts q"))
+    == ["We helped over two families.", "We met at least 15 people."]
+  tab.click("Import")
+
+  offer_pantry_row(tab, "south.csv", "P2,H8,South")
+  turned = "Supported → Contradicted 50.0% (1 of 2 households) → 33.3% (1 of 3 households)"
+  expect tab.texts(css(".movement"))[0] == turned
+  tab.click("Import")
+  tab.visit("/claims/extra")
+  expect tab.has_text(css(".setback"), "Imported south.csv")
+  tab.click("History")
+  expect tab.texts(css(".movement")) == [turned]
 }
