@@ -62,6 +62,7 @@ pub view StatementEditor(id: Id) {
       draft.assertion,
       scope.unit,
       scope.has_nothing_earlier(state.records),
+      state.contents.whole_doubts(draft),
     )
   }
 

@@ -52,7 +52,7 @@ pub view SignOffForm(id: Id, standing: Standing) {
         "Stand behind this"
       </button>
       <small class="muted">
-        "Your name comes off if the claim or its view is changed, it loses support, or it gets a warning."
+        "Your name comes off if the claim or a view that it rests on is changed, it loses support, or it gets a warning."
       </small>
     </form>
   }

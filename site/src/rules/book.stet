@@ -39,12 +39,19 @@ pub spec fn is_unaltered(was: Contents, now: Contents, id: Id) -> Bool {
     and if before.out_of is some(whole) { was.views[whole].scope == now.views[whole].scope }
 }
 
-// The warning that everyone looks new wasn't on this claim, and now it is.
+// The warning that everyone looks new wasn't on one of this claim's views, and now it is.
 pub spec fn is_newly_warned(was: Contents, now: Contents, id: Id) -> Bool {
   was.statements.get(id) is some(before)
     and now.statements.get(id) is some(after)
-    and not was.views[before.view_id].scope.has_nothing_earlier(was.records)
-    and now.views[after.view_id].scope.has_nothing_earlier(now.records)
+    and (loses_its_past(was, before.view_id, now, after.view_id)
+      or before.out_of is some(had)
+        and after.out_of is some(has)
+        and loses_its_past(was, had, now, has))
+}
+
+pub spec fn loses_its_past(was: Contents, was_view: Id, now: Contents, now_view: Id) -> Bool {
+  not was.views[was_view].scope.has_nothing_earlier(was.records)
+    and now.views[now_view].scope.has_nothing_earlier(now.records)
 }
 
 // This is the only way to change a book's contents. A change that makes no difference isn't logged.
@@ -106,6 +113,8 @@ fn still_stands(was: Contents, now: Contents, id: Id) -> Bool {
     and was.views.get(statement.view_id)?.scope == scope
     and was.whole_view(statement)?.scope == now.whole_view(statement)?.scope
     and (scope.has_nothing_earlier(was.records) or not scope.has_nothing_earlier(now.records))
+    and (was.whole_doubts(statement).has_nothing_earlier
+      or not now.whole_doubts(statement).has_nothing_earlier)
 }
 
 pub fn Book.sign_off(edit self, id: Id, name: Str, at: Moment, is_warning_checked: Bool = false) {

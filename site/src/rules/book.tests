@@ -1,6 +1,7 @@
 import ./contents { SavedView, Statement }
 import ./fixtures {
-  activity, half_came_back, new_families, small_contents, south_families, statement,
+  activity, day, half_came_back, percent, share_between, support, new_families, small_contents,
+  south_families, statement,
 }
 import ./log { history_of, setback_of }
 import ./records { Household, Participant }
@@ -129,6 +130,18 @@ test "a name comes off each time that the warning of nothing earlier appears, an
   [shift] = book.log[2].shifts else panic("only one claim is about newcomers")
   expect shift.after.verdict == :supported and shift.after.warning() is not none
   expect book.sign_offs.is_empty()
+}
+
+test "so it does when the view that a share is out of loses its last earlier activity" {
+  march = Scope { programs: ["food"], from: day("2026-03-01") }
+  newcomers = Scope { programs: ["advice"], from: day("2026-04-01"), newness: :new }
+  var book = Book(share_between(march, newcomers, "100% came.", percent(:exactly, 100)))
+  book.make(:save_activity("late", activity("advice", "Clinic", "2026-05-01", ["C"])))
+  book.sign_off("extra", "Ruth", Moment.epoch(), is_warning_checked: true)
+  book.make(:remove_activity("clinic"))
+  standing = book.contents.standing("extra") else panic("the claim is still there")
+  expect standing.verdict == :supported and book.sign_offs.is_empty()
+  expect standing.warning()?.starts_with("The view that it's out of has nothing earlier") == true
 }
 
 test "a book reads back as it was saved, but not if it's been made to break a rule" {

@@ -25,6 +25,10 @@ pub data Statement {
 
 pub fn Statement.rests_on(self, view_id: Id) -> Bool { @view_id == view_id or @out_of == view_id }
 
+// What may be wrong with the view that a share is out of. One that's out of everyone who came has
+// neither doubt.
+pub data WholeDoubts { may_leave_some_out: Bool = false, has_nothing_earlier: Bool = false }
+
 // How a claim stands against the records at one time.
 pub data Standing {
   sentence: Text,
@@ -34,25 +38,43 @@ pub data Standing {
   verdict: Verdict,
   has_nothing_earlier: Bool = false,
   whole: Range? = none,  // If the claim is a share, `range` is out of this.
+  whole_doubts: WholeDoubts = WholeDoubts {},
 }
 
 pub fn Standing.warning(self) -> Text? {
   claim if @has_nothing_earlier { result is not none }
+  claim if @whole_doubts.may_leave_some_out or @whole_doubts.has_nothing_earlier {
+    result is not none
+  }
 
-  warning_for(@sentence, @assertion, @unit, @has_nothing_earlier)
+  warning_for(@sentence, @assertion, @unit, @has_nothing_earlier, @whole_doubts)
 }
 
-// If there are two warnings, this gives both.
+// If there are several warnings, this gives them all.
 pub fn warning_for(
   sentence: Str,
   checked: Assertion,
   unit: Unit,
   has_nothing_earlier: Bool,
+  whole_doubts: WholeDoubts,
 ) -> Text? {
-  wording = mismatch(sentence, checked, unit)
-  if not has_nothing_earlier { return wording }
-  everyone_new = "The book has nothing earlier in this view's programs, so everyone looks new."
-  if wording is some(text) { "{text} {everyone_new}" } else { everyone_new }
+  var warnings = List<Text>()
+  if mismatch(sentence, checked, unit) is some(text) { warnings.push(text) }
+  if has_nothing_earlier {
+    warnings.push("The book has nothing earlier in this view's programs, so everyone looks new.")
+  }
+
+  if whole_doubts.has_nothing_earlier {
+    warnings.push("The view that it's out of has nothing earlier, so everyone there looks new.")
+  }
+
+  if whole_doubts.may_leave_some_out {
+    warnings.push(
+      "This may not be a true share, since it could count some who aren't in the view that it's out of."
+    )
+  }
+
+  if warnings.is_empty() { none } else { warnings.join(" ") }
 }
 
 pub type Contents {
@@ -77,6 +99,16 @@ pub fn Contents.new(records: Records = Records()) -> Contents { Contents { recor
 // The saved view that a claim is a share of, if one was chosen.
 pub fn Contents.whole_view(self, statement: Statement) -> read SavedView? {
   @views.get(try statement.out_of)
+}
+
+pub fn Contents.whole_doubts(self, statement: Statement) -> WholeDoubts {
+  require @views.has(statement.view_id)
+
+  whole = @whole_view(statement) else return WholeDoubts {}
+  WholeDoubts {
+    may_leave_some_out: not @views[statement.view_id].scope.is_part_of(whole.scope),
+    has_nothing_earlier: whole.scope.has_nothing_earlier(@records),
+  }
 }
 
 // A verdict is always worked out afresh, so it can't fall behind the records.
@@ -115,6 +147,14 @@ pub fn Contents.standing(self, id: Id) -> Standing? {
 
   claim if result is some(standing) and @statements[id].out_of is some(chosen) {
     standing.whole == tally(@records, @views[chosen].scope).range
+      and standing.whole_doubts.may_leave_some_out
+        == not @views[@statements[id].view_id].scope.is_part_of(@views[chosen].scope)
+      and standing.whole_doubts.has_nothing_earlier
+        == @views[chosen].scope.has_nothing_earlier(@records)
+  }
+
+  claim if result is some(standing) and @statements[id].out_of is none {
+    standing.whole_doubts == WholeDoubts {}
   }
 
   statement = try @statements.get(id)
@@ -132,8 +172,16 @@ pub fn Contents.standing(self, id: Id) -> Standing? {
     none => judge(assertion, range)
   }
 
-  has_nothing_earlier = scope.has_nothing_earlier(@records)
-  Standing { sentence, assertion, unit: scope.unit, range, verdict, has_nothing_earlier, whole }
+  Standing {
+    sentence,
+    assertion,
+    unit: scope.unit,
+    range,
+    verdict,
+    has_nothing_earlier: scope.has_nothing_earlier(@records),
+    whole,
+    whole_doubts: @whole_doubts(statement),
+  }
 }
 
 pub fn Contents.change_records(edit self, change: fn(edit Records) fails Refusal) {

@@ -68,6 +68,25 @@ pub fn Scope.everyone_who_came(self) -> Scope {
   Scope { unit: @unit, programs: @programs, from: @from, to: @to, min_visits: 1, newness: :either }
 }
 
+// Whether its limits alone show that the whole counts everyone whom it does, whatever the records.
+pub fn Scope.is_part_of(self, whole: Scope) -> Bool {
+  if whole.from is some(first) and not (@from is some(start) and first <= start) { return false }
+  if whole.to is some(last) and not (@to is some(end) and end <= last) { return false }
+
+  // Who is new depends on the programs and the first day.
+  has_same_past = @from == whole.from and is_as_narrow(whole.programs, @programs)
+  @unit == whole.unit
+    and is_as_narrow(@programs, whole.programs)
+    and is_as_narrow(@ages, whole.ages)
+    and (whole.areas.is_empty() or not @areas.is_empty() and @areas.all(it => whole.has_area(it)))
+    and @min_visits >= whole.min_visits
+    and (whole.newness == :either or @newness == whole.newness and has_same_past)
+}
+
+fn is_as_narrow<T: Equal>(chosen: [T], allowed: [T]) -> Bool {
+  allowed.is_empty() or not chosen.is_empty() and chosen.all(it => allowed.has(it))
+}
+
 // Whether it asks about details that a head count can't give.
 pub fn Scope.needs_details(self) -> Bool {
   claim result == (@areas.size + @ages.size > 0)

@@ -279,3 +279,34 @@ test "the true share is in its range, which is one number if nothing is missing"
   expect part * share.high.out_of <= share.high.count * whole
   expect share.low == share.high or not is_complete
 }
+
+// Takes some of a part's limits away, or puts others in their place.
+type Widening { ages: Bool, area: Bool, programs: Bool, from: Session?, limits: Limits? }
+
+test "a share with no warning is truly of its whole, and the true share is in its range" (
+  visitors: Visitors,
+  question: Question,
+  limits: Limits,
+  widening: Widening,
+) {
+  wider = Question {
+    ..question,
+    ages: if widening.ages { [] } else { question.ages },
+    area: if widening.area { none } else { question.area },
+    skipped: if widening.programs { none } else { question.skipped },
+    from: if widening.from is none { question.from } else { widening.from },
+  }
+
+  wider_limits = widening.limits else limits
+  records = written_down(visitors)
+  (scope, whole_scope) = (limits.scope(question, records), wider_limits.scope(wider, records))
+  if not scope.is_part_of(whole_scope) { return }
+  (part, whole) =
+    (limits.true_answer(question, visitors), wider_limits.true_answer(wider, visitors))
+  expect part.difference(whole).is_empty()
+  if whole.is_empty() { return }
+  share = share_of(tally(records, scope).range, tally(records, whole_scope).range)
+    else panic("somebody is in the whole")
+  expect share.low.count * whole.size <= part.size * share.low.out_of
+  expect part.size * share.high.out_of <= share.high.count * whole.size
+}
