@@ -8,8 +8,8 @@ test "every screen fits a phone" {
   tab = open_tab("/")
   tab.resize(360, 740)
   for path in [
-    "/", "/claims/everyone", "/claims/back", "/views", "/views/families", "/records", "/log",
-    "/book",
+    "/", "/claims/everyone", "/claims/back", "/claims/regular-share", "/views", "/views/families",
+    "/records", "/log", "/book",
   ] {
     tab.visit(path)
     expect not tab.overflows_horizontally(css("html"))

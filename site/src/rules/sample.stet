@@ -116,6 +116,7 @@ fn add_views(edit contents: Contents) {
     ("newcomers", "New families since July", Scope { ..families, from: date(7, 1), newness: :new }),
     ("regulars", "Children who came often", Scope { ..children, min_visits: 3 }),
     ("back", "Families who came back", Scope { ..families, min_visits: 2 }),
+    ("children", "Children helped", children),
   ]
   for (id, name, scope) in views { contents.put_view(id, SavedView { name, scope }) }
 }
@@ -136,6 +137,14 @@ fn add_statements(edit contents: Contents) {
     assertion = Assertion { wording, figure, is_share: id == "back" }
     contents.put_statement(id, Statement { sentence, source, view_id: id, assertion })
   }
+
+  contents.put_statement("regular-share", Statement {
+    sentence: "Over 25% of children came at least three times.",
+    source: "Annual report, page 10",
+    view_id: "regulars",
+    assertion: Assertion { wording: :more_than, figure: 25, is_share: true },
+    out_of: "children",
+  })
 }
 
 fn date(month: Int, day: Int) -> Date {

@@ -1,10 +1,12 @@
+import ./fixtures { percent }
 import ./limits { tally }
+import ./words { measure }
 
 test "the sample shows every verdict" {
   sample = contents()
   expect sample.statements.keys().filter_map(id => sample.standing(id)?.verdict) == [
     :supported, :uncertain, :contradicted, :supported, :supported, :supported, :supported,
-    :supported,
+    :supported, :supported,
   ]
   expect sample.statements.keys().all(id => sample.standing(id)?.warning() is none)
 }
@@ -12,11 +14,36 @@ test "the sample shows every verdict" {
 test "its first six views count what they did before it had newcomers, regulars and a share" {
   sample = contents()
   expect sample.views.map((_, it) => tally(sample.records, it.scope).range.label())
-    == ["501", "681–1,436", "340–755", "139", "365", "105", "79", "52", "418"]
+    == ["501", "681–1,436", "340–755", "139", "365", "105", "79", "52", "418", "180"]
 }
 
 test "merging the sample's duplicate household makes its headline untrue" {
   var sample = contents()
   sample.change_records(it => it.merge_households(duplicate_household, original_household))
   expect sample.standing("families")?.verdict == :contradicted
+}
+
+fn outcome(sample: Contents, statement: Statement) -> Text? {
+  var tried = sample
+  tried.put_statement("tried", statement)
+  standing = try tried.standing("tried")
+  if standing.warning() is some(warning) { return warning }
+  "{standing.verdict.name}: {measure(standing)}"
+}
+
+test "its regular children are over a quarter of its children, but under a tenth of everyone" {
+  sample = contents()
+  over = sample.statements["regular-share"]
+  fewer = Statement {
+    ..over,
+    sentence: "Fewer than 10% of children came three times",
+    assertion: percent(:fewer_than, 10),
+  }
+
+  expect outcome(sample, over) == "supported: 28.9% (52 of 180 people)"
+  expect outcome(sample, fewer) == "contradicted: 28.9% (52 of 180 people)"
+  expect outcome(sample, Statement { ..over, out_of: none })
+    == "contradicted: 7.6% (52 of 681 people)"
+  expect outcome(sample, Statement { ..fewer, out_of: none })
+    == "supported: 7.6% (52 of 681 people)"
 }

@@ -6,7 +6,9 @@ with test_tabs
 
 test "a first visit shows the sample" {
   tab = open_tab("/")
-  expect tab.texts(css(".tally")) == ["6 supported", "1 uncertain", "1 contradicted"]
+  expect tab.texts(css(".tally")) == ["7 supported", "1 uncertain", "1 contradicted"]
+  expect tab.texts(css(".out-of")) == ["Out of Children helped"]
+  expect tab.texts(css(".found b"))[8] == "28.9% (52 of 180 people)"
 }
 
 test "each claim has its verdict and its figures" {

@@ -16,7 +16,7 @@ test "the sample's correction makes its headline untrue" {
   ]
   tab.double_click("Merge")
   tab.visit("/")
-  expect tab.texts(css(".tally")) == ["5 supported", "1 uncertain", "2 contradicted"]
+  expect tab.texts(css(".tally")) == ["6 supported", "1 uncertain", "2 contradicted"]
   expect not tab.is_visible("Try the correction")
 }
 
