@@ -32,6 +32,7 @@ fn has_warning(contents: Contents, id: Id) -> Bool {
 }
 
 pub spec fn is_unaltered(was: Contents, now: Contents, id: Id) -> Bool {
+  opaque
   was.statements.get(id) is some(before)
     and now.statements.get(id) is some(after)
     and before == after
@@ -41,6 +42,7 @@ pub spec fn is_unaltered(was: Contents, now: Contents, id: Id) -> Bool {
 
 // The warning that everyone looks new wasn't on one of this claim's views, and now it is.
 pub spec fn is_newly_warned(was: Contents, now: Contents, id: Id) -> Bool {
+  opaque
   was.statements.get(id) is some(before)
     and now.statements.get(id) is some(after)
     and (loses_its_past(was, before.view_id, now, after.view_id)

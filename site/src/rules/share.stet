@@ -34,6 +34,7 @@ pub fn share_of(part: Range, whole: Range) -> Share? {
       and share.high.count * whole.low == min(part.high, whole.low) * share.high.out_of
   }
 
+  claim if result is some(share) and whole.low == 0 { share.high.count == share.high.out_of }
   claim if result is some(share) and part.is_exact() and whole.is_exact() {
     share.low == share.high
   }

@@ -217,3 +217,29 @@ pub proof fn group_holds_the_truth(
     nobody_else_is_kept(records, scope, group, wide, truth, reached, kept, sieve, listed)
   }
 }
+
+// The harm to rule out is a share, with no warning, that counts someone who isn't in its whole.
+pub proof fn part_is_in_its_whole(
+  records: Records,
+  truth: Truth,
+  part: Scope,
+  part_reached: Set<Code>,
+  part_kept: Set<Code>,
+  whole: Scope,
+  whole_reached: Set<Code>,
+  whole_kept: Set<Code>,
+) {
+  require part.is_part_of(whole)
+  require truth.answers(records, part, part_reached)
+  require truth.keeps(records, part, part_reached, part_kept)
+  require truth.answers(records, whole, whole_reached)
+  require truth.keeps(records, whole, whole_reached, whole_kept)
+  claim every counted in part_kept { whole_kept.has(counted) }
+
+  part_is_within(records, truth, part, whole)
+  prove every counted in part_reached { whole_reached.has(counted) }
+  prove every counted in part_kept { whole_kept.has(counted) } by {
+    whole_has_its_visits(records, truth, part, whole, counted)
+    if whole.newness != :either { whole_has_its_past(records, truth, part, whole, counted) }
+  }
+}
