@@ -97,8 +97,34 @@ pub fn Book.apply(edit self, change: Change, reason: Str, at: Moment) {
   if @contents == contents { return }
   shifts = shifts_between(@contents, contents)
   @log.push(Entry { at, summary: summarize(change, @contents, contents), reason, shifts })
-  @sign_offs = @sign_offs.filter((id, _) => still_stands(@contents, contents, id))
+  @sign_offs = names_kept(@sign_offs, @contents, contents)
   @contents = contents
+}
+
+fn names_kept(sign_offs: Map<Id, SignOff>, was: Contents, now: Contents) -> Map<Id, SignOff> {
+  claim every id: Id {
+    result.get(id)
+      == if is_supported(now, id)
+          and is_unaltered(was, now, id)
+          and not is_newly_warned(was, now, id) {
+            sign_offs.get(id)
+          } else {
+            none
+          }
+  }
+
+  kept = sign_offs.filter((id, _) => still_stands(was, now, id))
+
+  // These spare the prover a long search.
+  prove every id, _ in sign_offs { still_stands(was, now, id) returns _ }
+  prove every id, _ in sign_offs {
+    kept.has(id)
+      == (is_supported(now, id)
+        and is_unaltered(was, now, id)
+        and not is_newly_warned(was, now, id))
+  }
+
+  kept
 }
 
 // A sign-off was given to one sentence and the views that it rests on, so it lapses if any of them
