@@ -109,9 +109,16 @@ that it rounds to the figure, with halves going up, and "nearly" runs from nine 
 to anything below it. The other wordings are as they are for counts.
 
 It's proved that a share has those two counts and those ends, and that the true share lies within
-them if each true count is in its range. It's proved that a claim is supported just when every share
-in the range makes it true, and contradicted just when none does or nobody came. The log's proof,
-below, covers a move in either count. Rounding a share to show it is only tested.
+them if each true count is in its range and the part is no larger than the whole. It's proved that a
+claim is supported just when every share in the range makes it true, and contradicted just when none
+does or the whole counts nobody. The log's proof, below, covers a move in either count, and a form's
+forecast is worked out by the same code. Rounding a share to show it is only tested.
+
+**A share that's out of a view has a warning, unless all whom it counts are in that view.** It's
+proved that without that warning, everyone who truly belongs in the claim's view truly belongs in the
+whole, whatever the records say. That views which plainly fit get no warning is only tested. It's
+also proved that the two views always count the same thing, and that there's a warning if either is
+of the new or the returning and has nothing earlier. The form's list of views is only tested.
 
 "60%", "60 percent" and "60 per cent" fill in the form as a share. A percentage that's checked as a
 count gets a warning, and so does the reverse. That's a guess, which is only tested. **"Two in three"
@@ -167,9 +174,9 @@ correction for a setback, are only tested.
 
 **A name stays only on what was signed.** It's proved that only a supported claim can be signed off,
 and that a change takes a name off just when the claim is no longer supported, has been edited, has
-had its view's question changed, or has just been warned that nothing is earlier. That the sentence
-signed is the one on the screen is only tested. A restored backup's log and names are taken as they
-are.
+had the question of its view or of the one that it's out of changed, or has just been warned that
+nothing is earlier. That the sentence signed is the one on the screen is only tested. A restored
+backup's log and names are taken as they are.
 
 **A warning has to be checked.** It's proved that a claim with a warning is signed only by someone
 who says that they've checked it, that a signature records that just when there was a warning, and
@@ -199,8 +206,8 @@ total that's printed elsewhere, or a sum that only one set of groups could make,
 The screens, their printouts and backups are for staff, and withhold nothing.
 
 **There are no loose ends.** It's proved that every sign-in is a registered participant's, that any
-household which a participant names exists, that every activity has a program, and that every claim
-has a view.
+household which a participant names exists, that every activity has a program, that every claim has
+a view, and that any view which a share is out of exists.
 
 ## Where the brief was silent
 
