@@ -35,19 +35,19 @@ A first visit opens on a made-up charity. Press **Try the correction** to see it
 ## The rules, and how they're checked
 
 The proofs are about site/src/rules, and cover calls that return. All that the page draws is only
-tested, by reading it back and comparing it with answers that were worked out by hand.
+tested, by reading it back and comparing it with answers that were worked out by hand. That a form
+saves the change that you asked for is only tested too. REVIEWS.md lists the bugs that are known.
 
-**Everyone counts once.** This rule and the one on head counts are about a view before any limit on
-visits or newness, which come below. It's proved that the people or households that are counted by
-code are exactly those who fit the view and signed in at one of its activities, each once. Someone
-fits only if each detail that the view asks about was recorded and is wanted, and is ruled out only
-by a recorded detail. Comparing areas by name is only tested, as are the sum and the list of
-sign-ins that explain a count.
+**Everyone counts once.** It's proved that the people or households that are counted by code are
+exactly those who fit the view and signed in at one of its activities, each once. If the view asks
+for an age or an area, someone who has none recorded is in doubt, and is neither counted for certain
+nor ruled out. Any limit on visits or newness is applied after that. Comparing areas by name is only
+tested, as are the sum and the list of sign-ins that explain a count.
 
 **A merge loses nothing but the duplicate.** It's proved that merging participants moves the
 duplicate's sign-ins and no others, and that merging households moves its members and no others. The
 one that's kept takes only the details that it lacked. Removing a participant is proved to take just
-their own sign-ins. That a form asks for the right merge is only tested.
+their own sign-ins.
 
 **Merged codes never count as two, and a used code is never suggested.** It's proved, for people and
 for households, that codes which stand for one go on doing so through every change but an undo, even
@@ -55,11 +55,11 @@ a removal, and that a merged code has no record of its own. It's also proved tha
 forgets a code that has been in the register. A suggested code is checked against all of those on
 every call. That the forms show it is only tested.
 
-**A head count gives a range.** The high end supposes that everyone who gave no code was new, and
-came once, and it adds each who signed in but has a missing household, age or area that leaves them
-in doubt. The low end is those who are certain, or the turnout of the fullest activity if that's
-more. A crowd shows only one household, and nobody of a particular age or area. It's proved that
-the ends are just these.
+**A head count gives a range.** The low end is those who are certain, or the turnout of the fullest
+activity if that's more. A crowd is only certain to hold one household, and may have nobody of a
+given age or area. The high end is those who are certain, plus every head in a head count, plus each
+who signed in but is left in doubt by a missing household, age or area. It's proved that the ends
+are just these, in a view with no limit on visits or newness.
 
 It's also proved that the true count lies within both ends, for people and for households, with any
 limits on program, date, age and area. That supposes that what the records do say is right: no
@@ -89,10 +89,9 @@ also proved that nobody who is counted by code is both new and returning, and th
 to the ones counted by code without that limit.
 
 A breakdown splits just those whom the view counts, so visits and newness are judged on the whole
-view. It's proved that the true count lies within the range of any group that's a part of its view.
-Choosing the groups, and their being one number when nothing is missing, are only tested, on made-up
-populations too. So are the sum of whom each limit leaves out, and the list of visits and first
-dates.
+view. It's proved that this way of counting a group keeps its true count in range. That a breakdown
+picks the right groups and counts each in that way is only tested, on made-up populations too. So is
+a group's being one number when nothing is missing.
 
 If no activity is earlier, everyone looks new. It's proved that a claim on a new or returning view
 then has a warning, and that such a view can't be saved without a From date.
@@ -114,23 +113,17 @@ claim is supported just when every share in the range makes it true, and contrad
 does or the whole counts nobody. The log's proof, below, covers a move in either count, and a form's
 forecast is worked out by the same code. Rounding a share to show it is only tested.
 
-**A share that's out of a view has a warning, unless all whom it counts are in that view.** It's
-proved that without that warning, everyone who truly belongs in the claim's view truly belongs in the
-whole, whatever the records say. That views which plainly fit get no warning is only tested. It's
-also proved that the two views always count the same thing, and that there's a warning if either is
-of the new or the returning and has nothing earlier. The form's list of views is only tested.
-
-"60%", "60 percent" and "60 per cent" fill in the form as a share. A percentage that's checked as a
-count gets a warning, and so does the reverse. That's a guess, which is only tested. **"Two in three"
-isn't understood,** and nor is "66.7%" or "up by 40%". Each gets the warning that its figure couldn't
-be read, and is left for you to enter. Other fractions, such as "two out of three", may be misread
-as a count, so write them as percentages.
+**A share has a warning if it could count someone who isn't in its whole.** It's proved that without
+that warning, everyone who belongs in the claim's view also belongs in the view that it's out of.
+It's also proved that both views count the same thing, and that the warning of nothing earlier covers
+both. That views which plainly fit get no warning is only tested. Nothing checks that the whole is
+the one that your sentence means.
 
 **An import overwrites nothing.** It's proved that after an import every record, sign-in and merge is
-still there, with each detail that it had, and that views and claims are untouched. That includes a
-head count of 0. It's also proved that an activity gets just the sign-ins of the rows that are given
-to it. Reading the file, matching rows to activities by name and date, choosing what fills a blank,
-and the form's marking a corrected head count as recorded are only tested.
+still there, with each detail that it had, even a head count of 0, and that views and claims are
+untouched. What an import adds is only tested: reading the file, getting every new row to the right
+activity, and filling in blanks. A row's area is left out, with no warning, unless the row has a
+household too.
 
 **Importing a sheet again undoes no correction.** The book remembers what sheets have said. It's
 proved that each imported row is remembered through every change but an undo, and that a sheet of
@@ -138,9 +131,10 @@ such rows changes no record, unless you tick the box that enters them again. Tel
 a remembered one is only tested, and so is the rule that a sheet which has grown gives just its new
 rows.
 
-A row that has been edited is a new row, even if only its program's name was brought up to date. A
-book doesn't know the sheets, renames or removals from before it began to remember them. The form
-shows what an import would do to your claims first.
+A row that has been edited is a new row, even if only its program's name was brought up to date, so
+it can undo a correction. An edited head count is missed, which is a known bug. An older book doesn't
+know the sheets, renames or removals from before the page kept them. The form shows what an import
+would do to your claims first.
 
 **An old name goes on standing for what had it.** In sheets, that goes for a program's name, and for
 an activity's program, date and title. Whatever has the name today comes first. If it's only an old
@@ -153,30 +147,45 @@ activity by hand first.** To teach an older book a name that a program once had,
 to that, and then back.
 
 It's proved that no change but an undo loses a name that a program or an activity in the book has
-had, and that the step of an import which adds programs adds none under a name that one of the book's
-has had. Finding the activity, putting today's name first, refusing, and the form's list are only
-tested, on drawn histories of renames, corrections and removals too.
+had, and that looking up a program by any such name doesn't add a new one. Finding the right program
+and activity for a row, refusing a sheet, and the form's list are only tested, on random histories of
+renames, corrections and removals too.
 
 **"At least" is supported only by the low end.** That's proved. So is the general rule, for all seven
 wordings: a claim is supported when every count in its range makes it true, contradicted when none
-does, and otherwise uncertain. The verdict is on the wording and figure in the claim's form. Reading
-those from its English sentence, and warning if the two differ, is a guess that's only tested. A
-figure such as "two dozen" or "1.5 million", or one after "not", is left for you to enter. So is that
-of a sentence with no number, such as "hundreds of families". Each gets a warning that its figure
-couldn't be read, which says what it's checked as. A warning is shown wherever the claim's verdict
-is, in the log too.
+does, and otherwise uncertain.
 
-**No verdict changes unnoticed.** It's proved that a change that's allowed is made, and that its log
-entry has every claim whose count, verdict or wording it moved, each once, with its true before and
-after, and no other claim. It leaves the earlier entries alone, and changes nothing if it's refused.
-A removed claim is named only in the entry's summary. The summary's words, and blaming the right
-correction for a setback, are only tested.
+**A verdict is on the wording and figure in the claim's form, and not on its sentence.** The form
+guesses those from the sentence, and warns if what's checked seems to differ. That's only tested, and
+**it can pick the wrong number with no warning,** so check the figure before you sign.
+
+- "60%", "60 percent" and "60 per cent" fill in the form as a share. A percentage that's checked as a
+  count gets a warning, and so does the reverse.
+- These aren't understood: "two in three", "two dozen", "1.5 million", "66.7%", "up by 40%", a figure
+  after "not", and a sentence with no number, such as "hundreds of families". You enter the figure,
+  and a warning says that it couldn't be read, and what it's checked as.
+- Only one number in a sentence is checked, and it may be an age or a number of visits. "900 over-65
+  residents" is read as more than 65.
+- "Two out of three" and "two-thirds" may be read as counts, so write fractions as percentages.
+
+A warning is shown wherever the claim's verdict is, in the log too.
+
+**No verdict changes unnoticed.** It's proved that each change's log entry has every claim whose
+count, verdict or wording it moved, each once, with its true before and after, and no other claim. A
+change leaves the earlier entries alone, and does nothing if it's refused. A removed claim is named
+only in the entry's summary. The summary's words are only tested, and so is the "Was supported until"
+line that blames a correction. If a claim has been edited since, that line may be about its old
+sentence.
 
 **A name stays only on what was signed.** It's proved that only a supported claim can be signed off,
-and that a change takes a name off just when the claim is no longer supported, has been edited, has
-had the question of its view or of the one that it's out of changed, or has just been warned that
-nothing is earlier. That the sentence signed is the one on the screen is only tested. A restored
-backup's log and names are taken as they are.
+and that a change takes a name off just when:
+
+- the claim is no longer supported, or has been edited;
+- its view, or the one that it's out of, has been edited in more than its name; or
+- either view has just got the warning that nothing is earlier.
+
+That the sentence signed is the one on the screen is only tested. A restored backup's log and names
+are taken as they are.
 
 **A warning has to be checked.** It's proved that a claim with a warning is signed only by someone
 who says that they've checked it, that a signature records that just when there was a warning, and
@@ -188,17 +197,17 @@ box stay, and don't say that a warning was checked.
 
 - They include no group or total whose low end is under the chosen size, and those given are
   unaltered.
-- If any group is shown, the low ends of the withheld groups add up to the chosen size, unless all
-  of those groups are certainly empty. Among several groups, one that may have someone in it is never
-  the only one withheld.
+- If any group is shown, the low ends of the withheld groups add up to at least the chosen size,
+  unless all of those groups are certainly empty. Among several groups, one that may have someone in
+  it is never the only one withheld.
 - A group that's large enough is withheld only when the small ones need that cover, and then it's
   just one, and the smallest that would do.
 - If a group is withheld and the total is given, taking the shown groups from the total never leaves
   a number from 1 to just under the chosen size. That goes for the low ends, the high ends and the
   gaps between them. The total is withheld only for that, or for being small itself.
 
-Splitting a view into groups, writing the file, and the subtraction that the last rule's claim shares
-with the code are only tested, on generated input too.
+The last proof relies on the page's own subtraction, which is only tested, on generated input too. So
+are splitting a view into groups and writing the file.
 
 Exports are exact, with no rounding, so this protects one file at a time, and only against
 subtraction. Two exports of views that differ by a few people give those people away, and so may a
