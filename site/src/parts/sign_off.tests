@@ -117,3 +117,70 @@ test "a claim of newcomers with nothing earlier is warned of, and needs the box"
   expect tab.texts(css("dialog .alert"))
     == ["The sentence seems to say exactly 3, but it's checked as exactly 4. {expected}"]
 }
+
+const headline = "“This year we helped over five hundred families.”"
+
+fn signed_headline() -> BrowserTab {
+  tab = open_tab("/claims/families")
+  tab.type("Your name", "Ruth")
+  tab.click("Stand behind this")
+  tab
+}
+
+fn edit_headline_view(tab: BrowserTab, field: Str, text: Str) {
+  tab.click("Families helped")
+  tab.click("Edit the view")
+  tab.type(field, text)
+}
+
+test "a form says whose name would come off which claim, and then so does the log" {
+  set_time_limit(120s)
+  tab = signed_headline()
+  var verb = "Save"
+  match each("source", "date", "correction", "removal") {
+    "source" => {
+      tab.click("Edit the claim")
+      tab.type("Published in", "Annual report, page 3")
+    }
+    "date" => edit_headline_view(tab, "To", "2026-12-30")
+    "correction" => {
+      tab.click("All claims")
+      tab.click("Try the correction")
+      verb = "Merge"
+    }
+    else => {
+      tab.click("Edit the claim")
+      tab.click("Remove…")
+      verb = "Remove"
+    }
+  }
+
+  expect tab.texts(css(".forecast .lapse")) == ["Ruth's name would come off {headline}"]
+  expect not tab.is_visible("No claim would be affected.")
+  tab.click(verb)
+  tab.reload()
+  tab.visit("/log")
+  expect tab.texts(css(".lapse")) == ["Ruth's name came off {headline}"]
+}
+
+test "renaming a view keeps the name, and neither the form nor the log says otherwise" {
+  set_time_limit(120s)
+  tab = signed_headline()
+  edit_headline_view(tab, "Name", "Families")
+  expect tab.is_visible("No claim would be affected.") and tab.count(css(".lapse")) == 0
+  tab.click("Save")
+  tab.visit("/log")
+  expect tab.count(css(".summary")) == 1 and tab.count(css(".lapse")) == 0
+  tab.visit("/")
+  expect tab.texts(css(".signature b")) == ["Ruth"]
+}
+
+test "a name that's withdrawn, or that an undo takes off, is in its claim's history" {
+  tab = open_small_book("/claims/families")
+  reword(tab, "We helped at least three families.")
+  tab.type("Your name", "Ruth")
+  tab.click("Stand behind this")
+  tab.click(each("Withdraw", "Undo"))
+  tab.click("History")
+  expect tab.texts(css(".lapse")) == ["Ruth's name came off “We helped at least three families.”"]
+}
