@@ -14,8 +14,21 @@ pub type Book {
   pub readonly log: List<Entry> = [],
   pub readonly sign_offs: Map<Id, SignOff> = Map(),
 }
+  // No name comes off a claim without the log saying so.
+  claim every method { logs_each_lost_name(old self, self) }
 
 pub Book is Json
+
+pub spec fn logs_each_lost_name(was: Book, now: Book) -> Bool {
+  every id, signed in was.sign_offs {
+    now.sign_offs.get(id) == signed
+      or now.log.size == was.log.size + 1 and any lapse in now.log[was.log.size].lapses {
+        lapse.statement_id == id
+          and lapse.name == signed.name
+          and if was.contents.statements.get(id) is some(it) { lapse.sentence == it.sentence }
+      }
+  }
+}
 
 pub fn Book.new(contents: Contents = Contents()) -> Book { Book { contents } }
 

@@ -13,7 +13,16 @@ pub fn Shift.is_setback(self) -> Bool {
   @before is some(was) and Int(was.verdict) < Int(@after.verdict)
 }
 
-pub data Entry { at: Moment, summary: Text, reason: Text, shifts: List<Shift> }
+// A name that came off a claim, with the sentence that it was put to.
+pub data Lapse { key statement_id: Id, name: Text, sentence: Text }
+
+pub data Entry {
+  at: Moment,
+  summary: Text,
+  reason: Text,
+  shifts: List<Shift>,
+  lapses: List<Lapse> = [],
+}
 
 pub spec fn reports_every_shift(shifts: [Shift], was: Contents, now: Contents) -> Bool {
   every id, _ in now.statements {
