@@ -28,7 +28,8 @@ A first visit opens on a made-up charity. Press **Try the correction** to see it
 - **Claims** ties each sentence to a view, as a count, or as a share of everyone who came or of
   another view. Open one for its sum, its list of who was counted, and its history. If it's
   supported, you can put your name to it, once you've checked any warning.
-- **Log** lists each change, with its note and the claims that it moved. An undo is logged too.
+- **Log** lists each change, with its note, the claims that it moved and the names that it took off.
+  An undo is logged too, and so is withdrawing a name.
 - **Book** has backups. The book is kept only in this browser, which allows it about 5 MB. One with
   40,000 imported sign-ins took 1.4 MB.
 
@@ -186,6 +187,11 @@ and that a change takes a name off just when:
 
 That the sentence signed is the one on the screen is only tested. A restored backup's log and names
 are taken as they are.
+
+**No name comes off without the log saying so.** It's proved that whatever takes a name off, even
+withdrawing it, an undo or removing its claim, adds an entry with that name and the sentence that it
+was on, and that an entry has no name that stayed. Before you save, a form says whose name would come
+off which claim. That's worked out by the same code, and showing it is only tested.
 
 **A warning has to be checked.** It's proved that a claim with a warning is signed only by someone
 who says that they've checked it, that a signature records that just when there was a warning, and

@@ -116,7 +116,10 @@ pub fn sign_off(id: Id, name: Str, is_warning_checked: Bool) {
   _ = save(it => it.book.sign_off(id, name, now, is_warning_checked))
 }
 
-pub fn withdraw_sign_off(id: Id) { _ = save(it => it.book.withdraw_sign_off(id)) }
+pub fn withdraw_sign_off(id: Id) {
+  now = Clock.now()
+  _ = save(it => it.book.withdraw_sign_off(id, now))
+}
 
 pub fn set_title(title: Str) { _ = save(it => it.title = title) }
 

@@ -2,30 +2,32 @@
 // nobody makes a sentence untrue without being told first.
 import router
 import widgets/dialog
+import ../parts/lapses { Lapses }
 import ../parts/shifts { Shifts }
+import ../rules/book { Book, Effects }
 import ../rules/change { Change }
 import ../rules/contents { Contents }
-import ../rules/log { Shift, shifts_between }
 import ../state
 import ./editing
 
-type Forecast = incomplete | unchanged | refused(why: Text) | allowed(List<Shift>)
+type Forecast = incomplete | unchanged | refused(why: Text) | allowed(Effects)
 
-fn forecast_of(change: Change?, seen: Contents, contents: Contents) -> Forecast {
+fn forecast_of(change: Change?, seen: Contents, book: Book) -> Forecast {
+  contents = book.contents
   proposed = change else return :incomplete
   if proposed.is_outdated(seen, contents) {
     return :refused("Saving would erase another tab's change to this. Cancel, and open it again.")
   }
 
   changed = proposed.applied_to(contents) catch refusal { return :refused(refusal.message()) }
-  if changed == contents { :unchanged } else { :allowed(shifts_between(contents, changed)) }
+  if changed == contents { :unchanged } else { :allowed(book.effects_of(changed)) }
 }
 
 // `change` is none until the fields are complete. `actions` draws any other buttons.
 pub view Frame(title: Str, change: Change?, verb: Str = "Save", children: view(), actions: view()) {
   var reason = ""
   var contents_when_opened = state.contents
-  live forecast = forecast_of(change, @contents_when_opened, state.contents)
+  live forecast = forecast_of(change, @contents_when_opened, state.book)
 
   fn save() {
     chosen = copy (change else return)
@@ -70,8 +72,13 @@ view Outcome(forecast: Forecast) {
     :incomplete => <p class="muted">"Complete the form to find out."</p>
     :unchanged => <p class="muted">"Nothing has changed yet."</p>
     :refused(why) => <p class="danger">{why}</p>
-    :allowed(shifts) if shifts.is_empty() => <p class="muted">"No claim would be affected."</p>
-    :allowed(shifts) => <Shifts shifts={shifts}/>
+    :allowed(Effects { shifts: [], lapses: [], .. }) => <p class="muted">
+      "No claim would be affected."
+    </p>
+    :allowed(effects) => {
+      <Lapses lapses={effects.lapses} verb="would come off"/>
+      if not effects.shifts.is_empty() { <Shifts shifts={effects.shifts}/> }
+    }
   }
 }
 

@@ -1,5 +1,6 @@
 import locale
 import ../rules/log { Entry }
+import ./lapses { Lapses }
 import ./shifts { Shifts }
 
 const page_size = 25
@@ -14,6 +15,7 @@ pub view Timeline(entries: [Entry]) {
         <div>
           <p class="summary">{entry.summary}</p>
           if not entry.reason.is_empty() { <p class="reason muted">{entry.reason}</p> }
+          <Lapses lapses={entry.lapses} verb="came off"/>
           if not entry.shifts.is_empty() { <Shifts shifts={entry.shifts}/> }
         </div>
       </li>

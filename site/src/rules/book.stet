@@ -2,7 +2,9 @@
 import json { Json }
 import ./change { Change }
 import ./contents { Contents }
-import ./log { Entry, invents_no_shift, reports_every_shift, shifts_between }
+import ./log {
+  Entry, Lapse, Shift, Standings, invents_no_shift, reports_every_shift, shifts_between,
+}
 import ./records { Id }
 import ./refusal { Refusal }
 import ./summary { summarize }
@@ -20,14 +22,26 @@ pub type Book {
 pub Book is Json
 
 pub spec fn logs_each_lost_name(was: Book, now: Book) -> Bool {
-  every id, signed in was.sign_offs {
-    now.sign_offs.get(id) == signed
-      or now.log.size == was.log.size + 1 and any lapse in now.log[was.log.size].lapses {
-        lapse.statement_id == id
-          and lapse.name == signed.name
-          and if was.contents.statements.get(id) is some(it) { lapse.sentence == it.sentence }
-      }
+  if now.log.size == was.log.size + 1 {
+    lists_lost_names(now.log[was.log.size].lapses, was, now.sign_offs)
+  } else {
+    every id, signed in was.sign_offs { now.sign_offs.get(id) == signed }
   }
+}
+
+// The lapses are just the book's names that aren't `kept`, each with the sentence that it was on.
+pub spec fn lists_lost_names(lapses: [Lapse], book: Book, kept: Map<Id, SignOff>) -> Bool {
+  (every id, signed in book.sign_offs {
+    kept.get(id) == signed or any lapse in lapses { lapse.statement_id == id }
+  })
+    and every lapse in lapses {
+      book.sign_offs.get(lapse.statement_id) is some(signed)
+        and kept.get(lapse.statement_id) != signed
+        and lapse.name == signed.name
+        and if book.contents.statements.get(lapse.statement_id) is some(statement) {
+          lapse.sentence == statement.sentence
+        }
+    }
 }
 
 pub fn Book.new(contents: Contents = Contents()) -> Book { Book { contents } }
@@ -77,12 +91,16 @@ pub fn Book.apply(edit self, change: Change, reason: Str, at: Moment) {
   // No claim's figure or verdict changes without an entry that says so.
   claim identical(self, old self)
     or @log.size == old @log.size + 1
-      and reports_every_shift(@log[@log.size - 1].shifts, old @contents, @contents)
+      and reports_every_shift(
+        @log[@log.size - 1].shifts,
+        old @contents.standings(),
+        @contents.standings(),
+      )
 
   // Nor does an entry tell of anything that didn't happen.
   claim identical(self, old self)
     or @log.last() is some(entry)
-      and invents_no_shift(entry.shifts, old @contents, @contents)
+      and invents_no_shift(entry.shifts, old @contents.standings(), @contents.standings())
       and entry.at == at
       and entry.reason == reason
       and old @contents != @contents
@@ -108,13 +126,44 @@ pub fn Book.apply(edit self, change: Change, reason: Str, at: Moment) {
 
   contents = change.applied_to(@contents)
   if @contents == contents { return }
-  shifts = shifts_between(@contents, contents)
-  @log.push(Entry { at, summary: summarize(change, @contents, contents), reason, shifts })
-  @sign_offs = names_kept(@sign_offs, @contents, contents)
+  Effects { shifts, lapses, sign_offs } = take @effects_of(contents)
+  @log.push(Entry { at, summary: summarize(change, @contents, contents), reason, shifts, lapses })
+  @sign_offs = sign_offs
   @contents = contents
 }
 
-fn names_kept(sign_offs: Map<Id, SignOff>, was: Contents, now: Contents) -> Map<Id, SignOff> {
+// What a change does to the claims. `sign_offs` has the names that stay.
+pub data Effects { shifts: List<Shift>, lapses: List<Lapse>, sign_offs: Map<Id, SignOff> }
+
+// A form's forecast and the log's entry both come from here, so they can't disagree.
+pub fn Book.effects_of(self, changed: Contents) -> Effects {
+  standings = changed.standings()
+  sign_offs = names_kept(@sign_offs, @contents, changed, standings)
+  Effects {
+    shifts: shifts_between(@contents.standings(), standings),
+    lapses: @names_lost(sign_offs),
+    sign_offs,
+  }
+}
+
+fn Book.names_lost(self, kept: Map<Id, SignOff>) -> List<Lapse> {
+  claim lists_lost_names(result, self, kept)
+
+  @sign_offs.filter_map((id, signed) => {
+    if kept.get(id) == signed { return none }
+    sentence = @contents.statements.get(id)?.sentence else ""
+    Lapse { statement_id: id, name: signed.name, sentence }
+  })
+}
+
+// It's given the standings, since counting a large book again is slow.
+fn names_kept(
+  sign_offs: Map<Id, SignOff>,
+  was: Contents,
+  now: Contents,
+  standings: Standings,
+) -> Map<Id, SignOff> {
+  proved require every id: Id { standings.get(id) == now.standing(id) }
   claim every id: Id {
     result.get(id)
       == if is_supported(now, id)
@@ -126,10 +175,15 @@ fn names_kept(sign_offs: Map<Id, SignOff>, was: Contents, now: Contents) -> Map<
           }
   }
 
-  kept = sign_offs.filter((id, _) => still_stands(was, now, id))
+  kept = sign_offs.filter(
+    (id, _) => standings.get(id)?.verdict == :supported and is_as_signed(was, now, id)
+  )
 
   // These spare the prover a long search.
-  prove every id, _ in sign_offs { still_stands(was, now, id) returns _ }
+  prove every id, _ in sign_offs {
+    if is_supported(now, id) { is_as_signed(was, now, id) returns _ }
+  }
+
   prove every id, _ in sign_offs {
     kept.has(id)
       == (is_supported(now, id)
@@ -143,14 +197,12 @@ fn names_kept(sign_offs: Map<Id, SignOff>, was: Contents, now: Contents) -> Map<
 // A sign-off was given to one sentence and the views that it rests on, so it lapses if any of them
 // is changed. It lapses too if a view's last earlier activity goes, since whoever signed never saw
 // the warning about that.
-fn still_stands(was: Contents, now: Contents, id: Id) -> Bool {
-  claim result
-    == (is_supported(now, id) and is_unaltered(was, now, id) and not is_newly_warned(was, now, id))
+fn is_as_signed(was: Contents, now: Contents, id: Id) -> Bool {
+  claim result == (is_unaltered(was, now, id) and not is_newly_warned(was, now, id))
 
   statement = now.statements.get(id) else return false
   scope = now.views[statement.view_id].scope
-  is_supported(now, id)
-    and was.statements.get(id) == statement
+  was.statements.get(id) == statement
     and was.views.get(statement.view_id)?.scope == scope
     and was.whole_view(statement)?.scope == now.whole_view(statement)?.scope
     and (scope.has_nothing_earlier(was.records) or not scope.has_nothing_earlier(now.records))
@@ -172,18 +224,39 @@ pub fn Book.sign_off(edit self, id: Id, name: Str, at: Moment, is_warning_checke
   if not is_supported(@contents, id) { fail Refusal.not_supported }
   is_warned = has_warning(@contents, id)
   if is_warned and not is_warning_checked { fail Refusal.warning_unchecked }
-  @sign_offs[id] = SignOff { name, at, has_checked_warning: is_warned }
+  @put_name(id, SignOff { name, at, has_checked_warning: is_warned }, at)
 }
 
-pub fn Book.withdraw_sign_off(edit self, id: Id) {
+pub fn Book.withdraw_sign_off(edit self, id: Id, at: Moment) {
   claim not @sign_offs.has(id) and only_signs(old self, self, id)
 
-  @sign_offs.swap_remove(id)
+  @put_name(id, none, at)
 }
 
-// Nothing differs but the name on this one claim.
-pub spec fn only_signs(was: Book, now: Book, id: Id) -> Bool {
-  identical(now, Book { ..was, sign_offs: now.sign_offs }) and every other: Id {
-    other == id or now.sign_offs.get(other) == was.sign_offs.get(other)
+// Any name that was on the claim goes to the log.
+fn Book.put_name(edit self, id: Id, signed: SignOff?, at: Moment) {
+  claim @sign_offs.get(id) == signed and only_signs(old self, self, id)
+
+  var sign_offs = @sign_offs
+  if signed is some(it) { sign_offs[id] = it } else { sign_offs.swap_remove(id) }
+  lapses = @names_lost(sign_offs)
+  if not lapses.is_empty() {
+    prove lapses[0].statement_id == id
+    @log.push(Entry { at, summary: "Withdrew a sign-off", reason: "", shifts: [], lapses })
   }
+
+  @sign_offs = sign_offs
+}
+
+// Nothing differs but the name on this one claim, and the log's entry for a name that came off.
+pub spec fn only_signs(was: Book, now: Book, id: Id) -> Bool {
+  identical(now.contents, was.contents)
+    and (every other: Id {
+      other == id or now.sign_offs.get(other) == was.sign_offs.get(other)
+    })
+    and (every i, entry in was.log { i < now.log.size and identical(now.log[i], entry) })
+    and (now.log.size == was.log.size
+      or was.sign_offs.has(id)
+        and now.log.size == was.log.size + 1
+        and now.log[was.log.size].shifts.is_empty())
 }

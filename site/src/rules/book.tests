@@ -87,6 +87,13 @@ test "a sign-off lapses when the claim loses support, is reworded, or has its vi
   expect not is_still_signed_after(:save_view("helped", wider))
 }
 
+test "a name that another takes the place of is in the log" {
+  var book = signed_book()
+  book.sign_off("families", "Amir", Moment.epoch())
+  expect book.log.flat_map(it => it.lapses)
+    == [Lapse { statement_id: "families", name: "Ruth", sentence: "We helped over two families." }]
+}
+
 test "a share's name comes off if its whole is changed, even to the same count, but not renamed" {
   var book = Book(half_came_back())
   book.sign_off("extra", "Ruth", Moment.epoch())

@@ -184,6 +184,17 @@ pub fn Contents.standing(self, id: Id) -> Standing? {
   }
 }
 
+pub fn Contents.standings(self) -> Map<Id, Standing> {
+  claim every id: Id { result.get(id) == @standing(id) }
+
+  var found = Map<Id, Standing>()
+  for id, _ in @statements {
+    if @standing(id) is some(standing) { found[id] = standing }
+  }
+
+  found
+}
+
 pub fn Contents.change_records(edit self, change: fn(edit Records) fails Refusal) {
   change(edit @records)
 }

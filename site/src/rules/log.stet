@@ -24,62 +24,61 @@ pub data Entry {
   lapses: List<Lapse> = [],
 }
 
-pub spec fn reports_every_shift(shifts: [Shift], was: Contents, now: Contents) -> Bool {
-  every id, _ in now.statements {
-    was.standing(id) == now.standing(id) or any shift in shifts {
-      shift.statement_id == id
-        and shift.before == was.standing(id)
-        and shift.after == now.standing(id)
+pub type Standings = Map<Id, Standing>
+
+pub spec fn reports_every_shift(shifts: [Shift], was: Standings, now: Standings) -> Bool {
+  every id, after in now {
+    was.get(id) == after or any shift in shifts {
+      shift.statement_id == id and shift.before == was.get(id) and shift.after == after
     }
   }
 }
 
 // Each shift really happened, and no claim has two.
-pub spec fn invents_no_shift(shifts: [Shift], was: Contents, now: Contents) -> Bool {
+pub spec fn invents_no_shift(shifts: [Shift], was: Standings, now: Standings) -> Bool {
   shifts.all_distinct(shift => shift.statement_id) and every shift in shifts {
-    shift.before == was.standing(shift.statement_id)
-      and shift.after == now.standing(shift.statement_id)
+    shift.before == was.get(shift.statement_id)
+      and shift.after == now.get(shift.statement_id)
       and shift.before != shift.after
   }
 }
 
-pub fn shifts_between(was: Contents, now: Contents) -> List<Shift> {
+pub fn shifts_between(was: Standings, now: Standings) -> List<Shift> {
   claim reports_every_shift(result, was, now)
   claim invents_no_shift(result, was, now)
 
   var shifts = List<Shift>()
-  for id, _ in now.statements {
+  for id, after in now {
     invariant every shift in shifts { not _rest.has(shift.statement_id) }
 
     // This spares the prover a long search.
-    invariant every done, _ in now.statements {
-      _rest.has(done) or was.standing(done) == now.standing(done) or any shift in shifts {
-        shift.statement_id == done
-          and shift.before == was.standing(done)
-          and shift.after == now.standing(done)
+    invariant every done, standing in now {
+      _rest.has(done) or was.get(done) == standing or any shift in shifts {
+        shift.statement_id == done and shift.before == was.get(done) and shift.after == standing
       }
     }
 
-    before = was.standing(id)
-    if now.standing(id) is some(after) and before != after {
-      shifts.push(Shift { statement_id: id, before, after })
-    }
+    before = was.get(id)
+    if before != after { shifts.push(Shift { statement_id: id, before, after }) }
   }
 
   shifts
 }
 
-// Returns the entries that moved one claim, newest first, each with only that claim's shift.
+// Returns the entries that moved one claim or took a name off it, newest first, each with only what
+// it says of that claim.
 pub fn history_of(log: [Entry], id: Id) -> List<Entry> {
   log.reversed().filter_map(entry => {
-    shift = try entry.shifts.first_where(it => it.statement_id == id)
-    Entry { ..entry, shifts: [shift] }
+    shifts = entry.shifts.filter(it => it.statement_id == id)
+    lapses = entry.lapses.filter(it => it.statement_id == id)
+    if shifts.is_empty() and lapses.is_empty() { return none }
+    Entry { ..entry, shifts, lapses }
   })
 }
 
 // Returns the entry that gave a claim its present verdict, if that was a turn for the worse.
 pub fn setback_of(log: [Entry], id: Id) -> Entry? {
-  history = history_of(log, id)
+  history = history_of(log, id).filter(entry => not entry.shifts.is_empty())
   verdict = try history.first()?.shifts[0].after.verdict
   for entry in history {
     shift = entry.shifts[0]
