@@ -1,5 +1,6 @@
 import ./fixtures {
-  came_back, contents_with, day, half_came_back, percent, small_contents, statement, support,
+  came_back, contents_with, day, food_out_of, half_came_back, percent, small_contents, statement,
+  support,
 }
 import ./words { measure }
 
@@ -65,9 +66,25 @@ test "a share is judged by both of its counts" {
   expect share_standing(later, percent(:at_most, 10))?.verdict == :contradicted
 }
 
-fn outcome(whole: Scope, assertion: Assertion) -> Text? {
-  standing = try came_back(whole, "Some came back.", assertion).standing("extra")
+fn finding(contents: Contents) -> Text? {
+  standing = try contents.standing("extra")
   "{standing.verdict.name}: {measure(standing)}"
+}
+
+fn outcome(whole: Scope, assertion: Assertion) -> Text? {
+  finding(came_back(whole, "Some came back.", assertion))
+}
+
+test "a share counts only those of its whole who are also in its own view" {
+  expect finding(food_out_of("advice", :people, "Most did.", percent(:more_than, 90)))
+    == "contradicted: 50.0% (1 of 2 people)"
+  expect finding(food_out_of("advice", :households, "Half did.", percent(:exactly, 50)))
+    == "supported: 50.0% (1 of 2 households)"
+}
+
+test "head counts leave it open who is in both views" {
+  expect finding(food_out_of("events", :people, "Some did.", percent(:at_least, 10)))
+    == "uncertain: 0.0–30.0% (0–3 of 10–17 people)"
 }
 
 test "a share out of a view that's a range is judged by both of its ends" {

@@ -3,7 +3,7 @@ import time { Date }
 import ./contents { Contents, SavedView, Statement }
 import ./records { Activity, HeadCount, Household, Id, Participant, Records }
 import ./register { Code }
-import ./scope { Scope }
+import ./scope { Scope, Unit }
 import ./verdict { Assertion, Figure, Wording }
 
 pub fn day(text: Str) -> Date { Date.parse(text) else panic("a test's date is valid") }
@@ -99,4 +99,9 @@ pub const south_families = Scope { ..support, unit: :households, areas: ["South"
 // H2 came twice, and H3 once.
 pub fn half_came_back() -> Contents {
   came_back(south_families, "50% of South families came back", percent(:exactly, 50))
+}
+
+// A, B and C came to Food, and A and D to Advice.
+pub fn food_out_of(program: Id, unit: Unit, sentence: Str, assertion: Assertion) -> Contents {
+  share_between(Scope { unit, programs: ["food"] }, Scope { unit, programs: [program] }, sentence, assertion)
 }

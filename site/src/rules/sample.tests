@@ -47,3 +47,14 @@ test "its regular children are over a quarter of its children, but under a tenth
   expect outcome(sample, Statement { ..fewer, out_of: none })
     == "supported: 7.6% (52 of 681 people)"
 }
+
+test "none of its children are older neighbors" {
+  statement = Statement {
+    sentence: "Over 50% of our children are older neighbors",
+    view_id: "older",
+    assertion: percent(:more_than, 50),
+    out_of: "children",
+  }
+
+  expect outcome(contents(), statement) == "contradicted: 0.0% (0 of 180 people)"
+}
