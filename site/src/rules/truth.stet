@@ -1,10 +1,12 @@
 // What really happened, which the records only partly show. The page never runs any of this. It's
 // here to say what a range promises, without leaning on how it's counted.
+import ./contents { Contents }
 import ./count { Identity, Tally, came, fits_are_known, identify, shows_someone, plain_tally }
 import ./limits { Sieve, meets_limits, signed_in_earlier, tally, visited, visits_of }
 import ./records { Activity, AgeBand, Id, Records, is_same_name }
 import ./register { Code }
 import ./scope { Scope }
+import ./share { Fraction, share_holds_the_truth, share_of }
 
 part proofs/truth
 part proofs/truth_of_limits
@@ -241,5 +243,52 @@ pub proof fn part_is_in_its_whole(
   prove every counted in part_kept { whole_kept.has(counted) } by {
     whole_has_its_visits(records, truth, part, whole, counted)
     if whole.newness != :either { whole_has_its_past(records, truth, part, whole, counted) }
+  }
+}
+
+// The harm to rule out is a claim whose share isn't the true one, whichever two views it's between.
+// That's how many of those who belong in its whole also belong in its own view.
+pub proof fn claim_holds_the_true_share(
+  contents: Contents,
+  id: Id,
+  truth: Truth,
+  part_reached: Set<Code>,
+  part_kept: Set<Code>,
+  whole_reached: Set<Code>,
+  whole_kept: Set<Code>,
+  both: Set<Code>,
+  true_share: Fraction,
+) {
+  require contents.statements.has(id) and contents.statements[id].assertion.is_share
+
+  spec records = contents.records
+  spec part = contents.views[contents.statements[id].view_id].scope
+  spec whole = match contents.statements[id].out_of {
+    some(chosen) => contents.views[chosen].scope
+    none => part.everyone_who_came()
+  }
+
+  require truth.agrees_with(records)
+  require truth.answers(records, part, part_reached)
+  require truth.keeps(records, part, part_reached, part_kept)
+  require truth.answers(records, whole, whole_reached)
+  require truth.keeps(records, whole, whole_reached, whole_kept)
+  require every it: Code { both.has(it) == (part_kept.has(it) and whole_kept.has(it)) }
+  require true_share.count == both.size and true_share.out_of == whole_kept.size
+
+  claim if contents.standing(id) returns found and found is some(standing) {
+    standing.range.low <= both.size <= standing.range.high
+      and standing.whole is some(all)
+      and share_of(standing.range, all) is some(share)
+      and share.allows(true_share)
+  }
+
+  if contents.standing(id) returns found
+      and found is some(standing)
+      and standing.whole is some(all) {
+    view_holds_the_truth(records, part, truth, part_reached, part_kept)
+    view_holds_the_truth(records, whole, truth, whole_reached, whole_kept)
+    prove standing.range.low <= both.size <= standing.range.high
+    share_holds_the_truth(standing.range, all, true_share)
   }
 }

@@ -2,12 +2,11 @@
 // with gaps and duplicates, which is imported, merged and imported again.
 import ./breakdown { Dimension, break_down }
 import ./change { Change }
-import ./contents { Contents }
-import ./fixtures { day }
+import ./contents { SavedView, Statement }
+import ./fixtures { day, percent }
 import ./limits { tally }
 import ./records { Household, Participant }
 import ./scope { Newness, Unit }
-import ./share { share_of }
 import ./sheet { read_sheet }
 
 type Home = Int where 0 <= it < 4
@@ -309,4 +308,39 @@ test "a share with no warning is truly of its whole, and the true share is in it
     else panic("somebody is in the whole")
   expect share.low.count * whole.size <= part.size * share.low.out_of
   expect part.size * share.high.out_of <= share.high.count * whole.size
+}
+
+// A view of the new or the returning can't be saved without a first day, nor can any end before it
+// begins.
+fn Question.as_saved(self, limits: Limits) -> Question {
+  from = if limits.newness == :either { @from } else { @from else 0 }
+  Question { ..self, from, to: @to.map(it => max(it, from else 0)) }
+}
+
+test "between any two views, the true share is in its range, and is it if nothing is missing" (
+  some_visitors: Visitors,
+  views: [(Question, Limits); 2],
+  unit: Unit,
+  is_complete: Bool,
+) {
+  visitors = if is_complete { some_visitors.map(with_nothing_missing) } else { some_visitors }
+  var contents = Contents(written_down(visitors)), answers = List<Set<Code>>()
+  for i, (drawn, limits) in views {
+    question = Question { ..drawn.as_saved(limits), unit }
+    scope = limits.scope(question, contents.records)
+    contents.put_view("{i}", SavedView { name: "View {i}", scope })
+    answers.push(limits.true_answer(question, visitors))
+  }
+
+  assertion = percent(:at_least, 50)
+  contents.put_statement("it", Statement { sentence: "Half", view_id: "0", assertion, out_of: "1" })
+  standing = contents.standing("it") else panic("the claim was just added")
+  (both, whole) = (answers[0].intersection(answers[1]).size, answers[1].size)
+  expect standing.range.low <= both <= standing.range.high
+  expect standing.range.is_exact() or not is_complete
+  if whole == 0 { return }
+  share = share_of(standing.range, standing.whole else panic("it's a share"))
+    else panic("somebody is in the whole")
+  expect share.low.count * whole <= both * share.low.out_of
+  expect both * share.high.out_of <= share.high.count * whole
 }
