@@ -97,28 +97,41 @@ a group's being one number when nothing is missing.
 If no activity is earlier, everyone looks new. It's proved that a claim on a new or returning view
 then has a warning, and that such a view can't be saved without a From date.
 
-**A claim can be a share,** which is a whole percentage from 0 to 100. It's the view's count out of
-a whole, which you choose under **Out of**. That starts as everyone who came, meaning the same view
-with no limit on age, area, visits or newness. Or it's any saved view that counts the same thing,
-people or households. The share runs from the part's low end over the whole's high end, to the part's
-high end over the whole's low end, and stops at 100%. If the whole counts nobody, the claim is
-contradicted.
+**A claim can be a share,** which is a whole percentage from 0 to 100. It's out of a whole, which you
+choose under **Out of**. That starts as everyone who came, meaning the same view with no limit on
+age, area, visits or newness. Or it's any saved view that counts the same thing, people or
+households. Its part is those of the whole who are also in the claim's own view. The share runs from
+the part's low end over the whole's high end, to the part's high end over the whole's low end, and
+stops at 100%. If the whole counts nobody, the claim is contradicted.
 
 A share is shown to one decimal place beside both counts, and is judged unrounded. "Exactly" means
 that it rounds to the figure, with halves going up, and "nearly" runs from nine tenths of the figure
 to anything below it. The other wordings are as they are for counts.
 
-It's proved that a share has those two counts and those ends, and that the true share lies within
-them if each true count is in its range and the part is no larger than the whole. It's proved that a
-claim is supported just when every share in the range makes it true, and contradicted just when none
-does or the whole counts nobody. The log's proof, below, covers a move in either count, and a form's
-forecast is worked out by the same code. Rounding a share to show it is only tested.
+It's proved that a share has those two counts and those ends. It's proved that a claim is supported
+just when every share in the range makes it true, and contradicted just when none does or the whole
+counts nobody. The log's proof, below, covers a move in either count, and a form's forecast is worked
+out by the same code. Rounding a share to show it is only tested.
 
-**A share has a warning if it could count someone who isn't in its whole.** It's proved that without
-that warning, everyone who belongs in the claim's view also belongs in the view that it's out of.
+**A share counts only those who are in both of its views.** If the two views' limits show that the
+whole takes in all of the claim's view, the part is just that view's count. Otherwise the evidence
+lists who is in both, and the part's range is found like this:
+
+- The low end is those whom both views count for certain by code, less one for each earlier stranger
+  of either view that asks for the new, stopping at 0. If neither view limits age, area, visits or
+  newness, it's at least the turnout of the fullest activity that's in both, or one household.
+- The high end is those whom both count for certain, plus each whom both list but a missing age or
+  area leaves in doubt, plus one for each stranger in either view, who may be someone in the other.
+  It adds each earlier stranger of either view that asks for the returning.
+- The high end never passes that of either view.
+
+It's proved that the true share lies within its range, whichever two views it's between, on the same
+suppositions as for counts. It's proved that the part is one number if there are no strangers and
+nobody is in doubt. That its ends are no wider than these is only tested. They can be wider than
+they need be, since a stranger is taken to fit both views even if nobody could, as with two age bands.
+
 It's also proved that both views count the same thing, and that the warning of nothing earlier covers
-both. That views which plainly fit get no warning is only tested. Nothing checks that the whole is
-the one that your sentence means.
+both. Nothing checks that the whole is the one that your sentence means.
 
 **An import overwrites nothing.** It's proved that after an import every record, sign-in and merge is
 still there, with each detail that it had, even a head count of 0, and that views and claims are
@@ -244,11 +257,11 @@ a view, and that any view which a share is out of exists.
   of a household. Visits are a range if a missing age or area leaves some in doubt.
 - What a share is out of is never guessed from its sentence. So "60% of children came back" is
   checked as 60% of everyone who came, until you choose a view of children under Out of.
-- A share can be out of a view that doesn't take in all of its own, such as children out of older
-  neighbors. It's still one count over the other, stopping at 100%, but it has a warning. That goes
-  by the two views' limits, and not by who happens to have come. There's no warning if the claim's
-  view is at least as narrow in programs, dates, areas, ages and visits, and, where the whole is of
-  the new or the returning, asks the same with the same programs and From date.
+- Whether a whole takes in all of a claim's view goes by their limits, and not by who happens to have
+  come. It does if the claim's view is at least as narrow in programs, dates, areas, ages and visits,
+  and, where the whole is of the new or the returning, asks the same with the same programs and From
+  date. A household is in both views if each counts it, even for different members.
+- A log's older entries keep the shares and warnings that they had, such as "3 of 2 people".
 - A share rests on the view that it's out of, as it does on its own. That view can't be removed, a
   change to its question takes a name off, and its having nothing earlier gives a warning.
 - Neither of a share's two views can be switched between people and households. Set the share to

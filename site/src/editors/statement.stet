@@ -136,6 +136,8 @@ pub view StatementEditor(id: Id) {
         <small class="muted">
           "It's out of everyone who came to the view's programs on its dates, of any age or area."
         </small>
+      } else {
+        <small class="muted">"The share is of those there who are also in the saved view."</small>
       }
     }
     if warning() is some(text) { <p class="alert warning">{text}</p> }

@@ -235,17 +235,13 @@ test "an import moves a share only if it moves one of its two views, and is then
   expect tab.texts(css(".movement")) == [turned]
 }
 
-test "a share of a view that may leave some of it out has a warning, to be checked before signing" {
-  expected = "This may not be a true share, since it could count some who aren't in the view that it's out of."
+test "a share of a view that leaves some of it out counts those in both, with no warning" {
   tab = begin_south_claim()
   tab.type(sentence_field, "100% of South families were helped")
   tab.type("Saved view", "Families helped (households)")
   tab.type("Out of", "South families")
-  expect tab.texts(css(".movement")) == ["Supported 100.0% (3 of 2 households)"]
-  expect tab.texts(css("dialog .alert")) == [expected]
+  expect tab.texts(css(".movement")) == ["Supported 100.0% (2 of 2 households)"]
+  expect tab.count(css("dialog .alert")) == 0
   tab.click("Save")
-  expect tab.texts(css(".caveat")) == [expected]
-  tab.click("100% of South families were helped")
-  tab.type("Your name", "Ruth")
-  expect tab.is_disabled("Stand behind this")
+  expect tab.count(css(".caveat")) == 0
 }

@@ -26,18 +26,15 @@ pub Row is Fields
 pub view CountedTable(scope: Scope, tally: Tally) {
   live sieve = Sieve(state.records, scope)
   live dates = first_dates(state.records, scope)
-  live rows = trails(state.records, scope, tally.confirmed.union(tally.unconfirmed))
-    .map((identity, trail) => Row {
-      code: match identity {
-        :person(code) | :household(code) | :unknown_household(code) => code
-      },
-      is_household: identity is :household(_),
-      programs: trail.programs.map(id => state.records.programs[id]).sorted().join(", "),
-      sign_ins: trail.sign_ins,
-      visits: @sieve.visits(identity),
-      first_date: @dates[identity],
-      status: status(identity, tally),
-    })
+  live rows = trails(state.records, scope, tally.listed()).map((identity, trail) => Row {
+    code: identity.code(),
+    is_household: identity is :household(_),
+    programs: trail.programs.map(id => state.records.programs[id]).sorted().join(", "),
+    sign_ins: trail.sign_ins,
+    visits: @sieve.visits(identity),
+    first_date: @dates[identity],
+    status: status(identity, tally.confirmed),
+  })
 
   live columns = [
     column("code", "Code"),
@@ -66,8 +63,8 @@ pub view CountedTable(scope: Scope, tally: Tally) {
   </DataTable>
 }
 
-fn status(identity: Identity, tally: Tally) -> Text {
-  if tally.confirmed.has(identity) { return "Once" }
+pub fn status(identity: Identity, confirmed: Set<Identity>) -> Text {
+  if confirmed.has(identity) { return "Once" }
   if identity is :unknown_household(_) {
     "Perhaps: no household"
   } else {

@@ -50,7 +50,7 @@ pub view Ledger(scope: Scope, tally: Tally, title: Str = "How it's counted") {
   </section>
 }
 
-view Line(label: Str, count: Int, sign: Str = "", note: Str = "", is_total: Bool = false) {
+pub view Line(label: Str, count: Int, sign: Str = "", note: Str = "", is_total: Bool = false) {
   <div class.total={is_total}>
     <dt>
       {label} if not note.is_empty() { <small>{note}</small> }

@@ -3,6 +3,7 @@ import json { Json }
 import ./limits { tally }
 import ./imported { Imported }
 import ./intake { enter_sheet, overwrites_nothing }
+import ./overlap { overlap }
 import ./range { Range }
 import ./records { Id, Records, forgets_no_name, is_same_name }
 import ./refusal { Refusal }
@@ -25,9 +26,12 @@ pub data Statement {
 
 pub fn Statement.rests_on(self, view_id: Id) -> Bool { @view_id == view_id or @out_of == view_id }
 
-// What may be wrong with the view that a share is out of. One that's out of everyone who came has
-// neither doubt.
-pub data WholeDoubts { may_leave_some_out: Bool = false, has_nothing_earlier: Bool = false }
+// What may be wrong with the view that a share is out of.
+pub data WholeDoubts {
+  // This is only in a log's older entries, whose shares counted all of their own view.
+  may_leave_some_out: Bool = false,
+  has_nothing_earlier: Bool = false,
+}
 
 // How a claim stands against the records at one time.
 pub data Standing {
@@ -101,22 +105,35 @@ pub fn Contents.whole_view(self, statement: Statement) -> read SavedView? {
   @views.get(try statement.out_of)
 }
 
-pub fn Contents.whole_doubts(self, statement: Statement) -> WholeDoubts {
+// The view that a share is out of, if its limits may leave out some of the claim's own view. The
+// share then counts just those who are in both.
+pub fn Contents.crossing_view(self, statement: Statement) -> read SavedView? {
   require @views.has(statement.view_id)
 
+  whole = try @whole_view(statement)
+  if @views[statement.view_id].scope.is_part_of(whole.scope) { none } else { whole }
+}
+
+pub fn Contents.whole_doubts(self, statement: Statement) -> WholeDoubts {
   whole = @whole_view(statement) else return WholeDoubts {}
-  WholeDoubts {
-    may_leave_some_out: not @views[statement.view_id].scope.is_part_of(whole.scope),
-    has_nothing_earlier: whole.scope.has_nothing_earlier(@records),
-  }
+  WholeDoubts { has_nothing_earlier: whole.scope.has_nothing_earlier(@records) }
 }
 
 // A verdict is always worked out afresh, so it can't fall behind the records.
 pub fn Contents.standing(self, id: Id) -> Standing? {
   claim (result is none) == not @statements.has(id)
   claim if result is some(standing) {
-    standing.range == tally(@records, @views[@statements[id].view_id].scope).range
-      and standing.sentence == @statements[id].sentence
+    own = @views[@statements[id].view_id].scope
+    standing.range
+      == if @statements[id].out_of is some(chosen) and not own.is_part_of(@views[chosen].scope) {
+        overlap(@records, own, @views[chosen].scope).range
+      } else {
+        tally(@records, own).range
+      }
+  }
+
+  claim if result is some(standing) {
+    standing.sentence == @statements[id].sentence
       and standing.assertion == @statements[id].assertion
       and standing.unit == @views[@statements[id].view_id].scope.unit
       and standing.has_nothing_earlier
@@ -147,8 +164,7 @@ pub fn Contents.standing(self, id: Id) -> Standing? {
 
   claim if result is some(standing) and @statements[id].out_of is some(chosen) {
     standing.whole == tally(@records, @views[chosen].scope).range
-      and standing.whole_doubts.may_leave_some_out
-        == not @views[@statements[id].view_id].scope.is_part_of(@views[chosen].scope)
+      and not standing.whole_doubts.may_leave_some_out
       and standing.whole_doubts.has_nothing_earlier
         == @views[chosen].scope.has_nothing_earlier(@records)
   }
@@ -160,11 +176,14 @@ pub fn Contents.standing(self, id: Id) -> Standing? {
   statement = try @statements.get(id)
   Statement { sentence, view_id, assertion, .. } = statement
   scope = @views[view_id].scope
-  range = tally(@records, scope).range
-  whole = if assertion.is_share {
-    tally(@records, @whole_view(statement)?.scope else scope.everyone_who_came()).range
+  (range, whole): (Range, Range?) = if @crossing_view(statement) is some(chosen) {
+    both = overlap(@records, scope, chosen.scope)
+    (both.range, both.whole)
+  } else if assertion.is_share {
+    all = @whole_view(statement)?.scope else scope.everyone_who_came()
+    (tally(@records, scope).range, tally(@records, all).range)
   } else {
-    none
+    (tally(@records, scope).range, none)
   }
 
   verdict = match whole {

@@ -10,6 +10,12 @@ pub type Identity = person(Code) | household(Code) | unknown_household(member: C
 
 pub fn Identity.is_stranger(self) -> Bool { self is :unknown_household(_) }
 
+pub fn Identity.code(self) -> Code {
+  match self {
+    :person(code) | :household(code) | :unknown_household(code) => code
+  }
+}
+
 pub fn identify(unit: Unit, code: Code, participant: Participant) -> Identity {
   claim (result == :person(code)) == (unit == :people)
   claim every home: Code {
@@ -39,6 +45,16 @@ pub data Tally {
 
 // A stranger could be anyone: a head in a head count, or a person whose household is unknown.
 pub fn Tally.strangers(self) -> Int { @heads + @unconfirmed.count(it => it.is_stranger()) }
+
+pub spec fn Tally.lists(self, identity: Identity) -> Bool {
+  @confirmed.has(identity) or @unconfirmed.has(identity)
+}
+
+pub fn Tally.listed(self) -> Set<Identity> {
+  claim every it: Identity { result.has(it) == @lists(it) }
+
+  @confirmed.union(@unconfirmed)
+}
 
 pub fn activities_in(records: Records, scope: Scope) -> List<Activity> {
   claim every activity in result { scope.covers(activity) }

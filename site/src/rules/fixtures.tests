@@ -103,5 +103,10 @@ pub fn half_came_back() -> Contents {
 
 // A, B and C came to Food, and A and D to Advice.
 pub fn food_out_of(program: Id, unit: Unit, sentence: Str, assertion: Assertion) -> Contents {
-  share_between(Scope { unit, programs: ["food"] }, Scope { unit, programs: [program] }, sentence, assertion)
+  share_between(
+    Scope { unit, programs: ["food"] },
+    Scope { unit, programs: [program] },
+    sentence,
+    assertion,
+  )
 }

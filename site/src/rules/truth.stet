@@ -3,13 +3,15 @@
 import ./contents { Contents }
 import ./count { Identity, Tally, came, fits_are_known, identify, shows_someone, plain_tally }
 import ./limits { Sieve, meets_limits, signed_in_earlier, tally, visited, visits_of }
+import ./overlap { asks_more, overlap }
 import ./records { Activity, AgeBand, Id, Records, is_same_name }
 import ./register { Code }
-import ./scope { Scope }
+import ./scope { Newness, Scope }
 import ./share { Fraction, share_holds_the_truth, share_of }
 
 part proofs/truth
 part proofs/truth_of_limits
+part proofs/truth_of_overlap
 
 // A person with nothing left blank.
 pub data Person { home: Code, age: AgeBand, area: Text }
@@ -220,7 +222,8 @@ pub proof fn group_holds_the_truth(
   }
 }
 
-// The harm to rule out is a share, with no warning, that counts someone who isn't in its whole.
+// A share takes all of its own view if that's a part of its whole. The harm to rule out is that it
+// then counts someone who isn't in the whole.
 pub proof fn part_is_in_its_whole(
   records: Records,
   truth: Truth,
@@ -288,6 +291,20 @@ pub proof fn claim_holds_the_true_share(
       and standing.whole is some(all) {
     view_holds_the_truth(records, part, truth, part_reached, part_kept)
     view_holds_the_truth(records, whole, truth, whole_reached, whole_kept)
+    if contents.statements[id].out_of is not none and not part.is_part_of(whole) {
+      overlap_never_overstates(
+        records, truth, part, part_reached, part_kept, whole, whole_reached, whole_kept, both,
+      )
+      overlap_never_understates(
+        records, truth, part, part_reached, part_kept, whole, whole_reached, whole_kept, both,
+      )
+    } else {
+      part_is_in_its_whole(
+        records, truth, part, part_reached, part_kept, whole, whole_reached, whole_kept,
+      )
+      both_is_no_larger(part_kept, whole_kept, both)
+    }
+
     prove standing.range.low <= both.size <= standing.range.high
     share_holds_the_truth(standing.range, all, true_share)
   }

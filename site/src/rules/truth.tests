@@ -282,7 +282,7 @@ test "the true share is in its range, which is one number if nothing is missing"
 // Takes some of a part's limits away, or puts others in their place.
 type Widening { ages: Bool, area: Bool, programs: Bool, from: Session?, limits: Limits? }
 
-test "a share with no warning is truly of its whole, and the true share is in its range" (
+test "a view that's taken for a part is truly in its whole, and the true share is in its range" (
   visitors: Visitors,
   question: Question,
   limits: Limits,

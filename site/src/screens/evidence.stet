@@ -7,6 +7,7 @@ import ../parts/caveat { Caveat }
 import ../parts/activity_table { ActivityTable }
 import ../parts/counted_table { CountedTable }
 import ../parts/gauge { Gauge }
+import ../parts/in_both { InBoth }
 import ../parts/ledger { Ledger }
 import ../parts/setback { Setback }
 import ../parts/sign_off { SignOffForm }
@@ -89,7 +90,15 @@ view Exhibits(id: Id, scope: Scope, statement: Statement) {
   live counted = tally(state.records, scope)
   live history = history_of(state.book.log, id)
 
-  <Ledger scope={scope} tally={@counted}/>
+  crossing = state.contents.crossing_view(statement)
+  own = state.contents.views[statement.view_id]
+
+  if crossing is some(whole) {
+    <InBoth part={own} whole={whole}/>
+    <Ledger title="All of {own.name}" scope={scope} tally={@counted}/>
+  } else {
+    <Ledger scope={scope} tally={@counted}/>
+  }
   if statement.assertion.is_share {
     whole = state.contents.whole_view(statement)
     name = whole?.name else "everyone who came"
@@ -104,7 +113,13 @@ view Exhibits(id: Id, scope: Scope, statement: Statement) {
       selected={@exhibit}
       on.select={@exhibit = value}
     >
-      view label(item) { {item.label} }
+      view label(item) {
+        if item == :counted and crossing is not none {
+          "Who is in its own view"
+        } else {
+          {item.label}
+        }
+      }
     </tabs.Tabs>
     <tabs.Panel id="exhibits">
       match @exhibit {

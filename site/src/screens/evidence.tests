@@ -1,8 +1,10 @@
 import test_tabs { BrowserTab, css }
 import ../rules/contents { SavedView }
 import ../rules/fixtures {
-  activity, came_back, contents_with, day, half_came_back, percent, small_contents, support,
+  activity, came_back, contents_with, day, food_out_of, half_came_back, percent, share_between,
+  small_contents, support,
 }
+import ../rules/scope { Unit }
 import ../rules/verdict { Figure }
 import ../visit { open_book, open_small_book }
 
@@ -185,4 +187,38 @@ test "a share of a view that counts nobody doesn't say that nobody came" {
   tab = open_book(contents, "/claims/extra")
   expect tab.texts(css(".finding .verdict")) == ["Contradicted"] and tab.count(css(".bar")) == 0
   expect tab.texts(css(".explanation")) == ["“Whole” counts nobody, so there's no share to give."]
+}
+
+test "a share shows who is in both of its views, and a name alone signs it" {
+  sentence = "50% of advice clients also used the food bank"
+  (unit, one) = each((Unit.people, "A"), (Unit.households, "H1"))
+  tab = open_book(food_out_of("advice", unit, sentence, percent(:exactly, 50)), "/claims/extra")
+  expect tab.texts(css(".found b")) == ["50.0% (1 of 2 {unit.many})"]
+  expect tab.texts(css("section h2")) == ["Who is in both", "All of Extra", "Out of Whole"]
+  expect tab.texts(css(".in-both dd")) == ["1"]
+  expect tab.texts(css(".in-both tbody tr")) == ["{one} Once"]
+  tab.type("Your name", "Ruth")
+  tab.click("Stand behind this")
+  expect tab.texts(css(".signature b")) == ["Ruth"] and tab.count(css(".caveat")) == 0
+}
+
+test "it says where both ends come from, if there's doubt about who is in both" {
+  sentence = "At least 10% of event visitors used the food bank"
+  contents = food_out_of("events", :households, sentence, percent(:at_least, 10))
+  tab = open_book(contents, "/claims/extra")
+  expect tab.texts(css(".found b")) == ["0.0–100.0% (0–2 of 1–17 households)"]
+  expect tab.texts(css(".in-both dd")) == ["0", "0", "2"]
+  expect tab.texts(css(".in-both dt small"))
+    == ["Only those who are certain.", "One of the views has no more than this."]
+  expect tab.texts(css(".in-both tbody tr")) == ["E Perhaps: no household"]
+}
+
+test "a crowd that's in both views raises the low end, and each head may add one" {
+  (part, whole) = (Scope { programs: ["food", "events"] }, Scope { programs: ["advice", "events"] })
+  tab = open_book(share_between(part, whole, "Half came.", percent(:at_least, 50)), "/claims/extra")
+  expect tab.texts(css(".in-both dd")) == ["2", "10", "18"]
+  expect tab.texts(css(".in-both dt small")) == [
+    "At least this many were at one activity that's in both views.",
+    "If each of the 16 in head counts adds one.",
+  ]
 }

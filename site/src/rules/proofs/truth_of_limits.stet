@@ -291,6 +291,12 @@ proof fn certain_ones_are_kept(
         0
       }
 
+  claim every it in confirmed {
+    kept.has(truth.behind(it))
+      or scope.newness == :new
+        and truth.earlier_strangers(records, scope, sieve).has(truth.behind(it))
+  }
+
   sign_in_is_counted(records, group, truth, reached)
   earlier_strangers_are_listed(records, scope, truth, sieve)
   earlier = truth.earlier_strangers(records, scope, sieve)
@@ -299,11 +305,13 @@ proof fn certain_ones_are_kept(
     reached.has(truth.behind(it)) and it == named(scope, truth.behind(it))
   }
 
-  prove every it in confirmed { candidates.has(truth.behind(it)) } by {
+  prove every it in confirmed {
+    kept.has(truth.behind(it)) or scope.newness == :new and earlier.has(truth.behind(it))
+  } by {
     sure_visits_were_made(records, scope, truth, truth.behind(it))
-    prove kept.has(truth.behind(it)) or scope.newness == :new and earlier.has(truth.behind(it))
   }
 
+  prove every it in confirmed { candidates.has(truth.behind(it)) }
   prove confirmed.keys().all_distinct(it => truth.behind(it))
   pigeonhole(confirmed.keys(), it => truth.behind(it), candidates)
 }
@@ -378,6 +386,12 @@ proof fn nobody_else_is_kept(
         0
       }
 
+  claim every counted in kept {
+    listed.has(named(scope, counted))
+      or truth.strangers(records, wide, plain).has(counted)
+      or scope.newness == :returning and truth.earlier_strangers(records, scope, sieve).has(counted)
+  }
+
   strangers_are_listed(records, wide, truth, plain)
   earlier_strangers_are_listed(records, scope, truth, sieve)
   strangers = truth.strangers(records, wide, plain)
@@ -404,11 +418,15 @@ proof fn nobody_else_is_kept(
 
   coded = listed.map(it => truth.behind(it))
   candidates = coded + strangers + if scope.newness == :returning { earlier } else { [] }
-  prove every counted in kept { candidates.has(counted) } by {
-    reached_one_came(records, group, truth, reached, counted)
-    prove listed.has(named(scope, counted))
+  prove every counted in kept {
+    listed.has(named(scope, counted))
       or strangers.has(counted)
       or scope.newness == :returning and earlier.has(counted)
+  } by {
+    reached_one_came(records, group, truth, reached, counted)
+  }
+
+  prove every counted in kept { candidates.has(counted) } by {
     if listed.has(named(scope, counted)) { prove coded.has(truth.behind(named(scope, counted))) }
   }
 
