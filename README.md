@@ -198,8 +198,12 @@ and that a change takes a name off just when:
 - its view, or the one that it's out of, has been edited in more than its name; or
 - either view has just got the warning that nothing is earlier.
 
-That the sentence signed is the one on the screen is only tested. A restored backup's log and names
-are taken as they are.
+That the sentence signed is the one on the screen is only tested.
+
+**A book is recounted when it's opened or restored,** since an older page may have counted it
+otherwise. It's proved that a recount takes off just the names on claims that aren't supported. That
+the page runs it, and that its entry has each count that differs from the log's last, is only tested.
+Otherwise a backup's log and names are taken as they are.
 
 **No name comes off without the log saying so.** It's proved that whatever takes a name off, even
 withdrawing it, an undo or removing its claim, adds an entry with that name and the sentence that it

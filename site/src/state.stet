@@ -39,6 +39,7 @@ pub live saved = @slot.value
 pub live book = @slot.value.book
 pub live contents = @slot.value.book.contents
 pub live records = @slot.value.book.contents.records
+pub live standings = @contents.standings()
 pub live can_undo = @history.can_undo()
 pub live is_unreadable = @slot.is_unreadable
 pub live is_unsaved = @slot.has_failed
@@ -126,6 +127,19 @@ pub fn set_title(title: Str) { _ = save(it => it.title = title) }
 pub fn replace_with(next: Saved) {
   @slot.set(next)
   @history.clear()
+  recount()
+}
+
+task recount_what_was_saved {
+  restart on @outside_changes
+
+  recount()
+}
+
+fn recount() {
+  if not @book.needs_recount(@standings) { return }
+  now = Clock.now()
+  if save(it => it.book.recount(now)) and not @is_unsaved { announce(@book.log.last() else return) }
 }
 
 pub fn stored_text() -> Text { Storage.get(:unsent, storage_key) else "" }

@@ -3,7 +3,8 @@ import json { Json }
 import ./change { Change }
 import ./contents { Contents }
 import ./log {
-  Entry, Lapse, Shift, Standings, invents_no_shift, reports_every_shift, shifts_between,
+  Entry, Lapse, Shift, Standings, invents_no_shift, last_standings, reports_every_shift,
+  shifts_between,
 }
 import ./records { Id }
 import ./refusal { Refusal }
@@ -208,6 +209,42 @@ fn is_as_signed(was: Contents, now: Contents, id: Id) -> Bool {
     and (scope.has_nothing_earlier(was.records) or not scope.has_nothing_earlier(now.records))
     and (was.whole_doubts(statement).has_nothing_earlier
       or not now.whole_doubts(statement).has_nothing_earlier)
+}
+
+// A book may have been saved by a page that counted otherwise. This logs what counting it today has
+// moved, and takes the name off any claim that isn't supported.
+pub fn Book.recount(edit self, at: Moment) {
+  claim identical(@contents, old @contents)
+  claim @log.size >= old @log.size and every i, entry in old @log { identical(@log[i], entry) }
+  claim every id: Id {
+    @sign_offs.get(id) == if is_supported(@contents, id) { (old @sign_offs).get(id) } else { none }
+  }
+
+  Effects { shifts, lapses, sign_offs } = take @unlogged(@contents.standings())
+  if shifts.is_empty() and lapses.is_empty() { return }
+  @log.push(Entry {
+    at,
+    summary: "Recounted by the page's latest rules",
+    reason: "",
+    shifts,
+    lapses,
+  })
+
+  @sign_offs = sign_offs
+}
+
+pub fn Book.needs_recount(self, standings: Standings) -> Bool {
+  effects = @unlogged(standings)
+  not effects.shifts.is_empty() or not effects.lapses.is_empty()
+}
+
+fn Book.unlogged(self, standings: Standings) -> Effects {
+  sign_offs = @sign_offs.filter((id, _) => standings.get(id)?.verdict == :supported)
+  Effects {
+    shifts: shifts_between(last_standings(@log), standings).filter(it => it.changes_count()),
+    lapses: @names_lost(sign_offs),
+    sign_offs,
+  }
 }
 
 pub fn Book.sign_off(edit self, id: Id, name: Str, at: Moment, is_warning_checked: Bool = false) {

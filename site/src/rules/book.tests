@@ -226,6 +226,7 @@ test "the change that's blamed is the one that brought a claim down to its verdi
     }
 
     expect setback_of(book.log, "crowd")?.reason == blamed
+    expect not book.needs_recount(book.contents.standings())
   }
 }
 

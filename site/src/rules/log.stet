@@ -9,6 +9,10 @@ pub fn Shift.changes_verdict(self) -> Bool {
   @before is some(was) and was.verdict != @after.verdict
 }
 
+pub fn Shift.changes_count(self) -> Bool {
+  @before is some(was) and (was.range, was.whole) != (@after.range, @after.whole)
+}
+
 pub fn Shift.is_setback(self) -> Bool {
   @before is some(was) and Int(was.verdict) < Int(@after.verdict)
 }
@@ -63,6 +67,16 @@ pub fn shifts_between(was: Standings, now: Standings) -> List<Shift> {
   }
 
   shifts
+}
+
+// How each claim stood when the log last told of it.
+pub fn last_standings(log: [Entry]) -> Standings {
+  var standings = Standings()
+  for entry in log {
+    for shift in entry.shifts { standings[shift.statement_id] = shift.after }
+  }
+
+  standings
 }
 
 // Returns the entries that moved one claim or took a name off it, newest first, each with only what

@@ -20,7 +20,7 @@ view Claims(edit only: Verdict? = none) at "/" in Layout {
     id,
     source: statement.source,
     out_of: state.contents.whole_view(statement)?.name,
-    standing: try state.contents.standing(id),
+    standing: try state.standings.get(id),
   })
 
   live shown = @rows.filter(row => @only is none or @only == row.standing.verdict)

@@ -1,6 +1,9 @@
 import json
-import test_tabs { css, open_tab }
+import test_tabs { BrowserTab, css, open_tab }
 import ../rules/book { Book }
+import ../rules/contents { Statement }
+import ../rules/fixtures { percent }
+import ../rules/sample
 import ../state { Saved }
 import ../visit { open_small_book }
 
@@ -184,4 +187,65 @@ test "an older book's share is still out of everyone who came" {
   expect tab.texts(css(".finding .verdict")) == ["Supported"]
   expect tab.texts(css(".found b")) == ["83.4% (418 of 501 households)"]
   expect tab.has_text(css(".basis"), "Out of everyone who came")
+}
+
+fn open_older(text: Str, is_backup: Bool) -> BrowserTab {
+  tab = open_tab("/book")
+  if is_backup {
+    tab.add_file("backup.json", "application/json", text.bytes)
+    tab.type(css("input[type=file]"), "backup.json")
+  } else {
+    tab.store(:unsent, "evidence-book", text)
+    tab.reload()
+    tab.visit("/")
+  }
+
+  tab
+}
+
+// The page wrote this when a share counted all of its own view. Two are signed, at 3 of 2 people.
+const book_before_overlaps: [u8] = embed "book_before_overlaps.json"
+
+test "an older book loses the name on a share that's no longer supported, and its log says so once" {
+  tab = open_older(book_before_overlaps.utf8_lossy(), each(true, false))
+  expect tab.texts(css(".claim .verdict"))[2..] == ["Contradicted", "Supported"]
+  expect tab.texts(css(".signature b")) == ["Amir"] and tab.count(css(".caveat")) == 0
+  expect tab.has_text(css(".setback"), "Recounted by the page's latest rules")
+
+  other = open_tab("/log")
+  other.reload()
+  expect other.count(css(".summary")) == 5
+  expect other.texts(css(".lapse"))
+    == ["Ruth's name came off “Over 90% of advice clients also used the food bank”"]
+  moved = "100.0% (3 of 2 people) → 50.0% (1 of 2 people)"
+  expect other.texts(css(".movement"))[..3]
+    == ["Supported → Contradicted {moved}", "Supported {moved}", "Supported 100.0% (3 of 2 people)"]
+}
+
+test "so does the sample, though its log had nothing of that share" {
+  set_time_limit(120s)
+  var contents = sample.contents()
+  sentence = "Over 50% of our children are older neighbors"
+  assertion = percent(:more_than, 50)
+  contents.put_statement("it", Statement {
+    sentence,
+    view_id: "older",
+    assertion,
+    out_of: "children",
+  })
+
+  signed = `"sign_offs":{"it":{"name":"Ruth","at":"2027-01-01T00:00:00Z"}}`
+  text =
+    json.encode(Saved { title: "Older", book: Book(contents) }).replace(`"sign_offs":{}`, signed)
+  tab = open_older(text, false)
+  expect tab.texts(css(".found b"))[7..]
+    == ["83.4% (418 of 501 households)", "28.9% (52 of 180 people)", "0.0% (0 of 180 people)"]
+  expect tab.stored(:unsent, "evidence-book")?.contains(`"sign_offs":{}`) == true
+  tab.visit("/log")
+  expect tab.texts(css(".lapse")) == ["Ruth's name came off “{sentence}”"]
+}
+
+test "a book that counts as it did is opened without being written to" {
+  text = each(older_book, book_before_shares).utf8_lossy()
+  expect open_older(text, false).stored(:unsent, "evidence-book") == text
 }
