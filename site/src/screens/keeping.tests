@@ -249,3 +249,52 @@ test "a book that counts as it did is opened without being written to" {
   text = each(older_book, book_before_shares).utf8_lossy()
   expect open_older(text, false).stored(:unsent, "evidence-book") == text
 }
+
+// The page wrote this when spaces made names differ. H7 and H8 are in Old Town, spaced two ways,
+// and there are two Lunch Clubs. These rows were imported, and then H9's area was cleared, both
+// games nights were removed, the open day became a taster, and the Youth Club became Teens.
+const book_before_spaces: [u8] = embed "book_before_spaces.json"
+
+const spaced_rows = """
+  2026-06-01,Youth  Club,Open\u{a0}day,P2,H8,Old  Town
+  2026-06-01,Youth  Club,Open\u{a0}day,P3,H9,Old  Town
+  2026-06-08,Youth  Club,Games  night,P2,,
+  2026-06-08,Youth  Club,Games night,P3,,
+  """
+
+test "an older book's areas that differ only in spaces are one" {
+  tab = open_older(book_before_spaces.utf8_lossy(), each(true, false))
+  expect tab.texts(css(".found b"))[2] == "2 households" and tab.count(css(".signature")) == 0
+  tab.visit("/log")
+  expect tab.texts(css(".lapse")) == ["Ruth's name came off “At most 1 family came from Old Town”"]
+}
+
+fn offer_to_older(rows: Str) -> BrowserTab {
+  tab = open_older(book_before_spaces.utf8_lossy(), false)
+  tab.visit("/records")
+  tab.click("Import a sheet")
+  tab.add_file(
+    "rows.csv",
+    "text/csv",
+    "date,program,activity,participant,household,area\n{rows}".bytes,
+  )
+  tab.drop_files(css(".drop-zone"), ["rows.csv"])
+  tab
+}
+
+test "its sheets undo no correction, and its old names stand, however they're spaced" {
+  set_time_limit(120s)
+  rows = each(spaced_rows, spaced_rows.replace("  ", " ").replace("\u{a0}", " "))
+  tab = offer_to_older(rows)
+  expect tab.has_text(css(".old-rows"), "4 rows have been imported before.")
+  expect tab.is_visible("Nothing has changed yet.")
+
+  late = rows.replace("P2,H8", "A,H1").replace("night,P3", "walk,A")
+  expect offer_to_older(late)
+    .is_visible("rows.csv has 4 rows, with 0 new programs, 1 new activity and 0 new participants.")
+}
+
+test "a row isn't put into one of its two programs that differ only in spaces" {
+  tab = offer_to_older("2026-07-02,Lunch Club,Lunch,D,,")
+  expect tab.is_disabled("Import") and tab.has_text(css(".forecast"), "more than one program")
+}
