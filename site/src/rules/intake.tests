@@ -1,7 +1,9 @@
+import ./breakdown { break_down }
 import ./change { Change }
 import ./contents { Contents }
 import ./fixtures { day, small_records }
 import ./records { AgeBand }
+import ./scope { Scope }
 
 // There are few choices for each cell, so that rows often meet each other and the small records.
 type Pick = Int where 0 <= it < 4
@@ -234,4 +236,68 @@ test "a sheet is refused just when one of its rows could be for two activities" 
   } else {
     expect enter_sheet(edit records, sheet.map(row_of), "batch") succeeds
   }
+}
+
+table Gap | text: Str {
+  single  | " "
+  double  | "  "
+  tab     | "\t"
+  hard    | "\u{a0}"
+  mixed   | " \u{202f}\u{200b} "
+}
+
+// Each name gets a second word. H1's and H2's areas are saved as they're spaced, as they once were.
+fn spaced_book(
+  gaps: [Gap; 2],
+  sheets: [[(Cells, Gap)]],
+  corrections: [(Correction, u8)],
+) -> Records {
+  var records = merged_records()
+  records.put_household("H1", Household { area: "North{gaps[0].text}Side" })
+  records.put_household("H2", Household { area: "North{gaps[1].text}Side" })
+  var contents = Contents(records)
+  for i, sheet in sheets {
+    rows = sheet.map(((cells, gap)) => {
+      row = row_of(cells)
+      SheetRow {
+        ..row,
+        program: "{row.program}{gap.text}Club",
+        title: row.title.replace(" ", gap.text),
+        area: row.area.map(it => "{it}{gap.text}Side"),
+      }
+    })
+
+    change = Change.import_sheet("Sheet", rows, "{i}", false)
+    contents = change.applied_to(contents) catch _ { continue }  // Its form would refuse it too.
+    if i == 0 { contents = corrected(contents, corrections) }
+  }
+
+  contents.records
+}
+
+// All that's counted, with no spaces in it.
+fn counts_in(records: Records) -> List<Text> {
+  groups = break_down(records, Scope {}, :area) + break_down(records, Scope {}, :program)
+  lines = attendance(records) + groups.map(it => "{it.label}: {it.range.label()}")
+  lines
+    .map(
+      line => line
+        .replace(Gap.mixed.text, "")
+        .replace(Gap.hard.text, "")
+        .replace("\t", "")
+        .replace(" ", "")
+    )
+    .sorted()
+}
+
+test "how names are spaced makes no difference to what's counted" (
+  gaps: [Gap; 2],
+  first: List<(Cells, Gap)>,
+  corrections: List<(Correction, u8)>,
+  second: List<(Cells, Gap)>,
+) {
+  (plain_first, plain_second) =
+    (first.map(it => (it.0, Gap.single)), second.map(it => (it.0, Gap.single)))
+  expect counts_in(spaced_book(gaps, [first, second], corrections))
+    == counts_in(spaced_book([:single, :single], [plain_first, plain_second], corrections))
 }
