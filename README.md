@@ -248,7 +248,11 @@ a view, and that any view which a share is out of exists.
   true from nine tenths of the figure, rounded down, to one below it. A claim that was saved as
   "about" stays so, with a warning if its sentence says "nearly".
 - A household is helped if any member came. Each person has one household and one age band, for all
-  dates, and their area is their household's. Areas that differ only in capitals are one area.
+  dates, and their area is their household's.
+- Areas, activities' titles, and programs' and views' names are the same if they differ only in
+  capitals, or in the kind or number of spaces between words. That goes for areas that were saved
+  already. Two such programs or activities in an older book stay two, and a sheet with a new row for
+  either is refused until you rename or remove one.
 - A stranger "may fit" a view unless a recorded age rules them out. A person with no household is one
   stranger however often they came, and is also one earlier stranger if they came earlier.
 - In a breakdown with a limit on visits, any of the view's strangers may be the visit that someone in

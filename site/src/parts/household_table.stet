@@ -1,5 +1,6 @@
 import fields { Fields }
 import extra/data_table { DataTable, column }
+import ../rules/records { name_key }
 import ../rules/register { Code }
 import ../state
 import ./row_link { RowLink }
@@ -10,9 +11,10 @@ pub Row is Fields
 pub view HouseholdTable() {
   live members = state.records.participants.entries.keys()
     .group_by(code => state.records.participants.entries[code].household)
+  live spellings = state.records.area_spellings()
   live rows = state.records.households.entries.map((code, household) => Row {
     code,
-    area: household.area else "Not recorded",
+    area: household.area.map(it => @spellings[name_key(it)]) else "Not recorded",
     members: (@members.get(code) else []).map(it => Text(it)).sorted().join(", "),
   })
 

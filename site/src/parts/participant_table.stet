@@ -1,5 +1,6 @@
 import fields { Fields }
 import extra/data_table { DataTable, column }
+import ../rules/records { name_key }
 import ../rules/register { Code }
 import ../rules/working { sign_ins_by_code }
 import ../state
@@ -10,11 +11,13 @@ pub Row is Fields
 
 pub view ParticipantTable() {
   live sign_ins = sign_ins_by_code(state.records)
+  live spellings = state.records.area_spellings()
   live rows = state.records.participants.entries.map((code, participant) => Row {
     code,
     household: participant.household else "Not recorded",
     age: participant.age?.label else "Not recorded",
-    area: state.records.area_of(participant) else "Not recorded",
+    area: state.records.area_of(participant).map(it => @spellings[name_key(it)])
+      else "Not recorded",
     sign_ins: @sign_ins.get(code) else 0,
   })
 

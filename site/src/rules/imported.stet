@@ -2,8 +2,7 @@
 // from one that has been corrected or removed. Codes are kept as they were written, before any
 // merge.
 import json { Json }
-import unicode { name_key }
-import ./records { AgeBand, Participant }
+import ./records { AgeBand, Participant, name_key }
 import ./register { Code }
 import ./sheet { Session, SheetRow }
 
@@ -16,7 +15,33 @@ pub type Imported {
   areas: Set<(Code, Text)> = Set(),
 }
 
-pub Imported is Json
+data Remembered {
+  sessions: Map<Session, Attendance> = Map(),
+  households: Set<(Code, Code)> = Set(),
+  ages: Set<(Code, AgeBand)> = Set(),
+  areas: Set<(Code, Text)> = Set(),
+}
+
+pub Remembered is Json
+
+// Names are keyed again as they're read, or a row that an older page took could look new.
+pub Imported is StandIn {
+  fn stand_in(self) -> Remembered {
+    Remembered { sessions: @sessions, households: @households, ages: @ages, areas: @areas }
+  }
+
+  fn from_stand_in(take saved: Remembered) -> Imported? {
+    var sessions = Map<Session, Attendance>()
+    for (program, date, title), said in saved.sessions {
+      edit all = sessions.get_or_insert((name_key(program), date, name_key(title)), Attendance {})
+      all.codes.add_all(said.codes)
+      all.has_head_count = all.has_head_count or said.has_head_count
+    }
+
+    areas = Set.of(saved.areas.map(((home, area)) => (home, name_key(area))))
+    Imported { sessions, households: saved.households, ages: saved.ages, areas }
+  }
+}
 
 pub fn Imported.new() -> Imported { Imported {} }
 

@@ -1,10 +1,11 @@
 // Enters records as people write them down. A code that has been merged stands for the one that was
 // kept, and a code that's new is added to the register.
 import time { Date }
-import unicode { name_key }
 import ./imported { Imported }
 import ./old_names { Directory, programs_called }
-import ./records { Activity, Household, Id, Participant, Records, forgets_no_name, is_same_name }
+import ./records {
+  Activity, Household, Id, Participant, Records, forgets_no_name, is_same_name, name_key,
+}
 import ./refusal { Refusal }
 import ./register { Code, Register }
 import ./sheet { SheetRow }
@@ -228,7 +229,7 @@ fn enter_areas(edit records: Records, areas: [(Code, Text)]) {
   claim overwrites_nothing(old records, records)
   claim forgets_no_name(old records, records)
 
-  var spellings = Map.of(records.areas(), area => (name_key(area), area))
+  var spellings = records.area_spellings()
   for (home, area) in areas {
     if records.households.find(home) == Household {} {
       records.put_household(home, Household { area: spellings.get_or_insert(name_key(area), area) })

@@ -1,8 +1,7 @@
 // Finds the program and the activity that a sheet's row is for. Whatever has its name today comes
 // first, and then whatever has had it.
 import time { Date }
-import unicode { name_key }
-import ./records { Activity, ActivityName, Id, Records, is_same_name }
+import ./records { Activity, ActivityName, Id, Records, is_same_name, name_key }
 import ./refusal { Refusal }
 import ./sheet { SheetRow }
 
@@ -16,10 +15,8 @@ pub fn programs_called(records: Records, name: Str) -> List<Id> {
   }
 
   key = name_key(name)
-  for id, today in records.programs {
-    if name_key(today) == key { return [id] }
-  }
-
+  current = records.programs.keys().filter(id => name_key(records.programs[id]) == key)
+  if not current.is_empty() { return current }
   records.programs.keys().filter(id => records.has_had_name(id, key))
 }
 
@@ -35,7 +32,11 @@ pub fn Directory.new(records: Records) -> Directory {
   }
 
   for id, names in records.old_activity_names {
-    for name in names { directory.add(Holder { id, name, is_current: false }) }
+    for saved in names {
+      (program_key, title_key) = (name_key(saved.program_key), name_key(saved.title_key))
+      name = ActivityName { ..saved, program_key, title_key }
+      directory.add(Holder { id, name, is_current: false })
+    }
   }
 
   directory
@@ -68,6 +69,10 @@ pub fn Directory.activities_called(self, records: Records, row: SheetRow) -> (Li
 pub fn Directory.activity_for(self, records: Records, row: SheetRow) -> Id? {
   programs = programs_called(records, row.program)
   if programs.size > 1 {
+    if is_same_name(records.programs[programs[0]], row.program) {
+      fail Refusal.two_programs(row.program)
+    }
+
     fail Refusal.shared_old_name("“{row.program}”", programs.map(id => "“{records.programs[id]}”"))
   }
 

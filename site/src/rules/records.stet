@@ -1,7 +1,7 @@
 // Who the charity knows of, what it ran, and who came.
 import json { Json }
 import time { Date }
-import unicode { name_key }
+import unicode
 import ./refusal { Refusal }
 import ./register { Code, Register, forgets_no_code }
 
@@ -52,13 +52,24 @@ pub fn Activity.turnout(self) -> Int { @attendees.size + @head_count }
 // What an activity was called at one time, and which program it was in. A key is a `name_key`.
 pub data ActivityName { program: Id, program_key: Text, date: Date, title_key: Text }
 
+// The keys of a program's old names.
+pub data OldKeys { keys: Set<Text> = Set() }
+
+pub OldKeys is StandIn {
+  fn stand_in(self) -> Set<Text> { @keys }
+
+  fn from_stand_in(take saved: Set<Text>) -> OldKeys? {
+    OldKeys { keys: Set.of(saved.map(key => name_key(key))) }
+  }
+}
+
 pub type Records {
   pub readonly households: Register<Household> = Register(),
   pub readonly participants: Register<Participant> = Register(),
   pub readonly programs: Map<Id, Text> = Map(),
   pub readonly activities: Map<Id, Activity> = Map(),
   // Sheets may go on using these. A removed program's are kept for the activities that it once had.
-  pub readonly old_program_keys: Map<Id, Set<Text>> = Map(),
+  pub readonly old_program_keys: Map<Id, OldKeys> = Map(),
   pub readonly old_activity_names: Map<Id, Set<ActivityName>> = Map(),
 }
   // No record refers to one that isn't there.
@@ -84,15 +95,31 @@ pub fn Records.area_of(self, participant: Participant) -> Text? {
   @households.entries.get(try participant.household)?.area
 }
 
-pub fn Records.areas(self) -> List<Text> {
-  Set.of(@households.entries.filter_map((_, household) => household.area)).into_list().sorted()
+// Each area's spelling, by its key. An older book may have several, and the first is used.
+pub fn Records.area_spellings(self) -> Map<Text, Text> {
+  var spellings = Map<Text, Text>()
+  for area in Set.of(@households.entries.filter_map((_, household) => household.area)) {
+    _ = spellings.get_or_insert(name_key(area), area)
+  }
+
+  spellings
 }
+
+pub fn Records.areas(self) -> List<Text> { @area_spellings().values().sorted() }
 
 // Returns what was typed, trimmed, or none if it was left blank.
 pub fn filled(typed: Str) -> Text? {
   trimmed = unicode.trim(typed)
   if trimmed.is_empty() { none } else { trimmed }
 }
+
+// Names are the same if they differ only in capitals, or in the kind or number of their spaces. A
+// key that an older page saved still has its spaces as they were typed, so it needs keying again.
+pub fn name_key(name: Str) -> Text {
+  unicode.name_key(unicode.words(name.replace(zero_width_space, " ")).join(" "))
+}
+
+const zero_width_space = "\u{200b}"
 
 pub fn is_same_name(a: Str, b: Str) -> Bool { name_key(a) == name_key(b) }
 
@@ -236,7 +263,7 @@ fn Activity.move_sign_in(edit self, duplicate: Code, kept: Code) {
 
 // Whether a program has a name with this key, or once had.
 pub fn Records.has_had_name(self, program: Id, key: Str) -> Bool {
-  @old_program_keys.get(program) is some(keys) and keys.has(key)
+  @old_program_keys.get(program) is some(had) and had.keys.has(key)
     or @programs.get(program) is some(name) and name_key(name) == key
 }
 
@@ -287,7 +314,7 @@ pub fn Records.put_program(edit self, id: Id, name: Str) {
 
   // A rename changes what each of the program's activities is called, too.
   if @programs.get(id) is some(was) and not is_same_name(was, name) {
-    @old_program_keys.get_or_insert(id, Set()).add(name_key(was))
+    @old_program_keys.get_or_insert(id, OldKeys {}).keys.add(name_key(was))
     for held, activity in @activities {
       invariant every other, _ in @old_activity_names { @activities.has(other) }
       invariant every other, names in old @old_activity_names {
@@ -307,7 +334,16 @@ pub fn Records.put_program(edit self, id: Id, name: Str) {
       }
 
       if activity.program == id {
-        @old_activity_names.get_or_insert(held, Set()).add(activity.name_in(was))
+        called = activity.name_in(was)
+
+        // This spares the prover a long search.
+        prove every had: ActivityName {
+          if (old self).has_been_called(held, had) {
+            had == called or (old @old_activity_names).get(held) is some(names) and names.has(had)
+          }
+        }
+
+        @old_activity_names.get_or_insert(held, Set()).add(called)
       }
     }
   }
@@ -323,7 +359,7 @@ pub fn Records.remove_program(edit self, id: Id) {
   }
 
   name = @programs.swap_remove(id) else return
-  @old_program_keys.get_or_insert(id, Set()).add(name_key(name))
+  @old_program_keys.get_or_insert(id, OldKeys {}).keys.add(name_key(name))
 }
 
 pub fn Records.put_activity(edit self, id: Id, activity: Activity) {

@@ -19,6 +19,7 @@ pub type Refusal =
   | not_supported
   | warning_unchecked
   | already_imported
+  | two_programs(name: Text)
   | two_activities(title: Text, date: Date)
   | shared_old_name(name: Text, holders: List<Text>)
 
@@ -42,6 +43,7 @@ pub fn Refusal.message(self) -> Text {
     :not_supported => "Only a supported claim can be signed off."
     :warning_unchecked => "This claim has a warning. Check that before you sign it."
     :already_imported => "This import has been made already. Choose the file again."
+    :two_programs(name) => "The book has more than one program called “{name}”, with different spaces. Rename one, or move its activities and remove it."
     :two_activities(title, date) => "The book has more than one “{title}” on {date}. Give each its own title, here and on the sheet."
     :shared_old_name(name, holders) => "{name} is an old name of {holders.join(" and ")}. On the sheet, use the name that the right one has today."
   }

@@ -1,8 +1,7 @@
 // Reads attendance from a spreadsheet, which has a row for each sign-in or head count.
 import csv
 import time { Date }
-import unicode { name_key }
-import ./records { AgeBand, HeadCount, Participant, filled, read_head_count }
+import ./records { AgeBand, HeadCount, Participant, filled, name_key, read_head_count }
 import ./register { Code, code_rule, read_code }
 
 pub const template = """
@@ -24,7 +23,8 @@ pub data SheetRow {
   head_count: HeadCount,
 }
 
-// A sheet names an activity by its program, date and title, however those are capitalized.
+// A sheet names an activity by its program, date and title, however those are capitalized or
+// spaced.
 pub type Session = (Text, Date, Text)
 
 pub fn SheetRow.session(self) -> Session { (name_key(@program), @date, name_key(@title)) }

@@ -267,6 +267,9 @@ test "an older book's areas that differ only in spaces are one" {
   expect tab.texts(css(".found b"))[2] == "2 households" and tab.count(css(".signature")) == 0
   tab.visit("/log")
   expect tab.texts(css(".lapse")) == ["Ruth's name came off “At most 1 family came from Old Town”"]
+  tab.visit("/views/town")
+  tab.click("Edit the view")
+  expect tab.texts(css(".ticks label")).count(it => it.contains("Town")) == 1
 }
 
 fn offer_to_older(rows: Str) -> BrowserTab {
