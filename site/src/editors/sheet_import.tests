@@ -1,4 +1,4 @@
-import test_tabs { BrowserTab, css, role }
+import test_tabs { BrowserTab, css, open_tab, role }
 import ../visit { open_small_book }
 
 with test_tabs
@@ -248,4 +248,42 @@ test "today's name comes first, and an old name that two programs have had is re
   offer(tab, [june_row])
   expect tab.is_disabled("Import")
   expect tab.has_text(css(".forecast"), "“Food Bank” and “Meals”")
+}
+
+fn offer_heads(tab: BrowserTab, rows: Str) {
+  choose(tab, "heads.csv", "date,program,activity,participant,head count\n{rows}")
+}
+
+const give_one_total = "Give one total, or a title for each session."
+
+test "twelve head counts of 1 are refused, and one of 12 is taken" {
+  set_time_limit(120s)
+  tab = open_tab("/")
+  tab.click("Add a claim")
+  tab.type("The sentence, as it's published", "Fewer than 145 children came to Homework Club")
+  tab.type("Saved view", "Homework Club members (people)")
+  tab.click("Save")
+  tab.visit("/records")
+  tab.click("Import a sheet")
+
+  evening = "2026-05-01,Homework Club,Open evening"
+  for rows in ["{evening},,1\n".repeat(12), "{evening},P-001,40\n{evening},P-002,40"] {
+    offer_heads(tab, rows)
+    expect tab.is_visible("Line 3: This activity has a head count on line 2 too. {give_one_total}")
+    expect tab.is_disabled("Import")
+  }
+
+  offer_heads(tab, "{evening},,12")
+  expect tab.texts(css(".movement"))[0] == "Supported → Uncertain 139 people → 139–151 people"
+}
+
+test "so are two head counts that give one activity its old name and its new one" {
+  set_time_limit(120s)
+  tab = open_small_book("/records")
+  name_program(tab, "Food", "Food Bank")
+  tab.visit("/records")
+  tab.click("Import a sheet")
+  offer_heads(tab, "2026-05-01,Food,Pantry,,5\n,,,,\n2026-05-01,Food Bank,Pantry,,5")
+  expect tab.is_visible("Line 4: This activity has a head count on line 2 too. {give_one_total}")
+  expect tab.is_disabled("Import")
 }
