@@ -159,6 +159,47 @@ test "a row goes to what has its name today, or else to the one thing that has h
   }
 }
 
+// Returns why the sheet is refused, if it is.
+fn objection(today: Contents, text: Str) -> Text? {
+  rows = read_sheet(text) catch bad { return bad.message }
+  _ = Change.import_sheet("Sheet", rows, "late", false).applied_to(today) catch refusal {
+    return refusal.message()
+  }
+
+  none
+}
+
+test "a sheet is refused just if it gives an activity two head counts, by whatever names" (
+  steps: List<Step>,
+  rows: List<(Pick, Pick, Pick)>,
+) {
+  history = history_of(steps)
+  past = history.map(it => it.records)
+  var lines: List<Text> = [
+    "date,program,activity,participant,head count",
+    "2020-01-01,Other,Talk,A,",
+  ]
+  var counted = Set<Text>(), repeats = List<Int>()
+  for (program, occasion, heads) in rows.first_items(5) {
+    (name, (date, title)) = (names[program], occasions[occasion])
+    target = match expected(past, name, occasion) {
+      :refused => continue
+      :joins(id) => id
+      :starts_in(id) => "{id} {occasion}"
+      :starts_a_program => "{name} {occasion}"
+    }
+
+    lines.push("{date},{name},{title},A,{heads}")
+    if heads > 0 and not counted.add(target) { repeats.push(lines.size) }
+  }
+
+  why = objection(history[history.size - 1], lines.join("\n"))
+  expect (why is none) == repeats.is_empty()
+  if why is some(message) {
+    expect repeats.any(line => message.starts_with("Line {line}:"))
+  }
+}
+
 fn sheet(rows: [Str]) -> List<SheetRow> {
   read_sheet("date,program,activity,participant,head count\n{rows.join("\n")}")
 }
