@@ -288,6 +288,9 @@ a view, and that any view which a share is out of exists.
   name go to a new program, or to the one that has the name today.
 - A row is bad if it has a mark such as "-" or "n/a" for a code or an area, an age over 125, or a
   household with no participant. A column that isn't the template's is named, and left out.
+- A sheet is refused if it gives one activity a head count above 0 on more than one row, equal or
+  not, and even under an old name and a new one. Give one total, or a title for each session. Head
+  counts on separate sheets aren't added up either, and the book keeps the first.
 - A head count is blank until one is recorded, and a blank counts as nobody. Emptying a recorded one
   corrects it to 0. A 0 on a sheet is a blank, but a 0 in a book saved before blanks were kept apart
   is a count. An import says how many of its head counts it left unused.

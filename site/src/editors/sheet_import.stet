@@ -45,8 +45,8 @@ pub view SheetImport() {
 
   <Frame title="Import attendance" change={@change} verb="Import">
     <p>
-      "Use a CSV file with a row for each sign-in or head count. It adds records and fills in "
-      "blanks, and overwrites nothing that's in the book. "
+      "Use a CSV file with a row for each sign-in, and one head count at most for each activity. "
+      "It adds records and fills in blanks, and overwrites nothing that's in the book. "
       <button
         type="button"
         class="link"

@@ -210,7 +210,7 @@ test "a late row under an activity's old date goes to that activity" {
   tab.type("Held on", "2026-08-02")
   tab.click("Save")
 
-  import_fete(tab, "A,100\n2026-08-01,Events,Fete,B,100")
+  import_fete(tab, "A,100\n2026-08-01,Events,Fete,B,")
   expect tab.texts(css("dialog .alert"))
     == ["fete.csv has 2 rows, with 0 new programs, 0 new activities and 0 new participants."]
   expect tab.texts(css(".old-names li"))
@@ -274,7 +274,8 @@ test "twelve head counts of 1 are refused, and one of 12 is taken" {
   }
 
   offer_heads(tab, "{evening},,12")
-  expect tab.texts(css(".movement"))[0] == "Supported → Uncertain 139 people → 139–151 people"
+  expect tab.texts(css(".shifts q"))[1] == "Fewer than 145 children came to Homework Club"
+  expect tab.texts(css(".movement"))[1] == "Supported → Uncertain 139 people → 139–151 people"
 }
 
 test "so are two head counts that give one activity its old name and its new one" {

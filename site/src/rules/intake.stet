@@ -116,6 +116,7 @@ pub fn enter_sheet(
   claim if rows.all(row => earlier.has(row)) { succeeds and identical(records, old records) }
 
   if rows.all(row => earlier.has(row)) { return }
+  check_head_counts(records, rows, earlier)
   areas = rows.filter_map(row => area_to_enter(records, row, earlier))
   people = rows.filter_map(row => details_to_enter(records, row, earlier))
   enter_details(edit records, people)
@@ -141,6 +142,29 @@ pub fn enter_sheet(
     id = added.get_or_insert((program, date, name_key(title)), "{batch}-activity-{i}")
     blank = Activity { program, title, date, is_head_count_blank: true }
     enter_attendance(edit records, id, blank, group)
+  }
+}
+
+// What a row would be entered in. A program that the book doesn't have yet goes by its name's key.
+type Target = activity(Id) | in_program(Id, Date, Text) | in_new_program(sheet.Session)
+
+fn target_of(records: Records, directory: Directory, row: SheetRow) -> Target {
+  if directory.activities_called(records, row) is ([id], _) { return :activity(id) }
+  [program] = programs_called(records, row.program) else return :in_new_program(row.session())
+  :in_program(program, row.date, name_key(row.title))
+}
+
+// Reading a sheet refuses two head counts under one name, but only the book knows when two names
+// are one activity's. If both have been imported before, neither is entered, so nothing is lost.
+fn check_head_counts(records: Records, rows: [SheetRow], earlier: Imported) {
+  directory = Directory(records)
+  var firsts = Map<Target, SheetRow>()
+  for row in rows.filter(it => it.head_count > 0) {
+    first = firsts.get_or_insert(target_of(records, directory, row), row)
+    if first.session() != row.session()
+        and [first, row].any(it => (earlier.new_attendance(it)?.head_count else 0) > 0) {
+      fail Refusal.second_head_count(row.line, first.line)
+    }
   }
 }
 
@@ -194,10 +218,9 @@ fn with_rows(take activity: Activity, rows: [SheetRow]) -> Activity {
 // How many of a sheet's head counts differ from those in the records, once it has been entered.
 pub fn unused_head_counts(records: Records, rows: [SheetRow]) -> Int {
   directory = Directory(records)
-  offered = rows.filter(row => row.head_count > 0).group_by(row => (row.session(), row.head_count))
-  offered.count((_, group) => {
-    (ids, _) = directory.activities_called(records, group[0])
-    not ids.any(id => records.activities[id].head_count == group[0].head_count)
+  rows.filter(row => row.head_count > 0).count(row => {
+    (ids, _) = directory.activities_called(records, row)
+    not ids.any(id => records.activities[id].head_count == row.head_count)
   })
 }
 

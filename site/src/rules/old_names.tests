@@ -289,3 +289,18 @@ test "the user is told just when a row would be entered under another name" (ste
     }
   }
 }
+
+test "two old head counts whose names have come to be one activity's don't stop a sheet that has grown" {
+  old_rows: List<Str> = ["2026-05-01,Food,Fete,,10", "2026-05-02,Food,Fete,,20"]
+  var contents = Contents(small_records())
+  for change in [
+    Change.import_sheet("Sheet", sheet(old_rows), "first", false),
+    :remove_activity("first-activity-0"),
+    :save_activity("first-activity-1", activity("food", "Fete", "2026-05-01", [], head_count: 20)),
+    :import_sheet("Sheet", sheet(old_rows + ["2026-05-01,Food,Fete,A,"]), "second", false),
+  ] {
+    contents = change.applied_to(contents)
+  }
+
+  expect contents.records.activities["first-activity-1"].turnout() == 21
+}

@@ -19,6 +19,7 @@ pub type Refusal =
   | not_supported
   | warning_unchecked
   | already_imported
+  | second_head_count(line: Int, earlier: Int)
   | two_programs(name: Text)
   | two_activities(title: Text, date: Date)
   | shared_old_name(name: Text, holders: List<Text>)
@@ -43,6 +44,7 @@ pub fn Refusal.message(self) -> Text {
     :not_supported => "Only a supported claim can be signed off."
     :warning_unchecked => "This claim has a warning. Check that before you sign it."
     :already_imported => "This import has been made already. Choose the file again."
+    :second_head_count(line, earlier) => "Line {line}: This activity has a head count on line {earlier} too. Give one total, or a title for each session."
     :two_programs(name) => "The book has more than one program called “{name}”, with different spaces. Rename one, or move its activities and remove it."
     :two_activities(title, date) => "The book has more than one “{title}” on {date}. Give each its own title, here and on the sheet."
     :shared_old_name(name, holders) => "{name} is an old name of {holders.join(" and ")}. On the sheet, use the name that the right one has today."

@@ -2,6 +2,7 @@
 import csv
 import time { Date }
 import ./records { AgeBand, HeadCount, Participant, filled, name_key, read_head_count }
+import ./refusal { Refusal }
 import ./register { Code, code_rule, read_code }
 
 pub const template = """
@@ -21,6 +22,7 @@ pub data SheetRow {
   participant: Participant,
   area: Text?,
   head_count: HeadCount,
+  line: Int = 0,
 }
 
 // A sheet names an activity by its program, date and title, however those are capitalized or
@@ -66,13 +68,14 @@ fn reader_for(text: Str) -> csv.Reader {
 
 fn read_rows(text: Str) -> List<SheetRow> {
   var reader = reader_for(text)
-  var rows = List<SheetRow>(), head_counts = Map<Session, HeadCount>()
+  var rows = List<SheetRow>(), head_count_lines = Map<Session, Int>()
   while reader.next() {
     if reader.row.all(it => it.is_blank()) { continue }
     row = read_row(reader)
-    if row.head_count > 0
-        and head_counts.get_or_insert(row.session(), row.head_count) != row.head_count {
-      fail problem(reader, "This activity has a different head count on an earlier line.")
+
+    // A sheet can't show whether two head counts repeat or add up.
+    if row.head_count > 0 and head_count_lines.put(row.session(), row.line) is some(earlier) {
+      fail BadSheet { message: Refusal.second_head_count(row.line, earlier).message() }
     }
 
     rows.push(row)
@@ -105,6 +108,7 @@ fn read_row(reader: csv.Reader) -> SheetRow {
     area: detail_in(reader, "area"),
     head_count: read_head_count(heads else "")
       else fail problem(reader, "A head count is a whole number, up to a million."),
+    line: reader.line,
   }
 }
 

@@ -25,7 +25,7 @@ test "a bad row is named by its line" {
   expect complaint("2026-03-04,Food,Pantry,A,,,old,").contains("Write an age")
   expect complaint("2026-03-04,Food,Pantry,,,,,-3").contains("whole number")
   expect complaint("2026-03-04,Food,Pantry,,,,,3\n2026-03-04,Food,Pantry,,,,,4")
-    .contains("different head count")
+    .contains("has a head count on line 2 too")
 }
 
 test "a sheet adds to the records, overwrites nothing, and can be entered twice" {
@@ -35,7 +35,7 @@ test "a sheet adds to the records, overwrites nothing, and can be entered twice"
       2026-01-10,Food,Winter pantry,E,H4,south,12-17,
       2026-07-04,Events,Fair,,,,,99
       2026-08-01,Sport,Match,B,,,,7
-      2026-08-01,Sport,Match,A,,,,7
+      2026-08-01,Sport,Match,A,,,,
       """
   )
   var records = small_records()
@@ -54,11 +54,11 @@ test "a sheet adds to the records, overwrites nothing, and can be entered twice"
   expect again == records
 }
 
-test "a head count that isn't used is reported once, however many rows repeat it" {
+test "a head count that isn't used is reported" {
   rows = read_sheet(
     header + """
       2026-07-04,EVENTS,fair,A,,,,99
-      2026-07-04,Events,Fair,B,,,,99
+      2026-07-04,Events,Fair,B,,,,
       2026-12-31,Events,Supper,,,,,6
       2026-03-31,Advice,Debt clinic,,,,,2
       2026-08-01,Sport,Match,,,,,7
