@@ -76,3 +76,11 @@ test "a form that was left open doesn't erase the sign-ins that another tab has 
   second.press("enter")
   expect first.texts(css("tbody tr"))[1] == "Fair 2026-07-04 Events 2 10"
 }
+
+test "marks for “not known” that are pasted into a sign-in sheet aren't codes" {
+  tab = open_small_book("/records")
+  tab.click("Winter pantry")
+  tab.paste(sheet, "n/a\n-\nunknown\n")
+  expect tab.texts(css(".sheet b")) == ["(not a code)", "(not a code)", "(not a code)"]
+  expect tab.has_text(css(".sheet small"), "“n/a” isn't a code.") and tab.is_disabled("Save")
+}

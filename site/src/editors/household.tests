@@ -56,3 +56,10 @@ test "two tabs that add at once can't take one code, and neither loses its work"
   second.click("Save")
   expect first.count(css("tbody tr")) == 5
 }
+
+test "a mark for “not known” can't be a new household's code, or its area" {
+  tab = open_small_book(households)
+  tab.click("Add a household")
+  tab.type(each("Code", "Area"), "N.A.")
+  expect tab.is_disabled("Save") and tab.has_text(css("dialog"), "“not known”")
+}

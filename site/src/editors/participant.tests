@@ -66,3 +66,10 @@ test "a removed code isn't suggested, but can be typed" {
   tab.click("Save")
   expect tab.texts(css("tbody tr")).last() == "P-002 Not recorded Not recorded Not recorded 0"
 }
+
+test "a mark for “not known” can't be a new participant's code, or their household's" {
+  tab = open_small_book(participants)
+  tab.click("Add a participant")
+  tab.type(each("Code", "Household code"), "null")
+  expect tab.is_disabled("Save") and tab.has_text(css("dialog"), "“not known”")
+}

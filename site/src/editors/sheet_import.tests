@@ -1,5 +1,7 @@
 import test_tabs { BrowserTab, css, open_tab, role }
-import ../visit { open_small_book }
+import ../rules/fixtures { contents_with, south_families }
+import ../rules/verdict { Assertion }
+import ../visit { open_book, open_small_book }
 
 with test_tabs
 
@@ -287,4 +289,33 @@ test "so are two head counts that give one activity its old name and its new one
   offer_heads(tab, "2026-05-01,Food,Pantry,,5\n,,,,\n2026-05-01,Food Bank,Pantry,,5")
   expect tab.is_visible("Line 4: This activity has a head count on line 2 too. {give_one_total}")
   expect tab.is_disabled("Import")
+}
+
+fn offer_details(tab: BrowserTab, cells: Str) {
+  choose(
+    tab,
+    "row.csv",
+    "date,program,activity,participant,household,area\n2026-05-01,Food,Pantry,{cells}",
+  )
+}
+
+test "a mark for “not known” stops a sheet, where an empty cell leaves a doubt" {
+  set_time_limit(120s)
+  at_most = Assertion { wording: :at_most, figure: 2 }
+  tab = open_book(
+    contents_with(south_families, "At most 2 families came from South", at_most),
+    "/records",
+  )
+  tab.click("Import a sheet")
+  for cells in ["P1,H9,#N/A", "P1,H9,Not recorded", "P1,N.A.,", "P1,NULL,"] {
+    offer_details(tab, cells)
+    expect tab.is_disabled("Import") and tab.has_text(css("dialog .alert"), "Line 2: ")
+  }
+
+  offer_details(tab, "P1,H9,")
+  expect tab.texts(css(".movement"))[0] == "Supported → Uncertain 2 households → 2–3 households"
+  offer_details(tab, "NA-1,H9,Nantwich")
+  tab.click("Import")
+  tab.visit("/records?kind=participants")
+  expect tab.texts(css("tbody tr")).last() == "NA-1 H9 Not recorded Nantwich 1"
 }

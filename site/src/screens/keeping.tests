@@ -301,3 +301,22 @@ test "a row isn't put into one of its two programs that differ only in spaces" {
   tab = offer_to_older("2026-07-02,Lunch Club,Lunch,D,,")
   expect tab.is_disabled("Import") and tab.has_text(css(".forecast"), "more than one program")
 }
+
+// The page wrote this when it took these marks at their word: NA, of household NULL, in #N/A.
+const book_before_marks: [u8] = embed "book_before_marks.json"
+
+test "an older book's marks stay, and their records can still be corrected" {
+  set_time_limit(120s)
+  tab = open_older(book_before_marks.utf8_lossy(), false)
+  expect tab.texts(css(".found b"))[0] == "4 households"
+  tab.visit("/records")
+  tab.click("Pantry")
+  tab.type("Title", "May pantry")
+  expect tab.count(css("dialog .danger")) == 0
+  tab.click("Save")
+  tab.visit("/records?kind=participants")
+  tab.click("NA")
+  tab.type("Age band", "65+")
+  tab.click("Save")
+  expect tab.texts(css("tbody tr")).last() == "NA NULL 65+ #N/A 1"
+}
