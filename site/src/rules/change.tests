@@ -1,6 +1,7 @@
 import ./limits { tally }
 import ./fixtures { activity, small_contents }
 import ./records { Records }
+import ./register { read_code }
 import ./scope { Scope, Unit }
 import ./sheet { read_sheet }
 import ./summary { summarize }
@@ -107,5 +108,88 @@ test "a code that has ever been in the register isn't suggested" (steps: List<St
     (people, homes) = (contents.records.participants, contents.records.households)
     used.extend(if unit == :people { people.codes() } else { homes.codes() })
     expect not used.has(if unit == :people { people.next_code("X") } else { homes.next_code("X") })
+  }
+}
+
+table Word   | letters: Str  | is_mark: Bool {
+  nothing    | ""            | true
+  na         | "NA"          | true
+  null       | "NULL"        | true
+  no_value   | "NONE"        | true
+  unknown    | "UNKNOWN"     | true
+  not_known  | "NOTKNOWN"    | true
+  unrecorded | "NOTRECORDED" | true
+  numbered   | "NA1"         | false
+  town       | "NANTWICH"    | false
+  accented   | "NÀ"          | false
+  foreign    | "東京"        | false
+}
+
+table Filler | text: Str {
+  slash      | "/"
+  dot        | "."
+  dash       | "-"
+  line       | "_"
+  hash       | "#"
+  space      | " "
+  hard_space | "\u{a0}"
+  long_dash  | "—"
+  bracket    | "<"
+}
+
+type Place = Int where 0 <= it < 12
+
+// Something is always put after the word, so that no cell is empty.
+fn dressed(word: Word, fillers: [(Place, Filler)], is_lower: Bool) -> Text {
+  var text = "", place = 0
+  for letter in word.letters.chars {
+    for (at, filler) in fillers.first_items(4) {
+      if at == place { text.add(filler.text) }
+    }
+
+    text.push_char(letter)
+    place += 1
+  }
+
+  if is_lower { "{text.lower_ascii()}." } else { "{text}." }
+}
+
+// These are all the ways for a code or an area to get into the book.
+fn ways_in(text: Str) -> List<Change?> {
+  var changes: List<Change?> = [
+    Change.add_household("H9", Household { area: text }),
+    Change.correct_household("H1", Household { area: text }),
+    sheet_with("P1,H9,{text}"),
+  ]
+
+  code = read_code(text) else return changes
+  changes + [
+    Change.add_household(code, Household {}),
+    Change.add_participant(code, Participant {}),
+    Change.add_participant("P1", Participant { household: code }),
+    Change.correct_participant("A", Participant { household: code }),
+    Change.save_activity("fair", activity("events", "Fair", "2026-07-04", ["A", code])),
+    sheet_with("{text},,"),
+    sheet_with("P1,{text},"),
+  ]
+}
+
+fn sheet_with(cells: Str) -> Change? {
+  text = "date,program,activity,participant,household,area\n2026-05-01,Food,Pantry,{cells}"
+  :import_sheet("Sheet", read_sheet(text) catch _ { return none }, "batch", false)
+}
+
+fn is_taken(change: Change?) -> Bool {
+  _ = (change else return false).applied_to(small_contents()) catch _ { return false }
+  true
+}
+
+test "no way in takes a mark for “not known”, however it's written, and each takes anything else" (
+  word: Word,
+  fillers: List<(Place, Filler)>,
+  is_lower: Bool,
+) {
+  for change in ways_in(dressed(word, fillers, is_lower)) {
+    expect is_taken(change) != word.is_mark
   }
 }
