@@ -133,6 +133,13 @@ they need be, since a stranger is taken to fit both views even if nobody could, 
 It's also proved that both views count the same thing, and that the warning of nothing earlier covers
 both. Nothing checks that the whole is the one that your sentence means.
 
+**A mark for "not known" isn't taken for a code or an area.** It's a mark if, ignoring capitals, spaces
+and punctuation, it has nothing left, or reads NA, NULL, NONE, UNKNOWN, NOT KNOWN or NOT RECORDED.
+Symbols such as `<` count as punctuation. A sheet with a mark is refused, and so is a form that would
+add one as a code, or give one to a household as its area. Leave the cell or the field empty instead.
+**Other marks, such as "TBC", "nil" or "0", are taken at their word,** and so are any that were saved
+earlier, until you correct them. This is only tested, on drawn spellings too.
+
 **An import overwrites nothing.** It's proved that after an import every record, sign-in and merge is
 still there, with each detail that it had, even a head count of 0, and that views and claims are
 untouched. What an import adds is only tested: reading the file, getting every new row to the right
@@ -286,8 +293,8 @@ a view, and that any view which a share is out of exists.
 - An activity keeps a program, date and title that it has had even if that program has since been
   removed, or another has taken its name. So a late row still finds it, and other rows under that
   name go to a new program, or to the one that has the name today.
-- A row is bad if it has a mark such as "-" or "n/a" for a code or an area, an age over 125, or a
-  household with no participant. A column that isn't the template's is named, and left out.
+- A row is bad if it has a mark for "not known" as a code or an area, an age over 125, or a household
+  with no participant. A column that isn't the template's is named, and left out.
 - A sheet is refused if it gives one activity a head count above 0 on more than one row, equal or
   not, and even under an old name and a new one. Give one total, or a title for each session. Head
   counts on separate sheets aren't added up either, and the book keeps the first.

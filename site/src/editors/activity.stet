@@ -1,6 +1,7 @@
 import locale
 import widgets/combobox { MultiSelect, Option }
 import ../rules/change { Change }
+import ../rules/marks { is_mark }
 import ../rules/records { Activity, Id, filled, read_head_count }
 import ../rules/register { Code, code_rule, read_code }
 import ../state
@@ -85,12 +86,15 @@ view SignInSheet(edit codes: List<Text>) {
     >
       view chip(chosen) {
         {chosen.label}
-        if is_bad_code(chosen.value) { <b class="danger">" (not a code)"</b> }
-        if new_code(chosen.value) is not none { <b>" (new)"</b> }
+        if objection_to(chosen.value) is not none {
+          <b class="danger">" (not a code)"</b>
+        } else if new_code(chosen.value) is not none {
+          <b>" (new)"</b>
+        }
       }
     </MultiSelect>
-    if @codes.first_where(typed => is_bad_code(typed)) is some(bad) {
-      <small class="danger">"“{bad}” isn't a code. {code_rule}"</small>
+    if @codes.filter_map(typed => objection_to(typed)).first() is some(why) {
+      <small class="danger">{why}</small>
     } else if @new_count > 0 {
       <small>
         "{@new_count.with_noun("new participant", "new participants")} will be registered."
@@ -99,6 +103,12 @@ view SignInSheet(edit codes: List<Text>) {
       <small>"Pick codes, or paste a column of them from a spreadsheet."</small>
     }
   </div>
+}
+
+fn objection_to(typed: Str) -> Text? {
+  if is_bad_code(typed) { return "“{typed}” isn't a code. {code_rule}" }
+  if not is_mark(try new_code(typed)) { return none }
+  "“{typed}” isn't a code. Put anyone whose code isn't known in the head count."
 }
 
 // The code that this would add to the register, if any.

@@ -1,4 +1,5 @@
 import ../rules/change { Change }
+import ../rules/marks { is_mark }
 import ../rules/records { AgeBand, Participant }
 import ../rules/register { Code, code_rule, read_code }
 import ../state
@@ -56,8 +57,11 @@ fn household_hint(typed: Str) -> Text {
     return "{code} was merged into {current}, which will be used."
   }
 
-  household =
-    state.records.households.find(code) else return "{code} will be added as a new household."
+  household = state.records.households.find(code) else {
+    if is_mark(code) { return "Leave this empty if it isn't known." }
+    return "{code} will be added as a new household."
+  }
+
   household.area else "This household has no area."
 }
 

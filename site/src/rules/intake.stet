@@ -2,6 +2,7 @@
 // kept, and a code that's new is added to the register.
 import time { Date }
 import ./imported { Imported }
+import ./marks { is_mark }
 import ./old_names { Directory, programs_called }
 import ./records {
   Activity, Household, Id, Participant, Records, forgets_no_name, is_same_name, name_key,
@@ -10,12 +11,23 @@ import ./refusal { Refusal }
 import ./register { Code, Register }
 import ./sheet { SheetRow }
 
+// An older book may have a mark for a code, which stays.
+fn check_new_code<T: Owned + Copy>(register: Register<T>, code: Code) {
+  if not register.has(code) and is_mark(code) { fail Refusal.mark(code) }
+}
+
 // An area takes the spelling that other households use, so that it isn't split into two groups.
 pub fn enter_household(edit records: Records, code: Code, take household: Household) {
+  check_new_code(records.households, code)
+  if household.area is some(area) and is_mark(area) and records.households.find(code) != household {
+    fail Refusal.mark(area)
+  }
+
   for other_code, other in records.households.entries {
     if other_code != code
         and other.area is some(known)
-        and is_same_name(known, household.area else "") {
+        and household.area is some(typed)
+        and is_same_name(known, typed) {
       household.area = known
       break
     }
@@ -25,8 +37,10 @@ pub fn enter_household(edit records: Records, code: Code, take household: Househ
 }
 
 pub fn enter_participant(edit records: Records, code: Code, take participant: Participant) {
+  check_new_code(records.participants, code)
   participant.household = participant.household.map(it => records.households.current_code(it))
   if participant.household is some(home) and not records.households.has(home) {
+    check_new_code(records.households, home)
     records.put_household(home, Household {})
   }
 
@@ -56,6 +70,7 @@ pub fn enter_activity(edit records: Records, id: Id, take activity: Activity) {
 
   activity.attendees = Set.of(activity.attendees.map(it => records.participants.current_code(it)))
   for code in activity.attendees {
+    check_new_code(records.participants, code)
     if not records.participants.has(code) { records.put_participant(code, Participant {}) }
   }
 

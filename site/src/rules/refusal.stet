@@ -6,6 +6,7 @@ pub type Refusal =
   | code_taken(code: Text)
   | code_merged(code: Text, kept: Text)
   | unknown_code(code: Text)
+  | mark(text: Text)
   | merged_with_itself
   | name_taken(name: Text)
   | household_has_members
@@ -30,6 +31,7 @@ pub fn Refusal.message(self) -> Text {
     :code_taken(code) => "{code} is already in the register."
     :code_merged(code, kept) => "{code} was merged into {kept}, so it can't be used again."
     :unknown_code(code) => "{code} isn't in the register."
+    :mark(text) => "“{text}” is a mark for “not known”, so it can't be a code or an area."
     :merged_with_itself => "A record can't be merged with itself."
     :name_taken(name) => "The name “{name}” is already in use."
     :household_has_members => "This household still has members. Move or remove them first."

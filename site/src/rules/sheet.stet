@@ -1,6 +1,7 @@
 // Reads attendance from a spreadsheet, which has a row for each sign-in or head count.
 import csv
 import time { Date }
+import ./marks { is_mark }
 import ./records { AgeBand, HeadCount, Participant, filled, name_key, read_head_count }
 import ./refusal { Refusal }
 import ./register { Code, code_rule, read_code }
@@ -122,12 +123,9 @@ fn required(reader: csv.Reader, column: Str) -> Text {
   cell(reader, column) else fail problem(reader, "There's nothing under “{column}”.")
 }
 
-// If a mark such as "n/a" were taken at its word, all who have it would be one person, or share a
-// home.
 fn detail_in(reader: csv.Reader, column: Str) -> Text? {
   typed = try cell(reader, column)
-  if typed.chars.all(it => it is '-' | '–' | '—' | '_' | '/' | '.' | '?')
-      or typed.lower_ascii() is "n/a" | "none" | "unknown" {
+  if is_mark(typed) {
     fail problem(
       reader,
       "There's “{typed}” under “{column}”. Leave the cell empty if it isn't known.",
