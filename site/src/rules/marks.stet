@@ -5,7 +5,9 @@ import unicode
 pub fn is_mark(typed: Str) -> Bool {
   var letters = ""
   for char in typed.chars {
-    is_ignored = char.is_space() or unicode.is_punctuation_or_symbol(char) or unicode.is_default_ignorable(char)
+    is_ignored = char.is_space()
+      or unicode.is_punctuation_or_symbol(char)
+      or unicode.is_default_ignorable(char)
     if not is_ignored { letters.push_char(char) }
   }
 
