@@ -2,12 +2,11 @@
 import fields { Fields }
 import extra/data_table { DataTable, column }
 import ../rules/contents { SavedView }
-import ../rules/count { Identity }
-import ../rules/overlap { Overlap, overlap }
+import ../rules/overlap { overlap }
 import ../rules/register { Code }
 import ../state
 import ./counted_table { status }
-import ./ledger { Line }
+import ./ledger { OverlapSum }
 import ./row_link { RowLink }
 
 data Row { code: Code, is_household: Bool, status: Text }
@@ -30,13 +29,7 @@ pub view InBoth(part: SavedView, whole: SavedView) {
     <p class="muted">
       "The share counts only those of “{whole.name}” who are also in “{part.name}”."
     </p>
-    <dl class="ledger">
-      <Line label="In both views, by code" count={@both.confirmed.size} is_total={true}/>
-      if not @both.range.is_exact() or @both.range.low != @both.confirmed.size {
-        <Line label="Low end" note={low_note(@both)} count={@both.range.low} is_total={true}/>
-        <Line label="High end" note={high_note(@both)} count={@both.range.high} is_total={true}/>
-      }
-    </dl>
+    <OverlapSum both={@both}/>
     <DataTable table={@table} label="Who is in both" empty="No code is in both views.">
       view cell(row, field) {
         match field {
@@ -47,27 +40,4 @@ pub view InBoth(part: SavedView, whole: SavedView) {
       }
     </DataTable>
   </section>
-}
-
-fn low_note(both: Overlap) -> Text {
-  if both.range.low == both.confirmed.size { return "Only those who are certain." }
-  if both.range.low > both.confirmed.size {
-    return "At least this many were at one activity that's in both views."
-  }
-
-  "Any who came earlier with no code or household may be among these, and so not be new."
-}
-
-fn high_note(both: Overlap) -> Text {
-  doubts = [
-    (both.heads, "in head counts"),
-    (both.unconfirmed.size, "with missing details"),
-    (both.may_be_returning, "who may be returning"),
-  ].filter(it => it.0 > 0)
-  if doubts.is_empty() { return "If none of these came earlier." }
-  if both.range.high < both.confirmed.size + doubts.sum(it => it.0) {
-    return "One of the views has no more than this."
-  }
-
-  "If each of {doubts.map(((count, who)) => "the {count.with_commas()} {who}").join(" and ")} adds one."
 }

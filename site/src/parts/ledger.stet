@@ -1,5 +1,6 @@
 // How a count was reached, as a sum that a trustee could check, beside a picture of it.
 import ../rules/count { Tally }
+import ../rules/overlap { Overlap }
 import ../rules/scope { Scope, Unit }
 import ../rules/working { working }
 import ../state
@@ -50,7 +51,7 @@ pub view Ledger(scope: Scope, tally: Tally, title: Str = "How it's counted") {
   </section>
 }
 
-pub view Line(label: Str, count: Int, sign: Str = "", note: Str = "", is_total: Bool = false) {
+view Line(label: Str, count: Int, sign: Str = "", note: Str = "", is_total: Bool = false) {
   <div class.total={is_total}>
     <dt>
       {label} if not note.is_empty() { <small>{note}</small> }
@@ -96,4 +97,39 @@ fn high_note(tally: Tally, scope: Scope) -> Text {
 fn earlier_strangers(tally: Tally, unit: Unit) -> Text {
   lacking = if unit == :people { "code" } else { "code or household" }
   "the {tally.earlier_strangers.with_commas()} who came earlier with no {lacking}"
+}
+
+// The sum for those who are in both of a share's views.
+pub view OverlapSum(both: Overlap) {
+  <dl class="ledger">
+    <Line label="In both views, by code" count={both.confirmed.size} is_total={true}/>
+    if not both.range.is_exact() or both.range.low != both.confirmed.size {
+      <Line label="Low end" note={overlap_low_note(both)} count={both.range.low} is_total={true}/>
+      <Line label="High end" note={overlap_high_note(both)} count={both.range.high} is_total={true}/>
+    }
+  </dl>
+}
+
+fn overlap_low_note(both: Overlap) -> Text {
+  if both.range.low == both.confirmed.size { return "Only those who are certain." }
+  if both.range.low > both.confirmed.size {
+    return "At least this many were at one activity that's in both views."
+  }
+
+  "Any who came earlier with no code or household may be among these, and so not be new."
+}
+
+fn overlap_high_note(both: Overlap) -> Text {
+  doubts = [
+    (both.heads, "in head counts"),
+    (both.unconfirmed.size, "with missing details"),
+    (both.may_be_returning, "who may be returning"),
+  ].filter(it => it.0 > 0)
+  if doubts.is_empty() { return "If none of these came earlier." }
+  named = doubts.map(((count, who)) => "the {count.with_commas()} {who}").join(" and ")
+  if both.range.high < both.confirmed.size + doubts.sum(it => it.0) {
+    return "Any of {named} may add one, but one of the views has no more than this."
+  }
+
+  "If each of {named} adds one."
 }

@@ -208,8 +208,10 @@ test "it says where both ends come from, if there's doubt about who is in both" 
   tab = open_book(contents, "/claims/extra")
   expect tab.texts(css(".found b")) == ["0.0–100.0% (0–2 of 1–17 households)"]
   expect tab.texts(css(".in-both dd")) == ["0", "0", "2"]
-  expect tab.texts(css(".in-both dt small"))
-    == ["Only those who are certain.", "One of the views has no more than this."]
+  expect tab.texts(css(".in-both dt small")) == [
+    "Only those who are certain.",
+    "Any of the 16 in head counts and the 1 with missing details may add one, but one of the views has no more than this.",
+  ]
   expect tab.texts(css(".in-both tbody tr")) == ["E Perhaps: no household"]
 }
 
