@@ -33,16 +33,57 @@ A first visit opens on a made-up charity. Press **Try the correction** to see it
 - **Book** has backups. The book is kept only in this browser, which allows it about 5 MB. One with
   40,000 imported sign-ins took 1.4 MB.
 
+## What could mislead you
+
+These are known, and REVIEWS.md has the steps for each.
+
+In claims:
+
+- **The form can check the wrong number, with no warning.** "900 over-65 residents" is read as more
+  than 65, "most children came at least three times" as at least 3, and "over two-thirds" as more
+  than 2. A sentence with two figures has only one checked.
+- **A wording that isn't known is checked as "exactly".** So "above 501" and "below 501" are both
+  supported at 501, and "upwards of 500" is contradicted.
+- **"Exactly 100%" rounds,** so 499 of 501 supports "100% of families".
+- **A share may be out of itself.** If its view limits only programs and dates, that view is everyone
+  who came, so the share is 100%, with no warning, until you choose a view under Out of.
+- **"Was supported until" may blame a correction for a sentence that was never true,** if the claim
+  has been edited since.
+
+In imports:
+
+- **A head count that's corrected on a sheet is left out.** The form says that the book keeps its own
+  figure, even if the activity has been removed and it has none. Correct it by hand.
+- **Details can be left out without a word:** an area on a row with no household, a second household
+  or age for one code, and a detail that would fill a blank, if an earlier sheet gave it too.
+- **An old row with its program's name brought up to date is a new row,** and can undo a correction.
+- **A sheet that reuses an activity's old name loses the sign-ins of anyone on the earlier sheet,**
+  even if you add the new activity by hand first. Add them by hand too. The box for old rows also
+  adds them, but can undo corrections.
+
+Elsewhere:
+
+- **A view of the new with nothing earlier counts everyone as new.** Only a claim is warned of that,
+  and not the view's page or its export.
+- **An activity can be added twice, with no warning.** Anyone on both then has two visits.
+- **Undo doesn't say what it will undo, and there's no redo.** It takes back the last change to a
+  record, a view or a claim, and not a signature, so after signing a new claim it removes the claim.
+  It can take a name off, which only the log tells you, and never puts one back.
+- **A merge can't be reversed after a reload,** except from a backup, and nothing warns that the two
+  have different ages.
+- **The log only grows,** and about 1,100 entries that each move seven claims can fill the browser.
+- **A form can lag minutes behind your typing** in a book with 100,000 sign-ins and 40 claims.
+
 ## The rules, and how they're checked
 
 The proofs are about site/src/rules, and cover calls that return. All that the page draws is only
 tested, by reading it back and comparing it with answers that were worked out by hand. That a form
-saves the change that you asked for is only tested too. REVIEWS.md lists the bugs that are known.
+saves the change that you asked for is only tested too.
 
 **Everyone counts once.** It's proved that the people or households that are counted by code are
 exactly those who fit the view and signed in at one of its activities, each once. If the view asks
 for an age or an area, someone who has none recorded is in doubt, and is neither counted for certain
-nor ruled out. Any limit on visits or newness is applied after that. Comparing areas by name is only
+nor ruled out. Any limit on visits or newness is applied after that. Comparing names is only
 tested, as are the sum and the list of sign-ins that explain a count.
 
 **A merge loses nothing but the duplicate.** It's proved that merging participants moves the
@@ -143,7 +184,7 @@ earlier, until you correct them. This is only tested, on drawn spellings too.
 **An import overwrites nothing.** It's proved that after an import every record, sign-in and merge is
 still there, with each detail that it had, even a head count of 0, and that views and claims are
 untouched. What an import adds is only tested: reading the file, getting every new row to the right
-activity, and filling in blanks. A row's area is left out, with no warning, unless the row has a
+activity, refusing a second head count, and filling in blanks. A row's area is left out, with no warning, unless the row has a
 household too.
 
 **Importing a sheet again undoes no correction.** The book remembers what sheets have said. It's
@@ -164,7 +205,8 @@ both. An old name of something that has been removed stands for nothing. Before 
 form says which old names it will read as what.
 
 A sheet can't show whether an old name is meant for something new. **If it is, add that program or
-activity by hand first.** To teach an older book a name that a program once had, rename the program
+activity by hand first,** and check its sign-ins afterwards, since a row that an earlier sheet had
+under that name is passed over. To teach an older book a name that a program once had, rename the program
 to that, and then back.
 
 It's proved that no change but an undo loses a name that a program or an activity in the book has
@@ -215,7 +257,8 @@ Otherwise a backup's log and names are taken as they are.
 **No name comes off without the log saying so.** It's proved that whatever takes a name off, even
 withdrawing it, an undo or removing its claim, adds an entry with that name and the sentence that it
 was on, and that an entry has no name that stayed. Before you save, a form says whose name would come
-off which claim. That's worked out by the same code, and showing it is only tested.
+off which claim. That's worked out by the same code, and showing it is only tested. Restoring a backup
+or starting over replaces the names and the log together.
 
 **A warning has to be checked.** It's proved that a claim with a warning is signed only by someone
 who says that they've checked it, that a signature records that just when there was a warning, and

@@ -1,5 +1,9 @@
 # Reviews
 
+Since these were written, the first review's bug 3 and question 6 have been dealt with, and so have
+the second's bugs 1, 2 and 3. A share that leaves someone out of its whole now counts only those in
+both views, and has no warning. The rest are open.
+
 ## 2027-01-08, of dadbd78
 
 I read the code, and tried the page in page tests and as built, in Chromium. "The sample" is the

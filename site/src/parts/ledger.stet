@@ -105,7 +105,12 @@ pub view OverlapSum(both: Overlap) {
     <Line label="In both views, by code" count={both.confirmed.size} is_total={true}/>
     if not both.range.is_exact() or both.range.low != both.confirmed.size {
       <Line label="Low end" note={overlap_low_note(both)} count={both.range.low} is_total={true}/>
-      <Line label="High end" note={overlap_high_note(both)} count={both.range.high} is_total={true}/>
+      <Line
+        label="High end"
+        note={overlap_high_note(both)}
+        count={both.range.high}
+        is_total={true}
+      />
     }
   </dl>
 }

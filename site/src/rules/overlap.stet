@@ -43,6 +43,9 @@ pub fn overlap(records: Records, part: Scope, whole: Scope) -> Overlap {
       .sum(it => Int(it.head_count))
 
   // With no stranger, and nobody in doubt, it's one number.
+  claim identical(result.unconfirmed, in_doubt(ours, theirs))
+  claim result.may_not_be_new + result.may_be_returning
+    <= ours.earlier_strangers + theirs.earlier_strangers
   claim if result.unconfirmed.is_empty()
       and result.heads + result.may_not_be_new + result.may_be_returning == 0 {
     result.range.low >= result.confirmed.size >= result.range.high
