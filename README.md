@@ -181,11 +181,11 @@ add one as a code, or give one to a household as its area. Leave the cell or the
 **Other marks, such as "TBC", "nil" or "0", are taken at their word,** and so are any that were saved
 earlier, until you correct them. This is only tested, on drawn spellings too.
 
-**An import overwrites nothing.** It's proved that after an import every record, sign-in and merge is
-still there, with each detail that it had, even a head count of 0, and that views and claims are
+**An import overwrites nothing.** It's proved that after an import every record, sign-in and merge
+is still there, with each detail that it had, even a head count of 0, and that views and claims are
 untouched. What an import adds is only tested: reading the file, getting every new row to the right
-activity, refusing a second head count, and filling in blanks. A row's area is left out, with no warning, unless the row has a
-household too.
+activity, refusing a second head count, and filling in blanks. A row's area is left out, with no
+warning, unless the row has a household too.
 
 **Importing a sheet again undoes no correction.** The book remembers what sheets have said. It's
 proved that each imported row is remembered through every change but an undo, and that a sheet of
@@ -206,8 +206,8 @@ form says which old names it will read as what.
 
 A sheet can't show whether an old name is meant for something new. **If it is, add that program or
 activity by hand first,** and check its sign-ins afterwards, since a row that an earlier sheet had
-under that name is passed over. To teach an older book a name that a program once had, rename the program
-to that, and then back.
+under that name is passed over. To teach an older book a name that a program once had, rename the
+program to that, and then back.
 
 It's proved that no change but an undo loses a name that a program or an activity in the book has
 had, and that looking up a program by any such name doesn't add a new one. Finding the right program

@@ -105,7 +105,14 @@ pub fn Change.applied_to(self, take contents: Contents) -> Contents {
     :save_activity(id, activity) =>
       contents.change_records(it => intake.enter_activity(edit it, id, activity))
     :remove_activity(id) => contents.change_records(it => it.remove_activity(id))
-    :import_sheet(_, rows, batch, repeats) => contents.import_sheet(rows, batch, repeats)
+    :import_sheet(_, rows, batch, repeats) => {
+      contents.import_sheet(rows, batch, repeats)
+
+      // This spares the prover a long search.
+      prove every row: SheetRow {
+        if (old contents).imported.has(row) { contents.imported.has(row) }
+      }
+    }
 
     :save_view(id, saved) => contents.put_view(id, saved)
     :remove_view(id) => contents.remove_view(id)
