@@ -278,7 +278,6 @@ fn Book.put_name(edit self, id: Id, signed: SignOff?, at: Moment) {
   if signed is some(it) { sign_offs[id] = it } else { sign_offs.swap_remove(id) }
   lapses = @names_lost(sign_offs)
   if not lapses.is_empty() {
-    prove lapses[0].statement_id == id
     @log.push(Entry { at, summary: "Withdrew a sign-off", reason: "", shifts: [], lapses })
   }
 

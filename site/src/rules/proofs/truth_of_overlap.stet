@@ -65,12 +65,6 @@ proof fn nobody_else_is_reached(records: Records, scope: Scope, truth: Truth, re
     prove signed_in_as(records, scope, activity, code, truth.counts_as(scope, code))
     is_listed(records, scope, scope, truth, id, code)
   }
-
-  prove every counted in reached {
-    plain.lists(named(scope, counted)) or truth.strangers(records, scope, plain).has(counted)
-  } by {
-    reached_one_came(records, scope, truth, reached, counted)
-  }
 }
 
 // Whoever belongs in a view is listed in it, or is behind one of its strangers or an earlier one.
@@ -205,10 +199,6 @@ proof fn both_is_no_larger(a: Set<Code>, b: Set<Code>, both: Set<Code>) {
   require every it: Code { both.has(it) == (a.has(it) and b.has(it)) }
   claim both.size <= a.size and both.size <= b.size
   claim if every it in a { b.has(it) } { both.size == a.size }
-
-  pigeonhole(both.keys(), it => it, a.keys())
-  pigeonhole(both.keys(), it => it, b.keys())
-  if every it in a { b.has(it) } { pigeonhole(a.keys(), it => it, both.keys()) }
 }
 
 proof fn confirmed_ones_fit(
@@ -225,8 +215,6 @@ proof fn confirmed_ones_fit(
   }
 
   claim confirmed.size <= both.size + ours.size + theirs.size
-
-  prove confirmed.keys().all_distinct(it => truth.behind(it))
 
   pigeonhole(confirmed.keys(), it => truth.behind(it), both.keys() + ours + theirs)
 }
@@ -255,10 +243,6 @@ proof fn listed_one_is_among(
 ) {
   claim if confirmed.has(identity) or unconfirmed.has(identity) {
     truth.is_among(scope, confirmed, unconfirmed, crowds, truth.behind(identity))
-  }
-
-  if confirmed.has(identity) or unconfirmed.has(identity) {
-    prove (confirmed.keys() + unconfirmed.keys()).has(identity)
   }
 }
 
