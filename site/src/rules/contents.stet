@@ -232,7 +232,15 @@ pub fn Contents.import_sheet(edit self, rows: [SheetRow], batch: Id, repeats: Bo
   }
 
   enter_sheet(edit @records, rows, batch, earlier: if repeats { Imported() } else { @imported })
-  for row in rows { @imported.add(row) }
+  for at, row in rows {
+    // These spare the prover a long search.
+    invariant every done in rows[..at] { @imported.has(done) }
+    invariant every other: SheetRow {
+      if (old @imported).has(other) { @imported.has(other) }
+    }
+
+    @imported.add(row)
+  }
 }
 
 pub fn Contents.remove_program(edit self, id: Id) {
