@@ -3,6 +3,8 @@
 import unicode
 
 pub fn is_mark(typed: Str) -> Bool {
+  // Nearly every code has a digit, so this keeps a long sheet quick to read.
+  if typed.bytes.any(byte => byte.is_digit()) { return false }
   var letters = ""
   for char in typed.chars {
     is_ignored = char.is_space()
