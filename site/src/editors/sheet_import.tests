@@ -1,20 +1,18 @@
 import test_tabs { BrowserTab, css, open_tab, role }
 import ../rules/fixtures { contents_with, south_families }
 import ../rules/verdict { Assertion }
-import ../visit { open_book, open_small_book }
+import ../visit {
+  area_columns, choose_sheet, head_count_columns, household_columns, offer_sheet, open_book,
+  open_small_book,
+}
 
 with test_tabs
-
-fn choose(tab: BrowserTab, name: Str, text: Str) {
-  tab.add_file(name, "text/csv", text.bytes)
-  tab.drop_files(css(".drop-zone"), [name])
-}
 
 test "the template can be imported, and a second time adds nothing" {
   tab = open_small_book("/records")
   tab.click("Import a sheet")
   tab.click("Download a template")
-  choose(tab, "may.csv", tab.downloads()[0].text())
+  choose_sheet(tab, [tab.downloads()[0].text()], "may.csv")
   expect tab.is_visible(
     "may.csv has 2 rows, with 2 new programs, 2 new activities and 1 new participant."
   )
@@ -23,29 +21,21 @@ test "the template can be imported, and a second time adds nothing" {
   expect tab.count(css("tbody tr")) == 7
 
   tab.click("Import a sheet")
-  choose(tab, "again.csv", template)
+  choose_sheet(tab, [template], "again.csv")
   expect tab.is_visible("Nothing has changed yet.") and tab.is_disabled("Import")
 }
 
-fn import_fete(tab: BrowserTab, cells: Str) {
-  tab.visit("/records")
-  tab.click("Import a sheet")
-  choose(
-    tab,
-    "fete.csv",
-    "date,program,activity,participant,head count\n2026-08-01,Events,Fete,{cells}",
-  )
-}
+const fete = "2026-08-01,Events,Fete"
 
 test "a head count that was corrected to nobody isn't brought back by the same sheet" {
   tab = open_small_book("/records")
-  import_fete(tab, ",100")
+  offer_sheet(tab, [head_count_columns, "{fete},,100"])
   tab.click("Import")
   tab.click("Fete")
   tab.type("Head count of anyone else", each("0", ""))
   tab.click("Save")
 
-  import_fete(tab, ",100")
+  offer_sheet(tab, [head_count_columns, "{fete},,100"])
   expect tab.texts(css(".movement")) == []
   expect tab.has_text(css("dialog .alert"), "The book keeps its own figure for 1 head count.")
   expect tab.is_visible("Nothing has changed yet.") and tab.is_disabled("Import")
@@ -53,40 +43,40 @@ test "a head count that was corrected to nobody isn't brought back by the same s
 
 test "a head count that was never recorded is filled in, even after another correction" {
   tab = open_small_book("/records")
-  import_fete(tab, "A,")
+  offer_sheet(tab, [head_count_columns, "{fete},A,"])
   tab.click("Import")
   tab.click("Fete")
   expect tab.is_visible("Nothing has changed yet.")
   tab.paste("Codes on the sign-in sheet", "B\n")
   tab.click("Save")
 
-  import_fete(tab, ",100")
+  offer_sheet(tab, [head_count_columns, "{fete},,100"])
   expect tab.texts(css(".movement")) == ["Uncertain → Supported 10–21 people → 102–121 people"]
 }
 
 test "a sheet that's imported again doesn't count an activity twice, once its date is corrected" {
   tab = open_small_book("/records")
-  import_fete(tab, ",100")
+  offer_sheet(tab, [head_count_columns, "{fete},,100"])
   tab.click("Import")
   tab.click("Fete")
   tab.type("Held on", "2026-08-02")
   tab.click("Save")
 
-  import_fete(tab, ",100")
+  offer_sheet(tab, [head_count_columns, "{fete},,100"])
   expect tab.texts(css(".movement")) == []
   expect tab.is_visible("Nothing has changed yet.") and tab.is_disabled("Import")
 }
 
 test "an activity that was removed comes back from its sheet only if that's asked for" {
   tab = open_small_book("/records")
-  import_fete(tab, "A,100")
+  offer_sheet(tab, [head_count_columns, "{fete},A,100"])
   expect tab.count(css(".old-rows")) == 0
   tab.click("Import")
   tab.click("Fete")
   tab.click("Remove…")
   tab.click("Remove")
 
-  import_fete(tab, "A,100")
+  offer_sheet(tab, [head_count_columns, "{fete},A,100"])
   expect tab.has_text(css(".old-rows"), "1 row has been imported before.")
     and tab.is_disabled("Import")
   tab.click("Enter them again, even if that undoes a correction")
@@ -94,60 +84,47 @@ test "an activity that was removed comes back from its sheet only if that's aske
   expect tab.texts(css("tbody tr"))[1] == "Fete 2026-08-01 Events 1 100"
   tab.click("Log")
   expect tab.texts(css(".summary"))[0]
-    .starts_with("Imported fete.csv, entering its old rows again: 1 row,")
+    .starts_with("Imported rows.csv, entering its old rows again: 1 row,")
 }
 
 test "a sheet whose import was undone is new again" {
   tab = open_small_book("/records")
-  import_fete(tab, "A,100")
+  offer_sheet(tab, [head_count_columns, "{fete},A,100"])
   tab.click("Import")
   tab.click("Undo")
-  import_fete(tab, "A,100")
+  offer_sheet(tab, [head_count_columns, "{fete},A,100"])
   expect tab.texts(css(".movement")) == ["Uncertain → Supported 10–21 people → 101–121 people"]
 }
 
 test "a column that isn't read is named before the import" {
   tab = open_small_book("/records")
-  tab.click("Import a sheet")
-  choose(
-    tab,
-    "fete.csv",
-    "date,program,activity,participant,headcount\n2026-08-01,Events,Fete,A,40",
-  )
+  offer_sheet(tab, ["date,program,activity,participant,headcount", "{fete},A,40"])
   expect tab.texts(css("dialog .warning"))
     == ["These columns won't be imported: “headcount”. Check their headings."]
-  choose(tab, "good.csv", template)
+  choose_sheet(tab, [template], "good.csv")
   expect tab.count(css("dialog .warning")) == 0
 }
 
 test "a bad file takes the place of a good one that was chosen before it" {
   tab = open_small_book("/records")
-  tab.click("Import a sheet")
-  choose(tab, "good.csv", template)
-  choose(tab, "bad.csv", template.replace("2026-07-11", "July"))
+  offer_sheet(tab, [template], "good.csv")
+  choose_sheet(tab, [template.replace("2026-07-11", "July")], "bad.csv")
   expect tab.is_visible("Line 3: Write the date as 2026-03-04.") and tab.is_disabled("Import")
 }
 
 test "20,000 sign-ins by 6,000 people, two to a home, are each counted once" {
   set_time_limit(120s)
-  var text = "date,program,activity,participant,household\n"
+  var rows = ""
   for i in 0..20_000 {
     person = i % 6000
-    text.add("2026-03-{(i % 23 + 1).zero_pad(2)},Food,Session {i % 7},Q{person},G{person / 2}\n")
+    rows.add("2026-03-{(i % 23 + 1).zero_pad(2)},Food,Session {i % 7},Q{person},G{person / 2}\n")
   }
 
   tab = open_small_book("/records")
-  tab.click("Import a sheet")
-  choose(tab, "year.csv", text)
+  offer_sheet(tab, [household_columns, rows])
   tab.click("Import")
   tab.visit("/")
   expect tab.texts(css(".found b")) == ["3,003 households", "6,005–6,021 people"]
-}
-
-fn offer(tab: BrowserTab, rows: [Str]) {
-  tab.visit("/records")
-  tab.click("Import a sheet")
-  choose(tab, "rows.csv", "date,program,activity,participant,household\n{rows.join("\n")}")
 }
 
 // These are the counts of "Families helped" and "Everyone".
@@ -168,7 +145,7 @@ test "codes that were merged are still one person after a removal" {
   tab.click("Remove")
   expect counts(tab)[1] == "10–19 people"
 
-  offer(tab, ["2026-05-01,Food,Pantry,D,", "2026-05-02,Food,Pantry,E,"])
+  offer_sheet(tab, [household_columns, "2026-05-01,Food,Pantry,D,", "2026-05-02,Food,Pantry,E,"])
   tab.click("Import")
   expect counts(tab)[1] == "10–20 people"
   tab.visit("/records?kind=participants")
@@ -190,12 +167,12 @@ const june_row = "2026-06-01,Food,Pantry,P2,H8"
 test "a program's old name goes on standing for it" {
   set_time_limit(120s)
   tab = open_small_book("/records")
-  offer(tab, [may_row])
+  offer_sheet(tab, [household_columns, may_row])
   tab.click("Import")
   name_program(tab, "Food", "Food Bank")
   tab.reload()
 
-  offer(tab, [may_row, june_row])
+  offer_sheet(tab, [household_columns, may_row, june_row])
   expect tab.texts(css(".old-names li")) == ["“Food” is read as “Food Bank”."]
   tab.click("Import")
   expect counts(tab)[0] == "5 households"
@@ -206,15 +183,15 @@ test "a program's old name goes on standing for it" {
 test "a late row under an activity's old date goes to that activity" {
   set_time_limit(120s)
   tab = open_small_book("/records")
-  import_fete(tab, "A,100")
+  offer_sheet(tab, [head_count_columns, "{fete},A,100"])
   tab.click("Import")
   tab.click("Fete")
   tab.type("Held on", "2026-08-02")
   tab.click("Save")
 
-  import_fete(tab, "A,100\n2026-08-01,Events,Fete,B,")
+  offer_sheet(tab, [head_count_columns, "{fete},A,100", "{fete},B,"])
   expect tab.texts(css("dialog .alert"))
-    == ["fete.csv has 2 rows, with 0 new programs, 0 new activities and 0 new participants."]
+    == ["rows.csv has 2 rows, with 0 new programs, 0 new activities and 0 new participants."]
   expect tab.texts(css(".old-names li"))
     == ["“Fete” of 2026-08-01 in Events is read as “Fete” of 2026-08-02 in Events."]
   tab.click("Import")
@@ -226,10 +203,10 @@ test "a late row under an activity's old date goes to that activity" {
 test "the old name on an old row is listed only if that row is to be entered again" {
   set_time_limit(120s)
   tab = open_small_book("/records")
-  offer(tab, [may_row])
+  offer_sheet(tab, [household_columns, may_row])
   tab.click("Import")
   name_program(tab, "Food", "Food Bank")
-  offer(tab, [may_row])
+  offer_sheet(tab, [household_columns, may_row])
   expect tab.count(css(".old-names")) == 0
   tab.click("Enter them again, even if that undoes a correction")
   expect tab.texts(css(".old-names li")) == ["“Food” is read as “Food Bank”."]
@@ -240,20 +217,16 @@ test "today's name comes first, and an old name that two programs have had is re
   tab = open_small_book("/records")
   name_program(tab, "Food", "Food Bank")
   name_program(tab, "Add a program", "Food")
-  offer(tab, [may_row])
+  offer_sheet(tab, [household_columns, may_row])
   expect tab.count(css(".old-names")) == 0
   tab.click("Import")
   expect tab.texts(css("tbody tr")).has("Pantry 2026-05-01 Food 1")
   expect counts(tab)[0] == "3 households"
 
   name_program(tab, "Food", "Meals")
-  offer(tab, [june_row])
+  offer_sheet(tab, [household_columns, june_row])
   expect tab.is_disabled("Import")
   expect tab.has_text(css(".forecast"), "“Food Bank” and “Meals”")
-}
-
-fn offer_heads(tab: BrowserTab, rows: Str) {
-  choose(tab, "heads.csv", "date,program,activity,participant,head count\n{rows}")
 }
 
 const give_one_total = "Give one total, or a title for each session."
@@ -270,12 +243,12 @@ test "twelve head counts of 1 are refused, and one of 12 is taken" {
 
   evening = "2026-05-01,Homework Club,Open evening"
   for rows in ["{evening},,1\n".repeat(12), "{evening},P-001,40\n{evening},P-002,40"] {
-    offer_heads(tab, rows)
+    choose_sheet(tab, [head_count_columns, rows])
     expect tab.is_visible("Line 3: This activity has a head count on line 2 too. {give_one_total}")
     expect tab.is_disabled("Import")
   }
 
-  offer_heads(tab, "{evening},,12")
+  choose_sheet(tab, [head_count_columns, "{evening},,12"])
   expect tab.texts(css(".shifts q"))[1] == "Fewer than 145 children came to Homework Club"
   expect tab.texts(css(".movement"))[1] == "Supported → Uncertain 139 people → 139–151 people"
 }
@@ -284,19 +257,10 @@ test "so are two head counts that give one activity its old name and its new one
   set_time_limit(120s)
   tab = open_small_book("/records")
   name_program(tab, "Food", "Food Bank")
-  tab.visit("/records")
-  tab.click("Import a sheet")
-  offer_heads(tab, "2026-05-01,Food,Pantry,,5\n,,,,\n2026-05-01,Food Bank,Pantry,,5")
+  rows = "2026-05-01,Food,Pantry,,5\n,,,,\n2026-05-01,Food Bank,Pantry,,5"
+  offer_sheet(tab, [head_count_columns, rows])
   expect tab.is_visible("Line 4: This activity has a head count on line 2 too. {give_one_total}")
   expect tab.is_disabled("Import")
-}
-
-fn offer_details(tab: BrowserTab, cells: Str) {
-  choose(
-    tab,
-    "row.csv",
-    "date,program,activity,participant,household,area\n2026-05-01,Food,Pantry,{cells}",
-  )
 }
 
 test "a mark for “not known” stops a sheet, where an empty cell leaves a doubt" {
@@ -307,14 +271,15 @@ test "a mark for “not known” stops a sheet, where an empty cell leaves a dou
     "/records",
   )
   tab.click("Import a sheet")
+  pantry = "2026-05-01,Food,Pantry"
   for cells in ["P1,H9,#N/A", "P1,H9,Not recorded", "P1,N.A.,", "P1,NULL,"] {
-    offer_details(tab, cells)
+    choose_sheet(tab, [area_columns, "{pantry},{cells}"])
     expect tab.is_disabled("Import") and tab.has_text(css("dialog .alert"), "Line 2: ")
   }
 
-  offer_details(tab, "P1,H9,")
+  choose_sheet(tab, [area_columns, "{pantry},P1,H9,"])
   expect tab.texts(css(".movement"))[0] == "Supported → Uncertain 2 households → 2–3 households"
-  offer_details(tab, "NA-1,H9,Nantwich")
+  choose_sheet(tab, [area_columns, "{pantry},NA-1,H9,Nantwich"])
   tab.click("Import")
   tab.visit("/records?kind=participants")
   expect tab.texts(css("tbody tr")).last() == "NA-1 H9 Not recorded Nantwich 1"

@@ -2,7 +2,9 @@ import test_tabs { BrowserTab, css, open_tab }
 import ../rules/contents { SavedView }
 import ../rules/fixtures { half_came_back, small_contents, south_families, support }
 import ../rules/scope { Scope }
-import ../visit { open_book, open_small_book }
+import ../visit {
+  area_columns, choose_sheet, household_columns, offer_sheet, open_book, open_small_book,
+}
 
 with test_tabs
 
@@ -118,11 +120,7 @@ test "percentages fill in the form as shares, and an import's form says what it 
   expect tab.texts(css(".found b"))[2] == "66.7% (2 of 3 households)"
   expect tab.count(css(".caveat")) == 0
 
-  tab.visit("/records")
-  tab.click("Import a sheet")
-  sheet = "date,program,activity,participant,household\n2026-05-01,Food,Pantry,P1,H7"
-  tab.add_file("may.csv", "text/csv", sheet.bytes)
-  tab.drop_files(css(".drop-zone"), ["may.csv"])
+  offer_sheet(tab, [household_columns, "2026-05-01,Food,Pantry,P1,H7"])
   moved = "66.7% (2 of 3 households) → 50.0% (2 of 4 households)"
   turned = "Supported → Contradicted {moved}"
   expect tab.texts(css(".movement")).filter(it => it.contains("%"))
@@ -210,22 +208,16 @@ test "a form can't save a share out of a view that another tab has removed" {
   expect tab.texts(css(".movement")) == ["Contradicted 33.3% (1 of 3 households)"]
 }
 
-fn offer_pantry_row(tab: BrowserTab, file: Str, row: Str) {
-  tab.click("Import a sheet")
-  sheet = "date,program,activity,participant,household,area\n2026-05-01,Food,Pantry,{row}"
-  tab.add_file(file, "text/csv", sheet.bytes)
-  tab.drop_files(css(".drop-zone"), [file])
-}
-
 test "an import moves a share only if it moves one of its two views, and is then blamed" {
   set_time_limit(120s)
   tab = open_book(half_came_back(), "/records")
-  offer_pantry_row(tab, "north.csv", "P1,H7,North")
+  offer_sheet(tab, [area_columns, "2026-05-01,Food,Pantry,P1,H7,North"], "north.csv")
   expect tab.texts(css(".shifts q"))
     == ["We helped over two families.", "We met at least 15 people."]
   tab.click("Import")
 
-  offer_pantry_row(tab, "south.csv", "P2,H8,South")
+  tab.click("Import a sheet")
+  choose_sheet(tab, [area_columns, "2026-05-01,Food,Pantry,P2,H8,South"], "south.csv")
   turned = "Supported → Contradicted 50.0% (1 of 2 households) → 33.3% (1 of 3 households)"
   expect tab.texts(css(".movement"))[0] == turned
   tab.click("Import")
