@@ -1,5 +1,6 @@
 import test_tabs { BrowserTab, open_tab }
 import ./rules/fixtures { small_contents }
+import ./visit { as_saved, store_book, stored_book }
 
 with test_tabs
 
@@ -39,7 +40,7 @@ fn finish(tab: BrowserTab, control: Control) {
 fn other_book() -> Text {
   var theirs = Book(small_contents())
   theirs.sign_off("families", "Amir", Moment.epoch())
-  json.encode(Saved { title: "Other", book: theirs })
+  as_saved(theirs, "Other")
 }
 
 test "no control saves over a book that the page hasn't shown" {
@@ -47,7 +48,7 @@ test "no control saves over a book that the page hasn't shown" {
   (control, unseen) = (Control.all[each(0..Control.all.size)], each(other_book(), "damaged"))
   tab = open_tab("/")
   reach(tab, control)
-  tab.store(:unsent, storage_key, unseen, is_heard: false)
+  store_book(tab, unseen, is_heard: false)
   finish(tab, control)
-  expect tab.stored(:unsent, storage_key) == unseen
+  expect stored_book(tab) == unseen
 }

@@ -1,9 +1,7 @@
-import json
 import test_tabs { BrowserTab, css, open_tab }
 import ../rules/book { Book }
 import ../rules/fixtures { new_families, small_contents, statement }
-import ../state { Saved }
-import ../visit { open_book, open_small_book }
+import ../visit { as_saved, open_book, open_small_book, store_book }
 
 with test_tabs
 
@@ -40,12 +38,7 @@ test "a name isn't put to a sentence that was reworded while this tab was asleep
   tab = open_small_book("/claims/families")
   var contents = small_contents()
   contents.put_statement("families", statement("We helped at most nine.", "helped", :at_most, 9))
-  tab.store(
-    :unsent,
-    "evidence-book",
-    json.encode(Saved { title: "Test", book: Book(contents) }),
-    is_heard: false,
-  )
+  store_book(tab, as_saved(Book(contents)), is_heard: false)
   tab.type("Your name", "Ruth")
   tab.click("Stand behind this")
   expect tab.texts(css(".sentence")) == ["We helped at most nine."]

@@ -1,10 +1,8 @@
-import json
 import test_tabs { BrowserTab, css, open_tab }
 import ../rules/book { Book }
 import ../rules/fixtures { contents_with, percent }
 import ../rules/scope { Scope }
-import ../state { Saved }
-import ../visit { open_book, open_small_book }
+import ../visit { as_saved, open_book, open_small_book, store_book }
 
 with test_tabs
 
@@ -64,8 +62,7 @@ test "an undo can't erase another tab's work" {
 
 test "nor can it if this tab was asleep while that work was saved" {
   tab = corrected_book()
-  other = json.encode(Saved { title: "Other", book: Book() })
-  tab.store(:unsent, "evidence-book", other, is_heard: false)
+  store_book(tab, as_saved(Book(), "Other"), is_heard: false)
   tab.click("Undo")
   expect tab.is_visible("There are no participants yet.")
 }
