@@ -1,5 +1,6 @@
 import test_tabs { css }
-import ../visit { open_small_book }
+import ../rules/fixtures { small_contents }
+import ../visit { open_book, open_small_book }
 
 with test_tabs
 
@@ -72,4 +73,17 @@ test "a mark for “not known” can't be a new participant's code, or their hou
   tab.click("Add a participant")
   tab.type(each("Code", "Household code"), "null")
   expect tab.is_disabled("Save") and tab.has_text(css("dialog"), "“not known”")
+}
+
+test "the form says what it makes of a household's code that's a mark, or has been merged" {
+  var contents = small_contents()
+  contents.change_records(it => it.merge_households("H3", "H2"))
+  tab = open_book(contents, participants)
+  tab.click("E")
+  tab.type("Household code", "n/a")
+  expect tab.is_visible("Leave this empty if it isn't known.") and tab.is_disabled("Save")
+  tab.type("Household code", "h3")
+  expect tab.is_visible("H3 was merged into H2, which will be used.")
+  tab.click("Save")
+  expect tab.texts(css("tbody tr"))[4] == "E H2 Not recorded South 1"
 }

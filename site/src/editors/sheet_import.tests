@@ -263,6 +263,23 @@ test "so are two head counts that give one activity its old name and its new one
   expect tab.is_disabled("Import")
 }
 
+test "so is a head count that's given twice, even if it has been imported before" {
+  tab = open_small_book("/records")
+  offer_sheet(tab, [head_count_columns, "{fete},,30"])
+  tab.click("Import")
+  offer_sheet(tab, [head_count_columns, "{fete},,30", "{fete},,30"])
+  expect tab.is_visible("Line 3: This activity has a head count on line 2 too. {give_one_total}")
+  expect tab.is_disabled("Import")
+}
+
+test "a head count of 0 isn't a second one" {
+  tab = open_small_book("/records")
+  walk = "2026-08-02,Events,Walk"
+  offer_sheet(tab, [head_count_columns, "{walk},A,0", "{walk},B,5", "{walk},C,0"])
+  tab.click("Import")
+  expect tab.texts(css("tbody tr"))[1] == "Walk 2026-08-02 Events 3 5"
+}
+
 test "a mark for “not known” stops a sheet, where an empty cell leaves a doubt" {
   set_time_limit(120s)
   at_most = Assertion { wording: :at_most, figure: 2 }

@@ -103,6 +103,16 @@ test "so does the sample, though its log had nothing of that share" {
   expect tab.texts(css(".lapse")) == ["Ruth's name came off “{sentence}”"]
 }
 
+test "an older log's shares keep their warning, which the recount doesn't have" {
+  tab = open_each_way(before_overlaps)
+  tab.visit("/log")
+  warning = "This may not be a true share, since it could count some who aren't in the view that it's out of."
+  expect tab.texts(css(".caveat")) == [warning, warning]
+  expect tab.texts(css(".timeline > li:first-child .summary"))
+    == ["Recounted by the page's latest rules"]
+  expect tab.count(css(".timeline > li:first-child .caveat")) == 0
+}
+
 test "a book that counts as it did is opened without being written to" {
   text = each(before_old_names, before_shares)
   expect stored_book(open_saved(text, "/")) == text

@@ -23,6 +23,17 @@ test "a sign-off shows in the list of claims, until it's withdrawn" {
   expect tab.count(css(".signature")) == 0
 }
 
+test "a withdrawal is logged, but can't be undone and changes no verdict" {
+  tab = signed_claim()
+  tab.click("Withdraw")
+  expect tab.is_disabled("Undo")
+  tab.click("Log")
+  expect tab.texts(css(".summary")) == ["Withdrew a sign-off"]
+  expect tab.texts(css(".lapse")) == ["Ruth's name came off “We helped over two families.”"]
+  tab.click("Only those that changed a verdict")
+  expect tab.is_visible("No verdict has changed.")
+}
+
 test "a name comes off a claim that loses its support, and an undo doesn't put it back" {
   tab = signed_claim()
   tab.click("Activities")

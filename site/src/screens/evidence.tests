@@ -4,7 +4,7 @@ import ../rules/fixtures {
   activity, came_back, contents_with, day, food_out_of, half_came_back, percent, share_between,
   small_contents, support,
 }
-import ../rules/scope { Unit }
+import ../rules/scope { Newness, Unit }
 import ../rules/verdict { Figure }
 import ../visit { open_book, open_small_book }
 
@@ -223,4 +223,41 @@ test "a crowd that's in both views raises the low end, and each head may add one
     "At least this many were at one activity that's in both views.",
     "If each of the 16 in head counts adds one.",
   ]
+}
+
+// A is in both views, and one person came to Advice earlier with no code.
+fn open_food_out_of_advice(newness: Newness) -> BrowserTab {
+  whole = Scope { programs: ["advice"], from: day("2026-01-01"), newness }
+  var contents =
+    share_between(Scope { programs: ["food"] }, whole, "Half came.", percent(:at_least, 50))
+  earlier = activity("advice", "Clinic", "2025-12-01", [], head_count: 1)
+  contents.change_records(it => it.put_activity("earlier", earlier))
+  open_book(contents, "/claims/extra")
+}
+
+test "an earlier stranger lowers the low end of who is in both, if a view is of the new" {
+  tab = open_food_out_of_advice(:new)
+  expect tab.texts(css(".found b")) == ["0.0–100.0% (0–1 of 1–2 people)"]
+  expect tab.texts(css(".in-both dd")) == ["1", "0", "1"]
+  expect tab.texts(css(".in-both dt small")) == [
+    "Any who came earlier with no code or household may be among these, and so not be new.",
+    "If none of these came earlier.",
+  ]
+}
+
+test "and raises the high end, if a view is of the returning" {
+  tab = open_food_out_of_advice(:returning)
+  expect tab.texts(css(".found b")) == ["0.0–100.0% (0–1 of 0–1 people)"]
+  expect tab.texts(css(".in-both dd")) == ["0", "0", "1"]
+  expect tab.texts(css(".in-both dt small"))
+    == ["Only those who are certain.", "If each of the 1 who may be returning adds one."]
+}
+
+test "a row of who is in both opens its household, or the participant who has none" {
+  (program, code, form) = each(("events", "E", "Participant E"), ("advice", "H1", "Household H1"))
+  contents = food_out_of(program, :households, "Some came.", percent(:at_least, 10))
+  tab = open_book(contents, "/claims/extra")
+  expect tab.texts(css("[role=tab]")) == ["Who is in its own view", "Activities", "History"]
+  tab.click(css(".in-both .row-link", text: code))
+  expect tab.texts(css("dialog h2")) == [form]
 }
