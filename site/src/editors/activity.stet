@@ -2,8 +2,9 @@ import locale
 import widgets/combobox { MultiSelect, Option }
 import ../rules/change { Change }
 import ../rules/marks { is_mark }
-import ../rules/records { Activity, Id, filled, read_head_count }
+import ../rules/records { Activity, Id, read_head_count }
 import ../rules/register { Code, code_rule, read_code }
+import ../rules/text { filled }
 import ../state
 import ./fields { is_bad_code, suggestions }
 import ./frame { Frame, RemoveButton }

@@ -1,6 +1,7 @@
 import ../rules/change { Change }
-import ../rules/records { Household, filled }
+import ../rules/records { Household }
 import ../rules/register { Code, read_code }
+import ../rules/text { filled }
 import ../state
 import ./fields { NewCodeField, SuggestingField }
 import ./frame { Frame, RemoveButton }

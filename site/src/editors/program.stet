@@ -1,5 +1,6 @@
 import ../rules/change { Change }
-import ../rules/records { Id, filled }
+import ../rules/records { Id }
+import ../rules/text { filled }
 import ../state
 import ./frame { Frame, RemoveButton }
 

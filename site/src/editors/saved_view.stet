@@ -1,8 +1,9 @@
 import ../rules/change { Change }
 import ../rules/contents { SavedView }
 import ../rules/limits { tally }
-import ../rules/records { AgeBand, Id, filled, is_same_name }
+import ../rules/records { AgeBand, Id }
 import ../rules/scope { MinVisits, Newness, Scope, Unit }
+import ../rules/text { filled, is_same_name }
 import ../rules/words { amount }
 import ../state
 import ./frame { Frame, RemoveButton }

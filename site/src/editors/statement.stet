@@ -1,7 +1,8 @@
 import ../rules/change { Change }
 import ../rules/contents { Statement, warning_for }
-import ../rules/records { Id, filled }
+import ../rules/records { Id }
 import ../rules/sentence { readings }
+import ../rules/text { filled }
 import ../rules/verdict { Assertion, Figure, Wording }
 import ../state
 import ./frame { Frame, RemoveButton }

@@ -1,7 +1,7 @@
 import fields { Fields }
 import extra/data_table { DataTable, column }
-import ../rules/records { name_key }
 import ../rules/register { Code }
+import ../rules/text { name_key }
 import ../rules/working { sign_ins_by_code }
 import ../state
 import ./row_link { RowLink }

@@ -2,7 +2,8 @@
 import icons { Icon }
 import locale
 import ../rules/contents { Standing }
-import ../rules/records { Id, filled }
+import ../rules/records { Id }
+import ../rules/text { filled }
 import ../state
 
 pub view Signature(id: Id) {

@@ -5,12 +5,13 @@ import ./imported { Imported }
 import ./intake { enter_sheet, overwrites_nothing }
 import ./overlap { overlap }
 import ./range { Range }
-import ./records { Id, Records, forgets_no_name, is_same_name }
+import ./records { Id, Records, forgets_no_name }
 import ./refusal { Refusal }
 import ./scope { Scope, Unit }
 import ./sentence { mismatch }
 import ./share { judge_share, share_of }
 import ./sheet { SheetRow }
+import ./text { is_same_name }
 import ./verdict { Assertion, Verdict, judge }
 
 pub data SavedView { name: Text, scope: Scope }

@@ -2,9 +2,10 @@
 // from one that has been corrected or removed. Codes are kept as they were written, before any
 // merge.
 import json { Json }
-import ./records { AgeBand, Participant, name_key }
+import ./records { AgeBand, Participant }
 import ./register { Code }
 import ./sheet { Session, SheetRow }
+import ./text { name_key }
 
 data Attendance { codes: Set<Code> = Set(), has_head_count: Bool = false }
 

@@ -4,12 +4,11 @@ import time { Date }
 import ./imported { Imported }
 import ./marks { is_mark }
 import ./old_names { Directory, programs_called }
-import ./records {
-  Activity, Household, Id, Participant, Records, forgets_no_name, is_same_name, name_key,
-}
+import ./records { Activity, Household, Id, Participant, Records, forgets_no_name }
 import ./refusal { Refusal }
 import ./register { Code, Register }
 import ./sheet { SheetRow }
+import ./text { is_same_name, name_key }
 
 // An older book may have a mark for a code, which stays.
 fn check_new_code<T: Owned + Copy>(register: Register<T>, code: Code) {

@@ -1,9 +1,10 @@
 // Finds the program and the activity that a sheet's row is for. Whatever has its name today comes
 // first, and then whatever has had it.
 import time { Date }
-import ./records { Activity, ActivityName, Id, Records, is_same_name, name_key }
+import ./records { Activity, ActivityName, Id, Records }
 import ./refusal { Refusal }
 import ./sheet { SheetRow }
+import ./text { is_same_name, name_key }
 
 pub fn programs_called(records: Records, name: Str) -> List<Id> {
   claim every id in result {

@@ -1,9 +1,9 @@
 // Who the charity knows of, what it ran, and who came.
 import json { Json }
 import time { Date }
-import unicode
 import ./refusal { Refusal }
 import ./register { Code, Register, forgets_no_code }
+import ./text { is_same_name, name_key }
 
 // Whoever adds a program, an activity, a view or a claim chooses its id, which is never shown.
 pub type Id = Text
@@ -106,34 +106,6 @@ pub fn Records.area_spellings(self) -> Map<Text, Text> {
 }
 
 pub fn Records.areas(self) -> List<Text> { @area_spellings().values().sorted() }
-
-// Returns what was typed, trimmed, or none if it was left blank.
-pub fn filled(typed: Str) -> Text? {
-  trimmed = unicode.trim(typed)
-  if trimmed.is_empty() { none } else { trimmed }
-}
-
-// Names are the same if they differ only in capitals, or in the kind or number of their spaces. A
-// key that an older page saved still has its spaces as they were typed, so it needs keying again.
-pub fn name_key(name: Str) -> Text {
-  // Splitting a name is slow, and a view compares one for each participant.
-  if is_single_spaced(name) { return unicode.name_key(name) }
-  unicode.name_key(unicode.words(name.replace("\u{200b}", " ")).join(" "))
-}
-
-// The two that aren't white space to Unicode are spaces of no width.
-fn is_single_spaced(name: Str) -> Bool {
-  var is_after_space = false
-  for char in name.chars {
-    if char == ' ' and is_after_space { return false }
-    if char != ' ' and (char.is_space() or char is '\u{200b}' | '\u{feff}') { return false }
-    is_after_space = char == ' '
-  }
-
-  true
-}
-
-pub fn is_same_name(a: Str, b: Str) -> Bool { name_key(a) == name_key(b) }
 
 pub fn Records.put_household(edit self, code: Code, household: Household) {
   @households.put(code, household)

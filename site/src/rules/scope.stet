@@ -1,7 +1,8 @@
 // A scope is the question that a saved view asks: what to count, and in which records.
 import json { Json }
 import time { Date }
-import ./records { Activity, AgeBand, Id, Participant, Records, is_same_name }
+import ./records { Activity, AgeBand, Id, Participant, Records }
+import ./text { is_same_name }
 
 pub table Unit | one: Str    | many: Str {
   people       | "person"    | "people"

@@ -2,9 +2,10 @@
 import csv
 import time { Date }
 import ./marks { is_mark }
-import ./records { AgeBand, HeadCount, Participant, filled, name_key, read_head_count }
+import ./records { AgeBand, HeadCount, Participant, read_head_count }
 import ./refusal { Refusal }
 import ./register { Code, code_rule, read_code }
+import ./text { filled, name_key }
 
 pub const template = """
   date,program,activity,participant,household,area,age,head count

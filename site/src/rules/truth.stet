@@ -4,10 +4,11 @@ import ./contents { Contents }
 import ./count { Identity, Tally, came, fits_are_known, identify, shows_someone, plain_tally }
 import ./limits { Sieve, meets_limits, signed_in_earlier, tally, visited, visits_of }
 import ./overlap { asks_more, overlap }
-import ./records { Activity, AgeBand, Id, Records, is_same_name }
+import ./records { Activity, AgeBand, Id, Records }
 import ./register { Code }
 import ./scope { Newness, Scope }
 import ./share { Fraction, share_holds_the_truth, share_of }
+import ./text { is_same_name }
 
 part proofs/truth
 part proofs/truth_of_limits
