@@ -9,39 +9,34 @@ import ./text { name_key }
 
 data Attendance { codes: Set<Code> = Set(), has_head_count: Bool = false }
 
-pub type Imported {
+data Said {
   sessions: Map<Session, Attendance> = Map(),
   households: Set<(Code, Code)> = Set(),  // A participant, and a household that was given for them.
   ages: Set<(Code, AgeBand)> = Set(),
-  areas: Set<(Code, Text)> = Set(),
+  areas: Set<(Code, Text)> = Set(),  // A household, and the key of an area.
 }
 
-data Remembered {
-  sessions: Map<Session, Attendance> = Map(),
-  households: Set<(Code, Code)> = Set(),
-  ages: Set<(Code, AgeBand)> = Set(),
-  areas: Set<(Code, Text)> = Set(),
+pub Said is Json
+
+fn Said.keyed_again(take self) -> Said {
+  var sessions = Map<Session, Attendance>()
+  for (program, date, title), given in @sessions {
+    edit all = sessions.get_or_insert((name_key(program), date, name_key(title)), Attendance {})
+    all.codes.add_all(given.codes)
+    all.has_head_count = all.has_head_count or given.has_head_count
+  }
+
+  areas = Set.of(@areas.map(((home, area)) => (home, name_key(area))))
+  Said { ..self, sessions, areas }
 }
 
-pub Remembered is Json
+pub type Imported { said: Said = Said {} }
 
-// Names are keyed again as they're read, or a row that an older page took could look new.
+// An older book's names are keyed again as they're read (see `name_key`), or its rows could look new.
 pub Imported is StandIn {
-  fn stand_in(self) -> Remembered {
-    Remembered { sessions: @sessions, households: @households, ages: @ages, areas: @areas }
-  }
+  fn stand_in(self) -> Said { @said }
 
-  fn from_stand_in(take saved: Remembered) -> Imported? {
-    var sessions = Map<Session, Attendance>()
-    for (program, date, title), said in saved.sessions {
-      edit all = sessions.get_or_insert((name_key(program), date, name_key(title)), Attendance {})
-      all.codes.add_all(said.codes)
-      all.has_head_count = all.has_head_count or said.has_head_count
-    }
-
-    areas = Set.of(saved.areas.map(((home, area)) => (home, name_key(area))))
-    Imported { sessions, households: saved.households, ages: saved.ages, areas }
-  }
+  fn from_stand_in(take saved: Said) -> Imported? { Imported { said: saved.keyed_again() } }
 }
 
 pub fn Imported.new() -> Imported { Imported {} }
@@ -54,7 +49,7 @@ pub fn Imported.has(self, row: SheetRow) -> Bool {
 // Returns the row without a sign-in or a head count that has been given before, or none if that
 // leaves nothing.
 pub fn Imported.new_attendance(self, row: SheetRow) -> SheetRow? {
-  earlier = @sessions.get(row.session()) else return row
+  earlier = @said.sessions.get(row.session()) else return row
   code = if row.code is some(it) and earlier.codes.has(it) { none } else { row.code }
   head_count = if earlier.has_head_count { 0 } else { row.head_count }
   if code is none and head_count == 0 { none } else { SheetRow { ..row, code, head_count } }
@@ -63,13 +58,13 @@ pub fn Imported.new_attendance(self, row: SheetRow) -> SheetRow? {
 pub fn Imported.new_details(self, row: SheetRow) -> Participant {
   code = row.code else return Participant {}
   var details = row.participant
-  if details.household is some(home) and @households.has((code, home)) { details.household = none }
-  if details.age is some(age) and @ages.has((code, age)) { details.age = none }
+  if details.household is some(home) and @said.households.has((code, home)) { details.household = none }
+  if details.age is some(age) and @said.ages.has((code, age)) { details.age = none }
   details
 }
 
 pub fn Imported.is_area_new(self, row: SheetRow) -> Bool {
-  row.home_and_area() is some((home, area)) and not @areas.has((home, name_key(area)))
+  row.home_and_area() is some((home, area)) and not @said.areas.has((home, name_key(area)))
 }
 
 pub fn Imported.add(edit self, row: SheetRow) {
@@ -78,11 +73,11 @@ pub fn Imported.add(edit self, row: SheetRow) {
     if (old self).has(other) { @has(other) }
   }
 
-  edit attendance = @sessions.get_or_insert(row.session(), Attendance {})
+  edit attendance = @said.sessions.get_or_insert(row.session(), Attendance {})
   if row.head_count > 0 { attendance.has_head_count = true }
   code = row.code else return
   attendance.codes.add(code)
-  if row.participant.household is some(home) { @households.add((code, home)) }
-  if row.participant.age is some(age) { @ages.add((code, age)) }
-  if row.home_and_area() is some((home, area)) { @areas.add((home, name_key(area))) }
+  if row.participant.household is some(home) { @said.households.add((code, home)) }
+  if row.participant.age is some(age) { @said.ages.add((code, age)) }
+  if row.home_and_area() is some((home, area)) { @said.areas.add((home, name_key(area))) }
 }

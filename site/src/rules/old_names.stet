@@ -32,12 +32,8 @@ pub fn Directory.new(records: Records) -> Directory {
     directory.add(Holder { id, name: records.name_of(activity), is_current: true })
   }
 
-  for id, names in records.old_activity_names {
-    for saved in names {
-      (program_key, title_key) = (name_key(saved.program_key), name_key(saved.title_key))
-      name = ActivityName { ..saved, program_key, title_key }
-      directory.add(Holder { id, name, is_current: false })
-    }
+  for id, had in records.old_activity_names {
+    for name in had.names { directory.add(Holder { id, name, is_current: false }) }
   }
 
   directory

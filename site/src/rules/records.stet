@@ -52,14 +52,28 @@ pub fn Activity.turnout(self) -> Int { @attendees.size + @head_count }
 // What an activity was called at one time, and which program it was in. A key is a `name_key`.
 pub data ActivityName { program: Id, program_key: Text, date: Date, title_key: Text }
 
-// The keys of a program's old names.
-pub data OldKeys { keys: Set<Text> = Set() }
+fn ActivityName.keyed_again(self) -> ActivityName {
+  ActivityName { ..self, program_key: name_key(@program_key), title_key: name_key(@title_key) }
+}
 
-pub OldKeys is StandIn {
+// These two hold the old names of one program, and of one activity. Each is saved as a plain set,
+// and is only here to key an older book's names again as they're read (see `name_key`).
+pub data OldProgramNames { keys: Set<Text> = Set() }
+pub data OldActivityNames { names: Set<ActivityName> = Set() }
+
+pub OldProgramNames is StandIn {
   fn stand_in(self) -> Set<Text> { @keys }
 
-  fn from_stand_in(take saved: Set<Text>) -> OldKeys? {
-    OldKeys { keys: Set.of(saved.map(key => name_key(key))) }
+  fn from_stand_in(take saved: Set<Text>) -> OldProgramNames? {
+    OldProgramNames { keys: Set.of(saved.map(key => name_key(key))) }
+  }
+}
+
+pub OldActivityNames is StandIn {
+  fn stand_in(self) -> Set<ActivityName> { @names }
+
+  fn from_stand_in(take saved: Set<ActivityName>) -> OldActivityNames? {
+    OldActivityNames { names: Set.of(saved.map(name => name.keyed_again())) }
   }
 }
 
@@ -69,8 +83,8 @@ pub type Records {
   pub readonly programs: Map<Id, Text> = Map(),
   pub readonly activities: Map<Id, Activity> = Map(),
   // Sheets may go on using these. A removed program's are kept for the activities that it once had.
-  pub readonly old_program_keys: Map<Id, OldKeys> = Map(),
-  pub readonly old_activity_names: Map<Id, Set<ActivityName>> = Map(),
+  pub readonly old_program_keys: Map<Id, OldProgramNames> = Map(),
+  pub readonly old_activity_names: Map<Id, OldActivityNames> = Map(),
 }
   // No record refers to one that isn't there.
   claim every _, participant in @participants.entries {
@@ -266,7 +280,7 @@ fn Activity.name_in(self, program_name: Str) -> ActivityName {
 
 pub spec fn Records.has_been_called(self, id: Id, name: ActivityName) -> Bool {
   opaque
-  @old_activity_names.get(id) is some(names) and names.has(name)
+  @old_activity_names.get(id) is some(had) and had.names.has(name)
     or @activities.get(id) is some(activity)
       and @programs.get(activity.program) is some(program)
       and (name.program, name.date) == (activity.program, activity.date)
@@ -298,12 +312,12 @@ pub fn Records.put_program(edit self, id: Id, name: Str) {
 
   // A rename changes what each of the program's activities is called, too.
   if @programs.get(id) is some(was) and not is_same_name(was, name) {
-    @old_program_keys.get_or_insert(id, OldKeys {}).keys.add(name_key(was))
+    @old_program_keys.get_or_insert(id, OldProgramNames {}).keys.add(name_key(was))
     for held, activity in @activities {
       invariant every other, _ in @old_activity_names { @activities.has(other) }
-      invariant every other, names in old @old_activity_names {
-        every kept in names {
-          @old_activity_names.get(other) is some(now) and now.has(kept)
+      invariant every other, before in old @old_activity_names {
+        every kept in before.names {
+          @old_activity_names.get(other) is some(now) and now.names.has(kept)
         }
       }
 
@@ -312,7 +326,7 @@ pub fn Records.put_program(edit self, id: Id, name: Str) {
           if not _rest.has(other)
               and done.program == id
               and (old self).has_been_called(other, had) {
-            @old_activity_names.get(other) is some(now) and now.has(had)
+            @old_activity_names.get(other) is some(now) and now.names.has(had)
           }
         }
       }
@@ -323,11 +337,12 @@ pub fn Records.put_program(edit self, id: Id, name: Str) {
         // This spares the prover a long search.
         prove every had: ActivityName {
           if (old self).has_been_called(held, had) {
-            had == called or (old @old_activity_names).get(held) is some(names) and names.has(had)
+            had == called
+              or (old @old_activity_names).get(held) is some(before) and before.names.has(had)
           }
         }
 
-        @old_activity_names.get_or_insert(held, Set()).add(called)
+        @old_activity_names.get_or_insert(held, OldActivityNames {}).names.add(called)
       }
     }
   }
@@ -343,7 +358,7 @@ pub fn Records.remove_program(edit self, id: Id) {
   }
 
   name = @programs.swap_remove(id) else return
-  @old_program_keys.get_or_insert(id, OldKeys {}).keys.add(name_key(name))
+  @old_program_keys.get_or_insert(id, OldProgramNames {}).keys.add(name_key(name))
 }
 
 pub fn Records.put_activity(edit self, id: Id, activity: Activity) {
@@ -356,7 +371,9 @@ pub fn Records.put_activity(edit self, id: Id, activity: Activity) {
 
   if @activities.get(id) is some(was) {
     name = @name_of(was)
-    if name != @name_of(activity) { @old_activity_names.get_or_insert(id, Set()).add(name) }
+    if name != @name_of(activity) {
+      @old_activity_names.get_or_insert(id, OldActivityNames {}).names.add(name)
+    }
   }
 
   @activities[id] = activity

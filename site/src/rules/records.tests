@@ -51,3 +51,16 @@ test "a change that would leave a loose end is refused" {
   ) fails Refusal.gone
   expect records == small_records()
 }
+
+test "old names that an older page saved with different spaces are read as one" {
+  var records = small_records()
+  for name in ["Big Day", "Big_Day", "Outing"] {
+    records.put_program("events", name)
+    records.put_activity("fair", activity("events", name, "2026-07-04", []))
+  }
+
+  opened = json.decode<Records>(json.encode(records).replace("big_day", "big  day"))
+  expect opened.old_program_keys["events"].keys == Set.of(["events", "big day"])
+  expect opened.old_activity_names["fair"].names.map(it => "{it.program_key}: {it.title_key}")
+    == ["events: fair", "big day: fair", "big day: big day", "outing: big day"]
+}

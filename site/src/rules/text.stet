@@ -7,8 +7,11 @@ pub fn filled(typed: Str) -> Text? {
   if trimmed.is_empty() { none } else { trimmed }
 }
 
-// Names are the same if they differ only in capitals, or in the kind or number of their spaces. A
-// key that an older page saved still has its spaces as they were typed, so it needs keying again.
+// Names are the same if they differ only in capitals, or in the kind or number of their spaces.
+//
+// A key that an older page saved still has its spaces as they were typed. So each collection of
+// keys that's saved has a type of its own, whose `from_stand_in` keys them again as the book is
+// read. One key can't do that for itself, since two of a collection's may turn out to be one.
 pub fn name_key(name: Str) -> Text {
   // Splitting a name is slow, and a view compares one for each participant.
   if is_single_spaced(name) { return unicode.name_key(name) }
