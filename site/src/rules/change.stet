@@ -6,6 +6,7 @@ import ./records { Activity, Household, Id, Participant, forgets_no_name }
 import ./refusal { Refusal }
 import ./register { Code, forgets_no_code, splits_nobody }
 import ./sheet { SheetRow }
+import ./sheet_entry_spec { overwrites_nothing }
 
 pub type Change =
   | add_household(Code, Household)
@@ -44,7 +45,7 @@ pub fn Change.is_outdated(self, seen: Contents, now: Contents) -> Bool {
 
 pub fn Change.applied_to(self, take contents: Contents) -> Contents {
   claim if succeeds and self is :import_sheet(_, _, _, _) {
-    intake.overwrites_nothing(old contents.records, result.records)
+    overwrites_nothing(old contents.records, result.records)
       and identical(result.views, old contents.views)
       and identical(result.statements, old contents.statements)
   }

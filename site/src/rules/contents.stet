@@ -2,7 +2,6 @@
 import json { Json }
 import ./limits { tally }
 import ./imported { Imported }
-import ./intake { enter_sheet, overwrites_nothing }
 import ./overlap { overlap }
 import ./range { Range }
 import ./records { Id, Records, forgets_no_name }
@@ -11,6 +10,8 @@ import ./scope { Scope, Unit }
 import ./sentence { mismatch }
 import ./share { judge_share, share_of }
 import ./sheet { SheetRow }
+import ./sheet_entry { enter_sheet }
+import ./sheet_entry_spec { overwrites_nothing }
 import ./text { is_same_name }
 import ./verdict { Assertion, Verdict, judge }
 

@@ -1,14 +1,11 @@
-// Enters records as people write them down. A code that has been merged stands for the one that was
+// Enters one record as a form gives it. A code that has been merged stands for the one that was
 // kept, and a code that's new is added to the register.
-import time { Date }
-import ./imported { Imported }
 import ./marks { is_mark }
-import ./old_names { Directory, programs_called }
 import ./records { Activity, Household, Id, Participant, Records, forgets_no_name }
 import ./refusal { Refusal }
 import ./register { Code, Register }
-import ./sheet { SheetRow }
-import ./text { is_same_name, name_key }
+import ./sheet_entry_spec { keeps_participants }
+import ./text { is_same_name }
 
 // An older book may have a mark for a code, which stays.
 fn check_new_code<T: Owned + Copy>(register: Register<T>, code: Code) {
@@ -74,215 +71,4 @@ pub fn enter_activity(edit records: Records, id: Id, take activity: Activity) {
   }
 
   records.put_activity(id, activity)
-}
-
-// Every record is still there, with each detail that it had, and every merge still stands.
-pub spec fn overwrites_nothing(was: Records, now: Records) -> Bool {
-  keeps_households(was.households, now.households)
-    and keeps_participants(was.participants, now.participants)
-    and keeps_activities(was.activities, now.activities)
-    and every id, name in was.programs { now.programs.get(id) == name }
-}
-
-pub spec fn keeps_households(was: Register<Household>, now: Register<Household>) -> Bool {
-  identical(now.merged, was.merged) and every code, before in was.entries {
-    now.entries.get(code) is some(after) and (before.area is none or after.area == before.area)
-  }
-}
-
-pub spec fn keeps_participants(was: Register<Participant>, now: Register<Participant>) -> Bool {
-  identical(now.merged, was.merged) and every code, before in was.entries {
-    now.entries.get(code) is some(after)
-      and (before.household is none or after.household == before.household)
-      and (before.age is none or after.age == before.age)
-  }
-}
-
-pub spec fn keeps_activities(was: Map<Id, Activity>, now: Map<Id, Activity>) -> Bool {
-  every id, before in was { now.get(id) is some(after) and keeps_activity(before, after) }
-}
-
-pub spec fn keeps_activity(before: Activity, after: Activity) -> Bool {
-  (after.program, after.title, after.date) == (before.program, before.title, before.date)
-    and (before.is_head_count_blank
-      or not after.is_head_count_blank and after.head_count == before.head_count)
-    and every code in before.attendees { after.attendees.has(code) }
-}
-
-// The activity has the row's sign-in, and it has a head count if the row does.
-pub spec fn has_row(records: Records, activity: Activity, row: SheetRow) -> Bool {
-  (if row.code is some(code) {
-    activity.attendees.has(records.participants.current_code(code))
-  }) and (row.head_count == 0 or not activity.is_head_count_blank)
-}
-
-// A sheet only adds records and fills in blanks, and what `earlier` sheets said is passed over, so
-// an old one can't undo a correction. The ids of its new programs and activities begin with
-// `batch`.
-pub fn enter_sheet(
-  edit records: Records,
-  rows: [SheetRow],
-  batch: Id,
-  earlier: Imported = Imported(),
-) {
-  claim overwrites_nothing(old records, records)
-  claim forgets_no_name(old records, records)
-  claim if rows.all(row => earlier.has(row)) { succeeds and identical(records, old records) }
-
-  if rows.all(row => earlier.has(row)) { return }
-  check_head_counts(records, rows, earlier)
-  areas = rows.filter_map(row => area_to_enter(records, row, earlier))
-  people = rows.filter_map(row => details_to_enter(records, row, earlier))
-  enter_details(edit records, people)
-
-  // Areas come second, since a row may give one for a household that a later row adds.
-  enter_areas(edit records, areas)
-  directory = Directory(records)
-  news = rows.filter_map(row => earlier.new_attendance(row))
-
-  // Rows for one new activity may call its program by different names.
-  var added = Map<(Id, Date, Text), Id>()
-  for i, group in news.group_by(row => row.session()).values() {
-    invariant overwrites_nothing(old records, records)
-    invariant forgets_no_name(old records, records)
-
-    if directory.activity_for(records, group[0]) is some(id) {
-      enter_attendance(edit records, id, records.activities[id], group)
-      continue
-    }
-
-    SheetRow { date, title, .. } = group[0]
-    program = program_named(edit records, group[0].program, "{batch}-program-{i}")
-    id = added.get_or_insert((program, date, name_key(title)), "{batch}-activity-{i}")
-    blank = Activity { program, title, date, is_head_count_blank: true }
-    enter_attendance(edit records, id, blank, group)
-  }
-}
-
-// What a row would be entered in. A program that the book doesn't have yet goes by its name's key.
-type Target = activity(Id) | in_program(Id, Date, Text) | in_new_program(sheet.Session)
-
-fn target_of(records: Records, directory: Directory, row: SheetRow) -> Target {
-  if directory.activities_called(records, row) is ([id], _) { return :activity(id) }
-  [program] = programs_called(records, row.program) else return :in_new_program(row.session())
-  :in_program(program, row.date, name_key(row.title))
-}
-
-// Reading a sheet refuses two head counts under one name, but only the book knows when two names
-// are one activity's. If both have been imported before, neither is entered, so nothing is lost.
-fn check_head_counts(records: Records, rows: [SheetRow], earlier: Imported) {
-  directory = Directory(records)
-  var firsts = Map<Target, SheetRow>()
-  for row in rows.filter(it => it.head_count > 0) {
-    first = firsts.get_or_insert(target_of(records, directory, row), row)
-    if first.session() != row.session()
-        and [first, row].any(it => (earlier.new_attendance(it)?.head_count else 0) > 0) {
-      fail Refusal.second_head_count(row.line, first.line)
-    }
-  }
-}
-
-// Adds the rows to the activity that has this id, or else to `blank`.
-fn enter_attendance(edit records: Records, id: Id, blank: Activity, rows: [SheetRow]) {
-  claim overwrites_nothing(old records, records)
-  claim forgets_no_name(old records, records)
-  claim if succeeds {
-    records.activities.get(id) is some(entered)
-      and every row in rows { has_row(records, entered, row) }
-  }
-
-  // Nobody is signed in who wasn't already, or isn't on one of the rows.
-  spec start = (old records).activities.get(id) else blank
-  claim if succeeds {
-    every code in records.activities[id].attendees {
-      any signed: Code {
-        (start.attendees.has(signed) or any row in rows { row.code == signed })
-          and (old records).participants.current_code(signed) == code
-      }
-    }
-  }
-
-  enter_activity(edit records, id, with_rows(records.activities.get(id) else blank, rows))
-}
-
-fn with_rows(take activity: Activity, rows: [SheetRow]) -> Activity {
-  claim keeps_activity(old activity, result)
-
-  // No sign-in or head count is lost or made up.
-  claim every code: Code {
-    result.attendees.has(code)
-      == ((old activity).attendees.has(code) or any row in rows { row.code == code })
-  }
-
-  claim result.is_head_count_blank
-    == (old activity.is_head_count_blank and every row in rows { row.head_count == 0 })
-  claim result.head_count == old activity.head_count
-    or any row in rows { row.head_count == result.head_count }
-
-  for row in rows {
-    if row.code is some(code) { activity.attendees.add(code) }
-    if activity.is_head_count_blank and row.head_count > 0 {
-      activity = Activity { ..activity, head_count: row.head_count, is_head_count_blank: false }
-    }
-  }
-
-  activity
-}
-
-// How many of a sheet's head counts differ from those in the records, once it has been entered.
-pub fn unused_head_counts(records: Records, rows: [SheetRow]) -> Int {
-  directory = Directory(records)
-  rows.filter(row => row.head_count > 0).count(row => {
-    (ids, _) = directory.activities_called(records, row)
-    not ids.any(id => records.activities[id].head_count == row.head_count)
-  })
-}
-
-// Someone who has been removed comes back only by a new sign-in, and then needs all their details.
-fn details_to_enter(records: Records, row: SheetRow, earlier: Imported) -> (Code, Participant)? {
-  code = records.participants.current_code(try row.code)
-  if records.participants.has(code) { return (code, earlier.new_details(row)) }
-  if earlier.new_attendance(row)?.code is none { none } else { (code, row.participant) }
-}
-
-// A household that isn't in the book yet has no correction to undo.
-fn area_to_enter(records: Records, row: SheetRow, earlier: Imported) -> (Code, Text)? {
-  (written, area) = try row.home_and_area()
-  home = records.households.current_code(written)
-  if records.households.has(home) and not earlier.is_area_new(row) { none } else { (home, area) }
-}
-
-fn enter_details(edit records: Records, people: [(Code, Participant)]) {
-  claim overwrites_nothing(old records, records)
-  claim forgets_no_name(old records, records)
-
-  for (code, details) in people {
-    known = records.participants.entries.get(code) else Participant {}
-    enter_participant(edit records, code, known.filled_from(details))
-  }
-}
-
-fn enter_areas(edit records: Records, areas: [(Code, Text)]) {
-  claim overwrites_nothing(old records, records)
-  claim forgets_no_name(old records, records)
-
-  var spellings = records.area_spellings()
-  for (home, area) in areas {
-    if records.households.find(home) == Household {} {
-      records.put_household(home, Household { area: spellings.get_or_insert(name_key(area), area) })
-    }
-  }
-}
-
-fn program_named(edit records: Records, name: Str, new_id: Id) -> Id {
-  claim overwrites_nothing(old records, records)
-  claim forgets_no_name(old records, records)
-  claim if any id, _ in old records.programs { (old records).has_had_name(id, name_key(name)) } {
-    succeeds and identical(records, old records)
-  }
-
-  if programs_called(records, name).first() is some(id) { return id }
-  if records.programs.has(new_id) { fail Refusal.already_imported }
-  records.put_program(new_id, name)
-  new_id
 }

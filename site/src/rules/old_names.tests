@@ -1,9 +1,9 @@
 import ./change { Change }
 import ./contents { Contents }
 import ./fixtures { activity, small_records }
-import ./intake { enter_sheet, unused_head_counts }
 import ./records { Activity, Id, Records }
 import ./sheet { read_sheet }
+import ./sheet_entry { enter_sheet, unused_head_counts }
 
 // The first tests draw a history of renames, corrections and removals, and then try a late row
 // under every name that there could be.

@@ -1,6 +1,6 @@
 import ./fixtures { activity, small_records }
-import ./intake { enter_sheet, unused_head_counts }
 import ./refusal { Refusal }
+import ./sheet_entry { enter_sheet, unused_head_counts }
 
 const header = "Date,Program,Activity,Participant,Household,Area,Age,Head count\n"
 

@@ -1,10 +1,10 @@
 // Puts a change into words for the log, with what each corrected value was before.
 import ./change { Change }
 import ./contents { Contents }
-import ./intake { unused_head_counts }
 import ./records { Activity, Participant, Records }
 import ./register { Code }
 import ./sheet { SheetRow }
+import ./sheet_entry { unused_head_counts }
 
 // New values are read from `after`, since a change may have them under a merged code or another
 // spelling.
