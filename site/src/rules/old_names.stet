@@ -3,17 +3,20 @@
 import time { Date }
 import ./records { Activity, ActivityName, Id, Records }
 import ./refusal { Refusal }
-import ./sheet { SheetRow }
+import ./sheet { Session, SheetRow }
 import ./text { is_same_name, name_key }
+
+// No program in the book has this name, or has had it.
+pub spec fn is_new_program_name(records: Records, name: Str) -> Bool {
+  every id, _ in records.programs { not records.has_had_name(id, name_key(name)) }
+}
 
 pub fn programs_called(records: Records, name: Str) -> List<Id> {
   claim every id in result {
     records.programs.has(id) and records.has_had_name(id, name_key(name))
   }
 
-  claim if result.is_empty() {
-    every id, _ in records.programs { not records.has_had_name(id, name_key(name)) }
-  }
+  claim if result.is_empty() { is_new_program_name(records, name) }
 
   key = name_key(name)
   current = records.programs.keys().filter(id => name_key(records.programs[id]) == key)
@@ -43,14 +46,24 @@ fn Directory.add(edit self, holder: Holder) {
   @holders.get_or_insert((holder.name.date, holder.name.title_key), []).push(holder)
 }
 
-// Returns the activities that a row could be for, and whether that's by the date and title that
-// they have today.
-pub fn Directory.activities_called(self, records: Records, row: SheetRow) -> (List<Id>, Bool) {
+// The programs and the activities that a row could be for.
+pub data Matches {
+  programs: List<Id>,
+  activities: List<Id>,
+  // The activities are in those programs today, with the row's date and title.
+  is_current: Bool,
+}
+
+pub fn Directory.matches(self, records: Records, row: SheetRow) -> Matches {
+  claim if result.programs.is_empty() { is_new_program_name(records, row.program) }
+
   (program_key, date, title_key) = row.session()
   programs = programs_called(records, row.program)
   holders = @holders.get((date, title_key)) else []
   current = holders.filter(it => it.is_current and programs.has(it.name.program))
-  if not current.is_empty() { return (current.map(it => it.id), true) }
+  if not current.is_empty() {
+    return Matches { programs, activities: current.map(it => it.id), is_current: true }
+  }
 
   // An activity keeps its old name even if the program in it has gone, or lost its name to another.
   former = holders.filter(
@@ -59,26 +72,38 @@ pub fn Directory.activities_called(self, records: Records, row: SheetRow) -> (Li
       or not records.programs.has(it.name.program)
         and records.has_had_name(it.name.program, program_key)
   )
-  (Set.of(former.map(it => it.id)).into_list(), false)
+  Matches { programs, activities: Set.of(former.map(it => it.id)).into_list(), is_current: false }
 }
 
-// Returns none for a new activity, and fails if the row could be for either of two things.
-pub fn Directory.activity_for(self, records: Records, row: SheetRow) -> Id? {
-  programs = programs_called(records, row.program)
-  if programs.size > 1 {
-    if is_same_name(records.programs[programs[0]], row.program) {
+// Where a row goes. Rows for one activity have the same target, by whichever names they call it.
+pub type Target =
+  | activity(Id)
+  | new_activity(program: Id, date: Date, title_key: Text)
+  | new_program(Session)
+
+pub fn Matches.target(self, row: SheetRow) -> Target {
+  if @activities is [id] { return :activity(id) }
+  [program] = @programs else return :new_program(row.session())
+  :new_activity(program, row.date, name_key(row.title))
+}
+
+// Fails if the row could be for either of two things.
+pub fn Matches.check_is_clear(self, records: Records, row: SheetRow) {
+  claim succeeds == (@programs.size <= 1 and @activities.size <= 1)
+
+  if @programs.size > 1 {
+    if is_same_name(records.programs[@programs[0]], row.program) {
       fail Refusal.two_programs(row.program)
     }
 
-    fail Refusal.shared_old_name("“{row.program}”", programs.map(id => "“{records.programs[id]}”"))
+    fail Refusal.shared_old_name("“{row.program}”", @programs.map(id => "“{records.programs[id]}”"))
   }
 
-  (ids, is_current) = @activities_called(records, row)
-  if ids.size <= 1 { return ids.first() }
-  if is_current { fail Refusal.two_activities(row.title, row.date) }
+  if @activities.size <= 1 { return }
+  if @is_current { fail Refusal.two_activities(row.title, row.date) }
   fail Refusal.shared_old_name(
     as_written(row),
-    ids.map(id => as_recorded(records, records.activities[id])),
+    @activities.map(id => as_recorded(records, records.activities[id])),
   )
 }
 
@@ -88,10 +113,10 @@ pub fn old_names_in(records: Records, rows: [SheetRow]) -> List<Text> {
   var notes = Set<Text>()
   for _, group in rows.group_by(row => row.session()) {
     row = group[0]
-    if directory.activities_called(records, row) is ([id], false) {
+    matches = directory.matches(records, row)
+    if matches.activities is [id] and not matches.is_current {
       notes.add("{as_written(row)} is read as {as_recorded(records, records.activities[id])}.")
-    } else if programs_called(records, row.program) is [id]
-        and not is_same_name(records.programs[id], row.program) {
+    } else if matches.programs is [id] and not is_same_name(records.programs[id], row.program) {
       notes.add("“{row.program}” is read as “{records.programs[id]}”.")
     }
   }

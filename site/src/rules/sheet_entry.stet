@@ -1,8 +1,7 @@
 // Enters a sheet's rows into the records.
-import time { Date }
 import ./imported { Imported }
 import ./intake { enter_activity, enter_participant }
-import ./old_names { Directory, programs_called }
+import ./old_names { Directory, Target, is_new_program_name }
 import ./records { Activity, Household, Id, Participant, Records, forgets_no_name }
 import ./refusal { Refusal }
 import ./register { Code }
@@ -35,31 +34,53 @@ pub fn enter_sheet(
   news = rows.filter_map(row => earlier.new_attendance(row))
 
   // Rows for one new activity may call its program by different names.
-  var added = Map<(Id, Date, Text), Id>()
+  var added = Map<Target, Id>()
   for i, group in news.group_by(row => row.session()).values() {
     invariant overwrites_nothing(old records, records)
     invariant forgets_no_name(old records, records)
 
-    if directory.activity_for(records, group[0]) is some(id) {
-      enter_attendance(edit records, id, records.activities[id], group)
-      continue
-    }
-
-    SheetRow { date, title, .. } = group[0]
-    program = program_named(edit records, group[0].program, "{batch}-program-{i}")
-    id = added.get_or_insert((program, date, name_key(title)), "{batch}-activity-{i}")
-    blank = Activity { program, title, date, is_head_count_blank: true }
-    enter_attendance(edit records, id, blank, group)
+    ids = NewIds { program: "{batch}-program-{i}", activity: "{batch}-activity-{i}" }
+    enter_session(edit records, directory, group, ids, edit added)
   }
 }
 
-// What a row would be entered in. A program that the book doesn't have yet goes by its name's key.
-type Target = activity(Id) | in_program(Id, Date, Text) | in_new_program(sheet.Session)
+data NewIds { program: Id, activity: Id }
 
-fn target_of(records: Records, directory: Directory, row: SheetRow) -> Target {
-  if directory.activities_called(records, row) is ([id], _) { return :activity(id) }
-  [program] = programs_called(records, row.program) else return :in_new_program(row.session())
-  :in_program(program, row.date, name_key(row.title))
+// The rows all name one activity in one way. `added` has the activities that the sheet has started.
+fn enter_session(
+  edit records: Records,
+  directory: Directory,
+  rows: [SheetRow],
+  ids: NewIds,
+  edit added: Map<Target, Id>,
+) {
+  claim overwrites_nothing(old records, records)
+  claim forgets_no_name(old records, records)
+
+  row = rows[0]
+  matches = directory.matches(records, row)
+  matches.check_is_clear(records, row)
+  target = matches.target(row)
+  program = match target {
+    :activity(id) => return enter_attendance(edit records, id, records.activities[id], rows)
+    :new_activity(known, _, _) => known
+    :new_program(_) => add_program(edit records, ids.program, row.program)
+  }
+
+  id = added.get_or_insert(target, ids.activity)
+  blank = Activity { program, title: row.title, date: row.date, is_head_count_blank: true }
+  enter_attendance(edit records, id, blank, rows)
+}
+
+// An import never adds a program under a name that one in the book has had.
+fn add_program(edit records: Records, id: Id, name: Str) -> Id {
+  proved require is_new_program_name(records, name)
+  claim overwrites_nothing(old records, records)
+  claim forgets_no_name(old records, records)
+
+  if records.programs.has(id) { fail Refusal.already_imported }
+  records.put_program(id, name)
+  id
 }
 
 // Reading a sheet refuses two head counts under one name, but only the book knows when two names
@@ -68,7 +89,7 @@ fn check_head_counts(records: Records, rows: [SheetRow], earlier: Imported) {
   directory = Directory(records)
   var firsts = Map<Target, SheetRow>()
   for row in rows.filter(it => it.head_count > 0) {
-    first = firsts.get_or_insert(target_of(records, directory, row), row)
+    first = firsts.get_or_insert(directory.matches(records, row).target(row), row)
     if first.session() != row.session()
         and [first, row].any(it => (earlier.new_attendance(it)?.head_count else 0) > 0) {
       fail Refusal.second_head_count(row.line, first.line)
@@ -127,7 +148,7 @@ fn with_rows(take activity: Activity, rows: [SheetRow]) -> Activity {
 pub fn unused_head_counts(records: Records, rows: [SheetRow]) -> Int {
   directory = Directory(records)
   rows.filter(row => row.head_count > 0).count(row => {
-    (ids, _) = directory.activities_called(records, row)
+    ids = directory.matches(records, row).activities
     not ids.any(id => records.activities[id].head_count == row.head_count)
   })
 }
@@ -166,17 +187,4 @@ fn enter_areas(edit records: Records, areas: [(Code, Text)]) {
       records.put_household(home, Household { area: spellings.get_or_insert(name_key(area), area) })
     }
   }
-}
-
-fn program_named(edit records: Records, name: Str, new_id: Id) -> Id {
-  claim overwrites_nothing(old records, records)
-  claim forgets_no_name(old records, records)
-  claim if any id, _ in old records.programs { (old records).has_had_name(id, name_key(name)) } {
-    succeeds and identical(records, old records)
-  }
-
-  if programs_called(records, name).first() is some(id) { return id }
-  if records.programs.has(new_id) { fail Refusal.already_imported }
-  records.put_program(new_id, name)
-  new_id
 }
