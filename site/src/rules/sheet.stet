@@ -1,9 +1,9 @@
 // Reads attendance from a spreadsheet, which has a row for each sign-in or head count.
 import csv
 import time { Date }
+import ./head_counts { HeadCounts }
 import ./marks { is_mark }
 import ./records { AgeBand, HeadCount, Participant, read_head_count }
-import ./refusal { Refusal }
 import ./register { Code, code_rule, read_code }
 import ./text { filled, name_key }
 
@@ -70,14 +70,14 @@ fn reader_for(text: Str) -> csv.Reader {
 
 fn read_rows(text: Str) -> List<SheetRow> {
   var reader = reader_for(text)
-  var rows = List<SheetRow>(), head_count_lines = Map<Session, Int>()
+  var rows = List<SheetRow>(), head_counts = HeadCounts<Session>()
   while reader.next() {
     if reader.row.all(it => it.is_blank()) { continue }
     row = read_row(reader)
-
-    // A sheet can't show whether two head counts repeat or add up.
-    if row.head_count > 0 and head_count_lines.put(row.session(), row.line) is some(earlier) {
-      fail BadSheet { message: Refusal.second_head_count(row.line, earlier).message() }
+    if row.head_count > 0 {
+      head_counts.add(row.session(), row.line) catch refusal {
+        fail BadSheet { message: refusal.message() }
+      }
     }
 
     rows.push(row)

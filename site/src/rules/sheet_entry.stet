@@ -1,4 +1,5 @@
 // Enters a sheet's rows into the records.
+import ./head_counts { HeadCounts }
 import ./imported { Imported }
 import ./intake { enter_activity, enter_participant }
 import ./old_names { Directory, Target, is_new_program_name }
@@ -83,17 +84,14 @@ fn add_program(edit records: Records, id: Id, name: Str) -> Id {
   id
 }
 
-// Reading a sheet refuses two head counts under one name, but only the book knows when two names
-// are one activity's. If both have been imported before, neither is entered, so nothing is lost.
+// A sheet that has been read has one head count at most under each name.
 fn check_head_counts(records: Records, rows: [SheetRow], earlier: Imported) {
   directory = Directory(records)
-  var firsts = Map<Target, SheetRow>()
-  for row in rows.filter(it => it.head_count > 0) {
-    first = firsts.get_or_insert(directory.matches(records, row).target(row), row)
-    if first.session() != row.session()
-        and [first, row].any(it => (earlier.new_attendance(it)?.head_count else 0) > 0) {
-      fail Refusal.second_head_count(row.line, first.line)
-    }
+  var head_counts = HeadCounts<Target>()
+  for _, group in rows.filter(row => row.head_count > 0).group_by(row => row.session()) {
+    row = group[0]
+    is_new = (earlier.new_attendance(row)?.head_count else 0) > 0
+    head_counts.add(directory.matches(records, row).target(row), row.line, is_new)
   }
 }
 
