@@ -2,6 +2,7 @@ import browser
 import uploads { DropZone, FileButton }
 import ../rules/change { Change }
 import ../rules/contents { Contents }
+import ../rules/imported { OldRows }
 import ../rules/old_names { old_names_in }
 import ../rules/records { Id }
 import ../rules/sheet { SheetRow, read_sheet, template, unread_columns }
@@ -14,17 +15,17 @@ data Chosen { name: Text, rows: List<SheetRow>, batch: Id, unread: List<Text> }
 
 pub view SheetImport() {
   var chosen: Chosen? = none
-  var repeats = false
+  var old_rows = OldRows.pass_over
   var problem = ""
-  live change = @chosen.map(it => Change.import_sheet(it.name, it.rows, it.batch, @repeats))
-  live old_rows = @chosen?.rows.count(row => state.contents.imported.has(row)) else 0
+  live change = @chosen.map(it => Change.import_sheet(it.name, it.rows, it.batch, @old_rows))
+  live old_row_count = @chosen?.rows.count(row => state.contents.imported.has(row)) else 0
   live findings = findings_of(@change, state.contents)
   live old_names = old_names_of(@change, state.contents)
 
   action read_file(file: File) {
     restart if running
 
-    (@chosen, @repeats, @problem) = (none, false, "")
+    (@chosen, @old_rows, @problem) = (none, :pass_over, "")
     text = await Files.read_text(file) else {
       @problem = "That file can't be read. Save it as CSV in UTF-8, and try again."
       return
@@ -84,13 +85,17 @@ pub view SheetImport() {
         "These columns won't be imported: {names.join(", ")}. Check their headings."
       </p>
     }
-    if @old_rows > 0 {
+    if @old_row_count > 0 {
       <p class="old-rows">
-        "{@old_rows.with_noun("row has", "rows have")} been imported before. "
+        "{@old_row_count.with_noun("row has", "rows have")} been imported before. "
         "Old rows are passed over, so that your corrections stand."
       </p>
       <label>
-        <input type="checkbox" checked={edit @repeats}/>
+        <input
+          type="checkbox"
+          checked={@old_rows == :enter_again}
+          on.change={@old_rows = if checked { :enter_again } else { :pass_over }}
+        />
         "Enter them again, even if that undoes a correction"
       </label>
     }
@@ -99,8 +104,10 @@ pub view SheetImport() {
 
 // A row that's passed over isn't read as anything.
 fn old_names_of(change: Change?, contents: Contents) -> List<Text> {
-  some(:import_sheet(_, rows, _, repeats)) = change else return []
-  entered = rows.filter(row => repeats or contents.imported.new_attendance(row) is not none)
+  some(:import_sheet(_, rows, _, old_rows)) = change else return []
+  entered = rows.filter(
+    row => old_rows == :enter_again or contents.imported.new_attendance(row) is not none
+  )
   old_names_in(contents.records, entered)
 }
 

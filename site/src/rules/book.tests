@@ -115,7 +115,7 @@ test "an import of an earlier visit contradicts a claim of newcomers, and is bla
   var book = Book(new_families("2026-03-01", "One family came for the first time", 1))
   book.sign_off("extra", "Ruth", Moment.epoch())
   rows = read_sheet("date,program,activity,participant\n2025-11-01,Food,Pantry,F")
-  book.make(:import_sheet("old.csv", rows, "batch", false))
+  book.make(:import_sheet("old.csv", rows, "batch", :pass_over))
   expect book.contents.standing("extra")?.verdict == :contradicted and book.sign_offs.is_empty()
   expect setback_of(book.log, "extra")?.summary.starts_with("Imported old.csv") == true
 }
@@ -180,7 +180,7 @@ test "a 0 in an older book may have been a correction, so it isn't read as a bla
 test "a book reads back with the sheets that it was given, and an older one has none" {
   var book = Book(small_contents())
   rows = read_sheet(template)
-  book.make(:import_sheet("Sheet", rows, "batch", false))
+  book.make(:import_sheet("Sheet", rows, "batch", :pass_over))
   expect json.decode<Book>(json.encode(book)) == book
 
   empty = `,"imported":{"sessions":[],"households":[],"ages":[],"areas":[]}`

@@ -1,6 +1,7 @@
 // Everything that someone can do to the book's contents. A change is a value, so the page can try
 // it on a copy and show what it would do to the claims before it's saved.
 import ./contents { Contents, SavedView, Statement }
+import ./imported { OldRows }
 import ./intake
 import ./records { Activity, Household, Id, Participant, forgets_no_name }
 import ./refusal { Refusal }
@@ -21,7 +22,7 @@ pub type Change =
   | remove_program(Id)
   | save_activity(Id, Activity)
   | remove_activity(Id)
-  | import_sheet(name: Text, rows: List<SheetRow>, batch: Id, repeats: Bool)
+  | import_sheet(name: Text, rows: List<SheetRow>, batch: Id, old_rows: OldRows)
   | save_view(Id, SavedView)
   | remove_view(Id)
   | save_statement(Id, Statement)
@@ -62,7 +63,7 @@ pub fn Change.applied_to(self, take contents: Contents) -> Contents {
     }
   }
 
-  claim if self is :import_sheet(_, rows, _, false)
+  claim if self is :import_sheet(_, rows, _, :pass_over)
       and rows.all(row => (old contents).imported.has(row)) {
     succeeds and identical(result.records, old contents.records)
   }
@@ -106,8 +107,8 @@ pub fn Change.applied_to(self, take contents: Contents) -> Contents {
     :save_activity(id, activity) =>
       contents.change_records(it => intake.enter_activity(edit it, id, activity))
     :remove_activity(id) => contents.change_records(it => it.remove_activity(id))
-    :import_sheet(_, rows, batch, repeats) => {
-      contents.import_sheet(rows, batch, repeats)
+    :import_sheet(_, rows, batch, old_rows) => {
+      contents.import_sheet(rows, batch, old_rows)
 
       // This spares the prover a long search.
       prove every row: SheetRow {

@@ -67,7 +67,7 @@ fn sign_ins(unit: Unit, slots: [Slot], batch: Id) -> Change {
   })
 
   sheet = read_sheet("date,program,activity,participant,household\n{rows.join("\n")}")
-  :import_sheet("Sheet", sheet, batch, false)
+  :import_sheet("Sheet", sheet, batch, :pass_over)
 }
 
 fn change_for(step: Step, unit: Unit, batch: Id) -> Change {
@@ -176,7 +176,7 @@ fn ways_in(text: Str) -> List<Change?> {
 
 fn sheet_with(cells: Str) -> Change? {
   text = "date,program,activity,participant,household,area\n2026-05-01,Food,Pantry,{cells}"
-  :import_sheet("Sheet", read_sheet(text) catch _ { return none }, "batch", false)
+  :import_sheet("Sheet", read_sheet(text) catch _ { return none }, "batch", :pass_over)
 }
 
 fn is_taken(change: Change?) -> Bool {

@@ -1,7 +1,7 @@
 // The records, the saved views of them, and the published claims that rest on those views.
 import json { Json }
 import ./limits { tally }
-import ./imported { Imported }
+import ./imported { Imported, OldRows }
 import ./overlap { overlap }
 import ./range { Range }
 import ./records { Id, Records, forgets_no_name }
@@ -220,8 +220,7 @@ pub fn Contents.change_records(edit self, change: fn(edit Records) fails Refusal
   change(edit @records)
 }
 
-// With `repeats`, the rows that have been imported before are entered too.
-pub fn Contents.import_sheet(edit self, rows: [SheetRow], batch: Id, repeats: Bool) {
+pub fn Contents.import_sheet(edit self, rows: [SheetRow], batch: Id, old_rows: OldRows) {
   claim overwrites_nothing(old @records, @records)
   claim forgets_no_name(old @records, @records)
   claim identical(@views, old @views) and identical(@statements, old @statements)
@@ -233,7 +232,7 @@ pub fn Contents.import_sheet(edit self, rows: [SheetRow], batch: Id, repeats: Bo
     if (old @imported).has(row) { @imported.has(row) }
   }
 
-  enter_sheet(edit @records, rows, batch, earlier: if repeats { Imported() } else { @imported })
+  enter_sheet(edit @records, rows, batch, earlier: if old_rows == :enter_again { Imported() } else { @imported })
   for at, row in rows {
     // These spare the prover a long search.
     invariant every done in rows[..at] { @imported.has(done) }

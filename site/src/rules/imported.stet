@@ -7,6 +7,9 @@ import ./register { Code }
 import ./sheet { Session, SheetRow }
 import ./text { name_key }
 
+// What an import does with the rows that have been imported before.
+pub type OldRows = pass_over | enter_again
+
 data Attendance { codes: Set<Code> = Set(), has_head_count: Bool = false }
 
 data Said {

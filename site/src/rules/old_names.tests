@@ -63,7 +63,7 @@ fn history_of(steps: [Step]) -> List<Contents> {
 fn after_late_row(today: Contents, name: Str, occasion: Pick) -> Records? {
   (date, title) = occasions[occasion]
   rows = read_sheet("date,program,activity,participant\n{date},{name.upper_ascii()},{title},LATE")
-  (Change.import_sheet("Sheet", rows, "late", false).applied_to(today) catch _ {
+  (Change.import_sheet("Sheet", rows, "late", :pass_over).applied_to(today) catch _ {
     return none
   }).records
 }
@@ -162,7 +162,7 @@ test "a row goes to what has its name today, or else to the one thing that has h
 // Returns why the sheet is refused, if it is.
 fn objection(today: Contents, text: Str) -> Text? {
   rows = read_sheet(text) catch bad { return bad.message }
-  _ = Change.import_sheet("Sheet", rows, "late", false).applied_to(today) catch refusal {
+  _ = Change.import_sheet("Sheet", rows, "late", :pass_over).applied_to(today) catch refusal {
     return refusal.message()
   }
 
@@ -294,10 +294,10 @@ test "two old head counts whose names have come to be one activity's don't stop 
   old_rows: List<Str> = ["2026-05-01,Food,Fete,,10", "2026-05-02,Food,Fete,,20"]
   var contents = Contents(small_records())
   for change in [
-    Change.import_sheet("Sheet", sheet(old_rows), "first", false),
+    Change.import_sheet("Sheet", sheet(old_rows), "first", :pass_over),
     :remove_activity("first-activity-0"),
     :save_activity("first-activity-1", activity("food", "Fete", "2026-05-01", [], head_count: 20)),
-    :import_sheet("Sheet", sheet(old_rows + ["2026-05-01,Food,Fete,A,"]), "second", false),
+    :import_sheet("Sheet", sheet(old_rows + ["2026-05-01,Food,Fete,A,"]), "second", :pass_over),
   ] {
     contents = change.applied_to(contents)
   }

@@ -65,7 +65,7 @@ test "none of its children are older neighbors" {
 fn with_family(sample: Contents, code: Str, space: Str) -> Contents {
   row = "2026-01-04,Food Pantry,Pantry day,{code},H{code},Old Town".replace(" ", space)
   rows = read_sheet("date,program,activity,participant,household,area\n{row}")
-  Change.import_sheet("Sheet", rows, code, false).applied_to(sample)
+  Change.import_sheet("Sheet", rows, code, :pass_over).applied_to(sample)
 }
 
 test "an unseen space makes no second area, program or activity" {

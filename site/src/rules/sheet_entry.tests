@@ -166,7 +166,7 @@ fn corrected(take contents: Contents, corrections: [(Correction, u8)]) -> Conten
 }
 
 fn imported(contents: Contents, sheet: [Cells], batch: Id) -> Contents {
-  Change.import_sheet("Sheet", sheet.map(row_of), batch, false).applied_to(contents)
+  Change.import_sheet("Sheet", sheet.map(row_of), batch, :pass_over).applied_to(contents)
 }
 
 test "no correction is undone by importing a sheet again" (
@@ -188,9 +188,9 @@ test "nor is one undone by a new row in that sheet" (
     code: "LATE",
   }
 
-  whole = Change.import_sheet("Sheet", sheet.map(row_of) + [late], "second", false)
+  whole = Change.import_sheet("Sheet", sheet.map(row_of) + [late], "second", :pass_over)
     .applied_to(contents).records
-  alone = Change.import_sheet("Sheet", [late], "second", false).applied_to(contents).records
+  alone = Change.import_sheet("Sheet", [late], "second", :pass_over).applied_to(contents).records
   expect whole == alone
 }
 
@@ -267,7 +267,7 @@ fn spaced_book(
       }
     })
 
-    change = Change.import_sheet("Sheet", rows, "{i}", false)
+    change = Change.import_sheet("Sheet", rows, "{i}", :pass_over)
     contents = change.applied_to(contents) catch _ { continue }  // Its form would refuse it too.
     if i == 0 { contents = corrected(contents, corrections) }
   }

@@ -40,8 +40,8 @@ pub fn summarize(change: Change, before: Contents, after: Contents) -> Text {
       corrected(dated(was), activity_differences(records, was, now))
     }
     :remove_activity(id) => "Removed {dated(records.activities.get(id) else return "")}"
-    :import_sheet(name, rows, _, repeats) => {
-      how = if repeats { ", entering its old rows again" } else { "" }
+    :import_sheet(name, rows, _, old_rows) => {
+      how = if old_rows == :enter_again { ", entering its old rows again" } else { "" }
       "Imported {name}{how}: {additions(records, after.records, rows)}"
     }
 

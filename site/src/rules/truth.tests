@@ -52,7 +52,7 @@ fn sheet_for(visitors: [Visitor]) -> Text {
 
 fn written_down(visitors: [Visitor]) -> Records {
   rows = read_sheet(sheet_for(visitors))
-  var contents = Change.import_sheet("Sheet", rows, "first", false).applied_to(Contents())
+  var contents = Change.import_sheet("Sheet", rows, "first", :pass_over).applied_to(Contents())
   var changes = List<Change>()
   for home in 0..4 {
     (kept, duplicate): (Code, Code) = ("H{home}", "G{home}")
@@ -68,7 +68,7 @@ fn written_down(visitors: [Visitor]) -> Records {
     if known.has(duplicate) { changes.push(:merge_participants(duplicate, kept)) }
   }
 
-  changes.push(:import_sheet("Sheet", rows, "second", true))
+  changes.push(:import_sheet("Sheet", rows, "second", :enter_again))
   for change in changes { contents = change.applied_to(contents) }
   contents.records
 }
