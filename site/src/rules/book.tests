@@ -5,6 +5,7 @@ import ./fixtures {
 }
 import ./log { history_of, setback_of }
 import ./records { Household, Participant }
+import ./refusal { Refusal }
 import ./register { Code }
 import ./scope { Scope }
 import ./sheet { read_sheet, template }
