@@ -15,7 +15,7 @@ pub view Ledger(scope: Scope, tally: Tally, title: Str = "How it's counted") {
       <dl class="ledger">
         <Line label="Sign-ins by code" count={@steps.sign_ins}/>
         <Line label="Repeats within a program" sign="−" count={@steps.return_visits}/>
-        <Line label="Already counted in another program" sign="−" count={@steps.overlap}/>
+        <Line label="Already counted in another program" sign="−" count={@steps.counted_elsewhere}/>
         <Line label="Distinct {scope.unit.many}, by code" count={@steps.distinct} is_total={true}/>
         if scope.min_visits > 1 {
           <Line

@@ -28,6 +28,20 @@ pub data Statement {
 
 pub fn Statement.rests_on(self, view_id: Id) -> Bool { @view_id == view_id or @out_of == view_id }
 
+// What a share is out of.
+pub data Whole {
+  scope: Scope,
+  view_id: Id? = none,
+  name: Text = "everyone who came",
+  // Its limits may leave out some of the claim's own view, so the share's part is their overlap.
+  // Otherwise the part is all of that view.
+  needs_overlap: Bool = false,
+}
+
+pub fn Whole.view_name(self) -> Str? {
+  if @view_id is none { none } else { @name }
+}
+
 // What may be wrong with the view that a share is out of.
 pub data WholeDoubts {
   // This is only in a log's older entries, whose shares counted all of their own view.
@@ -107,13 +121,15 @@ pub fn Contents.whole_view(self, statement: Statement) -> read SavedView? {
   @views.get(try statement.out_of)
 }
 
-// The view that a share is out of, if its limits may leave out some of the claim's own view. The
-// share then counts just those who are in both.
-pub fn Contents.crossing_view(self, statement: Statement) -> read SavedView? {
+// Returns none for a claim that's a count.
+pub fn Contents.whole_of(self, statement: Statement) -> Whole? {
   require @views.has(statement.view_id)
 
-  whole = try @whole_view(statement)
-  if @views[statement.view_id].scope.is_part_of(whole.scope) { none } else { whole }
+  if not statement.assertion.is_share { return none }
+  own = @views[statement.view_id].scope
+  SavedView { name, scope } = @whole_view(statement)
+    else return Whole { scope: own.everyone_who_came() }
+  Whole { scope, view_id: statement.out_of, name, needs_overlap: not own.is_part_of(scope) }
 }
 
 pub fn Contents.whole_doubts(self, statement: Statement) -> WholeDoubts {
@@ -178,14 +194,13 @@ pub fn Contents.standing(self, id: Id) -> Standing? {
   statement = try @statements.get(id)
   Statement { sentence, view_id, assertion, .. } = statement
   scope = @views[view_id].scope
-  (range, whole): (Range, Range?) = if @crossing_view(statement) is some(chosen) {
-    both = overlap(@records, scope, chosen.scope)
-    (both.range, both.whole)
-  } else if assertion.is_share {
-    all = @whole_view(statement)?.scope else scope.everyone_who_came()
-    (tally(@records, scope).range, tally(@records, all).range)
-  } else {
-    (tally(@records, scope).range, none)
+  (range, whole): (Range, Range?) = match @whole_of(statement) {
+    none => (tally(@records, scope).range, none)
+    some(all) if all.needs_overlap => {
+      found = overlap(@records, scope, all.scope)
+      (found.range, found.whole)
+    }
+    some(all) => (tally(@records, scope).range, tally(@records, all.scope).range)
   }
 
   verdict = match whole {
@@ -232,7 +247,12 @@ pub fn Contents.import_sheet(edit self, rows: [SheetRow], batch: Id, old_rows: O
     if (old @imported).has(row) { @imported.has(row) }
   }
 
-  enter_sheet(edit @records, rows, batch, earlier: if old_rows == :enter_again { Imported() } else { @imported })
+  enter_sheet(
+    edit @records,
+    rows,
+    batch,
+    earlier: if old_rows == :enter_again { Imported() } else { @imported },
+  )
   for at, row in rows {
     // These spare the prover a long search.
     invariant every done in rows[..at] { @imported.has(done) }

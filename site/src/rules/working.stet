@@ -41,12 +41,12 @@ pub fn first_dates(records: Records, scope: Scope) -> Map<Identity, Date> {
   dates
 }
 
-// Take the return visits and the overlap from the sign-ins, and the distinct ones are left. Take
-// away those whom each limit leaves out, and that's the confirmed count.
+// Take the return visits, and those counted in another program, from the sign-ins, and the distinct
+// ones are left. Take away those whom each limit leaves out, and that's the confirmed count.
 pub data Working {
   sign_ins: Int,
   return_visits: Int,
-  overlap: Int,
+  counted_elsewhere: Int,
   distinct: Int,
   too_few_visits: Int,
   other_newness: Int,  // Anyone whom both limits leave out is only in `too_few_visits`.
@@ -66,7 +66,7 @@ pub fn working(records: Records, scope: Scope, tally: Tally) -> Working {
   Working {
     sign_ins: all.sum(trail => trail.sign_ins),
     return_visits: all.sum(trail => trail.sign_ins - trail.programs.size),
-    overlap: all.sum(trail => trail.programs.size - 1),
+    counted_elsewhere: all.sum(trail => trail.programs.size - 1),
     distinct: distinct.size,
     too_few_visits,
     other_newness: distinct.size - too_few_visits - tally.confirmed.size,

@@ -7,17 +7,16 @@ import ../parts/caveat { Caveat }
 import ../parts/activity_table { ActivityTable }
 import ../parts/counted_table { CountedTable }
 import ../parts/gauge { Gauge }
-import ../parts/in_both { InBoth }
 import ../parts/ledger { Ledger }
+import ../parts/overlap_panel { OverlapPanel }
 import ../parts/setback { Setback }
 import ../parts/sign_off { SignOffForm }
 import ../parts/timeline { Timeline }
 import ../parts/verdict_badge { VerdictBadge }
-import ../rules/contents { Standing, Statement }
+import ../rules/contents { SavedView, Standing, Statement, Whole }
 import ../rules/limits { tally }
 import ../rules/log { history_of }
 import ../rules/records { Id }
-import ../rules/scope { Scope }
 import ../rules/words { describe, explain }
 import ../state
 
@@ -42,17 +41,16 @@ view Evidence(id: Id) at "/claims/{id}" in Layout {
   </header>
   if state.contents.statements.get(id) is some(statement)
       and state.contents.standing(id) is some(standing) {
-    <Finding id={id} statement={statement} standing={standing}/>
-    <Exhibits id={id} scope={state.contents.views[statement.view_id].scope} statement={statement}/>
+    own = state.contents.views[statement.view_id]
+    whole = state.contents.whole_of(statement)
+    <Finding id={id} statement={statement} standing={standing} own={own} whole={whole}/>
+    <Exhibits id={id} own={own} whole={whole}/>
   } else {
     <p class="empty">"This claim isn't in the book."</p>
   }
 }
 
-view Finding(id: Id, statement: Statement, standing: Standing) {
-  saved = state.contents.views.get(statement.view_id) else return
-  whole = state.contents.whole_view(statement)
-
+view Finding(id: Id, statement: Statement, standing: Standing, own: SavedView, whole: Whole?) {
   <article class="paper finding is-{standing.verdict.name}">
     <hgroup>
       <h1 class="sentence"><mark>{statement.sentence}</mark></h1>
@@ -61,23 +59,24 @@ view Finding(id: Id, statement: Statement, standing: Standing) {
     <div class="columns">
       <div>
         <VerdictBadge verdict={standing.verdict}/>
-        <p class="explanation">{explain(standing, whole?.name)}</p>
+        <p class="explanation">{explain(standing, whole?.view_name())}</p>
       </div>
       <Gauge standing={standing}/>
     </div>
     <Caveat standing={standing}/>
     <Setback id={id}/>
     <p class="basis muted">
-      "Rests on the view " <a href="/views/{statement.view_id}">{saved.name}</a>
-      ": {describe(saved.scope, state.records)}"
-      if statement.assertion.is_share {
+      "Rests on the view " <a href="/views/{statement.view_id}">{own.name}</a>
+      ": {describe(own.scope, state.records)}"
+      if whole is some(all) {
         <br/>
-        if statement.out_of is some(whole_id) and whole is some(chosen) {
-          "Out of " <a href="/views/{whole_id}">{chosen.name}</a>
-          ": {describe(chosen.scope, state.records)}. "
+        "Out of "
+        if all.view_id is some(view_id) {
+          <a href="/views/{view_id}">{all.name}</a>
         } else {
-          "Out of everyone who came: {describe(saved.scope.everyone_who_came(), state.records)}. "
+          {all.name}
         }
+        ": {describe(all.scope, state.records)}. "
         "The share is judged before it's rounded."
       }
     </p>
@@ -85,25 +84,19 @@ view Finding(id: Id, statement: Statement, standing: Standing) {
   </article>
 }
 
-view Exhibits(id: Id, scope: Scope, statement: Statement) {
+view Exhibits(id: Id, own: SavedView, whole: Whole?) {
   var exhibit = Exhibit.counted
-  live counted = tally(state.records, scope)
+  live counted = tally(state.records, own.scope)
   live history = history_of(state.book.log, id)
 
-  crossing = state.contents.crossing_view(statement)
-  own = state.contents.views[statement.view_id]
-
-  if crossing is some(whole) {
-    <InBoth part={own} whole={whole}/>
-    <Ledger title="All of {own.name}" scope={scope} tally={@counted}/>
+  if whole is some(all) and all.needs_overlap {
+    <OverlapPanel part={own} whole={all}/>
+    <Ledger title="All of {own.name}" scope={own.scope} tally={@counted}/>
   } else {
-    <Ledger scope={scope} tally={@counted}/>
+    <Ledger scope={own.scope} tally={@counted}/>
   }
-  if statement.assertion.is_share {
-    whole = state.contents.whole_view(statement)
-    name = whole?.name else "everyone who came"
-    all = whole?.scope else scope.everyone_who_came()
-    <Ledger title="Out of {name}" scope={all} tally={tally(state.records, all)}/>
+  if whole is some(all) {
+    <Ledger title="Out of {all.name}" scope={all.scope} tally={tally(state.records, all.scope)}/>
   }
   <section class="paper">
     <tabs.Tabs
@@ -114,7 +107,7 @@ view Exhibits(id: Id, scope: Scope, statement: Statement) {
       on.select={@exhibit = value}
     >
       view label(item) {
-        if item == :counted and crossing is not none {
+        if item == :counted and whole?.needs_overlap == true {
           "Who is in its own view"
         } else {
           {item.label}
@@ -123,8 +116,8 @@ view Exhibits(id: Id, scope: Scope, statement: Statement) {
     </tabs.Tabs>
     <tabs.Panel id="exhibits">
       match @exhibit {
-        :counted => <CountedTable scope={scope} tally={@counted}/>
-        :activities => <ActivityTable scope={scope}/>
+        :counted => <CountedTable scope={own.scope} tally={@counted}/>
+        :activities => <ActivityTable scope={own.scope}/>
         :history if @history.is_empty() => <p class="empty">"No change has moved this claim."</p>
         :history => <Timeline entries={@history}/>
       }

@@ -1,10 +1,9 @@
 import test_tabs { BrowserTab, css }
-import ../rules/contents { SavedView }
 import ../rules/fixtures {
   activity, came_back, contents_with, day, food_out_of, half_came_back, percent, share_between,
   small_contents, support,
 }
-import ../rules/scope { Newness, Unit }
+import ../rules/scope { Newness, Scope, Unit }
 import ../rules/verdict { Figure }
 import ../visit { open_book, open_small_book }
 
@@ -195,8 +194,8 @@ test "a share shows who is in both of its views, and a name alone signs it" {
   tab = open_book(food_out_of("advice", unit, sentence, percent(:exactly, 50)), "/claims/extra")
   expect tab.texts(css(".found b")) == ["50.0% (1 of 2 {unit.many})"]
   expect tab.texts(css("section h2")) == ["Who is in both", "All of Extra", "Out of Whole"]
-  expect tab.texts(css(".in-both dd")) == ["1"]
-  expect tab.texts(css(".in-both tbody tr")) == ["{one} Once"]
+  expect tab.texts(css(".overlap dd")) == ["1"]
+  expect tab.texts(css(".overlap tbody tr")) == ["{one} Once"]
   tab.type("Your name", "Ruth")
   tab.click("Stand behind this")
   expect tab.texts(css(".signature b")) == ["Ruth"] and tab.count(css(".caveat")) == 0
@@ -207,19 +206,19 @@ test "it says where both ends come from, if there's doubt about who is in both" 
   contents = food_out_of("events", :households, sentence, percent(:at_least, 10))
   tab = open_book(contents, "/claims/extra")
   expect tab.texts(css(".found b")) == ["0.0–100.0% (0–2 of 1–17 households)"]
-  expect tab.texts(css(".in-both dd")) == ["0", "0", "2"]
-  expect tab.texts(css(".in-both dt small")) == [
+  expect tab.texts(css(".overlap dd")) == ["0", "0", "2"]
+  expect tab.texts(css(".overlap dt small")) == [
     "Only those who are certain.",
     "Any of the 16 in head counts and the 1 with missing details may add one, but one of the views has no more than this.",
   ]
-  expect tab.texts(css(".in-both tbody tr")) == ["E Perhaps: no household"]
+  expect tab.texts(css(".overlap tbody tr")) == ["E Perhaps: no household"]
 }
 
 test "a crowd that's in both views raises the low end, and each head may add one" {
   (part, whole) = (Scope { programs: ["food", "events"] }, Scope { programs: ["advice", "events"] })
   tab = open_book(share_between(part, whole, "Half came.", percent(:at_least, 50)), "/claims/extra")
-  expect tab.texts(css(".in-both dd")) == ["2", "10", "18"]
-  expect tab.texts(css(".in-both dt small")) == [
+  expect tab.texts(css(".overlap dd")) == ["2", "10", "18"]
+  expect tab.texts(css(".overlap dt small")) == [
     "At least this many were at one activity that's in both views.",
     "If each of the 16 in head counts adds one.",
   ]
@@ -238,8 +237,8 @@ fn open_food_out_of_advice(newness: Newness) -> BrowserTab {
 test "an earlier stranger lowers the low end of who is in both, if a view is of the new" {
   tab = open_food_out_of_advice(:new)
   expect tab.texts(css(".found b")) == ["0.0–100.0% (0–1 of 1–2 people)"]
-  expect tab.texts(css(".in-both dd")) == ["1", "0", "1"]
-  expect tab.texts(css(".in-both dt small")) == [
+  expect tab.texts(css(".overlap dd")) == ["1", "0", "1"]
+  expect tab.texts(css(".overlap dt small")) == [
     "Any who came earlier with no code or household may be among these, and so not be new.",
     "If none of these came earlier.",
   ]
@@ -248,8 +247,8 @@ test "an earlier stranger lowers the low end of who is in both, if a view is of 
 test "and raises the high end, if a view is of the returning" {
   tab = open_food_out_of_advice(:returning)
   expect tab.texts(css(".found b")) == ["0.0–100.0% (0–1 of 0–1 people)"]
-  expect tab.texts(css(".in-both dd")) == ["0", "0", "1"]
-  expect tab.texts(css(".in-both dt small"))
+  expect tab.texts(css(".overlap dd")) == ["0", "0", "1"]
+  expect tab.texts(css(".overlap dt small"))
     == ["Only those who are certain.", "If each of the 1 who may be returning adds one."]
 }
 
@@ -258,6 +257,6 @@ test "a row of who is in both opens its household, or the participant who has no
   contents = food_out_of(program, :households, "Some came.", percent(:at_least, 10))
   tab = open_book(contents, "/claims/extra")
   expect tab.texts(css("[role=tab]")) == ["Who is in its own view", "Activities", "History"]
-  tab.click(css(".in-both .row-link", text: code))
+  tab.click(css(".overlap .row-link", text: code))
   expect tab.texts(css("dialog h2")) == [form]
 }

@@ -1,7 +1,7 @@
 // Who a share counts, when its whole may leave out some of the claim's own view.
 import fields { Fields }
 import extra/data_table { DataTable, column }
-import ../rules/contents { SavedView }
+import ../rules/contents { SavedView, Whole }
 import ../rules/overlap { overlap }
 import ../rules/register { Code }
 import ../state
@@ -12,7 +12,7 @@ import ./row_link { RowLink }
 data Row { code: Code, is_household: Bool, status: Text }
 pub Row is Fields
 
-pub view InBoth(part: SavedView, whole: SavedView) {
+pub view OverlapPanel(part: SavedView, whole: Whole) {
   live both = overlap(state.records, part.scope, whole.scope)
   live rows = @both.confirmed.union(@both.unconfirmed).map(identity => Row {
     code: identity.code(),
@@ -24,7 +24,7 @@ pub view InBoth(part: SavedView, whole: SavedView) {
   live table =
     data_table.table(@rows, row => "{row.is_household} {row.code}", @columns, default_sort: "code")
 
-  <section class="paper in-both">
+  <section class="paper overlap">
     <h2>"Who is in both"</h2>
     <p class="muted">
       "The share counts only those of “{whole.name}” who are also in “{part.name}”."
