@@ -1,7 +1,8 @@
 // How a count was reached, as a sum that a trustee could check, beside a picture of it.
 import ../rules/count { Tally }
 import ../rules/overlap { Overlap }
-import ../rules/scope { Scope, Unit }
+import ../rules/range { Range }
+import ../rules/scope { Scope }
 import ../rules/working { working }
 import ../state
 import ./dots { Dots }
@@ -31,24 +32,19 @@ pub view Ledger(scope: Scope, tally: Tally, title: Str = "How it's counted") {
         if scope.limits_visits_or_newness() {
           <Line label="Left in this view" count={tally.confirmed.size} is_total={true}/>
         }
-        if not tally.range.is_exact() or tally.range.low != tally.confirmed.size {
-          <Line
-            label="Low end"
-            note={low_note(tally, scope.unit)}
-            count={tally.range.low}
-            is_total={true}
-          />
-          <Line
-            label="High end"
-            note={high_note(tally, scope)}
-            count={tally.range.high}
-            is_total={true}
-          />
-        }
+        <Ends by_code={tally.confirmed.size} range={tally.range} reasons={view_reasons(tally, scope)}/>
       </dl>
       <Dots tally={tally} in_several_programs={@steps.in_several_programs} unit={scope.unit}/>
     </div>
   </section>
+}
+
+// The sum for those who are in both of a share's views.
+pub view OverlapSum(overlap: Overlap) {
+  <dl class="ledger">
+    <Line label="In both views, by code" count={overlap.confirmed.size} is_total={true}/>
+    <Ends by_code={overlap.confirmed.size} range={overlap.range} reasons={overlap_reasons(overlap)}/>
+  </dl>
 }
 
 view Line(label: Str, count: Int, sign: Str = "", note: Str = "", is_total: Bool = false) {
@@ -62,79 +58,66 @@ view Line(label: Str, count: Int, sign: Str = "", note: Str = "", is_total: Bool
   </div>
 }
 
-fn low_note(tally: Tally, unit: Unit) -> Text {
-  if tally.range.low == tally.confirmed.size { return "Only those who are certain." }
-  if tally.range.low < tally.confirmed.size {
-    return "If each of {earlier_strangers(tally, unit)} was one of these."
-  }
+// The two ends are left out if the count by code says it all.
+view Ends(by_code: Int, range: Range, reasons: Reasons) {
+  if range.is_exact() and range.low == by_code { return }
+  <Line label="Low end" note={reasons.low_note(by_code, range.low)} count={range.low} is_total={true}/>
+  <Line label="High end" note={reasons.high_note(by_code, range.high)} count={range.high} is_total={true}/>
+}
 
-  match unit {
-    :people => "This many were at one activity together."
-    :households => "Everyone who came could share one home."
+// Each of these may add one to a count.
+data Doubt { count: Int, who: Text }
+
+// Why a range's ends may differ from the count by code. This is all that a view's ends and an
+// overlap's don't share.
+data Reasons { doubts: List<Doubt>, if_lowered: Text, if_raised: Text, if_capped: Text }
+
+fn Reasons.low_note(self, by_code: Int, low: Int) -> Text {
+  if low == by_code { return "Only those who are certain." }
+  if low < by_code { @if_lowered } else { @if_raised }
+}
+
+fn Reasons.high_note(self, by_code: Int, high: Int) -> Text {
+  if @doubts.is_empty() { return "If none of these came earlier." }
+  if high < by_code + @doubts.sum(it => it.count) { return @if_capped }
+  "If each of {in_words(@doubts)} adds one."
+}
+
+fn view_reasons(tally: Tally, scope: Scope) -> Reasons {
+  lacking = if scope.unit == :people { "code" } else { "code or household" }
+  earlier = Doubt { count: tally.earlier_strangers, who: "who came earlier with no {lacking}" }
+  returning: Doubt? = if scope.newness == :returning { earlier } else { none }
+  Reasons {
+    doubts: doubts_of(tally.heads, tally.unconfirmed.size, returning),
+    if_lowered: "If each of {in_words([earlier])} was one of these.",
+    if_raised: match scope.unit {
+      :people => "This many were at one activity together."
+      :households => "Everyone who came could share one home."
+    },
+    if_capped: "No more than this came at all.",
   }
 }
 
-fn high_note(tally: Tally, scope: Scope) -> Text {
-  var doubts = List<Text>(), added = tally.heads + tally.unconfirmed.size
-  if tally.heads > 0 {
-    doubts.push("the {tally.heads.with_commas()} in head counts")
+fn overlap_reasons(overlap: Overlap) -> Reasons {
+  returning = Doubt { count: overlap.may_be_returning, who: "who may be returning" }
+  doubts = doubts_of(overlap.heads, overlap.unconfirmed.size, returning)
+  Reasons {
+    doubts,
+    if_lowered: "Any who came earlier with no code or household may be among these, and so not be new.",
+    if_raised: "At least this many were at one activity that's in both views.",
+    if_capped: "Any of {in_words(doubts)} may add one, but one of the views has no more than this.",
   }
-
-  if not tally.unconfirmed.is_empty() {
-    doubts.push("the {tally.unconfirmed.size.with_commas()} with missing details")
-  }
-
-  if scope.newness == :returning and tally.earlier_strangers > 0 {
-    doubts.push(earlier_strangers(tally, scope.unit))
-    added += tally.earlier_strangers
-  }
-
-  if doubts.is_empty() { return "If none of these came earlier." }
-  if tally.range.high < tally.confirmed.size + added { return "No more than this came at all." }
-  "If each of {doubts.join(" and ")} adds one."
 }
 
-fn earlier_strangers(tally: Tally, unit: Unit) -> Text {
-  lacking = if unit == :people { "code" } else { "code or household" }
-  "the {tally.earlier_strangers.with_commas()} who came earlier with no {lacking}"
+fn doubts_of(heads: Int, unconfirmed: Int, returning: Doubt?) -> List<Doubt> {
+  var doubts: List<Doubt> = [
+    Doubt { count: heads, who: "in head counts" },
+    Doubt { count: unconfirmed, who: "with missing details" },
+  ]
+  if returning is some(doubt) { doubts.push(doubt) }
+  doubts.filter(it => it.count > 0)
 }
 
-// The sum for those who are in both of a share's views.
-pub view OverlapSum(both: Overlap) {
-  <dl class="ledger">
-    <Line label="In both views, by code" count={both.confirmed.size} is_total={true}/>
-    if not both.range.is_exact() or both.range.low != both.confirmed.size {
-      <Line label="Low end" note={overlap_low_note(both)} count={both.range.low} is_total={true}/>
-      <Line
-        label="High end"
-        note={overlap_high_note(both)}
-        count={both.range.high}
-        is_total={true}
-      />
-    }
-  </dl>
-}
-
-fn overlap_low_note(both: Overlap) -> Text {
-  if both.range.low == both.confirmed.size { return "Only those who are certain." }
-  if both.range.low > both.confirmed.size {
-    return "At least this many were at one activity that's in both views."
-  }
-
-  "Any who came earlier with no code or household may be among these, and so not be new."
-}
-
-fn overlap_high_note(both: Overlap) -> Text {
-  doubts = [
-    (both.heads, "in head counts"),
-    (both.unconfirmed.size, "with missing details"),
-    (both.may_be_returning, "who may be returning"),
-  ].filter(it => it.0 > 0)
-  if doubts.is_empty() { return "If none of these came earlier." }
-  named = doubts.map(((count, who)) => "the {count.with_commas()} {who}").join(" and ")
-  if both.range.high < both.confirmed.size + doubts.sum(it => it.0) {
-    return "Any of {named} may add one, but one of the views has no more than this."
-  }
-
-  "If each of {named} adds one."
+fn in_words(doubts: [Doubt]) -> Text {
+  doubts.map(it => "the {it.count.with_commas()} {it.who}").join(" and ")
 }
