@@ -23,5 +23,8 @@ pub fn IdentityRow.new(identity: Identity, confirmed: Set<Identity>) -> Identity
 pub fn IdentityRow.id(self) -> Text { "{@is_household} {@code}" }
 
 pub view IdentityLink(row: IdentityRow) {
-  <RowLink label={row.code} editor={if row.is_household { :household(row.code) } else { :participant(row.code) }}/>
+  <RowLink
+    label={row.code}
+    editor={if row.is_household { :household(row.code) } else { :participant(row.code) }}
+  />
 }

@@ -32,7 +32,11 @@ pub view Ledger(scope: Scope, tally: Tally, title: Str = "How it's counted") {
         if scope.limits_visits_or_newness() {
           <Line label="Left in this view" count={tally.confirmed.size} is_total={true}/>
         }
-        <Ends by_code={tally.confirmed.size} range={tally.range} reasons={view_reasons(tally, scope)}/>
+        <Ends
+          by_code={tally.confirmed.size}
+          range={tally.range}
+          reasons={view_reasons(tally, scope)}
+        />
       </dl>
       <Dots tally={tally} in_several_programs={@steps.in_several_programs} unit={scope.unit}/>
     </div>
@@ -43,7 +47,11 @@ pub view Ledger(scope: Scope, tally: Tally, title: Str = "How it's counted") {
 pub view OverlapSum(overlap: Overlap) {
   <dl class="ledger">
     <Line label="In both views, by code" count={overlap.confirmed.size} is_total={true}/>
-    <Ends by_code={overlap.confirmed.size} range={overlap.range} reasons={overlap_reasons(overlap)}/>
+    <Ends
+      by_code={overlap.confirmed.size}
+      range={overlap.range}
+      reasons={overlap_reasons(overlap)}
+    />
   </dl>
 }
 
@@ -61,8 +69,18 @@ view Line(label: Str, count: Int, sign: Str = "", note: Str = "", is_total: Bool
 // The two ends are left out if the count by code says it all.
 view Ends(by_code: Int, range: Range, reasons: Reasons) {
   if range.is_exact() and range.low == by_code { return }
-  <Line label="Low end" note={reasons.low_note(by_code, range.low)} count={range.low} is_total={true}/>
-  <Line label="High end" note={reasons.high_note(by_code, range.high)} count={range.high} is_total={true}/>
+  <Line
+    label="Low end"
+    note={reasons.low_note(by_code, range.low)}
+    count={range.low}
+    is_total={true}
+  />
+  <Line
+    label="High end"
+    note={reasons.high_note(by_code, range.high)}
+    count={range.high}
+    is_total={true}
+  />
 }
 
 // Each of these may add one to a count.

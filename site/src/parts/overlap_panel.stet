@@ -8,7 +8,8 @@ import ./ledger { OverlapSum }
 
 pub view OverlapPanel(part: SavedView, whole: Whole) {
   live found = overlap(state.records, part.scope, whole.scope)
-  live rows = @found.confirmed.union(@found.unconfirmed).map(it => IdentityRow(it, @found.confirmed))
+  live rows =
+    @found.confirmed.union(@found.unconfirmed).map(it => IdentityRow(it, @found.confirmed))
   live columns = [column("code", "Code"), column("status", "Counted", filter: true)]
   live table = data_table.table(@rows, row => row.id(), @columns, default_sort: "code")
 

@@ -1,6 +1,6 @@
 // A sheet may give an activity only one head count, since it can't show whether two repeat or add
-// up. Reading a sheet checks that by the names on it. Entering it checks by where its rows go, since
-// only the book knows when two names are one activity's.
+// up. Reading a sheet checks that by the names on it. Entering it checks by where its rows go,
+// since only the book knows when two names are one activity's.
 import ./refusal { Refusal }
 
 data Given { line: Int, is_new: Bool }

@@ -35,7 +35,8 @@ fn Said.keyed_again(take self) -> Said {
 
 pub type Imported { said: Said = Said {} }
 
-// An older book's names are keyed again as they're read (see `name_key`), or its rows could look new.
+// An older book's names are keyed again as they're read (see `name_key`), or its rows could look
+// new.
 pub Imported is StandIn {
   fn stand_in(self) -> Said { @said }
 
@@ -61,7 +62,10 @@ pub fn Imported.new_attendance(self, row: SheetRow) -> SheetRow? {
 pub fn Imported.new_details(self, row: SheetRow) -> Participant {
   code = row.code else return Participant {}
   var details = row.participant
-  if details.household is some(home) and @said.households.has((code, home)) { details.household = none }
+  if details.household is some(home) and @said.households.has((code, home)) {
+    details.household = none
+  }
+
   if details.age is some(age) and @said.ages.has((code, age)) { details.age = none }
   details
 }

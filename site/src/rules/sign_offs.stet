@@ -9,7 +9,13 @@ pub data SignOff { name: Text, at: Moment, has_checked_warning: Bool = false }
 // Each is under the id of its claim.
 pub type SignOffs = Map<Id, SignOff>
 
-pub fn sign(contents: Contents, id: Id, name: Str, at: Moment, is_warning_checked: Bool) -> SignOff {
+pub fn sign(
+  contents: Contents,
+  id: Id,
+  name: Str,
+  at: Moment,
+  is_warning_checked: Bool,
+) -> SignOff {
   if not is_supported(contents, id) { fail Refusal.not_supported }
   is_warned = has_warning(contents, id)
   if is_warned and not is_warning_checked { fail Refusal.warning_unchecked }
@@ -59,8 +65,15 @@ pub spec fn loses_its_past(was: Contents, was_view: Id, now: Contents, now_view:
     and now.views[now_view].scope.has_nothing_earlier(now.records)
 }
 
-pub spec fn keeps_just_those_that_stand(given: SignOffs, kept: SignOffs, was: Contents, now: Contents) -> Bool {
-  every id: Id { kept.get(id) == if still_stands(was, now, id) { given.get(id) } else { none } }
+pub spec fn keeps_just_those_that_stand(
+  given: SignOffs,
+  kept: SignOffs,
+  was: Contents,
+  now: Contents,
+) -> Bool {
+  every id: Id {
+    kept.get(id) == if still_stands(was, now, id) { given.get(id) } else { none }
+  }
 }
 
 // This is all that a recount asks of a sign-off, since it changes no claim or view.
@@ -73,7 +86,12 @@ pub fn on_supported_claims(given: SignOffs, standings: Standings) -> SignOffs {
 }
 
 // It's given the standings, since counting a large book again is slow.
-pub fn kept_through_change(given: SignOffs, was: Contents, now: Contents, standings: Standings) -> SignOffs {
+pub fn kept_through_change(
+  given: SignOffs,
+  was: Contents,
+  now: Contents,
+  standings: Standings,
+) -> SignOffs {
   proved require every id: Id { standings.get(id) == now.standing(id) }
   claim keeps_just_those_that_stand(given, result, was, now)
 
@@ -107,7 +125,12 @@ fn is_as_signed(was: Contents, now: Contents, id: Id) -> Bool {
 }
 
 // The lapses are just the sign-offs that aren't `kept`, each with the sentence that it was on.
-pub spec fn lists_lapses(lapses: [Lapse], given: SignOffs, kept: SignOffs, contents: Contents) -> Bool {
+pub spec fn lists_lapses(
+  lapses: [Lapse],
+  given: SignOffs,
+  kept: SignOffs,
+  contents: Contents,
+) -> Bool {
   (every id, signed in given {
     kept.get(id) == signed or any lapse in lapses { lapse.statement_id == id }
   })

@@ -108,28 +108,36 @@ proof fn someone_came(records: Records, scope: Scope, truth: Truth, reached: Set
   }
 }
 
-// Whoever is behind the head counts of these activities, once for each time that they were counted.
-spec fn Truth.uncoded(self, scope: Scope, activities: [MapEntry<Id, Activity>]) -> [Code] {
-  activities.flat_map(it => @crowd_in(scope, it))
+// Whoever is behind the picked activities' head counts, once for each time that they were counted.
+spec fn Truth.uncoded(
+  self,
+  activities: [MapEntry<Id, Activity>],
+  is_picked: fn(Activity) -> Bool,
+) -> [Code] {
+  activities.flat_map(it => @crowd_if(is_picked(it.value), it.key))
 }
 
-spec fn Truth.crowd_in(self, scope: Scope, held: MapEntry<Id, Activity>) -> [Code] {
-  if scope.covers(held.value) and @crowds.get(held.key) is some(crowd) { crowd.keys() } else { [] }
+spec fn Truth.crowd_if(self, is_picked: Bool, id: Id) -> [Code] {
+  if is_picked and @crowds.get(id) is some(crowd) { crowd.keys() } else { [] }
 }
 
-proof fn heads_add_up(scope: Scope, truth: Truth, activities: [MapEntry<Id, Activity>]) {
+proof fn heads_add_up(
+  truth: Truth,
+  activities: [MapEntry<Id, Activity>],
+  is_picked: fn(Activity) -> Bool,
+) {
   require every it in activities { truth.crowds.get(it.key)?.size == it.value.head_count }
-  claim truth.uncoded(scope, activities).size
-    == activities.map(it => it.value).filter(it => scope.covers(it)).sum(it => Int(it.head_count))
+  claim truth.uncoded(activities, is_picked).size
+    == activities.map(it => it.value).filter(is_picked).sum(it => Int(it.head_count))
 
   if activities.size > 0 {
-    heads_add_up(scope, truth, activities[..activities.size - 1])
+    heads_add_up(truth, activities[..activities.size - 1], is_picked)
   }
 }
 
 proof fn crowds_are_listed(records: Records, scope: Scope, truth: Truth, code: Code) {
   require truth.attended(records, scope, code) and not came(records, scope, code)
-  claim truth.uncoded(scope, records.activities.entry_list()).has(code)
+  claim truth.uncoded(records.activities.entry_list(), held => scope.covers(held)).has(code)
 }
 
 // Whoever was reached is confirmed, unconfirmed or behind a head count.
@@ -140,8 +148,8 @@ proof fn nobody_else_came(records: Records, scope: Scope, truth: Truth, reached:
   if plain_tally(records, scope) returns counted {
     listed = counted.confirmed.keys() + counted.unconfirmed.keys()
     coded = listed.map(it => truth.behind(it))
-    uncoded = truth.uncoded(scope, records.activities.entry_list())
-    heads_add_up(scope, truth, records.activities.entry_list())
+    uncoded = truth.uncoded(records.activities.entry_list(), held => scope.covers(held))
+    heads_add_up(truth, records.activities.entry_list(), held => scope.covers(held))
     prove uncoded.size == counted.heads
     candidates = coded + uncoded.map(it => truth.counts_as(scope, it))
     prove every code, person in truth.people {

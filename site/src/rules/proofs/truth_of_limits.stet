@@ -32,7 +32,8 @@ proof fn all_are_kept(
 spec fn Truth.strangers(self, records: Records, scope: Scope, plain: Tally) -> [Code] {
   opaque
   plain.unconfirmed.keys().filter(it => it.is_stranger()).map(it => @behind(it))
-    + @uncoded(scope, records.activities.entry_list()).map(it => @counts_as(scope, it))
+    + @uncoded(records.activities.entry_list(), held => scope.covers(held))
+      .map(it => @counts_as(scope, it))
 }
 
 // Each visit by this person or home has a sign-in, by someone whose home is known if that matters.
@@ -72,7 +73,7 @@ proof fn strangers_are_listed(records: Records, scope: Scope, truth: Truth, plai
       or truth.is_accounted_for(records, scope, counted)
   }
 
-  heads_add_up(scope, truth, records.activities.entry_list())
+  heads_add_up(truth, records.activities.entry_list(), held => scope.covers(held))
   prove every id, activity in records.activities {
     every code, person in truth.people {
       if scope.covers(activity) and truth.was_at(id, activity, code) and is_wanted(scope, person) {
@@ -120,40 +121,16 @@ proof fn head_is_listed(
   require truth.crowds.has(id) and truth.crowds[id].has(code)
   claim truth.strangers(records, scope, plain).has(truth.counts_as(scope, code))
 
-  uncoded = truth.uncoded(scope, records.activities.entry_list())
+  uncoded = truth.uncoded(records.activities.entry_list(), held => scope.covers(held))
   prove uncoded.has(code)
-}
-
-spec fn Truth.earlier_crowd_in(self, scope: Scope, held: MapEntry<Id, Activity>) -> [Code] {
-  if scope.is_earlier(held.value) and @crowds.get(held.key) is some(crowd) {
-    crowd.keys()
-  } else {
-    []
-  }
-}
-
-spec fn Truth.earlier_uncoded(self, scope: Scope, activities: [MapEntry<Id, Activity>]) -> [Code] {
-  activities.flat_map(it => @earlier_crowd_in(scope, it))
-}
-
-proof fn earlier_heads_add_up(scope: Scope, truth: Truth, activities: [MapEntry<Id, Activity>]) {
-  require every it in activities { truth.crowds.get(it.key)?.size == it.value.head_count }
-  claim truth.earlier_uncoded(scope, activities).size
-    == activities
-      .map(it => it.value)
-      .filter(it => scope.is_earlier(it))
-      .sum(it => Int(it.head_count))
-
-  if activities.size > 0 {
-    earlier_heads_add_up(scope, truth, activities[..activities.size - 1])
-  }
 }
 
 // The real people or homes behind the earlier strangers.
 spec fn Truth.earlier_strangers(self, records: Records, scope: Scope, sieve: Sieve) -> [Code] {
   opaque
   sieve.came_earlier.keys().filter(it => it.is_stranger()).map(it => @behind(it))
-    + @earlier_uncoded(scope, records.activities.entry_list()).map(it => @counts_as(scope, it))
+    + @uncoded(records.activities.entry_list(), held => scope.is_earlier(held))
+      .map(it => @counts_as(scope, it))
 }
 
 // Whoever signed in earlier is returning, and anyone else who is returning is an earlier stranger.
@@ -172,7 +149,7 @@ proof fn earlier_strangers_are_listed(records: Records, scope: Scope, truth: Tru
     }
   }
 
-  earlier_heads_add_up(scope, truth, records.activities.entry_list())
+  heads_add_up(truth, records.activities.entry_list(), held => scope.is_earlier(held))
   prove every counted: Code {
     if sieve.came_earlier.has(named(scope, counted)) { truth.is_returning(records, scope, counted) }
   } by {
@@ -229,7 +206,7 @@ proof fn earlier_head_is_listed(
   require truth.crowds.has(id) and truth.crowds[id].has(code)
   claim truth.earlier_strangers(records, scope, sieve).has(truth.counts_as(scope, code))
 
-  uncoded = truth.earlier_uncoded(scope, records.activities.entry_list())
+  uncoded = truth.uncoded(records.activities.entry_list(), held => scope.is_earlier(held))
   prove uncoded.has(code)
 }
 

@@ -103,37 +103,6 @@ proof fn nobody_else_belongs(
   }
 }
 
-spec fn Truth.crowd_in_either(self, a: Scope, b: Scope, held: MapEntry<Id, Activity>) -> [Code] {
-  if a.covers(held.value) { @crowd_in(a, held) } else { @crowd_in(b, held) }
-}
-
-spec fn Truth.uncoded_in_either(
-  self,
-  a: Scope,
-  b: Scope,
-  activities: [MapEntry<Id, Activity>],
-) -> [Code] {
-  activities.flat_map(it => @crowd_in_either(a, b, it))
-}
-
-proof fn heads_in_either_add_up(
-  a: Scope,
-  b: Scope,
-  truth: Truth,
-  activities: [MapEntry<Id, Activity>],
-) {
-  require every it in activities { truth.crowds.get(it.key)?.size == it.value.head_count }
-  claim truth.uncoded_in_either(a, b, activities).size
-    == activities
-      .map(it => it.value)
-      .filter(it => a.covers(it) or b.covers(it))
-      .sum(it => Int(it.head_count))
-
-  if activities.size > 0 {
-    heads_in_either_add_up(a, b, truth, activities[..activities.size - 1])
-  }
-}
-
 proof fn either_has_each_crowd(
   a: Scope,
   b: Scope,
@@ -141,8 +110,9 @@ proof fn either_has_each_crowd(
   activities: [MapEntry<Id, Activity>],
   code: Code,
 ) {
-  claim if truth.uncoded(a, activities).has(code) or truth.uncoded(b, activities).has(code) {
-    truth.uncoded_in_either(a, b, activities).has(code)
+  claim if truth.uncoded(activities, held => a.covers(held)).has(code)
+      or truth.uncoded(activities, held => b.covers(held)).has(code) {
+    truth.uncoded(activities, held => a.covers(held) or b.covers(held)).has(code)
   }
 }
 
@@ -262,7 +232,10 @@ proof fn strangers_are_among(
     if it.is_stranger() { confirmed.has(it) or unconfirmed.has(it) }
   }
 
-  require every it in truth.uncoded(scope, records.activities.entry_list()) { crowds.has(it) }
+  require every it in truth.uncoded(records.activities.entry_list(), held => scope.covers(held)) {
+    crowds.has(it)
+  }
+
   claim if truth.strangers(records, scope, plain).has(code) {
     truth.is_among(part, confirmed, unconfirmed, crowds, code)
   }
@@ -375,10 +348,11 @@ proof fn overlap_never_understates(
     nobody_else_belongs(records, part, truth, part_reached, part_kept)
     nobody_else_belongs(records, whole, truth, whole_reached, whole_kept)
     activities = records.activities.entry_list()
-    heads_in_either_add_up(part, whole, truth, activities)
-    crowds = truth.uncoded_in_either(part, whole, activities)
+    heads_add_up(truth, activities, held => part.covers(held) or whole.covers(held))
+    crowds = truth.uncoded(activities, held => part.covers(held) or whole.covers(held))
     prove every it: Code {
-      if truth.uncoded(part, activities).has(it) or truth.uncoded(whole, activities).has(it) {
+      if truth.uncoded(activities, held => part.covers(held)).has(it)
+          or truth.uncoded(activities, held => whole.covers(held)).has(it) {
         crowds.has(it)
       }
     } by {
