@@ -200,20 +200,3 @@ fn largest_crowd(scope: Scope, activities: [Activity]) -> Int {
   if scope.needs_details() { return 0 }
   activities.map(activity => activity.turnout()).max() else 0
 }
-
-// The harm to rule out is a report that boasts of more people than really came. `everyone` is the
-// truth, which the records only partly show: it has all who signed in, and it's enough to fill the
-// fullest room.
-pub proof fn low_end_never_overstates(records: Records, scope: Scope, everyone: Set<Identity>) {
-  require scope.unit == :people
-  require every code: Code {
-    if came(records, scope, code) { everyone.has(:person(code)) }
-  }
-
-  require every activity in activities_in(records, scope) { activity.turnout() <= everyone.size }
-  claim if plain_tally(records, scope) returns counted { counted.range.low <= everyone.size }
-
-  if plain_tally(records, scope) returns counted {
-    pigeonhole(counted.confirmed.keys(), it => it, everyone.keys())
-  }
-}

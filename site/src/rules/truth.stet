@@ -13,6 +13,7 @@ import ./text { is_same_name }
 part proofs/truth
 part proofs/truth_of_limits
 part proofs/truth_of_overlap
+part proofs/truth_of_parts
 
 // A person with nothing left blank.
 pub data Person { home: Code, age: AgeBand, area: Text }

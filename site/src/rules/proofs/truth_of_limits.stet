@@ -25,6 +25,7 @@ proof fn all_are_kept(
 ) {
   require truth.answers(records, scope, reached) and truth.keeps(records, scope, reached, kept)
   require not scope.limits_visits_or_newness()
+  claim every it in reached { kept.has(it) }
   claim kept.size == reached.size
 }
 
@@ -408,41 +409,4 @@ proof fn nobody_else_is_kept(
   }
 
   pigeonhole(kept.keys(), it => it, candidates)
-}
-
-proof fn part_is_within(records: Records, truth: Truth, part: Scope, whole: Scope) {
-  require part.is_part_of(whole)
-  claim truth.is_within(records, part, whole) and part.min_visits >= whole.min_visits
-  claim whole.newness == :either
-    or part.newness == whole.newness
-      and every activity: Activity { part.is_earlier(activity) == whole.is_earlier(activity) }
-}
-
-proof fn whole_has_its_visits(
-  records: Records,
-  truth: Truth,
-  part: Scope,
-  whole: Scope,
-  counted: Code,
-) {
-  require truth.is_within(records, part, whole)
-  claim truth.visits(records, part, counted) <= truth.visits(records, whole, counted)
-
-  counts_no_more(
-    records.activities.entry_list(),
-    it => truth.made_visit(part, it.key, it.value, counted),
-    it => truth.made_visit(whole, it.key, it.value, counted),
-  )
-}
-
-proof fn whole_has_its_past(
-  records: Records,
-  truth: Truth,
-  part: Scope,
-  whole: Scope,
-  counted: Code,
-) {
-  require part.unit == whole.unit
-  require every activity: Activity { part.is_earlier(activity) == whole.is_earlier(activity) }
-  claim truth.is_returning(records, part, counted) == truth.is_returning(records, whole, counted)
 }

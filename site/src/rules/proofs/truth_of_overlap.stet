@@ -36,7 +36,7 @@ proof fn confirmed_ones_belong(
     earlier_strangers_are_listed(records, scope, truth, sieve)
     certain_ones_are_kept(records, scope, scope, truth, reached, kept, sieve, counted.confirmed)
   } else {
-    unlimited_keeps_all(records, scope, truth, reached, kept)
+    all_are_kept(records, scope, truth, reached, kept)
     prove every it in counted.confirmed { reached.has(truth.behind(it)) }
   }
 }
@@ -151,18 +151,6 @@ proof fn shared_room_is_counted(
     guests = if activity.attendees.is_empty() { truth.crowds[id] } else { activity.attendees }
     prove both.has(truth.counts_as(part, guests.key_at(0)))
   }
-}
-
-proof fn unlimited_keeps_all(
-  records: Records,
-  scope: Scope,
-  truth: Truth,
-  reached: Set<Code>,
-  kept: Set<Code>,
-) {
-  require truth.answers(records, scope, reached) and truth.keeps(records, scope, reached, kept)
-  require not scope.limits_visits_or_newness()
-  claim every it in reached { kept.has(it) }
 }
 
 proof fn both_is_no_larger(a: Set<Code>, b: Set<Code>, both: Set<Code>) {
@@ -309,8 +297,8 @@ proof fn overlap_never_overstates(
     (ours, theirs) = (truth.earlier_if(:new, records, part), truth.earlier_if(:new, records, whole))
     confirmed_ones_fit(truth, part, found.confirmed, both, ours, theirs)
     if not asks_more(part) and not asks_more(whole) {
-      unlimited_keeps_all(records, part, truth, part_reached, part_kept)
-      unlimited_keeps_all(records, whole, truth, whole_reached, whole_kept)
+      all_are_kept(records, part, truth, part_reached, part_kept)
+      all_are_kept(records, whole, truth, whole_reached, whole_kept)
       prove every id, activity in records.activities {
         if part.covers(activity) and whole.covers(activity) {
           both.size
